@@ -1,0 +1,68 @@
+// Splits a name into the words and the runs of digits that a person would see in it.
+import system
+import unicode
+
+// What separates a word from the one before it.
+pub type Gap =
+  | nothing  // as in "3a" or "ChapterOne"
+  | space    // spaces and underscores, or a lone hyphen or dot, as in "twenty-one"
+  | pause    // any other punctuation, as in "One - The Storm" or "One: The Storm"
+
+// The text is in lower case, and is either all ASCII digits or has none.
+pub data Word { text: Text, gap: Gap }
+
+type Kind = digit | capital | letter
+
+pub fn split(name: [u8]) -> List<Word> {
+  var words = List<Word>(), separator = "", previous: Kind? = none
+  for char in unicode.nfkc(system.decode_file_name(name)).chars {
+    if char is '\'' | '’' or unicode.is_default_ignorable(char) { continue }
+    kind = kind_of(char) else {
+      separator.push_char(char)
+      continue
+    }
+
+    if not separator.is_empty() or starts_word(previous, kind) {
+      words.push(Word { text: "", gap: gap_of(separator) })
+      separator.clear()
+    }
+
+    edit word = words[words.size - 1]
+    if unicode.digit_value(char) is some(digit) {
+      word.text.add_int(digit)
+    } else {
+      word.text.push_char(unicode.fold_char(char))
+    }
+
+    previous = kind
+  }
+
+  words
+}
+
+// Returns none for a separator. Bytes that aren't UTF-8 arrive as private-use characters, and count
+// as letters, since they're usually accented ones in an older encoding.
+fn kind_of(char: Char) -> Kind? {
+  if unicode.digit_value(char) is not none { return :digit }
+  if unicode.is_upper(char) { return :capital }
+  if unicode.is_letter(char) { return :letter }
+  if unicode.category(char) is :nonspacing_mark | :spacing_mark | :private_use { return :letter }
+  none
+}
+
+fn starts_word(previous: Kind?, kind: Kind) -> Bool {
+  last = previous else return true
+  (last == :digit) != (kind == :digit) or (last == :letter and kind == :capital)
+}
+
+fn gap_of(separator: Str) -> Gap {
+  if separator.is_empty() { return :nothing }
+  is_blank = separator.bytes.all(byte => byte is ' ' | '_')
+  if is_blank or separator is "-" | "." { :space } else { :pause }
+}
+
+// Returns the word at this position, unless the name has ended or a pause comes before it.
+pub fn continuing(words: [Word], at: Int) -> Str? {
+  word = try words.get(at)
+  if word.gap == :pause { none } else { word.text }
+}

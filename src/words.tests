@@ -1,0 +1,31 @@
+// Shows each gap as "+" for nothing, " " for a space and " / " for a pause.
+fn shown(name: [u8]) -> Text {
+  var text = ""
+  for position, word in split(name) {
+    if position > 0 {
+      text.add(match word.gap {
+        :nothing => "+"
+        :space => " "
+        :pause => " / "
+      })
+    }
+
+    text.add(word.text)
+  }
+
+  text
+}
+
+test shown {
+  ""                         => ""
+  "Chapter_03a"              => "chapter 03+a"
+  "ChapterTwenty-One"        => "chapter+twenty one"
+  "CD1 - The Storm (part 2)" => "cd+1 / the storm / part 2"
+  "Author’s Note"            => "authors note"
+  "Ｃhapter １２"            => "chapter 12"
+  "Chapter Ⅳ"                => "chapter iv"
+  "فصل ٣"                    => "فصل 3"
+  "Cafe\u{301} 1"            => "café 1"
+}
+
+expect split(['t', 'e', 'n', 0xe9]).size == 1
