@@ -1,0 +1,188 @@
+// Finds what one name says about its place in the story.
+import ./numbers { Number, Value }
+import ./words { Word }
+
+// What a number counts. A `number` has no word that says, and a `letter` is the "b" of "3b".
+pub table Unit | markers: Str {
+  book         | "book volume vol"
+  part         | "part pt"
+  disc         | "disc disk cd tape cassette"
+  side         | "side"
+  chapter      | "chapter chapters chap ch"
+  track        | "track trk"
+  number       | ""
+  letter       | ""
+}
+
+// The named sections of a book, in their customary order. Those that publishers put at either end,
+// such as plain "credits" and acknowledgments, are left out, since they don't settle a place.
+pub table Label    | is_opening: Bool | phrases: Str {
+  opening_credits  | true             | "opening credits"
+  dedication       | true             | "dedication"
+  epigraph         | true             | "epigraph"
+  foreword         | true             | "foreword"
+  preface          | true             | "preface"
+  introduction     | true             | "introduction,intro"
+  prologue         | true             | "prologue,prolog"
+  epilogue         | false            | "epilogue,epilog"
+  afterword        | false            | "afterword"
+  appendix         | false            | "appendix"
+  about_the_author | false            | "about the author"
+  closing_credits  | false            | "closing credits,end credits,outro"
+}
+
+pub data Count {
+  unit: Unit,
+  value: Value,
+  through: Value,  // the end of a range such as "Chapters 1-3", and otherwise the value
+  total: Value?,   // the 12 of "3 of 12"
+  lead_in: Text,   // the words since the last clue, such as a title
+}
+
+pub type Clue = count(Count) | label(Label)
+
+// Whether the label is part of the story itself, and not something that's said about the book.
+pub fn Label.is_story(self) -> Bool { self is :prologue | :epilogue }
+
+// Returns the clues from left to right. A file's name must come without its extension.
+pub fn read(stem: [u8]) -> List<Clue> {
+  name = words.split(stem)
+  var found = List<Clue>(), at = 0, lead_in = List<Str>()
+  while at < name.size {
+    if label_at(name, at) is some((label, end)) {
+      found.push(:label(label))
+      at = end
+    } else if count_at(name, at) is some((unit, number)) {
+      (through, range_end) = range_after(name, at, number)
+      (total, end) = total_at(name, range_end)
+      found.push(:count(Count {
+        unit,
+        value: number.value,
+        through,
+        total,
+        lead_in: lead_in.join(" "),
+      }))
+
+      at = end
+    } else {
+      lead_in.push(name[at].text)
+      at += 1
+      continue
+    }
+
+    lead_in.clear()
+  }
+
+  found
+}
+
+// Returns the label and where it ends. "An Introduction to Dragons" is only a title.
+fn label_at(name: [Word], at: Size) -> (Label, Size)? {
+  for label in Label.all {
+    for phrase in label.phrases.split(',') {
+      end = end_of_phrase(name, at, phrase) else continue
+      if label.is_story() or ends_phrase(name, end) or count_at(name, end) is not none {
+        return (label, end)
+      }
+    }
+  }
+
+  none
+}
+
+fn end_of_phrase(name: [Word], at: Size, phrase: Str) -> Size? {
+  var end = at
+  for text in phrase.words() {
+    if (try name.get(end)).text != text { return none }
+    end += 1
+  }
+
+  end
+}
+
+fn count_at(name: [Word], at: Size) -> (Unit, Number)? {
+  if marker_at(name, at) is some(unit) {
+    return (unit, try number_after_marker(name, at + 1, unit))
+  }
+
+  if is_letter_suffix(name, at) { return (:letter, try letter_at(name, at, 'z')) }
+
+  number = try numbers.read_at(name, at)
+  if number.notation == :ordinal
+      and words.continuing(name, number.end) is not none
+      and marker_at(name, number.end) is some(unit)
+      and count_at(name, number.end) is none {
+    return (unit, Number { ..number, end: number.end + 1 })  // as in "The Second Chapter"
+  }
+
+  if stands_alone(name, number) { (:number, number) } else { none }
+}
+
+fn marker_at(name: [Word], at: Size) -> Unit? {
+  word = try name.get(at)
+  Unit.all.first_where(unit => unit.markers.words().has(word.text))
+}
+
+fn number_after_marker(name: [Word], at: Size, unit: Unit) -> Number? {
+  // "Chapter C" is the hundredth, but "Disc C" is the third.
+  if unit != :chapter
+      and letter_at(name, at, 'h') is some(letter)
+      and (ends_phrase(name, letter.end) or count_follows(name, letter.end)) {
+    return letter
+  }
+
+  number = try numbers.read_at(name, at)
+  if name[at].gap != :pause or stands_alone(name, number) { number } else { none }
+}
+
+fn count_follows(name: [Word], at: Size) -> Bool {
+  marker_at(name, at) is not none or numbers.read_at(name, at)?.notation == :digits
+}
+
+// Whether a number with no marker is a clue. Digits always are, but "Three Little Pigs" and
+// "I Am Sam" don't start with one.
+fn stands_alone(name: [Word], number: Number) -> Bool {
+  number.notation == :digits or ends_phrase(name, total_at(name, number.end).1)
+}
+
+fn ends_phrase(name: [Word], at: Size) -> Bool { words.continuing(name, at) is none }
+
+// Reads a single letter from a to `last` as its place in the alphabet.
+fn letter_at(name: [Word], at: Size, last: u8) -> Number? {
+  [letter] = (try name.get(at)).text.bytes else return none
+  if not ('a' <= letter <= last) { return none }
+  Number { value: Int(letter - 'a') + 1, notation: :cardinal, end: at + 1 }
+}
+
+// True of the b in "3b", but not of the t in "d1t2".
+fn is_letter_suffix(name: [Word], at: Size) -> Bool {
+  at > 0
+    and name.get(at) is some(word)
+    and word.gap == :nothing
+    and word.text.size == 1
+    and name[at - 1].text.parse_digits(10) is not none
+    and name.get(at + 1)?.gap != :nothing
+}
+
+// Reads the rest of "Chapters 1-3" or "Chapters 1 to 3". Returns its last number, and its end.
+fn range_after(name: [Word], marker: Size, first: Number) -> (Value, Size) {
+  if name[marker].text == "chapters" {
+    at = if name.get(first.end)?.text is some("to" | "and") { first.end + 1 } else { first.end }
+    if numbers.read_at(name, at) is some(last) and last.value > first.value {
+      return (last.value, last.end)
+    }
+  }
+
+  (first.value, first.end)
+}
+
+// Reads "of 12", if it's there. Returns the total, and its end.
+fn total_at(name: [Word], at: Size) -> (Value?, Size) {
+  if words.continuing(name, at) == "of"
+      and numbers.read_at(name, at + 1) is some(total)
+      and (total.notation == :digits or ends_phrase(name, total.end)) {
+    return (total.value, total.end)
+  }
+
+  (none, at)
+}

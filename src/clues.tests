@@ -1,0 +1,63 @@
+fn shown(stem: Str) -> Text {
+  read(stem)
+    .map(clue => match clue {
+      :label(label) => "{label.name}"
+      :count(count) => {
+        var text = "{count.unit.name} {count.value}"
+        if count.through != count.value { text.add("-{count.through}") }
+        if count.total is some(total) { text.add("/{total}") }
+        if count.lead_in.is_empty() { text } else { "({count.lead_in}) {text}" }
+      }
+    })
+    .join(", ")
+}
+
+test shown {
+  "07 The Storm"                 => "number 7"
+  "2-07"                         => "number 2, number 7"
+  "CD2 Track 07"                 => "disc 2, track 7"
+  "d2t07"                        => "(d) number 2, (t) number 7"
+  "Ch. 7"                        => "chapter 7"
+  "Chapter Twenty-One The Storm" => "chapter 21"
+  "Chapter IX Down the Hole"     => "chapter 9"
+  "IX. The Storm"                => "number 9"
+  "Seven - The Storm"            => "number 7"
+  "The Second Chapter"           => "(the) chapter 2"
+  "Chapter 3b"                   => "chapter 3, letter 2"
+  "Tape 1 Side B"                => "disc 1, side 2"
+  "Disc C Track 2"               => "disc 3, track 2"
+  "Chapter C"                    => "chapter 100"
+  "Part I"                       => "part 1"
+  "Chapters 4-6"                 => "chapter 4-6"
+  "Chapters 4 to 6"              => "chapter 4-6"
+  "Heidi (3 of 12)"              => "(heidi) number 3/12"
+  "Part Two of Three"            => "part 2/3"
+  "9780141354828_004"            => "(9780141354828) number 4"
+}
+
+test "labels are found" {
+  expect shown("Heidi - Prologue") == "prologue"
+  expect shown("Prologue The Storm") == "prologue"
+  expect shown("00_intro") == "number 0, introduction"
+  expect shown("Introduction Part 2") == "introduction, part 2"
+  expect shown("About the Author") == "about_the_author"
+}
+
+test "the words of a title aren't clues" {
+  title = each(
+    "Three Little Pigs",
+    "I Am Sam",
+    "The First Day",
+    "An Introduction to Dragons",
+    "The Book a Boy Found",
+    "The Jungle Book - One Fine Day",
+    "Two's Company",
+    "Credits",
+  )
+
+  expect shown(title) == ""
+}
+
+test "any name can be read, and each clue takes a word" (stem: List<u8>) {
+  expect read(stem).size <= words.split(stem).size
+}
