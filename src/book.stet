@@ -39,3 +39,6 @@ pub fn shared_depth(a: Location, b: Location) -> Size {
 
   depth
 }
+
+// The file's name without its extension.
+pub fn Location.stem(self) -> [u8] { @name.cut_last('.').0 }

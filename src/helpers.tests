@@ -19,3 +19,31 @@ pub fn path_of(track: Location) -> Text {
 pub fn paths_in(order: [Size], tracks: [Location]) -> Text {
   order.map(track => path_of(tracks[track])).join(" | ")
 }
+
+// Generated names are made of these, so that they often share or contradict each other's clues.
+pub table Piece | text: Str {
+  one           | "1"
+  two           | "02"
+  ten           | "10"
+  word          | "Two"
+  roman         | "IV"
+  chapter       | "Chapter"
+  disc          | "Disc"
+  part          | "Part"
+  of            | "of"
+  prologue      | "Prologue"
+  intro         | "Intro"
+  epilogue      | "Epilogue"
+  title         | "Storm"
+  dash          | "-"
+  slash         | "Disc 2/"
+}
+
+pub type Pieces = List<Piece> where 1 <= it.size <= 4
+pub type Names = List<Pieces> where it.size <= 8
+
+// Leaves out repeats, since no two files have the same path.
+pub fn tracks_of(names: Names) -> List<Location> {
+  paths = names.map(pieces => pieces.map(piece => piece.text).join(" ") + ".mp3")
+  Set.of(paths).keys().map(path => location(path))
+}

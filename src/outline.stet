@@ -1,0 +1,87 @@
+// Reads the clues in every name of a book, each in the light of the other names in its folder.
+import ./book { Location, Name }
+import ./clues { Clue, Count, Unit }
+
+// A track, and the clues of each name in its path. The last are those of the file's own name.
+pub data Outlined { location: Location, clues: List<List<Clue>> }
+
+type Siblings = Map<Name, List<Clue>>
+
+pub fn of(tracks: [Location]) -> List<Outlined> {
+  claim result.size == tracks.size
+
+  var folders = Map<List<Name>, Siblings>()
+  for track in tracks {
+    for depth in 0..=track.folders.size {
+      edit siblings = folders.get_or_insert(track.folders[..depth], Map())
+      stem = if depth < track.folders.size { track.folders[depth][..] } else { track.stem() }
+      _ = siblings.get_or_insert_by(track.name_at(depth), () => clues.read(stem))
+    }
+  }
+
+  for _, edit siblings in folders { align(edit siblings, siblings.keys(), 0) }
+
+  tracks.map(track => Outlined {
+    location: track,
+    clues: List.filled_by(track.folders.size + 1, depth => {
+      folders[track.folders[..depth]][track.name_at(depth)]
+    }),
+  })
+}
+
+// Makes counts alike where they plainly belong to one series. The names agree on every clue before
+// the one at `level`.
+fn align(edit siblings: Siblings, names: [Name], level: Size) {
+  if names.size < 2 { return }
+  counts = names.filter_map(name => {
+    if siblings[name].get(level) is some(:count(count)) { count } else { none }
+  })
+
+  unit = playing_unit(counts)
+  are_titles = lead_ins_are_titles(counts)
+
+  var groups = Map<Place, List<Name>>()
+  for name in names {
+    edit clue = siblings[name].get(level) else continue
+    if edit clue is :count(count) {
+      if count.unit is :chapter | :track | :number { count.unit = unit }
+      if are_titles { count.lead_in.clear() }
+    }
+
+    groups.get_or_insert(place_of(clue), []).push(name)
+  }
+
+  for _, group in groups { align(edit siblings, group, level + 1) }
+}
+
+// "Chapter 1", "Track 2" and "03" count the same thing. This is the most telling word for it.
+fn playing_unit(counts: [Count]) -> Unit {
+  [Unit.chapter, :track].first_where(unit => counts.any(count => count.unit == unit)) else :number
+}
+
+// Whether the words before the numbers are only titles, as in "The Storm 1" and "Home 2". Otherwise
+// they name separate series, as in "Heidi 1" and "Pinocchio 1", or the numbers are part of the
+// titles, as in "Apollo 13" and "Room 101".
+fn lead_ins_are_titles(counts: [Count]) -> Bool {
+  var lead_ins = Map<Int, Str>()
+  for count in counts {
+    if lead_ins.get_or_insert(count.value, count.lead_in) != count.lead_in { return false }
+  }
+
+  values = lead_ins.keys().sorted()
+  counts.all(count => count.unit != :number)
+    or every i in 1..values.size { values[i] == values[i - 1] + 1 }
+}
+
+// Only counts in the same series can be compared.
+pub fn series_of(count: Count) -> (Int, Str) { (Int(count.unit), count.lead_in) }
+
+// The part of a clue that decides its order.
+pub type Place = label(clues.Label) | count(unit: Unit, lead_in: Text, value: Int)
+
+pub fn place_of(clue: Clue) -> Place {
+  match clue {
+    :label(label) => :label(label)
+    :count(count) => :count(count.unit, count.lead_in, count.value)
+  }
+}

@@ -1,0 +1,90 @@
+// Infers a book's intended order. The names are read in several ways, which differ wherever the
+// clues leave a choice, and the order is only certain if every reading gives the same one.
+import ./book { Order }
+import ./clues { Clue }
+import ./outline { Outlined }
+
+// The first is the likeliest, and each of the others makes one choice differently.
+pub table Reading  | supposes: Str {
+  likeliest        | "the likeliest reading of the names"
+  ties_reversed    | "if names with the same number, or with none, go the other way round"
+  unnumbered_first | "if names with no number come before the numbered ones"
+  series_reversed  | "if the separately numbered series go the other way round"
+  series_merged    | "if the separately numbered series are really one"
+}
+
+pub data Candidate { reading: Reading, order: Order }
+
+pub type Sequence = certain(Order) | ambiguous(List<Candidate>)
+
+pub fn infer(tracks: [Outlined]) -> Sequence {
+  claim if result is :certain(order) {
+    book.has_each_once(order, tracks.size)
+      and every reading: Reading { order_under(reading, tracks) == order }
+  }
+
+  claim if result is :ambiguous(candidates) {
+    candidates.size >= 2
+      and (every candidate in candidates { book.has_each_once(candidate.order, tracks.size) })
+      and every i in 0..candidates.size {
+        every j in 0..i { candidates[i].order != candidates[j].order }
+      }
+  }
+
+  var candidates = List<Candidate>()
+  for reading in Reading.all {
+    order = order_under(reading, tracks)
+    if not candidates.any(candidate => candidate.order == order) {
+      candidates.push(Candidate { reading, order })
+    }
+  }
+
+  if candidates is [only] { :certain(only.order) } else { :ambiguous(candidates) }
+}
+
+fn order_under(reading: Reading, tracks: [Outlined]) -> Order {
+  claim book.has_each_once(result, tracks.size)
+
+  book.order_by(tracks.size, (a, b) => comes_before(reading, tracks[a], tracks[b]))
+}
+
+// Two tracks go by the names at which their paths part, so a folder's tracks stay together.
+fn comes_before(reading: Reading, a: Outlined, b: Outlined) -> Bool {
+  depth = book.shared_depth(a.location, b.location)
+  (a_clues, b_clues) = (a.clues[depth], b.clues[depth])
+  for level in 0..max(a_clues.size, b_clues.size) {
+    verdict = clue_before(reading, a_clues.get(level), b_clues.get(level))
+    if verdict is some(is_before) { return is_before }
+  }
+
+  (a_name, b_name) = (a.location.name_at(depth), b.location.name_at(depth))
+  if reading == :ties_reversed { b_name < a_name } else { a_name < b_name }
+}
+
+// A clue is none if its name has run out of them. Returns none for a tie.
+fn clue_before(reading: Reading, a: read Clue?, b: read Clue?) -> Bool? {
+  if a is some(:count(first)) and b is some(:count(second)) {
+    (a_series, b_series) = (outline.series_of(first), outline.series_of(second))
+    if a_series == b_series or (reading == :series_merged and first.value != second.value) {
+      return less(first.value, second.value)
+    }
+
+    return if reading == :series_reversed { b_series < a_series } else { a_series < b_series }
+  }
+
+  less(rank(reading, a), rank(reading, b))
+}
+
+// Opening labels come first and closing labels last. Between them are the numbers, and the names
+// that have no clue.
+fn rank(reading: Reading, clue: read Clue?) -> (Int, Int) {
+  match clue {
+    some(:label(label)) => (if label.is_opening { 0 } else { 2 }, Int(label))
+    some(:count(_)) => (1, 0)
+    none => (1, if reading == :unnumbered_first { -1 } else { 1 })
+  }
+}
+
+fn less<T: Ordered + Equal>(a: T, b: T) -> Bool? {
+  if a == b { none } else { a < b }
+}

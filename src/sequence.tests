@@ -1,0 +1,72 @@
+import random
+import ./helpers
+
+// Returns the one order, or else each of the competing ones.
+fn orders_of(tracks: [book.Location]) -> List<Text> {
+  match infer(outline.of(tracks)) {
+    :certain(order) => [helpers.paths_in(order, tracks)]
+    :ambiguous(candidates) => candidates.map(candidate => helpers.paths_in(candidate.order, tracks))
+  }
+}
+
+// Infers the book that has these paths, listed forwards, backwards and shuffled.
+fn expect_orders(orders: [Str]) {
+  var tracks = helpers.locations(orders[0]), rng = random.new(1)
+  expect orders_of(tracks) == orders.map(order => "{order}")
+  expect orders_of(tracks.reversed()) == orders.map(order => "{order}")
+  rng.shuffle(edit tracks)
+  expect orders_of(tracks) == orders.map(order => "{order}")
+}
+
+test "clear books have one order" {
+  paths = each(
+    "Heidi.m4b",
+    "1.mp3 | 2.mp3 | 10.mp3",
+    "Prologue | Chapter One | Chapter Two | Chapter Twenty-One | Epilogue",
+    "Foreword | Introduction | Prologue | The Story | Epilogue | Afterword",
+    "Chapter IV | Chapter V | Chapter IX",
+    "Chapter 1 | 02 The Storm | Track 3 | Four",
+    "01 Seven Ravens | 02 The Three Bears | 03 101 Dalmatians",
+    "Prologue | Disc 1/1 | Disc 1/2 | CD Two/1 | Disk 10/1 | Epilogue",
+    "Part One/Tape 1/Side A | Part One/Tape 1/Side B | Part Two/Tape 1/Side A",
+    "1-9 | 1-10 | 2-1",
+    "Chapter 2 | Chapter 3a | Chapter 3b | Chapter 4 Part 1 | Chapter 4 Part 2",
+    "1984 - Prologue | 1984 - Chapter 9 | 1984 - Chapter 10",
+    "Five Children and It 9 | Five Children and It 10 | Epilogue",
+    "The Storm 1 | Home 2",
+    "The Storm (Chapter 1) | Home (Chapter 3)",
+    "Disc 1 - The Storm - 01 | Disc 1 - Home - 02 | Disc 2 - Away - 01",
+  )
+
+  expect_orders([paths])
+}
+
+test "names with the same number compete" {
+  expect_orders(["1 | Chapter 2 | Chapter Two | 3", "1 | Chapter Two | Chapter 2 | 3"])
+  expect_orders(["01.m4a | 01.mp3", "01.mp3 | 01.m4a"])
+  expect_orders(["CD 1/1 | CD 1/2 | Disc 1/1", "Disc 1/1 | CD 1/1 | CD 1/2"])
+  expect_orders(["Intro | Introduction | 1", "Introduction | Intro | 1"])
+}
+
+test "names with no clue compete" {
+  expect_orders(["Seven Ravens | Three Bears", "Three Bears | Seven Ravens"])
+  expect_orders(["Prologue | 1 | 2 | Song | Epilogue", "Prologue | Song | 1 | 2 | Epilogue"])
+  expect_orders(["Chapter 1 (2) | Chapter 1", "Chapter 1 | Chapter 1 (2)"])
+}
+
+test "separate series compete" {
+  expect_orders(["Disc 1/1 | Chapter 1", "Chapter 1 | Disc 1/1"])
+  expect_orders(["Apollo 13 | Room 101", "Room 101 | Apollo 13"])
+  expect_orders([
+    "Bambi 1 | Bambi 2 | Heidi 1 | Heidi 2",
+    "Heidi 1 | Heidi 2 | Bambi 1 | Bambi 2",
+    "Bambi 1 | Heidi 1 | Bambi 2 | Heidi 2",
+  ])
+}
+
+test "the listing order has no effect on the inferred order" (names: helpers.Names, seed: u16) {
+  var tracks = helpers.tracks_of(names), rng = random.new(Int(seed))
+  before = orders_of(tracks)
+  rng.shuffle(edit tracks)
+  expect orders_of(tracks) == before
+}
