@@ -41,6 +41,10 @@ pub data Count {
 
 pub type Clue = count(Count) | label(Label)
 
+// Whether a number in this unit can be a track's own, which "Chapter 1", "Track 2" and "03" all
+// are.
+pub fn Unit.counts_tracks(self) -> Bool { self is :chapter | :track | :number }
+
 // Whether the label is part of the story itself, and not something that's said about the book.
 pub fn Label.is_story(self) -> Bool { self is :prologue | :epilogue }
 

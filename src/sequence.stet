@@ -3,6 +3,7 @@
 import ./book { Order }
 import ./clues { Clue }
 import ./outline { Outlined }
+import ./story
 
 // The first is the likeliest, and each of the others makes one choice differently.
 pub table Reading  | supposes: Str {
@@ -11,6 +12,8 @@ pub table Reading  | supposes: Str {
   unnumbered_first | "if names with no number come before the numbered ones"
   series_reversed  | "if the separately numbered series go the other way round"
   series_merged    | "if the separately numbered series are really one"
+  chapters_trusted | "if the chapter numbers and labels are right, and the other numbers aren't"
+  wrong_disc       | "if the prologue or the epilogue is on the wrong disc"
 }
 
 pub data Candidate { reading: Reading, order: Order }
@@ -45,7 +48,12 @@ pub fn infer(tracks: [Outlined]) -> Sequence {
 fn order_under(reading: Reading, tracks: [Outlined]) -> Order {
   claim book.has_each_once(result, tracks.size)
 
-  book.order_by(tracks.size, (a, b) => comes_before(reading, tracks[a], tracks[b]))
+  order = book.order_by(tracks.size, (a, b) => comes_before(reading, tracks[a], tracks[b]))
+  match reading {
+    :chapters_trusted => story.by_chapters(order, tracks)
+    :wrong_disc => story.by_disc_ends(order, tracks)
+    :likeliest | :ties_reversed | :unnumbered_first | :series_reversed | :series_merged => order
+  }
 }
 
 // Two tracks go by the names at which their paths part, so a folder's tracks stay together.

@@ -64,6 +64,32 @@ test "separate series compete" {
   ])
 }
 
+test "chapters and labels that contradict the numbers compete with them" {
+  expect_orders(["01 Chapter 2 | 02 Song | 03 Chapter 1", "03 Chapter 1 | 02 Song | 01 Chapter 2"])
+  expect_orders(["1 Epilogue | 2 Chapter 1", "2 Chapter 1 | 1 Epilogue"])
+  expect_orders(["CD1/Chapter 2 | CD2/Chapter 1", "CD2/Chapter 1 | CD1/Chapter 2"])
+  expect_orders(["Prologue | 00 Intro | 01 Storm", "00 Intro | Prologue | 01 Storm"])
+  expect_orders(["CD1/1 | CD2/Prologue | CD2/1", "CD2/Prologue | CD1/1 | CD2/1"])
+  expect_orders(["CD1/1 | CD1/Epilogue | CD2/1", "CD1/1 | CD2/1 | CD1/Epilogue"])
+  expect_orders([
+    "CD1/1 Ch 1 | CD1/2 Ch 2 | CD2/1 Ch 2 | CD2/2 Ch 1 | CD3/1 Ch 3",
+    "CD1/1 Ch 1 | CD1/2 Ch 2 | CD2/2 Ch 1 | CD2/1 Ch 2 | CD3/1 Ch 3",
+  ])
+}
+
+test "chapters may be split, or start again in a new section" {
+  paths = each(
+    "01 Prologue | 02 Chapter 1 | 03 Chapter 1 | 04 Song | 05 Chapter 2 | 06 Epilogue",
+    "01 Introduction | 02 Dedication | 03 Chapter 1",
+    "CD1/Chapter 1 | CD1/Chapter 2 | CD2/Chapter 1 | CD2/Epilogue",
+    "CD1/Prologue | CD1/1 | CD2/Prologue | CD2/1",
+    "1 Part 1 Chapter 1 | 2 Part 1 Chapter 2 | 3 Part 2 Chapter 1",
+    "1 Heidi Chapter 1 | 2 Heidi Chapter 2 | 3 Bambi Chapter 1",
+  )
+
+  expect_orders([paths])
+}
+
 test "the listing order has no effect on the inferred order" (names: helpers.Names, seed: u16) {
   var tracks = helpers.tracks_of(names), rng = random.new(Int(seed))
   before = orders_of(tracks)
