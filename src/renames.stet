@@ -1,0 +1,97 @@
+// Proposes names that sort into the intended order. Each starts with a number of one fixed width,
+// and all go directly in the book's folder, so that it doesn't matter how a player walks folders.
+import unicode
+import ./book { Location, Name }
+import ./gaps { Gap }
+import ./name_sorts { NameSort, digits }
+
+// The longest name that Linux allows. FAT allows at least as much.
+const max_name_bytes = 255
+
+// Takes the tracks in their intended order, and returns a name for each. `in_use` has all the names
+// that are directly in the book's folder now.
+pub fn propose(tracks: [Location], missing: [Gap], in_use: [Name]) -> List<Name> {
+  numbers = numbering(tracks.size, missing)
+  width = width_for(numbers.last() else 0)
+  taken = Set.of(in_use.map(name => caseless(name)))
+
+  // If the numbers that the tracks already start with are right, they only need padding.
+  only_pads = every i in 0..tracks.size {
+    leading_digits(tracks[i]).is_empty() or leading_digits(tracks[i]).parse_digits(10) == numbers[i]
+  }
+
+  var names = List<Name>()
+  for position, track in tracks {
+    names.push(free_name(padded(numbers[position], width), track, only_pads, taken))
+  }
+
+  names
+}
+
+// Counts from 1, and leaves room for what's missing, so that renaming doesn't hide it.
+fn numbering(count: Size, missing: [Gap]) -> List<Int> {
+  var room = List.filled(count + 1, 0)
+  for gap in missing {
+    room[gap.position] = max(room[gap.position], gap.last - gap.first + 1)
+  }
+
+  var numbers = List<Int>(), number = 0
+  for position in 0..count {
+    number += 1 + room[position]
+    numbers.push(number)
+  }
+
+  numbers
+}
+
+fn width_for(greatest: Int) -> Int { max(2, "{greatest}".size) }
+
+fn padded(number: Int, width: Int) -> List<u8> { number.zero_pad(width).into_bytes() }
+
+// The digits that start the name of a track which is directly in the book's folder.
+fn leading_digits(track: Location) -> [u8] {
+  track.name[..if track.folders.is_empty() { track.name.skip(0, digits) } else { 0 }]
+}
+
+// Returns a name that no other file has, so the renames can be made one by one in any order.
+fn free_name(number: [u8], track: Location, only_pads: Bool, taken: Set<Text>) -> Name {
+  title = title_of(track, only_pads)
+  extension = portable(track.name[track.stem().size..])
+  var attempt = 1
+  loop {
+    ending = if attempt == 1 { extension } else { " ({attempt}){extension}" }
+    room = max_name_bytes - number.size - ending.size
+    name = concat([number, title.first_bytes(room), ending])
+    if (track.folders.is_empty() and name == track.name) or not taken.has(caseless(name)) {
+      return name
+    }
+
+    attempt += 1
+  }
+}
+
+// What follows the number: the old path, so that nothing it said is lost.
+fn title_of(track: Location, only_pads: Bool) -> Text {
+  old_number = leading_digits(track)
+  if only_pads and not old_number.is_empty() { return portable(track.stem()[old_number.size..]) }
+
+  var title = ""
+  for folder in track.folders { title.add(" - {portable(folder)}") }
+  title + " - {portable(track.stem())}"
+}
+
+// Replaces what a player's FAT card can't hold in a name.
+fn portable(name: [u8]) -> Text {
+  var text = ""
+  for char in name.utf8_lossy().chars {
+    is_refused = char.is_unsafe_to_print()
+      or char < ' '
+      or char is '"' | '*' | '/' | ':' | '<' | '>' | '?' | '\\' | '|' | '\u{fffd}'
+    text.push_char(if is_refused { '_' } else { char })
+  }
+
+  text
+}
+
+// On a FAT card, names that differ only in case are the same file.
+fn caseless(name: [u8]) -> Text { unicode.fold_simple(name.utf8_lossy()) }
