@@ -152,9 +152,8 @@ fn counted(track: Outlined, usages: Usages, book_size: Size) -> List<Mention> {
   mentions = mentions_in(track)
 
   // A path has one chapter number, and "Chapters 1-5/Chapter 2" has it in the inner name.
-  chapter = mentions
-    .filter(mention => mention.count.unit == :chapter)
-    .min_by(mention => -mention.scope.folders.size)
+  chapters = mentions.filter(mention => mention.count.unit == :chapter)
+  chapter = chapters.min_by(mention => -mention.scope.folders.size)
 
   mentions.filter(mention => {
     usage = usages[mention.series()]

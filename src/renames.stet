@@ -11,6 +11,23 @@ const max_name_bytes = 255
 // Takes the tracks in their intended order, and returns a name for each. `in_use` has all the names
 // that are directly in the book's folder now.
 pub fn propose(tracks: [Location], missing: [Gap], in_use: [Name]) -> List<Name> {
+  claim result.size == tracks.size
+
+  // Every sort puts every two names in the intended order.
+  claim every sort: NameSort {
+    every j in 0..result.size {
+      every i in 0..j {
+        sort.is_before(result[i], result[j]) and not sort.is_before(result[j], result[i])
+      }
+    }
+  }
+
+  // No rename overwrites a file.
+  claim result.all_distinct(name => name)
+  claim every i in 0..result.size {
+    not in_use.has(result[i]) or tracks[i] == Location { name: result[i] }
+  }
+
   numbers = numbering(tracks.size, missing)
   width = width_for(numbers.last() else 0)
   taken = Set.of(in_use.map(name => caseless(name)))
@@ -22,15 +39,41 @@ pub fn propose(tracks: [Location], missing: [Gap], in_use: [Name]) -> List<Name>
 
   var names = List<Name>()
   for position, track in tracks {
+    invariant names.size == position
+    invariant every i in 0..position { has_number(names[i], numbers[i], width) }
+    invariant every i in 0..position {
+      not in_use.has(names[i]) or tracks[i] == Location { name: names[i] }
+    }
+
+    proof widths_rise(numbers[position], numbers[numbers.size - 1])
     names.push(free_name(padded(numbers[position], width), track, only_pads, taken))
+  }
+
+  prove every sort: NameSort {
+    every j in 0..names.size {
+      every i in 0..j {
+        sort.is_before(names[i], names[j]) and not sort.is_before(names[j], names[i])
+      }
+    }
+  } by {
+    name_sorts.numbers_decide(sort, names[i], names[j], width)
   }
 
   names
 }
 
+spec fn has_number(name: [u8], number: Int, width: Int) -> Bool {
+  name_sorts.is_numbered(name, width) and value_of_digits(name[..width], 10) == number
+}
+
 // Counts from 1, and leaves room for what's missing, so that renaming doesn't hide it.
 fn numbering(count: Size, missing: [Gap]) -> List<Int> {
-  var room = List.filled(count + 1, 0)
+  claim result.size == count and every number in result { number > 0 }
+  claim every j in 0..count {
+    every i in 0..j { result[i] < result[j] }
+  }
+
+  var room = List.filled(count + 1, Size(0))
   for gap in missing {
     room[gap.position] = max(room[gap.position], gap.last - gap.first + 1)
   }
@@ -46,7 +89,21 @@ fn numbering(count: Size, missing: [Gap]) -> List<Int> {
 
 fn width_for(greatest: Int) -> Int { max(2, "{greatest}".size) }
 
-fn padded(number: Int, width: Int) -> List<u8> { number.zero_pad(width).into_bytes() }
+proof fn widths_rise(smaller: Int, greater: Int) {
+  require 0 <= smaller <= greater
+  claim decimal(smaller).size <= decimal(greater).size
+
+  if smaller >= 10 { widths_rise(smaller / 10, greater / 10) }
+}
+
+fn padded(number: Int, width: Int) -> List<u8> {
+  proved require number >= 0 and decimal(number).size <= width
+  claim result.size == width and value_of_digits(result, 10) == number
+  claim every byte in result { byte.is_digit() }
+
+  proof number_reads_back(number, width)
+  number.zero_pad(width).into_bytes()
+}
 
 // The digits that start the name of a track which is directly in the book's folder.
 fn leading_digits(track: Location) -> [u8] {
@@ -55,19 +112,27 @@ fn leading_digits(track: Location) -> [u8] {
 
 // Returns a name that no other file has, so the renames can be made one by one in any order.
 fn free_name(number: [u8], track: Location, only_pads: Bool, taken: Set<Text>) -> Name {
+  claim result.size > number.size and result[..number.size] == number
+  claim not result[number.size].is_digit()
+  claim not taken.has(caseless(result)) or track == Location { name: result }
+
   title = title_of(track, only_pads)
   extension = portable(track.name[track.stem().size..])
   var attempt = 1
   loop {
     ending = if attempt == 1 { extension } else { " ({attempt}){extension}" }
-    room = max_name_bytes - number.size - ending.size
-    name = concat([number, title.first_bytes(room), ending])
-    if (track.folders.is_empty() and name == track.name) or not taken.has(caseless(name)) {
-      return name
-    }
-
+    room = max_name_bytes - number.size - 1 - ending.size
+    name = number + separated("{title.first_bytes(room)}{ending}")
+    if track == Location { name } or not taken.has(caseless(name)) { return name }
     attempt += 1
   }
+}
+
+// Keeps the rest of a name from running into its number.
+fn separated(rest: [u8]) -> List<u8> {
+  claim result.size > 0 and not result[0].is_digit()
+
+  if rest.first() is some(' ' | '-' | '_' | '.' | ')') { copy rest } else { [' '] + rest }
 }
 
 // What follows the number: the old path, so that nothing it said is lost.

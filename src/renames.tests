@@ -12,6 +12,7 @@ fn proposed(paths: Str, missing: [Gap] = []) -> Text {
 test "numbers that are right are only padded" {
   expect proposed("1.mp3 | 2 Storm.MP3 | 03_Home.mp3 | Epilogue.mp3")
     == "01.mp3 | 02 Storm.MP3 | 03_Home.mp3 | 04 - Epilogue.mp3"
+  expect proposed("1Storm.mp3") == "01 Storm.mp3"
 }
 
 test "other names are kept whole, after the new number" {
@@ -30,7 +31,7 @@ test "a name that's in use is avoided, whatever its case" {
 
 test "names fit on a FAT card" {
   expect proposed("Who?\n: \"Me\".mp3") == "01 - Who___ _Me_.mp3"
-  expect proposed("{"é".repeat(125)}.mp3") == "01 - {"é".repeat(123)}.mp3"
+  expect proposed("{"é".repeat(125)}.mp3") == "01 - {"é".repeat(122)}.mp3"
   latin_1 = Location { name: concat(["caf", [0xe9], ".mp3"]) }
   expect propose([latin_1], [], []) == [copy "01 - caf_.mp3".bytes]
 }
