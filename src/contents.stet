@@ -1,0 +1,41 @@
+// Says which of the things in a book's folder are its tracks, and which shouldn't be there.
+import ./book { Location, Name }
+
+pub data Contents {
+  tracks: List<Location> = [],  // as they're listed, with a folder's own before its subfolders'
+  strays: List<Stray> = [],
+  top_names: List<Name> = [],  // everything that's directly in the book's folder
+}
+
+pub data Stray { kind: StrayKind, location: Location }
+
+pub table StrayKind | title: Str      | advice: Str {
+  hidden_track      | "Hidden track"  | "some players will play it, so remove it"
+  empty_track       | "Empty track"   | "it has no bytes"
+  empty_folder      | "Empty folder"  | "it's named as part of the story, but has no tracks"
+  link              | "Link"          | "it wasn't followed, and a player's card can't hold it"
+  special_file      | "Not a file"    | "it's a pipe, a socket or a device"
+  closed_folder     | "Hidden folder" | "it couldn't be searched for hidden tracks"
+}
+
+const audio_extensions: [Str] = [
+  "aac", "aif", "aiff", "ape", "flac", "m4a", "m4b", "mp2", "mp3", "oga", "ogg", "opus", "wav",
+  "wma",
+]
+
+// Folders that other systems keep out of sight, though their names have no dot.
+const system_folders: [Str] = [
+  "__MACOSX",
+  "$RECYCLE.BIN",
+  "System Volume Information",
+  "lost+found",
+]
+
+pub fn is_audio(name: [u8]) -> Bool {
+  extension = name.cut_last('.').1 else return false
+  audio_extensions.any(known => extension.equals_no_case_ascii(known))
+}
+
+pub fn is_hidden(name: [u8]) -> Bool {
+  name.starts_with(".") or system_folders.any(known => name.equals_no_case_ascii(known))
+}

@@ -1,0 +1,100 @@
+// Reads a book from the disk. It goes from one open folder to the next, so it follows no link, and
+// it takes each folder's entries in the kernel's own order, which the usual listing calls sort
+// away.
+import io
+import system
+import unix { FileInfo }
+import ./book { Location, Name }
+import ./clues
+import ./contents { Contents, Stray, StrayKind }
+
+// Fails if any part of the book that isn't hidden can't be read.
+pub fn read_book(folder: io.Folder) -> Contents {
+  entries = list(folder)
+  var walk = Walk { found: Contents { top_names: entries.map(entry => entry.name) } }
+  walk.visit(folder, entries)
+  walk.found
+}
+
+// Returns the entries in listing order, each with its kind.
+fn list(folder: io.Folder) -> List<unix.Entry> {
+  var entries = match FileInfo.read_folder(folder.handle) {
+    :ok(listed) => listed
+    :failed(reason) => fail folder.error("", reason)
+  }
+
+  // Some file systems leave the kind out of a listing.
+  for edit entry in entries {
+    if entry.kind == :unknown { entry.kind = stat(folder, entry.name).kind }
+  }
+
+  entries
+}
+
+fn stat(folder: io.Folder, name: [u8]) -> system.Stat {
+  text = system.decode_file_name(name)
+  folder.stat(text) else fail folder.error(text, :missing)
+}
+
+// `above` has the names from the book's folder down to the one that's being read.
+type Walk { found: Contents, above: List<Name> = [] }
+
+fn Walk.visit(edit self, folder: io.Folder, entries: [unix.Entry]) {
+  for entry in entries {
+    if entry.kind != :folder { @add_file(folder, entry) }
+  }
+
+  for entry in entries {
+    if entry.kind == :folder { @add_folder(folder, entry.name) }
+  }
+}
+
+fn Walk.add_file(edit self, folder: io.Folder, entry: unix.Entry) {
+  is_audio = contents.is_audio(entry.name)
+  if @hides(entry.name) {
+    if is_audio { @add_stray(:hidden_track, entry.name) }
+  } else if entry.kind == :link {
+    @add_stray(:link, entry.name)  // Whatever its name, it may lead to a folder of tracks.
+  } else if is_audio and entry.kind != :file {
+    @add_stray(:special_file, entry.name)
+  } else if is_audio {
+    if stat(folder, entry.name).size == 0 { @add_stray(:empty_track, entry.name) }
+    @found.tracks.push(Location { folders: @above, name: entry.name })
+  }
+}
+
+fn Walk.add_folder(edit self, parent: io.Folder, name: [u8]) {
+  (depth, tracks_before) = (@above.size, @found.tracks.size)
+  @enter(parent, name) catch e {
+    @above.truncate(depth)
+    if not @hides(name) { fail e }
+    @add_stray(:closed_folder, name)
+  }
+
+  if @found.tracks.size == tracks_before and not @hides(name) and names_part_of_story(name) {
+    @add_stray(:empty_folder, name)
+  }
+}
+
+fn Walk.enter(edit self, parent: io.Folder, name: [u8]) {
+  folder = parent.subfolder(system.decode_file_name(name))
+  @above.push(name)
+  @visit(folder, list(folder))
+  _ = @above.pop()
+}
+
+fn Walk.hides(self, name: [u8]) -> Bool {
+  contents.is_hidden(name) or @above.any(folder => contents.is_hidden(folder))
+}
+
+fn Walk.add_stray(edit self, kind: StrayKind, name: [u8]) {
+  @found.strays.push(Stray { kind, location: Location { folders: @above, name } })
+}
+
+// True of "Disc 3", "03" and "Epilogue", but not of "Artwork" or "Scans 2019".
+fn names_part_of_story(name: [u8]) -> Bool {
+  clues.read(name).any(clue => match clue {
+    :label(_) => true
+    :count(count) => count.unit != :number or count.lead_in.is_empty()
+  })
+}
