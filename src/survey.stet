@@ -1,0 +1,101 @@
+// Puts together all that's known about one book.
+import ./book { Location, Name, Order }
+import ./contents { Contents }
+import ./gaps { Gap }
+import ./name_sorts { NameSort }
+import ./outline
+import ./players { Jump, Player }
+import ./renames
+import ./sequence { Candidate }
+
+pub data Survey { contents: Contents, missing: List<Gap>, outcome: Outcome }
+
+pub type Outcome = played(Playback) | review(List<Candidate>)
+
+pub data Playback {
+  order: Order,
+  plays: List<Play>,
+  names: List<Name>?,  // one for each position in the order, if renaming would fix some player
+}
+
+pub data Play { player: Player, fault: Fault? }
+pub data Fault { jump: Jump, remedy: Remedy }
+pub type Remedy = rename | copy_in_order
+
+pub table Verdict | title: Str {
+  ready           | "ready"
+  needs_fixing    | "needs fixing"
+  needs_review    | "needs review"
+}
+
+pub fn of(take found: Contents, chosen: [Player]) -> Survey {
+  claim result.contents == old found
+  claim match sequence.infer(outline.of(result.contents.tracks)) {
+    :certain(order) => result.outcome is :played(playback) and playback.order == order
+    :ambiguous(candidates) => result.outcome == :review(candidates)
+  }
+
+  tracks = outline.of(found.tracks)
+  (missing, outcome) = match sequence.infer(tracks) {
+    :certain(order) => {
+      gaps_found = gaps.find(order, tracks)
+      (gaps_found, Outcome.played(play_back(found, order, gaps_found, chosen)))
+    }
+    :ambiguous(candidates) => (gaps.find(candidates[0].order, tracks), Outcome.review(candidates))
+  }
+
+  Survey { contents: found, missing, outcome }
+}
+
+fn play_back(found: Contents, order: [Size], missing: [Gap], chosen: [Player]) -> Playback {
+  claim result.order == order
+  claim result.plays.size == chosen.size
+  claim every i in 0..chosen.size { result.plays[i] == play(chosen[i], found.tracks, order) }
+
+  // There are names just when a player needs them, and they're the ones for this order.
+  claim (result.names is not none) == result.plays.any(each => each.fault?.remedy == :rename)
+  claim if result.names is some(names) {
+    names == renames.propose(in_order(found.tracks, order), missing, found.top_names)
+  }
+
+  plays = chosen.map(player => play(player, found.tracks, order))
+  names = if plays.any(each => each.fault?.remedy == :rename) {
+    renames.propose(in_order(found.tracks, order), missing, found.top_names)
+  } else {
+    none
+  }
+
+  Playback { order, plays, names }
+}
+
+fn in_order(tracks: [Location], order: [Size]) -> List<Location> {
+  claim result.size == order.size and every i in 0..order.size { result[i] == tracks[order[i]] }
+
+  order.map(track => tracks[track])
+}
+
+fn play(player: Player, tracks: [Location], order: [Size]) -> Play {
+  claim result.player == player
+  claim (result.fault is none) == (player.play(tracks) == order)
+  claim result.fault?.jump == players.first_wrong_jump(player.play(tracks), order)
+  claim if result.fault is some(fault) { (fault.remedy == :rename) == (player != :listing) }
+
+  remedy: Remedy = if player.sort is none { :copy_in_order } else { :rename }
+  jump = players.first_wrong_jump(player.play(tracks), order)
+  Play { player, fault: jump.map(first => Fault { jump: first, remedy }) }
+}
+
+pub fn Survey.verdict(self) -> Verdict {
+  claim (result == :needs_review) == (@outcome is :review(_))
+  claim if result == :ready {
+    @contents.tracks.size > 0
+      and @contents.strays.size == 0
+      and @missing.size == 0
+      and @outcome is :played(playback)
+      and every each in playback.plays { each.fault is none }
+  }
+
+  :played(playback) = @outcome else return :needs_review
+  is_whole = not @contents.tracks.is_empty() and @contents.strays.is_empty() and @missing.is_empty()
+  if is_whole and playback.plays.all(each => each.fault is none) { :ready } else { :needs_fixing }
+}
