@@ -42,3 +42,5 @@ pub fn shared_depth(a: Location, b: Location) -> Size {
 
 // The file's name without its extension.
 pub fn Location.stem(self) -> [u8] { @name.cut_last('.').0 }
+
+pub fn Location.path(self) -> List<u8> { (@folders + [@name]).join("/".bytes) }

@@ -45,6 +45,11 @@ pub type Clue = count(Count) | label(Label)
 // are.
 pub fn Unit.counts_tracks(self) -> Bool { self is :chapter | :track | :number }
 
+// Writes a number in this unit as a person would. A letter's value is from 1 to 26.
+pub fn Unit.spell(self, value: Int) -> Text {
+  if self == :letter { "{Char(u8(value - 1) + 'a')}" } else { "{value}" }
+}
+
 // Whether the label is part of the story itself, and not something that's said about the book.
 pub fn Label.is_story(self) -> Bool { self is :prologue | :epilogue }
 

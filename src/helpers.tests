@@ -12,9 +12,7 @@ pub fn locations(paths: Str) -> List<Location> {
   paths.split_text(" | ").map(path => location(path))
 }
 
-pub fn path_of(track: Location) -> Text {
-  (track.folders + [track.name]).map(name => name.utf8_lossy()).join("/")
-}
+pub fn path_of(track: Location) -> Text { track.path().utf8_lossy() }
 
 pub fn paths_in(order: [Size], tracks: [Location]) -> Text {
   order.map(track => path_of(tracks[track])).join(" | ")

@@ -85,6 +85,14 @@ fn play(player: Player, tracks: [Location], order: [Size]) -> Play {
   Play { player, fault: jump.map(first => Fault { jump: first, remedy }) }
 }
 
+// The order that the positions of the survey's gaps refer to.
+pub fn Outcome.likeliest_order(self) -> [Size] {
+  match self {
+    :played(playback) => playback.order
+    :review(candidates) => candidates[0].order
+  }
+}
+
 pub fn Survey.verdict(self) -> Verdict {
   claim (result == :needs_review) == (@outcome is :review(_))
   claim if result == :ready {
