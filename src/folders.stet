@@ -7,12 +7,35 @@ import unix { FileInfo }
 import ./book { Location, Name }
 import ./clues
 import ./contents { Contents, Stray, StrayKind }
+import ./name_sorts { NameSort }
+
+// A folder of books. `loose` is what it holds outside of them.
+pub data Library { books: List<Name>, loose: Contents }
 
 // Fails if any part of the book that isn't hidden can't be read.
 pub fn read_book(folder: io.Folder) -> Contents {
   entries = list(folder)
-  var walk = Walk { found: Contents { top_names: entries.map(entry => entry.name) } }
-  walk.visit(folder, entries)
+  read_entries(folder, entries, entries)
+}
+
+// Each folder that isn't hidden is a book. They're named in order, and aren't read yet.
+pub fn read_library(folder: io.Folder) -> Library {
+  entries = list(folder)
+  var books = entries.filter(entry => is_book(entry)).map(entry => entry.name)
+  books.sort_with((a, b) => NameSort.number.is_before(a, b))
+  Library {
+    books,
+    loose: read_entries(folder, entries.filter(entry => not is_book(entry)), entries),
+  }
+}
+
+fn is_book(entry: unix.Entry) -> Bool {
+  entry.kind == :folder and not contents.is_hidden(entry.name)
+}
+
+fn read_entries(folder: io.Folder, chosen: [unix.Entry], all: [unix.Entry]) -> Contents {
+  var walk = Walk { found: Contents { top_names: all.map(entry => entry.name) } }
+  walk.visit(folder, chosen)
   walk.found
 }
 

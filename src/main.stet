@@ -1,9 +1,10 @@
-// playorder FOLDER...
+// playorder [--library] [--player KIND]... FOLDER...
 //
 // Surveys each audiobook folder, and prints where cheap players would scramble its story.
 import cli
 import io
 import system
+import ./contents { Contents }
 import ./folders
 import ./players { Player }
 import ./report
@@ -11,10 +12,14 @@ import ./survey { Verdict }
 
 // Infers each audiobook's chapter order, and shows where cheap players would scramble it.
 data Options {
-  books: Folders,  // a book's folder
+  named: Folders,         // a book's folder
+  library: Bool,          // take each FOLDER to hold a folder for each book
+  players: List<Player>,  // only try this kind of player
 }
 
-Options is cli.Cli { books as "FOLDER" }
+Options is cli.Cli {
+  named as "FOLDER", library as "-l --library", players as "-p --player KIND"
+}
 
 type Folders = List<cli.File> where it.size > 0
 
@@ -32,19 +37,56 @@ table status_of(verdict: Verdict) -> Status {
   :needs_review => :needs_review
 }
 
-fn survey_book(named: cli.File) -> Status {
-  found = folders.read_book(io.Folder.open_to_read(named.path())) catch e {
-    io.print_error("playorder: {e}")
-    return :unreadable
+type Run { players: List<Player>, status: Status = :ready }
+
+fn Run.note(edit self, status: Status) {
+  if Int(status) > Int(@status) { @status = status }
+}
+
+fn Run.note_failure(edit self, failure: io.Error) {
+  io.print_error("playorder: {failure}")
+  @note(:unreadable)
+}
+
+fn Run.survey_book(edit self, title: Str, take found: Contents) {
+  surveyed = survey.of(found, @players)
+  Console.print(report.text(system.raw_name_bytes(title), surveyed))
+  @note(status_of(surveyed.verdict()))
+}
+
+fn Run.survey_library(edit self, title: Str, folder: io.Folder) {
+  library = folders.read_library(folder)
+  for name in library.books {
+    text = system.decode_file_name(name)
+    found = folders.read_book(folder.subfolder(text)) catch e {
+      @note_failure(e)
+      continue
+    }
+
+    @survey_book("{title.trim_suffix("/")}/{text}", found)
   }
 
-  surveyed = survey.of(found, Player.all)
-  Console.print(report.text(system.raw_name_bytes(named.text()), surveyed))
-  status_of(surveyed.verdict())
+  // A player would find what's outside the books too. And an empty library mustn't pass as ready.
+  has_loose = not library.loose.tracks.is_empty() or not library.loose.strays.is_empty()
+  if has_loose or library.books.is_empty() { @survey_book(title, library.loose) }
 }
 
 fn main() -> u8 {
   options = cli.read<Options>("playorder") catch e { return cli.report(e) }
-  statuses = options.books.map(named => survey_book(named))
-  (statuses.max_by(status => Int(status)) else panic("there's at least one folder")).exit_code
+  chosen = Player.all.filter(player => options.players.is_empty() or options.players.has(player))
+  var run = Run { players: chosen }
+  for named in options.named {
+    {
+      folder = io.Folder.open_to_read(named.path())
+      if options.library {
+        run.survey_library(named.text(), folder)
+      } else {
+        run.survey_book(named.text(), folders.read_book(folder))
+      }
+    } catch e {
+      run.note_failure(e)
+    }
+  }
+
+  run.status.exit_code
 }

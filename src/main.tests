@@ -81,3 +81,44 @@ test "a book that can't be read doesn't stop the others" with scenarios {
     expect run_command("").exit_code == 2
   })
 }
+
+// The first line of each book's report.
+fn verdicts(result: CommandResult) -> List<Text> {
+  result.stdout.lines().filter(line => not line.is_empty() and line[0] != ' ').map(line => "{line}")
+}
+
+test "a library's books are surveyed one by one, and then what's outside them" with scenarios {
+  with_files("all/10/1.mp3 | all/9/CD2/1.mp3 | all/.Trashes/1.mp3 | all/index.txt", () => {
+    result = run_command("--library all")
+    expect verdicts(result) == ["all/9: needs fixing", "all/10: ready", "all: needs fixing"]
+    expect result.stdout.contains(`Hidden track: ".Trashes/1.mp3"`)
+    expect result.exit_code == 1
+  })
+}
+
+test "a library is ready if all of its books are, and it has one" with scenarios {
+  with_files("all/Heidi/1.mp3 | all/index.txt | empty/index.txt", () => {
+    expect verdicts(run_command("--library all/")) == ["all/Heidi: ready"]
+    expect run_command("--library all").exit_code == 0
+    expect run_command("--library empty").exit_code == 1
+  })
+}
+
+test "a book in a library that can't be read gets no verdict" with scenarios {
+  with_files("all/Bambi/CD1/1.mp3 | all/Bambi/CD2/1.mp3 | all/Heidi/1.mp3", () => {
+    scenarios.main_host().edit_disk(disk => disk.denied = ["all/Bambi/CD2"])
+    result = run_command("--library all")
+    expect verdicts(result) == ["all/Heidi: ready"]
+    expect result.stderr == "playorder: \"all/Bambi/CD2\": access is denied\n"
+    expect result.exit_code == 2
+  })
+}
+
+test "only the chosen players count" with scenarios {
+  with_files("Heidi/Two.mp3 | Heidi/One.mp3", () => {
+    expect run_command("-p spelling -p number Heidi").exit_code == 0
+    expect run_command("-p caseless-spelling Heidi").exit_code == 0
+    expect run_command("-p listing Heidi").exit_code == 1
+    expect run_command("-p random Heidi").exit_code == 2
+  })
+}
