@@ -5,6 +5,7 @@ pub data Contents {
   tracks: List<Location> = [],  // as they're listed, with a folder's own before its subfolders'
   strays: List<Stray> = [],
   top_names: List<Name> = [],  // everything that's directly in the book's folder
+  file_system: Text? = none,   // its kind, if that's known
 }
 
 pub data Stray { kind: StrayKind, location: Location }

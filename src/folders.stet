@@ -7,6 +7,7 @@ import unix { FileInfo }
 import ./book { Location, Name }
 import ./clues
 import ./contents { Contents, Stray, StrayKind }
+import ./mounts
 import ./name_sorts { NameSort }
 
 // A folder of books. `loose` is what it holds outside of them.
@@ -34,7 +35,8 @@ fn is_book(entry: unix.Entry) -> Bool {
 }
 
 fn read_entries(folder: io.Folder, chosen: [unix.Entry], all: [unix.Entry]) -> Contents {
-  var walk = Walk { found: Contents { top_names: all.map(entry => entry.name) } }
+  top_names = all.map(entry => entry.name)
+  var walk = Walk { found: Contents { top_names, file_system: mounts.file_system_of(folder) } }
   walk.visit(folder, chosen)
   walk.found
 }

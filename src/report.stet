@@ -2,6 +2,7 @@
 import unicode
 import ./book { Location }
 import ./gaps { Gap }
+import ./mounts
 import ./players { Jump }
 import ./sequence { Candidate }
 import ./survey { Playback, Remedy, Survey }
@@ -19,7 +20,12 @@ pub fn text(title: [u8], surveyed: Survey) -> Text {
 
   match surveyed.outcome {
     :played(playback) => if not paths.is_empty() {
-      lines.append(describe_plays(playback, paths) + describe_order(playback, paths))
+      lines.append(describe_plays(playback, paths))
+      if listing_caveat(playback, surveyed.contents.file_system) is some(caveat) {
+        lines.push(caveat)
+      }
+
+      lines.append(describe_order(playback, paths))
     }
     :review(candidates) => lines.append(describe_candidates(candidates, paths))
   }
@@ -53,6 +59,13 @@ fn describe_plays(playback: Playback, paths: [Text]) -> List<Text> {
   }
 
   lines
+}
+
+fn listing_caveat(playback: Playback, file_system: Text?) -> Text? {
+  if not playback.plays.any(play => play.player == :listing) { return none }
+  if file_system is some(kind) and mounts.is_players_kind(kind) { return none }
+  place = if file_system is some(kind) { " on {shown(kind)}" } else { "" }
+  "    That's the listing of this copy{place}. Survey the player's card for its own."
 }
 
 fn describe_jump(jump: Jump, order: [Size], paths: [Text]) -> Text {

@@ -23,6 +23,15 @@ test "gaps are placed by a neighboring track" {
     .contains(`Missing: letters b to c, before "Ch 1d.mp3"`)
 }
 
+test "a listing that isn't from a player's card comes with a caveat" {
+  tracks = helpers.locations("1.mp3")
+  (disk, card) =
+    (Contents { tracks, file_system: "ext4" }, Contents { tracks, file_system: "vfat" })
+  expect text("Heidi", survey.of(disk, Player.all)).contains("this copy on ext4")
+  expect not text("Heidi", survey.of(disk, [:number])).contains("this copy")
+  expect not text("Heidi", survey.of(card, Player.all)).contains("this copy")
+}
+
 test "names are only shown for a book that isn't under review" (jumble: helpers.Names) {
   report = report_of(helpers.tracks_of(jumble))
   if report.starts_with("Heidi: needs review") {
