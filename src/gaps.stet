@@ -158,6 +158,7 @@ fn counted(track: Outlined, usages: Usages, book_size: Size) -> List<Mention> {
   mentions.filter(mention => {
     usage = usages[mention.series()]
     if is_parked_at_the_end(track, mention.count) { return false }
+    if mention.count.total is not none and mention.count.unit != :book { return true }
     match mention.count.unit {
       :part | :disc | :side | :track => true
       :chapter => mention.scope == chapter?.scope

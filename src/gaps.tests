@@ -20,6 +20,7 @@ test gaps_in {
   "1-1 | 1-2 | 1-3 | 2-2 | 2-3"                     => "number 1-1 at 3"
   "Heidi 1 of 4 | Heidi 2 of 4 | Epilogue"          => "number 3-4 at 2"
   "Ch 1 Part 1 of 2 | Ch 2 Part 1 of 2 | Ch 2 Part 2 of 2" => "part 2-2 at 1"
+  "Chapter 1 (1 of 2) | Chapter 2"                  => "number 2-2 at 1"
   "Chapter 1a | Chapter 1c"                         => "letter 2-2 at 1"
   "Chapters 1-3 | Chapters 5-6"                     => "chapter 4-4 at 1"
   "Chapters 1-3/Chapter 1 | Chapters 1-3/Chapter 3" => "chapter 2-2 at 1"
@@ -38,6 +39,7 @@ test "complete books have no gaps" {
     "1 Disc 1 Track 1 | 2 Disc 2 Track 1 | 3 Disc 2 Track 2",
     "39 Steps - 01 | 39 Steps - 02",
     "Book 3 Chapter 1 | Book 3 Chapter 2",
+    "Book 3 of 7 Chapter 1",
     "01 Apollo 13 | 02 Room 101 64kb",
     "101 | 102 | 201 | 202",
     "20240101 | 20240108",

@@ -41,10 +41,21 @@ pub fn of(take found: Contents, chosen: [Player]) -> Survey {
       gaps_found = gaps.find(order, tracks)
       (gaps_found, Outcome.played(play_back(found, order, gaps_found, chosen)))
     }
-    :ambiguous(candidates) => (gaps.find(candidates[0].order, tracks), Outcome.review(candidates))
+    :ambiguous(candidates) => (agreed_gaps(candidates, tracks), Outcome.review(candidates))
   }
 
   Survey { contents: found, missing, outcome }
+}
+
+// A wrong order makes gaps of its own, so only those that every order has are reported.
+fn agreed_gaps(candidates: [Candidate], tracks: [outline.Outlined]) -> List<Gap> {
+  var agreed = gaps.find(candidates[0].order, tracks)
+  for candidate in candidates[1..] {
+    found = Set.of(gaps.find(candidate.order, tracks).map(gap => (gap.unit, gap.first, gap.last)))
+    agreed.retain(gap => found.has((gap.unit, gap.first, gap.last)))
+  }
+
+  agreed
 }
 
 fn play_back(found: Contents, order: [Size], missing: [Gap], chosen: [Player]) -> Playback {

@@ -27,6 +27,12 @@ test "no names are proposed when only the listing is wrong" {
   expect playback.names is none
 }
 
+test "a book under review is only missing what all of its orders lack" {
+  expect survey_of(helpers.locations("1 Chapter 2.mp3 | 2 Chapter 1.mp3")).missing.is_empty()
+  missing = survey_of(helpers.locations("1.mp3 | One.mp3 | 3.mp3")).missing
+  expect missing == [Gap { position: 2, unit: :number, first: 2, last: 2 }]
+}
+
 // The ways in which a generated book is named. A # is the chapter, and a % the disc.
 table Layout    | pattern: Str {
   bare          | "#.mp3"
