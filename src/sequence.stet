@@ -9,11 +9,12 @@ import ./story
 pub table Reading  | supposes: Str {
   likeliest        | "the likeliest reading of the names"
   ties_reversed    | "if names with the same number, or with none, go the other way round"
-  unnumbered_first | "if names with no number come before the numbered ones"
+  unnumbered_moved | "if names that lack a number go on the other side of those that have it"
   series_reversed  | "if the separately numbered series go the other way round"
   series_merged    | "if the separately numbered series are really one"
   chapters_trusted | "if the chapter numbers and labels are right, and the other numbers aren't"
-  wrong_disc       | "if the prologue or the epilogue is on the wrong disc"
+  parts_trusted    | "if the part numbers are right, and the other numbers aren't"
+  ends_trusted     | "if the prologue comes first and the epilogue last, whatever their numbers"
 }
 
 pub data Candidate { reading: Reading, order: Order }
@@ -51,8 +52,9 @@ fn order_under(reading: Reading, tracks: [Outlined]) -> Order {
   order = book.order_by(tracks.size, (a, b) => comes_before(reading, tracks[a], tracks[b]))
   match reading {
     :chapters_trusted => story.by_chapters(order, tracks)
-    :wrong_disc => story.by_disc_ends(order, tracks)
-    :likeliest | :ties_reversed | :unnumbered_first | :series_reversed | :series_merged => order
+    :parts_trusted => story.by_parts(order, tracks)
+    :ends_trusted => story.by_ends(order, tracks)
+    :likeliest | :ties_reversed | :unnumbered_moved | :series_reversed | :series_merged => order
   }
 }
 
@@ -61,7 +63,7 @@ fn comes_before(reading: Reading, a: Outlined, b: Outlined) -> Bool {
   depth = book.shared_depth(a.location, b.location)
   (a_clues, b_clues) = (a.clues[depth], b.clues[depth])
   for level in 0..max(a_clues.size, b_clues.size) {
-    verdict = clue_before(reading, a_clues.get(level), b_clues.get(level))
+    verdict = clue_before(reading, level, a_clues.get(level), b_clues.get(level))
     if verdict is some(is_before) { return is_before }
   }
 
@@ -70,7 +72,7 @@ fn comes_before(reading: Reading, a: Outlined, b: Outlined) -> Bool {
 }
 
 // A clue is none if its name has run out of them. Returns none for a tie.
-fn clue_before(reading: Reading, a: read Clue?, b: read Clue?) -> Bool? {
+fn clue_before(reading: Reading, level: Size, a: read Clue?, b: read Clue?) -> Bool? {
   if a is some(:count(first)) and b is some(:count(second)) {
     (a_series, b_series) = (outline.series_of(first), outline.series_of(second))
     if a_series == b_series or (reading == :series_merged and first.value != second.value) {
@@ -80,16 +82,18 @@ fn clue_before(reading: Reading, a: read Clue?, b: read Clue?) -> Bool? {
     return if reading == :series_reversed { b_series < a_series } else { a_series < b_series }
   }
 
-  less(rank(reading, a), rank(reading, b))
+  less(rank(reading, level, a), rank(reading, level, b))
 }
 
 // Opening labels come first and closing labels last. Between them are the numbers, and the names
 // that have no clue.
-fn rank(reading: Reading, clue: read Clue?) -> (Int, Int) {
+fn rank(reading: Reading, level: Size, clue: read Clue?) -> (Int, Int) {
+  // "Song" is likeliest to follow the chapters, but "Chapter 1" to precede "Chapter 1.5".
+  lacking_goes_first = (level > 0) != (reading == :unnumbered_moved)
   match clue {
     some(:label(label)) => (if label.is_opening { 0 } else { 2 }, Int(label))
     some(:count(_)) => (1, 0)
-    none => (1, if reading == :unnumbered_first { -1 } else { 1 })
+    none => (1, if lacking_goes_first { -1 } else { 1 })
   }
 }
 

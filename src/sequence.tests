@@ -51,7 +51,7 @@ test "names with the same number compete" {
 test "names with no clue compete" {
   expect_orders(["Seven Ravens | Three Bears", "Three Bears | Seven Ravens"])
   expect_orders(["Prologue | 1 | 2 | Song | Epilogue", "Prologue | Song | 1 | 2 | Epilogue"])
-  expect_orders(["Chapter 1 (2) | Chapter 1", "Chapter 1 | Chapter 1 (2)"])
+  expect_orders(["Chapter 1 | Chapter 1 (2)", "Chapter 1 (2) | Chapter 1"])
 }
 
 test "separate series compete" {
@@ -67,6 +67,9 @@ test "separate series compete" {
 test "chapters and labels that contradict the numbers compete with them" {
   expect_orders(["01 Chapter 2 | 02 Song | 03 Chapter 1", "03 Chapter 1 | 02 Song | 01 Chapter 2"])
   expect_orders(["1 Epilogue | 2 Chapter 1", "2 Chapter 1 | 1 Epilogue"])
+  expect_orders(["1 Epilogue | 2 Storm | 3 Home", "2 Storm | 3 Home | 1 Epilogue"])
+  expect_orders(["1 Storm | 2 Prologue", "2 Prologue | 1 Storm"])
+  expect_orders(["1 Part 2 | 2 Part 1", "2 Part 1 | 1 Part 2"])
   expect_orders(["CD1/Chapter 2 | CD2/Chapter 1", "CD2/Chapter 1 | CD1/Chapter 2"])
   expect_orders(["Prologue | 00 Intro | 01 Storm", "00 Intro | Prologue | 01 Storm"])
   expect_orders(["CD1/1 | CD2/Prologue | CD2/1", "CD2/Prologue | CD1/1 | CD2/1"])
@@ -80,6 +83,8 @@ test "chapters and labels that contradict the numbers compete with them" {
 test "chapters may be split, or start again in a new section" {
   paths = each(
     "01 Prologue | 02 Chapter 1 | 03 Chapter 1 | 04 Song | 05 Chapter 2 | 06 Epilogue",
+    "1 Welcome | 2 Prologue | 3 Storm | 4 Epilogue | 5 Song",
+    "1 Storm Part 1 | 2 Storm Part 2 | 3 Home Part 1 | 4 Home Part 2",
     "01 Introduction | 02 Dedication | 03 Chapter 1",
     "CD1/Chapter 1 | CD1/Chapter 2 | CD2/Chapter 1 | CD2/Epilogue",
     "CD1/Prologue | CD1/1 | CD2/Prologue | CD2/1",

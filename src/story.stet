@@ -1,10 +1,13 @@
 // Second opinions on an order. It comes from the first clue that tells two names apart, and a later
 // one can contradict that, as in "01 Chapter 2" and "02 Chapter 1".
 import ./book { Name, Order }
-import ./clues { Clue, Label }
+import ./clues { Clue, Label, Unit }
 import ./outline { Outlined, Place }
 
-// A track whose chapter number or label gives it a place in the story.
+// Where a clue is: the depth of its name in the path, and its position in that name.
+type Spot = (Size, Size)
+
+// A track whose chapter, part or label gives it a place in the story.
 type Landmark {
   position: Size,  // in the order that's being checked
   stage: Stage,
@@ -23,18 +26,39 @@ pub fn by_chapters(order: [Size], tracks: [Outlined]) -> Order {
   // "Prologue" beside "00 Intro" has none, so then all of the labels have to agree.
   trusts_all_labels = tracks.any(track => track.clues.any(name => name.first() is some(:label(_))))
 
+  by_landmarks(order, tracks, track => {
+    last_count(track, :chapter) else last_clue(
+      track,
+      clue => clue is :label(label) and (trusts_all_labels or label.is_story()),
+    )
+  })
+}
+
+// The same for parts, leaving out those that divide or group chapters.
+pub fn by_parts(order: [Size], tracks: [Outlined]) -> Order {
+  by_landmarks(order, tracks, track => {
+    if last_count(track, :chapter) is none { last_count(track, :part) } else { none }
+  })
+}
+
+fn by_landmarks(order: [Size], tracks: [Outlined], find_clue: fn(Outlined) -> Spot?) -> Order {
+  claim is_permutation(result, order)
+
   var landmarks = List<Landmark>()
   for position, track in order {
-    landmarks.push(landmark_of(tracks[track], position, trusts_all_labels) else continue)
+    if find_clue(tracks[track]) is some(spot) {
+      landmarks.push(landmark_at(tracks[track], spot, position))
+    }
   }
 
-  may_restart = repeats_a_stage(landmarks)
-  var destinations = List.filled_by(order.size, position => position)
-  for run in landmarks.chunks_by(landmark => if may_restart {
-    some(landmark.section)
+  runs: List<[Landmark]> = if repeats_a_stage(landmarks) {
+    landmarks.chunks_by(landmark => landmark.section)
   } else {
-    none
-  }) {
+    [landmarks[..]]
+  }
+
+  var destinations = List.filled_by(order.size, position => position)
+  for run in runs {
     for index, landmark in run.sorted_by(landmark => landmark.stage) {
       destinations[landmark.position] = run[index].position
     }
@@ -43,14 +67,11 @@ pub fn by_chapters(order: [Size], tracks: [Outlined]) -> Order {
   rearranged(order, destinations)
 }
 
-fn landmark_of(track: Outlined, position: Size, trusts_all_labels: Bool) -> Landmark? {
-  found = last_clue(track, clue => clue is :count(count) and count.unit == :chapter)
-    else last_clue(track, clue => clue is :label(label) and (trusts_all_labels or label.is_story()))
-  (depth, level) = try found
-
+fn landmark_at(track: Outlined, spot: Spot, position: Size) -> Landmark {
+  (depth, level) = spot
   name = track.clues[depth]
   (stage, lead_in) = match name[level] {
-    :count(chapter) => ((1, Int(chapter.value)), chapter.lead_in)
+    :count(count) => ((1, Int(count.value)), count.lead_in)
     :label(label) => ((if label.is_opening { 0 } else { 2 }, Int(label)), "")
   }
 
@@ -61,8 +82,11 @@ fn landmark_of(track: Outlined, position: Size, trusts_all_labels: Bool) -> Land
   Landmark { position, stage, section }
 }
 
-// Returns the depth of the name that has the last such clue, and the clue's position in it.
-fn last_clue(track: Outlined, matches: fn(Clue) -> Bool) -> (Size, Size)? {
+fn last_count(track: Outlined, unit: Unit) -> Spot? {
+  last_clue(track, clue => clue is :count(count) and count.unit == unit)
+}
+
+fn last_clue(track: Outlined, matches: fn(Clue) -> Bool) -> Spot? {
   for depth, name in reverse track.clues {
     if name.find_last_where(matches) is some(level) { return (depth, level) }
   }
@@ -77,12 +101,13 @@ fn repeats_a_stage(landmarks: [Landmark]) -> Bool {
   Set.of(stages).size < stages.size
 }
 
-// Returns the order with a prologue moved to the start if it isn't on the first disc, and an
-// epilogue moved to the end if it isn't on the last. Discs that each have their own are left alone.
-pub fn by_disc_ends(order: [Size], tracks: [Outlined]) -> Order {
+// Returns the order with a misplaced prologue moved to the start, and such an epilogue to the end.
+pub fn by_ends(order: [Size], tracks: [Outlined]) -> Order {
   discs = tracks.filter_map(track => disc_of(track))
-  moves_prologue = is_astray(tracks, :prologue, discs.min())
-  moves_epilogue = is_astray(tracks, :epilogue, discs.max())
+  moves_prologue =
+    is_on_wrong_disc(tracks, :prologue, discs.min()) or follows_the_story(order, tracks, :prologue)
+  moves_epilogue = is_on_wrong_disc(tracks, :epilogue, discs.max())
+    or follows_the_story(order.reversed(), tracks, :epilogue)
   rearranged(order, order.map(track => {
     if moves_prologue and has_label(tracks[track], :prologue) { return -1 }
     if moves_epilogue and has_label(tracks[track], :epilogue) { 1 } else { 0 }
@@ -90,13 +115,21 @@ pub fn by_disc_ends(order: [Size], tracks: [Outlined]) -> Order {
 }
 
 // Whether the label is on some disc, but not on the one where it belongs.
-fn is_astray(tracks: [Outlined], label: Label, home: Int?) -> Bool {
+fn is_on_wrong_disc(tracks: [Outlined], label: Label, home: Int?) -> Bool {
   discs = tracks.filter(track => has_label(track, label)).filter_map(track => disc_of(track))
   not discs.is_empty() and discs.all(disc => disc != home)
 }
 
+// Whether the label only comes after all of the tracks that have no label.
+fn follows_the_story(order: [Size], tracks: [Outlined], label: Label) -> Bool {
+  first = order.find_where(track => has_label(tracks[track], label)) else return false
+  last_plain =
+    order.find_last_where(track => last_clue(tracks[track], clue => clue is :label(_)) is none)
+  last_plain is some(last) and last < first
+}
+
 fn disc_of(track: Outlined) -> Int? {
-  (depth, level) = try last_clue(track, clue => clue is :count(count) and count.unit == :disc)
+  (depth, level) = try last_count(track, :disc)
   if track.clues[depth][level] is :count(disc) { disc.value } else { none }
 }
 
