@@ -1,4 +1,4 @@
-// playorder [--library] [--player KIND]... FOLDER...
+// playorder [--library] [--json] [--player KIND]... FOLDER...
 //
 // Surveys each audiobook folder, and prints where cheap players would scramble its story.
 import cli
@@ -6,6 +6,7 @@ import io
 import system
 import ./contents { Contents }
 import ./folders
+import ./json_report
 import ./players { Player }
 import ./report
 import ./survey { Verdict }
@@ -15,6 +16,7 @@ data Options {
   named: Folders,         // a book's folder
   library: Bool,          // take each FOLDER to hold a folder for each book
   players: List<Player>,  // only try this kind of player
+  json: Bool,             // print a line of JSON for each book
 }
 
 Options is cli.Cli {
@@ -37,7 +39,7 @@ table status_of(verdict: Verdict) -> Status {
   :needs_review => :needs_review
 }
 
-type Run { players: List<Player>, status: Status = :ready }
+type Run { players: List<Player>, prints_json: Bool, status: Status = :ready }
 
 fn Run.note(edit self, status: Status) {
   if Int(status) > Int(@status) { @status = status }
@@ -50,7 +52,12 @@ fn Run.note_failure(edit self, failure: io.Error) {
 
 fn Run.survey_book(edit self, title: Str, take found: Contents) {
   surveyed = survey.of(found, @players)
-  Console.print(report.text(system.raw_name_bytes(title), surveyed))
+  if @prints_json {
+    Console.print(json_report.line(title, surveyed))
+  } else {
+    Console.print(report.text(system.raw_name_bytes(title), surveyed))
+  }
+
   @note(status_of(surveyed.verdict()))
 }
 
@@ -74,7 +81,7 @@ fn Run.survey_library(edit self, title: Str, folder: io.Folder) {
 fn main() -> u8 {
   options = cli.read<Options>("playorder") catch e { return cli.report(e) }
   chosen = Player.all.filter(player => options.players.is_empty() or options.players.has(player))
-  var run = Run { players: chosen }
+  var run = Run { players: chosen, prints_json: options.json }
   for named in options.named {
     {
       folder = io.Folder.open_to_read(named.path())

@@ -124,3 +124,20 @@ test "only the chosen players count" with scenarios {
     expect run_command("-p random Heidi").exit_code == 2
   })
 }
+
+test "JSON has a line for each book" with scenarios {
+  with_files("A/Three.mp3 | A/Two.mp3 | A/.x.mp3 | B/a.mp3 | B/b.mp3", () => {
+    played = `{"book":"A","verdict":"needs_fixing",`
+      + `"missing":[{"position":0,"unit":"number","first":1,"last":1}],`
+      + `"strays":[{"kind":"hidden_track","path":".x.mp3"}],"order":["Two.mp3","Three.mp3"],`
+      + `"players":[{"player":"number",`
+      + `"first_wrong_jump":{"position":0,"plays":"Three.mp3","instead_of":"Two.mp3"},`
+      + `"remedy":"rename"}],"renames":[{"from":"Two.mp3","to":"02 - Two.mp3"},`
+      + `{"from":"Three.mp3","to":"03 - Three.mp3"}],"competing_orders":[]}`
+    reviewed = `{"book":"B","verdict":"needs_review","missing":[],"strays":[],"players":[],`
+      + `"renames":[],"competing_orders":[{"reading":"likeliest","order":["a.mp3","b.mp3"]},`
+      + `{"reading":"ties_reversed","order":["b.mp3","a.mp3"]}]}`
+    expect run_command("--json -p number A B")
+      == CommandResult { exit_code: 3, stdout: "{played}\n{reviewed}\n" }
+  })
+}
