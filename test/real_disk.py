@@ -1,0 +1,111 @@
+#!/usr/bin/env python3
+"""Runs the built program, $PROGRAM, on real folders. It starts in an empty one."""
+import json
+import os
+import subprocess
+
+PROGRAM = os.environ["PROGRAM"]
+
+
+def make(book, paths):
+    """Makes a book in which each track holds its own position, so that it can be followed."""
+    for position, path in enumerate(paths):
+        full = os.path.join(book, path)
+        os.makedirs(os.path.dirname(full), exist_ok=True)
+        with open(full, "w") as track:
+            track.write(str(position))
+
+
+def run(*arguments, exit_code):
+    result = subprocess.run([PROGRAM, *arguments], capture_output=True, timeout=50)
+    assert result.returncode == exit_code, result
+    return result.stdout.decode()
+
+
+def survey(*arguments, exit_code):
+    return json.loads(run("--json", *arguments, exit_code=exit_code))
+
+
+def snapshot():
+    return subprocess.check_output(["find", ".", "-printf", r"%p %y %s %m %T@ %C@\n"])
+
+
+def test_listing_order_is_the_kernels():
+    intended = [f"{number:02}.mp3" for number in range(1, 41)]
+    make("listed", intended[::2] + intended[1::2])
+    listed = os.listdir("listed")
+    wrong = [at for at in range(40) if listed[at] != intended[at]]
+
+    found = survey("-p", "listing", "listed", exit_code=1 if wrong else 0)
+    jumps = [{"position": at, "plays": listed[at], "instead_of": intended[at]} for at in wrong]
+    assert found["players"][0].get("first_wrong_jump") == (jumps[0] if jumps else None)
+    assert found["renames"] == []
+    with open("/proc/self/mounts") as mounts:
+        assert found["file_system"] in [line.split()[2] for line in mounts]
+
+
+def test_renames_satisfy_other_sorters():
+    discs = [f"Disc {disc}/Track {track}.mp3" for disc in range(1, 12) for track in range(1, 12)]
+    intended = ["Prologue.mp3"] + discs + ["Epilogue.mp3"]
+    make("discs", intended)
+    found = survey("discs", exit_code=1)
+    assert found["order"] == intended
+
+    for rename in found["renames"]:
+        assert not os.path.exists(f"discs/{rename['to']}")
+        os.rename(f"discs/{rename['from']}", f"discs/{rename['to']}")
+    for disc in range(1, 12):
+        os.rmdir(f"discs/Disc {disc}")
+
+    for flag in ["-s", "-f", "-n", "-V"]:
+        names = subprocess.check_output(
+            ["sort", flag],
+            input="\n".join(os.listdir("discs")),
+            text=True,
+            env={**os.environ, "LC_ALL": "C"},
+        ).splitlines()
+        assert [int(open(f"discs/{name}").read()) for name in names] == list(range(len(intended)))
+
+    run("-p", "spelling", "-p", "caseless-spelling", "-p", "number", "discs", exit_code=0)
+
+
+def test_odd_entries_are_reported_and_left_alone():
+    make(b"odd", [b"One - caf\xe9.mp3", b"Two - \x1b[2J\n.mp3", b"Three - \xff/1.mp3"])
+    make(b"odd", [b"Prologue.mp3", b".\xfe.mp3"])
+    os.mkfifo("odd/4.mp3")
+    os.symlink(".", "odd/loop")
+    os.symlink("/", "odd/outside")
+
+    before = snapshot()
+    report = run("odd", exit_code=1)
+    assert snapshot() == before
+    for expected in [
+        r"One - caf\xe9.mp3",
+        r"03 - Two - _[2J_.mp3",
+        r"Three - \xff/1.mp3",
+        r'Hidden track: ".\xfe.mp3"',
+        'Not a file: "4.mp3"',
+        'Link: "loop"',
+        'Link: "outside"',
+    ]:
+        assert expected in report, (expected, report)
+    assert "\x1b" not in report
+
+    run("odd/4.mp3", exit_code=2)
+
+
+def test_a_large_book_and_a_large_library():
+    intended = [f"CD{disc}/Chapter {n}.mp3" for disc in range(1, 11) for n in range(1, 1001)]
+    make("long", intended)
+    assert survey("long", exit_code=1)["order"] == intended
+
+    for book in range(500):
+        make(f"library/{book}", [f"{number}.mp3" for number in range(1, 21)])
+    lines = run("--json", "--library", "library", exit_code=1).splitlines()
+    assert [json.loads(line)["book"] for line in lines] == [f"library/{n}" for n in range(500)]
+
+
+test_listing_order_is_the_kernels()
+test_renames_satisfy_other_sorters()
+test_odd_entries_are_reported_and_left_alone()
+test_a_large_book_and_a_large_library()
