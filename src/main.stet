@@ -39,6 +39,9 @@ table status_of(verdict: Verdict) -> Status {
   :needs_review => :needs_review
 }
 
+// Unlike a book that can't be read, this ends the run.
+type OutputLost { cause: io.Error }
+
 type Run { players: List<Player>, prints_json: Bool, status: Status = :ready }
 
 fn Run.note(edit self, status: Status) {
@@ -52,12 +55,13 @@ fn Run.note_failure(edit self, failure: io.Error) {
 
 fn Run.survey_book(edit self, title: Str, take found: Contents) {
   surveyed = survey.of(found, @players)
-  if @prints_json {
-    Console.print(json_report.line(title, surveyed))
+  output = if @prints_json {
+    json_report.line(title, surveyed)
   } else {
-    Console.print(report.text(system.raw_name_bytes(title), surveyed))
+    report.text(system.raw_name_bytes(title), surveyed)
   }
 
+  io.write_stdout("{output}\n") catch cause { fail OutputLost { cause } }
   @note(status_of(surveyed.verdict()))
 }
 
@@ -78,6 +82,12 @@ fn Run.survey_library(edit self, title: Str, folder: io.Folder) {
   if has_loose or library.books.is_empty() { @survey_book(title, library.loose) }
 }
 
+// A reader that has gone, as after `| head`, gets no message, and the exit code of a SIGPIPE.
+fn report_lost_output(cause: io.Error) -> u8 {
+  if cause.reason == :closed { return 141 }
+  io.report(2, "playorder: the report is incomplete: {cause}")
+}
+
 fn main() -> u8 {
   options = cli.read<Options>("playorder") catch e { return cli.report(e) }
   chosen = Player.all.filter(player => options.players.is_empty() or options.players.has(player))
@@ -91,7 +101,10 @@ fn main() -> u8 {
         run.survey_book(named.text(), folders.read_book(folder))
       }
     } catch e {
-      run.note_failure(e)
+      match e {
+        io.Error(failure) => run.note_failure(failure)
+        OutputLost(lost) => return report_lost_output(lost.cause)
+      }
     }
   }
 

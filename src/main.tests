@@ -141,3 +141,11 @@ test "JSON has a line for each book" with scenarios {
       == CommandResult { exit_code: 3, stdout: "{played}\n{reviewed}\n" }
   })
 }
+
+test "a reader that goes away ends the run with 141" with scenarios {
+  with_files("Heidi/1.mp3", () => {
+    process = scenarios.start_command("Heidi")
+    process.close_output()
+    expect process.wait_for_exit(1m) == 141
+  })
+}

@@ -94,6 +94,13 @@ def test_odd_entries_are_reported_and_left_alone():
     run("odd/4.mp3", exit_code=2)
 
 
+def test_a_lost_report_is_an_error():
+    make("lost", ["2.mp3"])
+    with open("/dev/full", "w") as full:
+        result = subprocess.run([PROGRAM, "lost"], stdout=full, stderr=subprocess.PIPE)
+    assert result.returncode == 2 and b"the report is incomplete" in result.stderr, result
+
+
 def test_a_large_book_and_a_large_library():
     intended = [f"CD{disc}/Chapter {n}.mp3" for disc in range(1, 11) for n in range(1, 1001)]
     make("long", intended)
@@ -108,4 +115,5 @@ def test_a_large_book_and_a_large_library():
 test_listing_order_is_the_kernels()
 test_renames_satisfy_other_sorters()
 test_odd_entries_are_reported_and_left_alone()
+test_a_lost_report_is_an_error()
 test_a_large_book_and_a_large_library()
