@@ -4,6 +4,7 @@ import ./clues { Clue, Count, Unit }
 
 // A track, and the clues of each name in its path. The last are those of the file's own name.
 pub data Outlined { location: Location, clues: List<List<Clue>> }
+  where clues.size == location.folders.size + 1
 
 type Siblings = Map<Name, List<Clue>>
 

@@ -20,6 +20,13 @@ pub data Jump {
 pub fn Player.play(self, tracks: [Location]) -> Order {
   claim book.has_each_once(result, tracks.size)
 
+  // With no subfolders, and names that the sort can put in one order, it plays them in that order.
+  claim if @sort is some(sort)
+      and (every track in tracks { track.folders.size == 0 })
+      and is_strict_weak_order(tracks, (a, b) => sort.is_before(a.name, b.name)) {
+    result.sorted((a, b) => sort.is_before(tracks[a].name, tracks[b].name))
+  }
+
   book.order_by(tracks.size, (a, b) => {
     if @sort is some(sort) { plays_before(sort, tracks[a], tracks[b]) } else { a < b }
   })
@@ -27,6 +34,8 @@ pub fn Player.play(self, tracks: [Location]) -> Order {
 
 // A player plays a folder's own tracks first, and then each subfolder in turn.
 fn plays_before(sort: NameSort, a: Location, b: Location) -> Bool {
+  claim if a.folders.size == 0 and b.folders.size == 0 { result == sort.is_before(a.name, b.name) }
+
   depth = book.shared_depth(a, b)
   (a_is_here, b_is_here) = (depth == a.folders.size, depth == b.folders.size)
   if a_is_here != b_is_here { return a_is_here }

@@ -11,6 +11,7 @@ const max_name_bytes = 255
 // Takes the tracks in their intended order, and returns a name for each. `in_use` has all the names
 // that are directly in the book's folder now.
 pub fn propose(tracks: [Location], missing: [Gap], in_use: [Name]) -> List<Name> {
+  require every gap in missing { gap.position <= tracks.size }
   claim result.size == tracks.size
 
   // Every sort puts every two names in the intended order.
