@@ -42,7 +42,7 @@ test "a scrambled book gets its jumps, gaps, strays and names" with scenarios {
         Player by listing order: starts with "10.mp3" instead of "1.mp3"
           Don't count on renaming. Try copying the tracks to an empty card one by one, in order.
           That's the listing of this copy. Survey the player's card for its own.
-        Intended order, and proposed names in the book's own folder:
+        Intended order, and proposed names for players that sort (all in the book's own folder):
           1  1.mp3   ->  01.mp3
           2  2.mp3   ->  02.mp3
           3  10.mp3  ->  10.mp3

@@ -88,7 +88,8 @@ fn describe_order(playback: Playback, paths: [Text]) -> List<Text> {
     "{unicode.pad_end(playing[position], width)}  ->  {shown(names[position])}"
   })
 
-  ["  Intended order, and proposed names in the book's own folder:"] + numbered(rows)
+  ["  Intended order, and proposed names for players that sort (all in the book's own folder):"]
+    + numbered(rows)
 }
 
 fn describe_candidates(candidates: [Candidate], paths: [Text]) -> List<Text> {
