@@ -17,3 +17,47 @@
    wrong one.
 6. A book that couldn't be read in full is never called ready.
 7. The survey changes nothing on my disk.
+
+## Other rules
+Tracks and strays:
+- A track is a regular file that ends in aac, aif, aiff, ape, flac, m4a, m4b, mp2, mp3, oga, ogg,
+  opus, wav or wma, in any case. Its sound and its tags aren't read.
+- A name is hidden if it starts with a dot, or is `__MACOSX`, `$RECYCLE.BIN`, `lost+found` or
+  `System Volume Information`. So is all that's below it. FAT's hidden attribute isn't read.
+- Links inside a book aren't followed. A book needs fixing if it has one that isn't hidden, a pipe or
+  a device named as a track, an empty track, a hidden folder that can't be read, or no tracks.
+- It also does if a folder that's named as part of the story, such as "Disc 3", has no tracks. So
+  remove the disc folders once their tracks have been renamed out of them.
+- What a library holds outside its books is surveyed as one more book, if it has a track or a stray.
+
+Order:
+- Words are read in English only, up to 999. A run of digits worth a billion or more isn't a number.
+- A number word or a Roman numeral counts after a word such as "Chapter", or at the end of a phrase.
+  So "Three - The Storm" is third, and "Three Little Pigs" has no number.
+- A label counts at the end of a phrase or before a number. Prologue and epilogue count anywhere.
+- Names go by the first clue in which they differ, and a folder's tracks stay together.
+- A book goes to review if two names in a folder tie, if one lacks a number that the others have, or
+  if they belong to different series, such as "Disc 1" and "Chapter 1", or "Bambi 1" and "Heidi 1".
+- It also does if its chapters, parts, prologue or epilogue contradict the numbers before them.
+- The competing orders each change one assumption. They aren't every order that's possible.
+
+Missing chapters:
+- Numbers start at 0 or 1, and on a new disc they may carry on or start again. A first number that
+  could be carrying on is taken to be.
+- A missing last chapter only shows if a name has a total, such as "3 of 12".
+- Plain numbers that start above 100 are a disc and a track (101, 102, 201), and those that start at
+  1000 or above are dates. A closing label may be numbered 99 or 999. None of those leaves a gap.
+- A book under review is only said to lack what every competing order lacks.
+
+Proposed names:
+- A name is a number of at least two digits, and then the old path. If the numbers that tracks start
+  with are already right, they're only padded.
+- The numbers leave room for what's missing, so that a later survey still sees the gap.
+- Characters that FAT refuses, and bytes that aren't UTF-8, become `_`. A name is cut to 255 bytes,
+  and gets " (2)" if another entry has it in any case.
+
+Reports:
+- Text shows control characters and bytes that aren't UTF-8 as `\xNN`. JSON has such a byte as the
+  character U+10FE00 plus its value.
+- In JSON, a `position` is the number of tracks that play before that point.
+- A book that can't be read gets a line on standard error, and no report.

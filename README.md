@@ -1,4 +1,74 @@
 # playorder
 
-Will the chapters play in order? `playorder` surveys audiobook folders, and shows where cheap
-players would scramble the story. SPEC.md has the brief, and NOTES.md the rules.
+Will the chapters play in order? `playorder` works out an audiobook's intended order from its disc
+folders, chapter numbers, number words and labels, and then plays it through on paper as cheap
+players would. It reports each player's first wrong jump, missing chapters, hidden tracks, and names
+that would fix the sorting. A book whose order is in doubt is sent for review, with the competing
+orders. It runs on Linux, and only reads.
+
+## Running it
+Build it with `stet release -o out/playorder`. Then, for a small example:
+
+    mkdir Heidi
+    for name in Prologue "Chapter One" "Chapter Two" "Chapter Four" ._Prologue; do
+      echo sound > "Heidi/$name.mp3"
+    done
+    out/playorder --player number Heidi
+
+That prints:
+
+    Heidi: needs fixing
+      Missing: chapter 3, before "Chapter Four.mp3"
+      Hidden track: "._Prologue.mp3" (some players will play it, so remove it)
+      Player by number: starts with "Chapter Four.mp3" instead of "Prologue.mp3"
+        The proposed names fix this.
+      Intended order, and proposed names for players that sort (all in the book's own folder):
+        1  Prologue.mp3      ->  01 - Prologue.mp3
+        2  Chapter One.mp3   ->  02 - Chapter One.mp3
+        3  Chapter Two.mp3   ->  03 - Chapter Two.mp3
+        4  Chapter Four.mp3  ->  05 - Chapter Four.mp3
+
+Name as many books as you like. With `--library`, each folder that you name holds a folder for each
+book. `--json` prints a line of JSON for each book. All four players are tried, unless you choose
+some with `--player`:
+
+| Player | How it orders a folder |
+|-|-|
+| `spelling` | Byte by byte: 1, 10, 2, Zebra, apple |
+| `caseless-spelling` | The same, ignoring the case of A to Z: 1, 10, 2, apple, Zebra |
+| `number` | Runs of digits by their value: 1, 2, 10, apple, Zebra |
+| `listing` | As the file system lists it |
+
+Listing order belongs to one copy of a book, so survey the player's own card to learn it. Renaming
+isn't a fix for it, and may change it.
+
+The exit code is 2 if something couldn't be read or written, or the command line is wrong. Otherwise
+it's 3 if a book needs review, 1 if one needs fixing, and 0 if all are ready.
+
+## What it reads in a name
+- Numbers: `7`, `7th`, `Seven`, `Seventh`, `VII`, `2-07`, `7b`, `7 of 12` and `Chapters 7-9`.
+- What they count: book, volume, part, disc, CD, tape, side, chapter and track.
+- Labels, in this order: opening credits, dedication, epigraph, foreword, preface, introduction,
+  prologue; and after the chapters, epilogue, afterword, appendix, about the author, closing credits.
+
+NOTES.md has the finer rules.
+
+## What's proved, and what's tested
+Proved:
+- Each of the three name sorts puts every two proposed names in the intended order. The names all
+  differ, and none is already that of another entry in the book's folder.
+- The remedy for the listing player is never renaming, and names are proposed just when another
+  player goes wrong.
+- A book gets one order only if every modeled reading of its names gives that order. Otherwise it
+  gets at least two different orders, and no names.
+- Every intended, competing and played order has each track that was found exactly once.
+- A player has no fault just when its order is the intended one, and a fault is the first place
+  where they differ.
+- A book is only ready if it has tracks, and no gap, stray or fault was found.
+
+Only tested: reading the disk; reading the names, and that the readings catch the doubts that a
+person would have; finding gaps and strays; how players compare other names and walk subfolders;
+that names fit a FAT card; and the reports. The sorts are compared with `sort` and the listing with
+the kernel's, but nothing has been tried on a real player or a FAT card.
+
+Checked at run time: the program may only read the folders that it's given, and the mount table.
