@@ -22,10 +22,7 @@ pub proof fn numbers_decide(sort: NameSort, a: [u8], b: [u8], width: Int) {
   claim sort.is_before(a, b) and not sort.is_before(b, a)
 
   digits_sort_by_value(a[..width], b[..width])
-  less_before(a, b, width)
-  prove a.lower_ascii()[..width] == a[..width] and b.lower_ascii()[..width] == b[..width]
   less_before(a.lower_ascii(), b.lower_ascii(), width)
-  prove a.skip(0, digits) == width and b.skip(0, digits) == width
 }
 
 proof fn digits_sort_by_value(a: [u8], b: [u8]) {

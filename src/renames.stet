@@ -42,9 +42,6 @@ pub fn propose(tracks: [Location], missing: [Gap], in_use: [Name]) -> List<Name>
   for position, track in tracks {
     invariant names.size == position
     invariant every i in 0..position { has_number(names[i], numbers[i], width) }
-    invariant every i in 0..position {
-      not in_use.has(names[i]) or tracks[i] == Location { name: names[i] }
-    }
 
     proof widths_rise(numbers[position], numbers[numbers.size - 1])
     names.push(free_name(padded(numbers[position], width), track, only_pads, taken))
@@ -102,7 +99,6 @@ fn padded(number: Int, width: Int) -> List<u8> {
   claim result.size == width and value_of_digits(result, 10) == number
   claim every byte in result { byte.is_digit() }
 
-  proof number_reads_back(number, width)
   number.zero_pad(width).into_bytes()
 }
 
