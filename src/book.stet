@@ -16,6 +16,11 @@ pub spec fn has_each_once(order: [Size], count: Int) -> Bool {
     and every track in 0..count { order.count(each => each == track) == 1 }
 }
 
+pub proof fn reordering_keeps_each_once(order: [Size], reordered: [Size], count: Int) {
+  require has_each_once(order, count), is_permutation(reordered, order)
+  claim has_each_once(reordered, count)
+}
+
 // Sorts `count` tracks. Those that tie stay in the order of their positions.
 pub inline fn order_by(count: Size, before: fn(Size, Size) -> Bool) -> Order {
   var order: Order = List.filled_by(count, track => track)

@@ -50,12 +50,17 @@ fn order_under(reading: Reading, tracks: [Outlined]) -> Order {
   claim book.has_each_once(result, tracks.size)
 
   order = book.order_by(tracks.size, (a, b) => comes_before(reading, tracks[a], tracks[b]))
-  match reading {
+  spec sorted = order
+  reordered = match reading {
     :chapters_trusted => story.by_chapters(order, tracks)
     :parts_trusted => story.by_parts(order, tracks)
     :ends_trusted => story.by_ends(order, tracks)
     :likeliest | :ties_reversed | :unnumbered_moved | :series_reversed | :series_merged => order
   }
+
+  // This step keeps the proof quick: a second opinion only moves tracks about.
+  proof book.reordering_keeps_each_once(sorted, reordered, tracks.size)
+  reordered
 }
 
 // Two tracks go by the names at which their paths part, so a folder's tracks stay together.

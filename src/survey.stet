@@ -31,7 +31,8 @@ pub table Verdict | title: Str {
 pub fn of(take found: Contents, chosen: [Player]) -> Survey {
   claim result.contents == old found
   claim match sequence.infer(outline.of(result.contents.tracks)) {
-    :certain(order) => result.outcome is :played(playback) and playback.order == order
+    :certain(order) =>
+      result.outcome == :played(play_back(result.contents, order, result.missing, chosen))
     :ambiguous(candidates) => result.outcome == :review(candidates)
   }
 
