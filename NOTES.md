@@ -1,13 +1,5 @@
 # Notes
 
-## Open questions about the spec
-- **How does a player walk disc folders?** The spec only says how it sorts. Every modeled player
-  plays a folder's own tracks first, and then its subfolders. Proposed names put all the tracks
-  directly in the book's folder, so they work whichever way a real player walks.
-- **Do the players play hidden tracks?** Some real ones do. The survey reports each as a stray to
-  remove, and plays the book through without them.
-- **Should the survey rename anything?** The spec says that it reports names, so it only reads.
-
 ## Rules that must always hold
 1. If I use the proposed names, the book plays in order on every player that sorts by name.
 2. I'm never told that renaming will fix a player that follows listing order.
@@ -16,7 +8,7 @@
 5. A player is only said to play in order if it does, and the jump that I'm shown is its first
    wrong one.
 6. A book that couldn't be read in full is never called ready.
-7. The survey changes nothing on my disk.
+7. The survey changes nothing on my disk. It proposes names, and renames nothing.
 
 ## Other rules
 Tracks and strays:
@@ -24,6 +16,7 @@ Tracks and strays:
   opus, wav or wma, in any case. Its sound and its tags aren't read.
 - A name is hidden if it starts with a dot, or is `__MACOSX`, `$RECYCLE.BIN`, `lost+found` or
   `System Volume Information`. So is all that's below it. FAT's hidden attribute isn't read.
+- A hidden track is reported as a stray to remove, and is left out of the play-through.
 - Links inside a book aren't followed. A book needs fixing if it has one that isn't hidden, a pipe or
   a device named as a track, an empty track, a hidden folder that can't be read, or no tracks.
 - It also does if a folder that's named as part of the story, such as "Disc 3", has no tracks. So
@@ -41,6 +34,9 @@ Order:
 - It also does if its chapters, parts, prologue or epilogue contradict the numbers before them.
 - The competing orders each change one assumption. They aren't every order that's possible.
 
+Players:
+- Every player plays a folder's own tracks before its subfolders.
+
 Missing chapters:
 - Numbers start at 0 or 1, and on a new disc they may carry on or start again. A first number that
   could be carrying on is taken to be.
@@ -50,6 +46,7 @@ Missing chapters:
 - A book under review is only said to lack what every competing order lacks.
 
 Proposed names:
+- They put all the tracks directly in the book's folder, so they work however a real player walks.
 - A name is a number of at least two digits, and then the old path. If the numbers that tracks start
   with are already right, they're only padded.
 - The numbers leave room for what's missing, so that a later survey still sees the gap.
