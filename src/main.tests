@@ -149,3 +149,190 @@ test "a reader that goes away ends the run with 141" with scenarios {
     expect process.wait_for_exit(1m) == 141
   })
 }
+
+test "a book whose discs are named after their tracks is sent for review" with scenarios {
+  paths = [
+    "Heidi/Track 1 Disc 1.mp3",
+    "Heidi/Track 2 Disc 1.mp3",
+    "Heidi/Track 1 Disc 2.mp3",
+    "Heidi/Track 2 Disc 2.mp3",
+  ]
+
+  with_files(paths.join(" | "), () => {
+    stdout = """
+      Heidi: needs review
+        The names allow more than one order. A * marks where one differs from the first.
+        Order 1, the likeliest reading of the names:
+          1  Track 1 Disc 1.mp3
+          2  Track 1 Disc 2.mp3
+          3  Track 2 Disc 1.mp3
+          4  Track 2 Disc 2.mp3
+        Order 2, if the book, disc or side number counts first, wherever it stands in the name:
+          1  Track 1 Disc 1.mp3
+          2  Track 2 Disc 1.mp3  *
+          3  Track 1 Disc 2.mp3  *
+          4  Track 2 Disc 2.mp3
+
+
+      """
+    expect run_command("Heidi") == CommandResult { exit_code: 3, stdout }
+  })
+}
+
+test "titles don't hide a late disc, and a prologue and an epilogue keep their ends"
+    with scenarios {
+  paths = [
+    "Heidi/Prologue.mp3",
+    "Heidi/01 The Storm (CD1).mp3",
+    "Heidi/02 The Hut (CD1).mp3",
+    "Heidi/03 Goats (CD1).mp3",
+    "Heidi/01 Away (CD2).mp3",
+    "Heidi/02 Home (CD2).mp3",
+    "Heidi/Epilogue.mp3",
+  ]
+
+  with_files(paths.join(" | "), () => {
+    stdout = """
+      Heidi: needs review
+        The names allow more than one order. A * marks where one differs from the first.
+        Order 1, the likeliest reading of the names:
+          1  Prologue.mp3
+          2  01 The Storm (CD1).mp3
+          3  01 Away (CD2).mp3
+          4  02 The Hut (CD1).mp3
+          5  02 Home (CD2).mp3
+          6  03 Goats (CD1).mp3
+          7  Epilogue.mp3
+        Order 2, if the book, disc or side number counts first, wherever it stands in the name:
+          1  Prologue.mp3
+          2  01 The Storm (CD1).mp3
+          3  02 The Hut (CD1).mp3  *
+          4  03 Goats (CD1).mp3  *
+          5  01 Away (CD2).mp3  *
+          6  02 Home (CD2).mp3  *
+          7  Epilogue.mp3
+
+
+      """
+    expect run_command("Heidi") == CommandResult { exit_code: 3, stdout }
+  })
+}
+
+test "tapes and sides count first in the order that they stand" with scenarios {
+  paths = [
+    "Bambi/01 - Tape 1 Side A.mp3",
+    "Bambi/02 - Tape 1 Side A.mp3",
+    "Bambi/01 - Tape 1 Side B.mp3",
+    "Bambi/02 - Tape 1 Side B.mp3",
+    "Bambi/01 - Tape 2 Side A.mp3",
+  ]
+
+  with_files(paths.join(" | "), () => {
+    stdout = """
+      Bambi: needs review
+        The names allow more than one order. A * marks where one differs from the first.
+        Order 1, the likeliest reading of the names:
+          1  01 - Tape 1 Side A.mp3
+          2  01 - Tape 1 Side B.mp3
+          3  01 - Tape 2 Side A.mp3
+          4  02 - Tape 1 Side A.mp3
+          5  02 - Tape 1 Side B.mp3
+        Order 2, if the book, disc or side number counts first, wherever it stands in the name:
+          1  01 - Tape 1 Side A.mp3
+          2  02 - Tape 1 Side A.mp3  *
+          3  01 - Tape 1 Side B.mp3  *
+          4  02 - Tape 1 Side B.mp3  *
+          5  01 - Tape 2 Side A.mp3  *
+
+
+      """
+    expect run_command("Bambi") == CommandResult { exit_code: 3, stdout }
+  })
+}
+
+test "a late book number in the names of folders is doubted too" with scenarios {
+  paths = [
+    "Narnia/Chapter 1 of Book 1/1.mp3",
+    "Narnia/Chapter 1 of Book 1/2.mp3",
+    "Narnia/Chapter 2 of Book 1/1.mp3",
+    "Narnia/Chapter 1 of Book 2/1.mp3",
+  ]
+
+  with_files(paths.join(" | "), () => {
+    stdout = """
+      Narnia: needs review
+        The names allow more than one order. A * marks where one differs from the first.
+        Order 1, the likeliest reading of the names:
+          1  Chapter 1 of Book 1/1.mp3
+          2  Chapter 1 of Book 1/2.mp3
+          3  Chapter 1 of Book 2/1.mp3
+          4  Chapter 2 of Book 1/1.mp3
+        Order 2, if the book, disc or side number counts first, wherever it stands in the name:
+          1  Chapter 1 of Book 1/1.mp3
+          2  Chapter 1 of Book 1/2.mp3
+          3  Chapter 2 of Book 1/1.mp3  *
+          4  Chapter 1 of Book 2/1.mp3  *
+
+
+      """
+    expect run_command("Narnia") == CommandResult { exit_code: 3, stdout }
+  })
+}
+
+test "a chapter that's split between two discs is ready" with scenarios {
+  paths = [
+    "Split/Chapter 1 Disc 1.mp3",
+    "Split/Chapter 2 Disc 1.mp3",
+    "Split/Chapter 2 Disc 2.mp3",
+    "Split/Chapter 3 Disc 2.mp3",
+  ]
+
+  with_files(paths.join(" | "), () => {
+    stdout = """
+      Split: ready
+        Player by number: plays in order
+        Intended order:
+          1  Chapter 1 Disc 1.mp3
+          2  Chapter 2 Disc 1.mp3
+          3  Chapter 2 Disc 2.mp3
+          4  Chapter 3 Disc 2.mp3
+
+
+      """
+    expect run_command("--player number Split") == CommandResult { stdout }
+  })
+}
+
+test "a book with running numbers is ready, whatever its sides" with scenarios {
+  paths = [
+    "Tapes/01 Side A.mp3",
+    "Tapes/02 Side B.mp3",
+    "Tapes/03 Side A.mp3",
+    "Tapes/04 Side B.mp3",
+  ]
+
+  with_files(paths.join(" | "), () => {
+    stdout = """
+      Tapes: ready
+        Player by number: plays in order
+        Intended order:
+          1  01 Side A.mp3
+          2  02 Side B.mp3
+          3  03 Side A.mp3
+          4  04 Side B.mp3
+
+
+      """
+    expect run_command("--player number Tapes") == CommandResult { stdout }
+  })
+}
+
+test "JSON names the reading in which discs count first" with scenarios {
+  with_files("A/1 CD1.mp3 | A/2 CD1.mp3 | A/1 CD2.mp3", () => {
+    stdout = `{"book":"A","verdict":"needs_review","missing":[],"strays":[],"players":[],`
+      + `"renames":[],"competing_orders":[`
+      + `{"reading":"likeliest","order":["1 CD1.mp3","1 CD2.mp3","2 CD1.mp3"]},`
+      + `{"reading":"discs_first","order":["1 CD1.mp3","2 CD1.mp3","1 CD2.mp3"]}]}`
+    expect run_command("--json A") == CommandResult { exit_code: 3, stdout: "{stdout}\n" }
+  })
+}
