@@ -91,3 +91,92 @@ test "a jumble of clues is surveyed, and any names fix each sorting player" (
     expect player.play(renamed).map(track => renamed[track].name) == names
   }
 }
+
+// The ways in which a ripped book is named. A # is the track, a % the disc and a & the title.
+table RipLayout   | pattern: Str {
+  disc_first      | "% Track #.mp3"
+  disc_folders    | "%/# &.mp3"
+  track_first     | "Track # %.mp3"
+  book_title      | "# - Heidi %.mp3"
+  track_title     | "# & (%).mp3"
+  title_last      | "# - % - &.mp3"
+  chapter_folders | "Chapter # of %/1.mp3"
+  in_a_folder     | "Heidi/# - %.mp3"
+  number_in_title | "1984 - # - %.mp3"
+  sides_of_a_tape | "Tape 1 - # & - %.mp3"
+}
+
+table DiscWord | text: Str {
+  book         | "Book "
+  volume       | "Volume "
+  vol          | "Vol. "
+  disc         | "Disc "
+  disk         | "disk_"
+  cd           | "CD"
+  tape         | "Tape "
+  cassette     | "Cassette "
+  side         | "Side "
+}
+
+// Where a disc's numbers start: at 1, at the last disc's last number, or after it.
+type Numbering = restarts | splits | runs_on
+
+type DiscSizes = List<Small> where 1 <= it.size <= 4
+
+data Rip { layout: RipLayout, word: DiscWord, numbering: Numbering, sizes: DiscSizes }
+data RippedTrack { number: Int, location: Location }
+
+// Returns the tracks disc by disc.
+fn Rip.tracks(self) -> List<RippedTrack> {
+  titles = ["The Storm", "Away", "Goats", "Home", "The Hut"]
+  var tracks = List<RippedTrack>(), first = 1
+  for disc, size in @sizes {
+    for number in first..first + size {
+      path = @layout.pattern
+        .replace("#", "{number}")
+        .replace("%", "{@word.text}{disc + 1}")
+        .replace("&", titles[tracks.size % titles.size])
+      tracks.push(RippedTrack { number, location: helpers.location(path) })
+    }
+
+    first = match @numbering {
+      :restarts => 1
+      :splits => first + size - 1
+      :runs_on => first + size
+    }
+  }
+
+  tracks
+}
+
+test "a ripped book has one order only if its names don't allow a second" (
+  rip: Rip,
+  has_labels: Bool,
+  seed: u16,
+) {
+  (opening, closing) = if has_labels {
+    (helpers.locations("Prologue.mp3"), helpers.locations("Epilogue.mp3"))
+  } else {
+    (List<Location>(), List<Location>())
+  }
+
+  tracks = rip.tracks()
+  by_disc = opening + tracks.map(track => track.location) + closing
+  by_track =
+    opening + tracks.sorted_by(track => track.number).map(track => track.location) + closing
+  allows_both = rip.layout is not (:disc_first | :disc_folders) and by_track != by_disc
+
+  var listed = copy by_disc, rng = random.new(Int(seed))
+  rng.shuffle(edit listed)
+  match survey_of(listed).outcome {
+    :played(playback) => {
+      expect not allows_both
+      expect in_order(listed, playback.order) == by_disc
+    }
+    :review(candidates) => {
+      orders = candidates.map(candidate => in_order(listed, candidate.order))
+      expect allows_both
+      expect orders[0] == by_track and orders.has(by_disc)
+    }
+  }
+}
