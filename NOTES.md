@@ -1,5 +1,13 @@
 # Notes
 
+## Open questions about the spec
+- **Where does a name with no disc number go, when discs count first?** Only the unnumbered prologue
+  and epilogue were settled. One with an opening label, such as "00 Intro", goes before the discs,
+  and any other after them. So "Chapter 1", "Chapter 2 CD1", "Chapter 2 CD2" goes to review.
+- **Should a late disc count if another clue tells the names apart first?** The rule in README.md
+  says no, so "01 Chapter 1 CD1", "01 Chapter 2 CD2", "02 Song CD1" has that one order. Nor does it
+  look across folders, as in "Track 1/Disc 1.mp3". Rule 8 could be read to cover both.
+
 ## Rules that must always hold
 1. If I use the proposed names, the book plays in order on every player that sorts by name.
 2. I'm never told that renaming will fix a player that follows listing order.
@@ -9,6 +17,8 @@
    wrong one.
 6. A book that couldn't be read in full is never called ready.
 7. The survey changes nothing on my disk. It proposes names, and renames nothing.
+8. A book whose names allow both orders, disc by disc and track by track, is never called ready and
+   gets no proposed names. I'm shown both orders.
 
 ## Other rules
 Tracks and strays:
@@ -32,7 +42,10 @@ Order:
 - A book goes to review if two names in a folder tie, if one lacks a number that the others have, or
   if they belong to different series, such as "Disc 1" and "Chapter 1", or "Bambi 1" and "Heidi 1".
 - It also does if its chapters, parts, prologue or epilogue contradict the numbers before them.
-- The competing orders each change one assumption. They aren't every order that's possible.
+- In the rule for a late book, disc or side number, titles don't tell two names apart, and it's
+  enough that one of the two has that number, as with "Track 1" and "Track 1 Disc 2".
+- The competing orders each change one assumption. They aren't every order that's possible. An order
+  that several readings give is shown once, under the first of them.
 
 Players:
 - Every player plays a folder's own tracks before its subfolders.

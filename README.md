@@ -51,6 +51,18 @@ it's 3 if a book needs review, 1 if one needs fixing, and 0 if all are ready.
 - Labels, in this order: opening credits, dedication, epigraph, foreword, preface, introduction,
   prologue; and after the chapters, epilogue, afterword, appendix, about the author, closing credits.
 
+Clues count from left to right, so a part number after a chapter, as in "Chapter 2 Part 1", is taken
+to divide that chapter. But a book, disc or side number may count first wherever it stands:
+- The rule applies where two names in a folder, of tracks or of folders, share a track, chapter or
+  plain number, and are first told apart by a later book, disc or side number, as "Track 1 Disc 1"
+  and "Track 1 Disc 2" are. Volume, CD, tape and the other words for those count too.
+- That folder then has one more reading. Each name's book, disc and side numbers count first, in the
+  order that they stand, and the rest counts as usual. An unnumbered prologue or epilogue keeps its
+  end of the book.
+- If that gives a different order, the book goes to review, and that order is shown last. In JSON
+  its reading is `discs_first`. If it gives the same order, as for a chapter that's split between
+  two discs, it raises no doubt.
+
 NOTES.md has the finer rules.
 
 ## What's proved, and what's tested
@@ -60,7 +72,7 @@ Proved:
 - The remedy for the listing player is never renaming, and names are proposed just when another
   player goes wrong.
 - A book gets one order only if every modeled reading of its names gives that order. Otherwise it
-  gets at least two different orders, and no names.
+  gets at least two different orders, among them that of every reading, and no names.
 - Every intended, competing and played order has each track that was found exactly once.
 - A player has no fault just when its order is the intended one, and a fault is the first place
   where they differ.

@@ -1,12 +1,17 @@
 // Reads the clues in every name of a book, each in the light of the other names in its folder.
 import ./book { Location, Name }
 import ./clues { Clue, Count, Unit }
+import ./discs { Rereading }
 
 // A track, and the clues of each name in its path. The last are those of the file's own name.
-pub data Outlined { location: Location, clues: List<List<Clue>> }
-  where clues.size == location.folders.size + 1
+pub data Outlined {
+  location: Location,
+  clues: List<List<Clue>>,
+  rereadings: Map<Size, Rereading>,  // by depth, for each folder whose discs may count first
+} where clues.size == location.folders.size + 1
 
-type Siblings = Map<Name, List<Clue>>
+// The names in one folder.
+pub type Siblings = Map<Name, List<Clue>>
 
 pub fn of(tracks: [Location]) -> List<Outlined> {
   claim result.size == tracks.size
@@ -22,17 +27,32 @@ pub fn of(tracks: [Location]) -> List<Outlined> {
 
   for _, edit siblings in folders { align(edit siblings, siblings.keys(), 0) }
 
-  tracks.map(track => Outlined {
-    location: track,
-    clues: List.filled_by(track.folders.size + 1, depth => {
-      folders[track.folders[..depth]][track.name_at(depth)]
-    }),
+  var reread = Map<List<Name>, Map<Name, Rereading>>()
+  for folder, siblings in folders {
+    if discs.may_count_first(siblings) { reread[folder] = discs.reread(siblings) }
+  }
+
+  tracks.map(track => {
+    var rereadings = Map<Size, Rereading>()
+    for depth in 0..=track.folders.size {
+      if reread.get(track.folders[..depth]) is some(siblings) {
+        rereadings[depth] = siblings[track.name_at(depth)]
+      }
+    }
+
+    Outlined {
+      location: track,
+      clues: List.filled_by(track.folders.size + 1, depth => {
+        folders[track.folders[..depth]][track.name_at(depth)]
+      }),
+      rereadings,
+    }
   })
 }
 
 // Makes counts alike where they plainly belong to one series. The names agree on every clue before
 // the one at `level`.
-fn align(edit siblings: Siblings, names: [Name], level: Size) {
+pub fn align(edit siblings: Siblings, names: [Name], level: Size) {
   if names.size < 2 { return }
   counts = names.filter_map(name => {
     if siblings[name].get(level) is some(:count(count)) { count } else { none }

@@ -15,6 +15,12 @@ pub table Reading  | supposes: Str {
   chapters_trusted | "if the chapter numbers and labels are right, and the other numbers aren't"
   parts_trusted    | "if the part numbers are right, and the other numbers aren't"
   ends_trusted     | "if the prologue comes first and the epilogue last, whatever their numbers"
+  discs_first      | "if the book, disc or side number counts first, wherever it stands in the name"
+}
+
+// Only a book with a folder whose discs may count first has that reading.
+fn Reading.applies_to(self, tracks: [Outlined]) -> Bool {
+  self != :discs_first or tracks.any(track => not track.rereadings.is_empty())
 }
 
 pub data Candidate { reading: Reading, order: Order }
@@ -23,8 +29,9 @@ pub type Sequence = certain(Order) | ambiguous(List<Candidate>)
 
 pub fn infer(tracks: [Outlined]) -> Sequence {
   claim if result is :certain(order) {
-    book.has_each_once(order, tracks.size)
-      and every reading: Reading { order_under(reading, tracks) == order }
+    book.has_each_once(order, tracks.size) and every reading: Reading {
+      if reading.applies_to(tracks) { order_under(reading, tracks) == order }
+    }
   }
 
   claim if result is :ambiguous(candidates) {
@@ -35,8 +42,18 @@ pub fn infer(tracks: [Outlined]) -> Sequence {
       }
   }
 
+  // No reading's order is kept from the reviewer, and the likeliest is the first.
+  claim if result is :ambiguous(candidates) {
+    candidates[0].order == order_under(:likeliest, tracks) and every reading: Reading {
+      if reading.applies_to(tracks) {
+        candidates.any(candidate => candidate.order == order_under(reading, tracks))
+      }
+    }
+  }
+
   var candidates = List<Candidate>()
   for reading in Reading.all {
+    if not reading.applies_to(tracks) { continue }
     order = order_under(reading, tracks)
     if not candidates.any(candidate => candidate.order == order) {
       candidates.push(Candidate { reading, order })
@@ -56,6 +73,7 @@ fn order_under(reading: Reading, tracks: [Outlined]) -> Order {
     :parts_trusted => story.by_parts(order, tracks)
     :ends_trusted => story.by_ends(order, tracks)
     :likeliest | :ties_reversed | :unnumbered_moved | :series_reversed | :series_merged => order
+    :discs_first => order
   }
 
   // This step keeps the proof quick: a second opinion only moves tracks about.
@@ -66,14 +84,27 @@ fn order_under(reading: Reading, tracks: [Outlined]) -> Order {
 // Two tracks go by the names at which their paths part, so a folder's tracks stay together.
 fn comes_before(reading: Reading, a: Outlined, b: Outlined) -> Bool {
   depth = book.shared_depth(a.location, b.location)
-  (a_clues, b_clues) = (a.clues[depth], b.clues[depth])
-  for level in 0..max(a_clues.size, b_clues.size) {
-    verdict = clue_before(reading, level, a_clues.get(level), b_clues.get(level))
-    if verdict is some(is_before) { return is_before }
+  verdict = if reading == :discs_first and a.rereadings.get(depth) is some(first) {
+    second = b.rereadings[depth]  // Both names are in the same folder.
+    less(first.discs, second.discs) else clues_before(reading, first.rest, second.rest)
+  } else {
+    clues_before(reading, a.clues[depth], b.clues[depth])
   }
+
+  if verdict is some(is_before) { return is_before }
 
   (a_name, b_name) = (a.location.name_at(depth), b.location.name_at(depth))
   if reading == :ties_reversed { b_name < a_name } else { a_name < b_name }
+}
+
+// Goes by the first clue in which two names differ. Returns none for a tie.
+fn clues_before(reading: Reading, a: [Clue], b: [Clue]) -> Bool? {
+  for level in 0..max(a.size, b.size) {
+    verdict = clue_before(reading, level, a.get(level), b.get(level))
+    if verdict is not none { return verdict }
+  }
+
+  none
 }
 
 // A clue is none if its name has run out of them. Returns none for a tie.

@@ -95,6 +95,71 @@ test "chapters may be split, or start again in a new section" {
   expect_orders([paths])
 }
 
+test "discs that follow a shared number compete with it" {
+  expect_orders([
+    "01 - Heidi CD1 | 01 - Heidi CD2 | 02 - Bambi CD1",
+    "01 - Heidi CD1 | 02 - Bambi CD1 | 01 - Heidi CD2",
+  ])
+  expect_orders(["1 Side A | 1 Side B | 2 Side A", "1 Side A | 2 Side A | 1 Side B"])
+  expect_orders(["1a CD9 | 1a CD10 | 1b CD9", "1a CD9 | 1b CD9 | 1a CD10"])
+  expect_orders(["1 Prologue CD1 | 1 CD2 | 2 CD1", "1 Prologue CD1 | 2 CD1 | 1 CD2"])
+  expect_orders([
+    "1 Side A Tape 1 | 1 Side A Tape 2 | 1 Side B Tape 1 | 2 Side A Tape 1",
+    "1 Side A Tape 1 | 2 Side A Tape 1 | 1 Side A Tape 2 | 1 Side B Tape 1",
+  ])
+}
+
+// Expects a review whose last order is this one.
+fn expect_last_order(paths: Str) {
+  orders = orders_of(helpers.locations(paths).reversed())
+  expect orders.size > 1 and orders.last() == paths
+}
+
+test "the order with discs first comes after the others" {
+  paths = each(
+    "1 CD1 | 2 CD1 | 1 CD2 | Song | Epilogue",
+    "1 Storm Tape 1 Side A | 2 Hut Tape 1 Side A | 1 Away Tape 1 Side B",
+    "Storm 1 CD1 | Hut 2 CD1 | Away 1 CD2 | Home 2 CD2",
+    "Track 1 Disc 1 | Disc 1 Track 2 | Track 3 Disc 1 | Track 1 Disc 2",
+  )
+
+  expect_last_order(paths)
+}
+
+test "a name that lacks a disc follows the discs, unless it's an opening" {
+  paths = each(
+    "Foreword | Prologue | 1 CD1 | 2 CD1 | 1 CD2 | Epilogue | Afterword",
+    "Prologue | 1 CD1 | 2 CD1 | 1 CD2 | Epilogue - Intro",
+    "00 Intro | 01 CD1 | 02 CD1 | 01 CD2 | 99 Outro",
+    "Book 1 Prologue | Book 1 - 1 CD1 | Book 1 - 2 CD1 | Book 1 - 1 CD2 | Book 1 Epilogue",
+    "1 CD2 | 2 CD2 | 1 | 2",
+  )
+
+  expect_last_order(paths)
+}
+
+test "only the folder with the shared number is read again" {
+  expect_orders([
+    "1/1 CD1 | 1/1 CD2 | 1/2 CD1 | 2/1 Side B | 2/2 Side A",
+    "1/1 CD1 | 1/2 CD1 | 1/1 CD2 | 2/1 Side B | 2/2 Side A",
+  ])
+}
+
+test "discs raise no doubt unless they follow a shared number, and change the order" {
+  paths = each(
+    "Tape 1 Side A | Tape 1 Side B | Tape 2 Side A",
+    "Part 1 Disc 1 | Part 1 Disc 2 | Part 2 Disc 1",
+    "Chapter 1 Part 1 | Chapter 1 Part 2 | Chapter 2 Part 1",
+    "1 Part 1 CD2 | 1 Part 2 CD1 | 2 CD1",
+    "1984 - 1 Side A | 1984 - 2 Side B | 1984 - 3 Side A",
+    "00 Intro | Chapter 1 CD1 | Chapter 1 CD2 | Epilogue",
+    "1984 - Prologue | 1984 - CD1 | 1984 - CD2 | 1984 - Epilogue",
+    "39 Clues Book 1 Prologue | 39 Clues Book 1 CD1 | 39 Clues Book 1 CD2",
+  )
+
+  expect_orders([paths])
+}
+
 test "the listing order has no effect on the inferred order" (names: helpers.Names, seed: u16) {
   var tracks = helpers.tracks_of(names), rng = random.new(Int(seed))
   before = orders_of(tracks)
