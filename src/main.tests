@@ -336,3 +336,41 @@ test "JSON names the reading in which discs count first" with scenarios {
     expect run_command("--json A") == CommandResult { exit_code: 3, stdout: "{stdout}\n" }
   })
 }
+
+test "the same book in two formats is sent for review, and nothing is missing" with scenarios {
+  with_files("Heidi/mp3/01.mp3 | Heidi/mp3/02.mp3 | Heidi/m4a/01.m4a | Heidi/m4a/02.m4a", () => {
+    stdout = """
+      Heidi: needs review
+        The names allow more than one order. A * marks where one differs from the first.
+        Order 1, the likeliest reading of the names:
+          1  m4a/01.m4a
+          2  m4a/02.m4a
+          3  mp3/01.mp3
+          4  mp3/02.mp3
+        Order 2, if names with the same number, or with none, go the other way round:
+          1  mp3/01.mp3  *
+          2  mp3/02.mp3  *
+          3  m4a/01.m4a  *
+          4  m4a/02.m4a  *
+
+
+      """
+    expect run_command("Heidi") == CommandResult { exit_code: 3, stdout }
+  })
+}
+
+test "a word that only ends in a format's name keeps its number" with scenarios {
+  with_files("Camp/Camp1.mp3 | Camp/Camp2.mp3 | Camp/Camp3.mp3", () => {
+    stdout = """
+      Camp: ready
+        Player by number: plays in order
+        Intended order:
+          1  Camp1.mp3
+          2  Camp2.mp3
+          3  Camp3.mp3
+
+
+      """
+    expect run_command("--player number Camp") == CommandResult { stdout }
+  })
+}
