@@ -180,3 +180,51 @@ test "a ripped book has one order only if its names don't allow a second" (
     }
   }
 }
+
+// Each format whose name has a digit, and a word with none that sorts as it does.
+table FormatName | text: Str | plain_word: Str {
+  m4a            | "m4a"     | "mfa"
+  m4b            | "M4B"     | "MFB"
+  mp2            | "Mp2"     | "Mpb"
+  mp3            | "mp3"     | "mpc"
+}
+
+// Where a word stands beside the rest of a name, which is a #. The word is a %.
+table Placing  | pattern: Str {
+  nowhere      | "#"
+  own_folder   | "%/#"
+  in_a_folder  | "Heidi (%)/#"
+  plural       | "%'s/#"
+  leading      | "%-#"
+  trailing     | "# %"
+  underscores  | "Heidi_%_#"
+  in_brackets  | "# [%]"
+  as_extension | "#.%"
+}
+
+data FormatTrack { stem: helpers.Pieces, placing: Placing, format: FormatName }
+type FormatTracks = List<FormatTrack> where it.size <= 6
+
+// Leaves out repeats, since no two files have the same path.
+fn survey_naming(tracks: FormatTracks, word_for: fn(FormatName) -> Text) -> Survey {
+  paths = tracks.map(track => {
+    stem = track.stem.map(piece => piece.text).join(" ")
+    track.placing.pattern.replace("#", stem).replace("%", word_for(track.format)) + ".mp3"
+  })
+
+  survey_of(Set.of(paths).keys().map(path => helpers.location(path)))
+}
+
+fn orders_in(survey: Survey) -> List<Order> {
+  match survey.outcome {
+    :played(playback) => [playback.order]
+    :review(candidates) => candidates.map(candidate => candidate.order)
+  }
+}
+
+test "a format's name has no more say in orders and gaps than a plain word" (tracks: FormatTracks) {
+  with_formats = survey_naming(tracks, format => "{format.text}")
+  with_words = survey_naming(tracks, format => "{format.plain_word}")
+  expect orders_in(with_formats) == orders_in(with_words)
+  expect with_formats.missing == with_words.missing
+}
