@@ -19,6 +19,7 @@
 7. The survey changes nothing on my disk. It proposes names, and renames nothing.
 8. A book whose names allow both orders, disc by disc and track by track, is never called ready and
    gets no proposed names. I'm shown both orders.
+9. A format's name never decides an order or makes a chapter seem missing.
 
 ## Other rules
 Tracks and strays:

@@ -51,6 +51,9 @@ it's 3 if a book needs review, 1 if one needs fixing, and 0 if all are ready.
 - Labels, in this order: opening credits, dedication, epigraph, foreword, preface, introduction,
   prologue; and after the chapters, epilogue, afterword, appendix, about the author, closing credits.
 
+The name of a track format, such as `mp3` or `M4A`, is an ordinary word wherever no letter or digit
+touches it. It gives no number and no letter, though "Camp3" still has its 3.
+
 Clues count from left to right, so a part number after a chapter, as in "Chapter 2 Part 1", is taken
 to divide that chapter. But a book, disc or side number may count first wherever it stands:
 - The rule applies where two names in a folder, of tracks or of folders, share a track, chapter or

@@ -32,6 +32,9 @@ test shown {
   "Chapters 4 to 6"              => "chapter 4-6"
   "Heidi (3 of 12)"              => "(heidi) number 3/12"
   "Part Two of Three"            => "part 2/3"
+  "m4b-07"                       => "(m4b) number 7"
+  "Chapter 7.MP3"                => "chapter 7"
+  "mp4"                          => "(mp) number 4"
   "9780141354828_004"            => "(9780141354828) number 4"
 }
 

@@ -34,7 +34,11 @@ const system_folders: [Str] = [
 
 pub fn is_audio(name: [u8]) -> Bool {
   extension = name.cut_last('.').1 else return false
-  audio_extensions.any(known => extension.equals_no_case_ascii(known))
+  is_format(extension)
+}
+
+pub fn is_format(word: [u8]) -> Bool {
+  audio_extensions.any(known => word.equals_no_case_ascii(known))
 }
 
 pub fn is_hidden(name: [u8]) -> Bool {

@@ -43,6 +43,11 @@ test "links, pipes, empty tracks and empty discs are strays" {
     == ["empty_folder CD2", "empty_track CD1/2.mp3", "link CD3", "special_file CD1/3.mp3"]
 }
 
+test "an empty folder that's named for a format isn't part of the story" {
+  make_listed("1.mp3 | m4a/cover.jpg | MP3/cover.jpg")
+  expect strays_read().is_empty()
+}
+
 test "a disc that can't be read fails the book" {
   make_listed("CD1/1.mp3 | CD2/1.mp3")
   file_details.chmod("book/CD2", 0)

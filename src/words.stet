@@ -1,6 +1,7 @@
 // Splits a name into the words and the runs of digits that a person would see in it.
 import system
 import unicode
+import ./contents
 
 // What separates a word from the one before it.
 pub type Gap =
@@ -8,16 +9,19 @@ pub type Gap =
   | space    // spaces and underscores, or a lone hyphen or dot, as in "twenty-one"
   | pause    // any other punctuation, as in "One - The Storm" or "One: The Storm"
 
-// The text is in lower case, and is either all ASCII digits or has none.
+// The text is in lower case. It's all ASCII digits or has none, except in a format such as "mp3".
 pub data Word { text: Text, gap: Gap }
 
 type Kind = digit | capital | letter
 
 pub fn split(name: [u8]) -> List<Word> {
   var words = List<Word>(), separator = "", previous: Kind? = none
-  for char in unicode.nfkc(system.decode_file_name(name)).chars {
-    if char is '\'' | '’' or unicode.is_default_ignorable(char) { continue }
-    kind = kind_of(char) else {
+  var text = unicode.nfkc(system.decode_file_name(name)).char_list()
+  text.retain(char => not unicode.is_default_ignorable(char))
+  kinds = kinds_in(text)
+  for position, char in text {
+    if char is '\'' | '’' { continue }
+    kind = kinds[position] else {
       separator.push_char(char)
       continue
     }
@@ -38,6 +42,27 @@ pub fn split(name: [u8]) -> List<Word> {
   }
 
   words
+}
+
+// All of a format's name takes the kind of its first letter, so that it stays one word. It's only
+// such a name if no letter or digit touches it, so "Camp3" has none.
+fn kinds_in(text: [Char]) -> List<Kind?> {
+  var kinds = text.map(char => kind_of(char)), run = ""
+  for end in 0..=text.size {
+    if end < text.size and kinds[end] is not none {
+      run.push_char(text[end])
+      continue
+    }
+
+    if contents.is_format(run) {
+      start = end - run.size
+      kinds[start..end].fill(kinds[start])
+    }
+
+    run.clear()
+  }
+
+  kinds
 }
 
 // Returns none for a separator. Bytes that aren't UTF-8 arrive as private-use characters, and count

@@ -25,6 +25,9 @@ test shown {
   "Ｃhapter １２"            => "chapter 12"
   "Chapter Ⅳ"                => "chapter iv"
   "فصل ٣"                    => "فصل 3"
+  "Heidi_mP3 (M4A)"          => "heidi mp3 / m4a"
+  "MP3's"                    => "mp3s"
+  "Camp3 mp34 2m4b émp3"     => "camp+3 mp+34 2+m+4+b émp+3"
   "Cafe\u{301} 1"            => "café 1"
 }
 
