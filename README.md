@@ -82,8 +82,9 @@ Proved:
 - A book is only ready if it has tracks, and no gap, stray or fault was found.
 
 Only tested: reading the disk; reading the names, and that the readings catch the doubts that a
-person would have; finding gaps and strays; how players compare other names and walk subfolders;
-that names fit a FAT card; and the reports. The sorts are compared with `sort` and the listing with
-the kernel's, but nothing has been tried on a real player or a FAT card.
+person would have; when discs may count first, and the order that gives; that a format's name is an
+ordinary word; finding gaps and strays; how players compare other names and walk subfolders; that
+names fit a FAT card; and the reports. The sorts are compared with `sort` and the listing with the
+kernel's, but nothing has been tried on a real player or a FAT card.
 
 Checked at run time: the program may only read the folders that it's given, and the mount table.

@@ -112,8 +112,19 @@ def test_a_large_book_and_a_large_library():
     assert [json.loads(line)["book"] for line in lines] == [f"library/{n}" for n in range(500)]
 
 
+def test_a_large_book_with_its_discs_named_last():
+    by_disc = [f"Track {n} Disc {disc}.mp3" for disc in range(1, 11) for n in range(1, 1001)]
+    by_track = [f"Track {n} Disc {disc}.mp3" for n in range(1, 1001) for disc in range(1, 11)]
+    make("ripped", by_disc)
+    assert survey("ripped", exit_code=3)["competing_orders"] == [
+        {"reading": "likeliest", "order": by_track},
+        {"reading": "discs_first", "order": by_disc},
+    ]
+
+
 test_listing_order_is_the_kernels()
 test_renames_satisfy_other_sorters()
 test_odd_entries_are_reported_and_left_alone()
 test_a_lost_report_is_an_error()
 test_a_large_book_and_a_large_library()
+test_a_large_book_with_its_discs_named_last()
