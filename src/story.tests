@@ -1,0 +1,132 @@
+// Draws a book whose tracks have numbers of their own, and also say where they are in the story.
+// Then it puts some in the wrong place, so that the two disagree.
+import random
+import ./helpers
+import ./sequence
+
+// A % is the disc, a # the track's own number, an & a title of its own and a * its place in the
+// story.
+table Layout    | pattern: Str {
+  numbered      | "# *.mp3"
+  track_numbers | "Track # - *.mp3"
+  folder_each   | "# */1.mp3"
+  disc_folders  | "CD%/# *.mp3"
+  late_discs    | "# Disc % *.mp3"
+  title_last    | "CD%/# * - &.mp3"
+}
+
+// How a disc's story is told. A # is a number that counts up.
+table Telling | pattern: Str {
+  chapters    | "Chapter #"
+  parts       | "Part #"
+}
+
+type Places = Int where 2 <= it <= 5
+type DiscSizes = List<Places> where 1 <= it.size <= 3
+
+data Story { layout: Layout, sizes: DiscSizes, restarts: Bool }
+
+// A disc's places in the story, such as "Chapter 3", in order.
+type Disc = List<Text>
+
+fn Story.discs(self, telling: Telling) -> List<Disc> {
+  sizes = if @layout.pattern.contains("%") { @sizes[..] } else { @sizes[..1] }
+  List.filled_by(sizes.size, disc => {
+    first = if @restarts { 1 } else { sizes[..disc].sum() + 1 }
+    List.filled_by(sizes[disc], index => telling.pattern.replace("#", "{first + index}"))
+  })
+}
+
+// Numbers the tracks as they stand, and returns each order that the book gets, as its discs'
+// places one after another.
+fn Story.orders(self, discs: [Disc], seed: u16) -> List<List<Text>> {
+  titles = ["The Storm", "Away", "Goats", "Home", "The Hut", "Snow", "Clara"]
+  var listed = List<(book.Location, Text)>(), rng = random.new(Int(seed))
+  for disc, places in discs {
+    for index, place in places {
+      number = if @layout == :late_discs { listed.size + 1 } else { index + 1 }
+      path = @layout.pattern
+        .replace("%", "{disc + 1}")
+        .replace("#", "{number}")
+        .replace("&", titles[listed.size % titles.size])
+        .replace("*", place)
+      listed.push((helpers.location(path), place))
+    }
+  }
+
+  rng.shuffle(edit listed)
+  orders: List<Order> = match sequence.infer(outline.of(listed.map(track => track.0))) {
+    :certain(order) => [order]
+    :ambiguous(candidates) => candidates.map(candidate => candidate.order)
+  }
+
+  orders.map(order => order.map(track => listed[track].1))
+}
+
+fn in_turn(discs: [Disc]) -> List<Text> { discs.flat_map(places => places) }
+
+fn with_labels(take discs: List<Disc>) -> List<Disc> {
+  discs[0].insert(0, "Prologue")
+  discs[discs.size - 1].push("Epilogue")
+  discs
+}
+
+test "a story that agrees with its numbers has one order" (
+  story: Story,
+  telling: Telling,
+  has_labels: Bool,
+  seed: u16,
+) {
+  discs = if has_labels { with_labels(story.discs(telling)) } else { story.discs(telling) }
+  expect story.orders(discs, seed) == [in_turn(discs)]
+}
+
+test "two places in a story that are swapped compete with the numbers" (
+  story: Story,
+  telling: Telling,
+  at: (u8, u8, u8),
+  seed: u16,
+) {
+  told = story.discs(telling)
+  var swapped = copy told
+  edit places = swapped[Int(at.0) % told.size]
+  first = Int(at.1) % places.size
+  places.swap(first, (first + 1 + Int(at.2) % (places.size - 1)) % places.size)
+  expect story.orders(swapped, seed) == [in_turn(swapped), in_turn(told)]
+}
+
+test "a prologue or an epilogue among the chapters competes with the numbers" (
+  story: Story,
+  moves_prologue: Bool,
+  at: u8,
+  seed: u16,
+) {
+  told = with_labels(story.discs(:chapters))
+  var moved = copy told
+  edit places = moved[if moves_prologue { 0 } else { told.size - 1 }]
+  label = places.remove(if moves_prologue { 0 } else { places.size - 1 })
+  places.insert(Int(at) % places.size + if moves_prologue { 1 } else { 0 }, label)
+  orders = story.orders(moved, seed)
+  expect orders[0] == in_turn(moved) and orders[1..].has(in_turn(told))
+}
+
+test "a prologue or an epilogue on the wrong disc competes with the numbers" (
+  story: Story,
+  telling: Telling,
+  moves_prologue: Bool,
+  at: u8,
+  seed: u16,
+) {
+  boxed = Story { ..story, layout: :disc_folders, sizes: story.sizes.first_items(2) + [2] }
+  told = with_labels(boxed.discs(telling))
+  var moved = copy told
+  disc = Int(at) % (told.size - 1)
+  if moves_prologue {
+    moved[disc + 1].insert(0, moved[0].remove(0))
+  } else {
+    moved[disc].push(moved[told.size - 1].remove(told[told.size - 1].size - 1))
+  }
+
+  orders = boxed.orders(moved, seed)
+  expect orders[0] == in_turn(moved) and orders[1..].has(in_turn(told))
+}
