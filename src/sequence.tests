@@ -80,6 +80,13 @@ test "chapters and labels that contradict the numbers compete with them" {
   ])
 }
 
+test "a track's own number doesn't start a section, wherever it stands" {
+  expect_orders([
+    "1-1 Ch 2 | 1-2 Ch 1 | 2-1 Ch 1 | 2-2 Ch 2",
+    "1-2 Ch 1 | 1-1 Ch 2 | 2-1 Ch 1 | 2-2 Ch 2",
+  ])
+}
+
 test "chapters may be split, or start again in a new section" {
   paths = each(
     "01 Prologue | 02 Chapter 1 | 03 Chapter 1 | 04 Song | 05 Chapter 2 | 06 Epilogue",

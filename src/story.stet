@@ -51,20 +51,47 @@ fn by_landmarks(order: [Size], tracks: [Outlined], find_clue: fn(Outlined) -> Sp
     }
   }
 
-  runs: List<[Landmark]> = if repeats_a_stage(landmarks) {
-    landmarks.chunks_by(landmark => landmark.section)
-  } else {
-    [landmarks[..]]
-  }
-
   var destinations = List.filled_by(order.size, position => position)
-  for run in runs {
+  for run in runs_of(landmarks) {
     for index, landmark in run.sorted_by(landmark => landmark.stage) {
       destinations[landmark.position] = run[index].position
     }
   }
 
   rearranged(order, destinations)
+}
+
+// Splits the landmarks wherever the story may start again. If nothing repeats, it never does.
+fn runs_of(landmarks: [Landmark]) -> List<[Landmark]> {
+  if not repeats_a_stage(landmarks) { return [landmarks] }
+
+  var runs = List<[Landmark]>(), start = 0
+  for end in 1..=landmarks.size {
+    if end == landmarks.size or not landmarks[end - 1].section.continues(landmarks[end].section) {
+      runs.push(landmarks[start..end])
+      start = end
+    }
+  }
+
+  runs
+}
+
+// A track's own number is different for each, so it doesn't mark a section. It's the first clue
+// that tells two names apart, wherever that stands, as in "1-01 Chapter 1" and "1-02 Chapter 2".
+fn Section.continues(self, next: Section) -> Bool {
+  var level = 0
+  while level < @places.size and next.places.get(level) == @places[level] { level += 1 }
+  @folders == next.folders
+    and @lead_in == next.lead_in
+    and after_own_number(@places[level..]) == after_own_number(next.places[level..])
+}
+
+fn after_own_number(places: [Place]) -> [Place] {
+  if places.first() is some(:count(unit, _, _)) and unit.counts_tracks() {
+    places[1..]
+  } else {
+    places
+  }
 }
 
 fn landmark_at(track: Outlined, spot: Spot, position: Size) -> Landmark {
@@ -75,9 +102,7 @@ fn landmark_at(track: Outlined, spot: Spot, position: Size) -> Landmark {
     :label(label) => ((if label.is_opening { 0 } else { 2 }, Int(label)), "")
   }
 
-  // A track's own number is different for each, so it doesn't mark a section.
-  has_own_number = level > 0 and name[0] is :count(first) and first.unit.counts_tracks()
-  places = name[(if has_own_number { 1 } else { 0 })..level].map(clue => outline.place_of(clue))
+  places = name[..level].map(clue => outline.place_of(clue))
   section = Section { folders: track.location.folders[..depth], places, lead_in }
   Landmark { position, stage, section }
 }

@@ -6,13 +6,16 @@ import ./sequence
 
 // A % is the disc, a # the track's own number, an & a title of its own and a * its place in the
 // story.
-table Layout    | pattern: Str {
-  numbered      | "# *.mp3"
-  track_numbers | "Track # - *.mp3"
-  folder_each   | "# */1.mp3"
-  disc_folders  | "CD%/# *.mp3"
-  late_discs    | "# Disc % *.mp3"
-  title_last    | "CD%/# * - &.mp3"
+table Layout      | pattern: Str {
+  numbered        | "# *.mp3"
+  track_numbers   | "Track # - *.mp3"
+  folder_each     | "# */1.mp3"
+  disc_folders    | "CD%/# *.mp3"
+  late_discs      | "# Disc % *.mp3"
+  title_last      | "CD%/# * - &.mp3"
+  disc_prefixes   | "%-# *.mp3"
+  disc_and_track  | "Disc % Track # *.mp3"
+  number_in_title | "CD%/1984 - # *.mp3"
 }
 
 // How a disc's story is told. A # is a number that counts up.
