@@ -87,6 +87,17 @@ test "a track's own number doesn't start a section, wherever it stands" {
   ])
 }
 
+test "a chapter's title doesn't start a section, and a label doesn't end one" {
+  expect_orders([
+    "CD1/1 Storm Ch 2 | CD1/2 Home Ch 1 | CD2/1 Hut Ch 1 | CD2/2 Away Ch 2",
+    "CD1/2 Home Ch 1 | CD1/1 Storm Ch 2 | CD2/1 Hut Ch 1 | CD2/2 Away Ch 2",
+  ])
+  expect_orders([
+    "CD1/1 Heidi Ch 1 | CD1/2 Prologue | CD1/3 Heidi Ch 2 | CD2/1 Heidi Ch 1",
+    "CD1/2 Prologue | CD1/1 Heidi Ch 1 | CD1/3 Heidi Ch 2 | CD2/1 Heidi Ch 1",
+  ])
+}
+
 test "chapters may be split, or start again in a new section" {
   paths = each(
     "01 Prologue | 02 Chapter 1 | 03 Chapter 1 | 04 Song | 05 Chapter 2 | 06 Epilogue",
@@ -97,6 +108,9 @@ test "chapters may be split, or start again in a new section" {
     "CD1/Prologue | CD1/1 | CD2/Prologue | CD2/1",
     "1 Part 1 Chapter 1 | 2 Part 1 Chapter 2 | 3 Part 2 Chapter 1",
     "1 Heidi Chapter 1 | 2 Heidi Chapter 2 | 3 Bambi Chapter 1",
+    "1 Heidi Ch 1 | 2 Heidi Ch 2 | 3 Prologue | 4 Bambi Ch 1 | 5 Bambi Ch 2",
+    "1 Heidi Ch 1 | 2 Heidi Ch 2 | 3 Epilogue | 4 Bambi Ch 1 | 5 Bambi Ch 2",
+    "1 Storm Part 1 | 2 Home Part 1 | 3 Home Part 2",
   )
 
   expect_orders([paths])

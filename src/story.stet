@@ -12,13 +12,14 @@ type Landmark {
   position: Size,  // in the order that's being checked
   stage: Stage,
   section: Section,
+  lead_in: Text?,  // the words before its number, or none for a label
 }
 
 // Sorts as the story goes: opening labels, then chapters, then closing labels.
 type Stage = (Int, Int)
 
 // The folders and clues above a landmark. Chapters may start again from 1 where these change.
-type Section { folders: List<Name>, places: List<Place>, lead_in: Text }
+type Section { folders: List<Name>, places: List<Place> }
 
 // Returns the order with its chapters and labels put in story order. Other tracks stay put.
 pub fn by_chapters(order: [Size], tracks: [Outlined]) -> Order {
@@ -68,7 +69,7 @@ fn runs_of(landmarks: [Landmark]) -> List<[Landmark]> {
   var runs = List<[Landmark]>(), start = 0
   for end in 1..=landmarks.size {
     if end == landmarks.size or not landmarks[end - 1].section.continues(landmarks[end].section) {
-      runs.push(landmarks[start..end])
+      runs.append(stories_in(landmarks[start..end]))
       start = end
     }
   }
@@ -82,7 +83,6 @@ fn Section.continues(self, next: Section) -> Bool {
   var level = 0
   while level < @places.size and next.places.get(level) == @places[level] { level += 1 }
   @folders == next.folders
-    and @lead_in == next.lead_in
     and after_own_number(@places[level..]) == after_own_number(next.places[level..])
 }
 
@@ -94,17 +94,60 @@ fn after_own_number(places: [Place]) -> [Place] {
   }
 }
 
+// One section may hold several stories, as "Heidi Chapter 1" and "Bambi Chapter 1" are. Words only
+// name a story if they lead to two different numbers, since otherwise they're a chapter's title.
+fn stories_in(section: [Landmark]) -> List<[Landmark]> {
+  var first_stages = Map<Str, Stage>(), stories = Set<Str>()
+  for landmark in section {
+    lead_in = landmark.lead_in else continue
+    if first_stages.get_or_insert(lead_in, landmark.stage) != landmark.stage {
+      stories.add(lead_in)
+    }
+  }
+
+  names = section.map(landmark => landmark.lead_in.map(words => if stories.has(words) {
+    words
+  } else {
+    ""
+  }))
+
+  (before, after) = (carried_on(names), carried_on(names.reversed()).reversed())
+
+  // A label belongs to the story that's around it.
+  story_of = List.filled_by(section.size, at => {
+    (earlier, later) = (before[at] else after[at], after[at] else before[at])
+    if earlier == later { earlier else "" } else { "" }
+  })
+
+  var runs = List<[Landmark]>(), start = 0
+  for run in story_of.chunks_by(name => name) {
+    runs.push(section[start..start + run.size])
+    start += run.size
+  }
+
+  runs
+}
+
+// Fills each hole with the name before it, if there's one.
+fn carried_on(take names: List<Str?>) -> List<Str?> {
+  for at in 1..names.size {
+    if names[at] is none { names[at] = names[at - 1] }
+  }
+
+  names
+}
+
 fn landmark_at(track: Outlined, spot: Spot, position: Size) -> Landmark {
   (depth, level) = spot
   name = track.clues[depth]
-  (stage, lead_in) = match name[level] {
-    :count(count) => ((1, Int(count.value)), count.lead_in)
-    :label(label) => ((if label.is_opening { 0 } else { 2 }, Int(label)), "")
+  (stage, lead_in): (Stage, Text?) = match name[level] {
+    :count(count) => ((1, Int(count.value)), some(count.lead_in))
+    :label(label) => ((if label.is_opening { 0 } else { 2 }, Int(label)), none)
   }
 
   places = name[..level].map(clue => outline.place_of(clue))
-  section = Section { folders: track.location.folders[..depth], places, lead_in }
-  Landmark { position, stage, section }
+  section = Section { folders: track.location.folders[..depth], places }
+  Landmark { position, stage, section, lead_in }
 }
 
 fn last_count(track: Outlined, unit: Unit) -> Spot? {

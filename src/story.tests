@@ -13,6 +13,8 @@ table Layout      | pattern: Str {
   disc_folders    | "CD%/# *.mp3"
   late_discs      | "# Disc % *.mp3"
   title_last      | "CD%/# * - &.mp3"
+  title_first     | "CD%/# & - *.mp3"
+  book_title      | "CD%/# Heidi - *.mp3"
   disc_prefixes   | "%-# *.mp3"
   disc_and_track  | "Disc % Track # *.mp3"
   number_in_title | "CD%/1984 - # *.mp3"
