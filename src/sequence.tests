@@ -98,6 +98,16 @@ test "a chapter's title doesn't start a section, and a label doesn't end one" {
   ])
 }
 
+test "parts and letters that go with chapters compete with the numbers too" {
+  expect_orders(["1 Ch 1 Part 2 | 2 Ch 1 Part 1", "2 Ch 1 Part 1 | 1 Ch 1 Part 2"])
+  expect_orders(["1 Part 2 Ch 1 | 2 Part 1 Ch 1", "2 Part 1 Ch 1 | 1 Part 2 Ch 1"])
+  expect_orders(["1 Ch 1b | 2 Ch 1a", "2 Ch 1a | 1 Ch 1b"])
+  expect_orders([
+    "CD1/1 Storm Ch 1b | CD1/2 Home Ch 1a | CD2/1 Hut Ch 1a | CD2/2 Away Ch 1b",
+    "CD1/2 Home Ch 1a | CD1/1 Storm Ch 1b | CD2/1 Hut Ch 1a | CD2/2 Away Ch 1b",
+  ])
+}
+
 test "chapters may be split, or start again in a new section" {
   paths = each(
     "01 Prologue | 02 Chapter 1 | 03 Chapter 1 | 04 Song | 05 Chapter 2 | 06 Epilogue",
@@ -111,6 +121,9 @@ test "chapters may be split, or start again in a new section" {
     "1 Heidi Ch 1 | 2 Heidi Ch 2 | 3 Prologue | 4 Bambi Ch 1 | 5 Bambi Ch 2",
     "1 Heidi Ch 1 | 2 Heidi Ch 2 | 3 Epilogue | 4 Bambi Ch 1 | 5 Bambi Ch 2",
     "1 Storm Part 1 | 2 Home Part 1 | 3 Home Part 2",
+    "1 Heidi Part 1 Ch 1 | 2 Heidi Part 1 Ch 2 | 3 Bambi Part 1 Ch 1",
+    "1 Ch 1 Part 2 | 2 Ch 2 Part 1 | 3 Ch 3b | 4 Ch 4a",
+    "1 Prologue Part 1 | 2 Prologue Part 2 | 3 Part 1 Ch 1 | 4 Part 2 Ch 1",
   )
 
   expect_orders([paths])

@@ -11,14 +11,15 @@ type Spot = (Size, Size)
 type Landmark {
   position: Size,  // in the order that's being checked
   stage: Stage,
+  divides: Int?,  // the chapter, for the part of "Chapter 2 Part 1" or the letter of "Chapter 2a"
   section: Section,
-  lead_in: Text?,  // the words before its number, or none for a label
+  lead_in: Text?,  // the other words before its number, or none for a label
 }
 
 // Sorts as the story goes: opening labels, then chapters, then closing labels.
 type Stage = (Int, Int)
 
-// The folders and clues above a landmark. Chapters may start again from 1 where these change.
+// The folders, numbers and labels above a landmark. Chapters may start again where these change.
 type Section { folders: List<Name>, places: List<Place> }
 
 // Returns the order with its chapters and labels put in story order. Other tracks stay put.
@@ -27,19 +28,41 @@ pub fn by_chapters(order: [Size], tracks: [Outlined]) -> Order {
   // "Prologue" beside "00 Intro" has none, so then all of the labels have to agree.
   trusts_all_labels = tracks.any(track => track.clues.any(name => name.first() is some(:label(_))))
 
-  by_landmarks(order, tracks, track => {
+  by_numbers = by_landmarks(order, tracks, track => {
     last_count(track, :chapter) else last_clue(
       track,
       clue => clue is :label(label) and (trusts_all_labels or label.is_story()),
     )
   })
+
+  by_landmarks(by_numbers, tracks, track => {
+    (depth, level) = try last_count(track, :chapter)
+    has_letter = track.clues[depth].get(level + 1) is some(:count(next)) and next.unit == :letter
+    if has_letter { (depth, level + 1) } else { none }
+  })
 }
 
-// The same for parts, leaving out those that divide or group chapters.
+// What a part is to the chapter in its path, if there's one.
+type PartRole = stands_alone | groups_chapters | divides_a_chapter
+
+// The same for parts. Each is only compared with those in the same role.
 pub fn by_parts(order: [Size], tracks: [Outlined]) -> Order {
-  by_landmarks(order, tracks, track => {
-    if last_count(track, :chapter) is none { last_count(track, :part) } else { none }
-  })
+  claim is_permutation(result, order)
+
+  var reordered = copy order
+  for role in PartRole.all {
+    reordered = by_landmarks(reordered, tracks, track => {
+      part = try last_count(track, :part)
+      if role_of(part, last_count(track, :chapter)) == role { part } else { none }
+    })
+  }
+
+  reordered
+}
+
+fn role_of(part: Spot, chapter: Spot?) -> PartRole {
+  spot = chapter else return :stands_alone
+  if part < spot { :groups_chapters } else { :divides_a_chapter }
 }
 
 fn by_landmarks(order: [Size], tracks: [Outlined], find_clue: fn(Outlined) -> Spot?) -> Order {
@@ -52,8 +75,10 @@ fn by_landmarks(order: [Size], tracks: [Outlined], find_clue: fn(Outlined) -> Sp
     }
   }
 
+  if landmarks.is_empty() { return copy order }
+
   var destinations = List.filled_by(order.size, position => position)
-  for run in runs_of(landmarks) {
+  for run in landmarks.chunks_by(landmark => landmark.divides).flat_map(each => runs_of(each)) {
     for index, landmark in run.sorted_by(landmark => landmark.stage) {
       destinations[landmark.position] = run[index].position
     }
@@ -105,11 +130,9 @@ fn stories_in(section: [Landmark]) -> List<[Landmark]> {
     }
   }
 
-  names = section.map(landmark => landmark.lead_in.map(words => if stories.has(words) {
-    words
-  } else {
-    ""
-  }))
+  names = section.map(landmark => {
+    landmark.lead_in.map(words => if stories.has(words) { words } else { "" })
+  })
 
   (before, after) = (carried_on(names), carried_on(names.reversed()).reversed())
 
@@ -141,13 +164,36 @@ fn landmark_at(track: Outlined, spot: Spot, position: Size) -> Landmark {
   (depth, level) = spot
   name = track.clues[depth]
   (stage, lead_in): (Stage, Text?) = match name[level] {
-    :count(count) => ((1, Int(count.value)), some(count.lead_in))
+    :count(count) => ((1, Int(count.value)), some(words_in(name[..level + 1])))
     :label(label) => ((if label.is_opening { 0 } else { 2 }, Int(label)), none)
   }
 
-  places = name[..level].map(clue => outline.place_of(clue))
+  places = name[..level].map(clue => place_without_words(clue))
   section = Section { folders: track.location.folders[..depth], places }
-  Landmark { position, stage, section, lead_in }
+  chapter = last_count(track, :chapter)
+  divides = if chapter is some(earlier) and earlier < spot {
+    number_at(track, earlier)
+  } else {
+    none
+  }
+
+  Landmark { position, stage, divides, section, lead_in }
+}
+
+fn words_in(name: [Clue]) -> Text {
+  var words = ""
+  for clue in name {
+    if clue is :count(count) { words.add(count.lead_in) }
+  }
+
+  words
+}
+
+fn place_without_words(clue: Clue) -> Place {
+  match clue {
+    :label(label) => :label(label)
+    :count(count) => :count(count.unit, "", count.value)
+  }
 }
 
 fn last_count(track: Outlined, unit: Unit) -> Spot? {
@@ -196,9 +242,11 @@ fn follows_the_story(order: [Size], tracks: [Outlined], label: Label) -> Bool {
   last_plain is some(last) and last < first
 }
 
-fn disc_of(track: Outlined) -> Int? {
-  (depth, level) = try last_count(track, :disc)
-  if track.clues[depth][level] is :count(disc) { disc.value } else { none }
+fn disc_of(track: Outlined) -> Int? { number_at(track, try last_count(track, :disc)) }
+
+fn number_at(track: Outlined, spot: Spot) -> Int? {
+  (depth, level) = spot
+  if track.clues[depth][level] is :count(count) { count.value } else { none }
 }
 
 fn has_label(track: Outlined, label: Label) -> Bool {

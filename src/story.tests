@@ -20,10 +20,13 @@ table Layout      | pattern: Str {
   number_in_title | "CD%/1984 - # *.mp3"
 }
 
-// How a disc's story is told. A # is a number that counts up.
-table Telling | pattern: Str {
-  chapters    | "Chapter #"
-  parts       | "Part #"
+// How a disc's story is told. A # is a number that counts up, and a @ a letter that does.
+table Telling          | pattern: Str {
+  chapters             | "Chapter #"
+  parts                | "Part #"
+  parts_of_a_chapter   | "Chapter 1 Part #"
+  parts_with_a_chapter | "Part # Chapter 1"
+  letters              | "Chapter 1@"
 }
 
 type Places = Int where 2 <= it <= 5
@@ -38,7 +41,10 @@ fn Story.discs(self, telling: Telling) -> List<Disc> {
   sizes = if @layout.pattern.contains("%") { @sizes[..] } else { @sizes[..1] }
   List.filled_by(sizes.size, disc => {
     first = if @restarts { 1 } else { sizes[..disc].sum() + 1 }
-    List.filled_by(sizes[disc], index => telling.pattern.replace("#", "{first + index}"))
+    List.filled_by(sizes[disc], index => {
+      number = first + index
+      telling.pattern.replace("#", "{number}").replace("@", Unit.letter.spell(number))
+    })
   })
 }
 
@@ -86,6 +92,14 @@ test "a story that agrees with its numbers has one order" (
   expect story.orders(discs, seed) == [in_turn(discs)]
 }
 
+// Swaps two different places on one disc.
+fn with_a_swap(take discs: List<Disc>, at: (u8, u8, u8)) -> List<Disc> {
+  edit places = discs[Int(at.0) % discs.size]
+  first = Int(at.1) % places.size
+  places.swap(first, (first + 1 + Int(at.2) % (places.size - 1)) % places.size)
+  discs
+}
+
 test "two places in a story that are swapped compete with the numbers" (
   story: Story,
   telling: Telling,
@@ -93,11 +107,28 @@ test "two places in a story that are swapped compete with the numbers" (
   seed: u16,
 ) {
   told = story.discs(telling)
-  var swapped = copy told
-  edit places = swapped[Int(at.0) % told.size]
-  first = Int(at.1) % places.size
-  places.swap(first, (first + 1 + Int(at.2) % (places.size - 1)) % places.size)
+  swapped = with_a_swap(told, at)
   expect story.orders(swapped, seed) == [in_turn(swapped), in_turn(told)]
+}
+
+test "a story with two levels has one order until any two places are swapped" (
+  story: Story,
+  chapters_are_outer: Bool,
+  at: (u8, u8, u8),
+  seed: u16,
+) {
+  (outer, inner) = if chapters_are_outer {
+    (Telling.chapters, "Part")
+  } else {
+    (Telling.parts, "Chapter")
+  }
+
+  told = story.discs(outer).map(places => {
+    places.first_items(3).flat_map(place => ["{place} {inner} 1", "{place} {inner} 2"])
+  })
+
+  expect story.orders(told, seed) == [in_turn(told)]
+  expect story.orders(with_a_swap(told, at), seed).size > 1
 }
 
 test "a prologue or an epilogue among the chapters competes with the numbers" (
