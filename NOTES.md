@@ -7,6 +7,9 @@
 - **Should a late disc count if another clue tells the names apart first?** The rule in README.md
   says no, so "01 Chapter 1 CD1", "01 Chapter 2 CD2", "02 Song CD1" has that one order. Nor does it
   look across folders, as in "Track 1/Disc 1.mp3". Rule 8 could be read to cover both.
+- **May chapters start again where only their titles change?** Words only name a story if they lead
+  to two different numbers. So "01 Heidi - Storm - Chapter 1", "02 Heidi - Home - Chapter 2",
+  "03 Bambi - Birth - Chapter 1" goes to review, though a person would see two stories.
 
 ## Rules that must always hold
 1. If I use the proposed names, the book plays in order on every player that sorts by name.
@@ -42,7 +45,13 @@ Order:
 - Names go by the first clue in which they differ, and a folder's tracks stay together.
 - A book goes to review if two names in a folder tie, if one lacks a number that the others have, or
   if they belong to different series, such as "Disc 1" and "Chapter 1", or "Bambi 1" and "Heidi 1".
-- It also does if its chapters, parts, prologue or epilogue contradict the numbers before them.
+- It also does if its chapters, parts, prologue or epilogue contradict the numbers before them. That
+  includes the part of "Chapter 1 Part 2" or "Part 2 Chapter 1", and the letter of "Chapter 1b". Of
+  several chapters or parts in one path, the last is checked.
+- Chapters and parts may start again under a new folder, book, disc or story's name, but not just
+  after a track's own number or title.
+- Among tracks that name no chapter, a prologue may follow some of them on the first disc, and an
+  epilogue may precede some on the last, as in "1 Welcome", "2 Prologue", "3 Storm".
 - In the rule for a late book, disc or side number, titles don't tell two names apart, and it's
   enough that one of the two has that number, as with "Track 1" and "Track 1 Disc 2".
 - The competing orders each change one assumption. They aren't every order that's possible. An order

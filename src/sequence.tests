@@ -122,6 +122,8 @@ test "chapters may be split, or start again in a new section" {
     "1 Heidi Ch 1 | 2 Heidi Ch 2 | 3 Epilogue | 4 Bambi Ch 1 | 5 Bambi Ch 2",
     "1 Storm Part 1 | 2 Home Part 1 | 3 Home Part 2",
     "1 Heidi Part 1 Ch 1 | 2 Heidi Part 1 Ch 2 | 3 Bambi Part 1 Ch 1",
+    "CD1 Track 1 Part 1 | CD1 Track 1 Part 2 | CD1 Track 2 Part 1",
+    "1984 - 1 Chapter 1 | 1984 - 1 Chapter 2 | 1984 - 2 Chapter 1 | 1984 - 2 Chapter 2",
     "1 Ch 1 Part 2 | 2 Ch 2 Part 1 | 3 Ch 3b | 4 Ch 4a",
     "1 Prologue Part 1 | 2 Prologue Part 2 | 3 Part 1 Ch 1 | 4 Part 2 Ch 1",
   )

@@ -91,25 +91,31 @@ fn by_landmarks(order: [Size], tracks: [Outlined], find_clue: fn(Outlined) -> Sp
 fn runs_of(landmarks: [Landmark]) -> List<[Landmark]> {
   if not repeats_a_stage(landmarks) { return [landmarks] }
 
-  var runs = List<[Landmark]>(), start = 0
-  for end in 1..=landmarks.size {
-    if end == landmarks.size or not landmarks[end - 1].section.continues(landmarks[end].section) {
-      runs.append(stories_in(landmarks[start..end]))
-      start = end
-    }
+  alike = landmarks.chunks_by(landmark => landmark.section)
+  var runs = List<[Landmark]>(), start = 0, end = 0
+  for index, group in alike {
+    end += group.size
+    if alike.get(index + 1) is some(next) and differ_by_own_number(group, next) { continue }
+    runs.append(stories_in(landmarks[start..end]))
+    start = end
   }
 
   runs
 }
 
-// A track's own number is different for each, so it doesn't mark a section. It's the first clue
-// that tells two names apart, wherever that stands, as in "1-01 Chapter 1" and "1-02 Chapter 2".
-fn Section.continues(self, next: Section) -> Bool {
+// A track's own number is different for each, so it doesn't mark a section. It may lead the name,
+// or stand later, as in "1-01 Chapter 1". But the 1 of "CD2 Track 1 Part 1" and "CD2 Track 1 Part
+// 2" isn't one track's own. Each group has one section.
+fn differ_by_own_number(group: [Landmark], next: [Landmark]) -> Bool {
+  (a, b) = (group[0].section, next[0].section)
   var level = 0
-  while level < @places.size and next.places.get(level) == @places[level] { level += 1 }
-  @folders == next.folders
-    and after_own_number(@places[level..]) == after_own_number(next.places[level..])
+  while level < a.places.size and b.places.get(level) == a.places[level] { level += 1 }
+  a.folders == b.folders
+    and after_own_number(a.places[level..]) == after_own_number(b.places[level..])
+    and (level == 0 or (has_one_stage(group) and has_one_stage(next)))
 }
+
+fn has_one_stage(group: [Landmark]) -> Bool { group.all(each => each.stage == group[0].stage) }
 
 fn after_own_number(places: [Place]) -> [Place] {
   if places.first() is some(:count(unit, _, _)) and unit.counts_tracks() {
