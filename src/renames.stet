@@ -2,6 +2,7 @@
 // and all go directly in the book's folder, so that it doesn't matter how a player walks folders.
 import unicode
 import ./book { Location, Name }
+import ./contents
 import ./gaps { Gap }
 import ./name_sorts { NameSort, digits }
 
@@ -29,6 +30,11 @@ pub fn propose(tracks: [Location], missing: [Gap], in_use: [Name]) -> List<Name>
     not in_use.has(result[i]) or tracks[i] == Location { name: result[i] }
   }
 
+  // Each name can be given to its file, which is then still a track, and isn't hidden.
+  claim every i in 0..result.size {
+    if contents.is_audio(tracks[i].name) { is_fit_name(result[i], tracks[i].name) }
+  }
+
   numbers = numbering(tracks.size, missing)
   width = width_for(numbers.last() else 0)
   taken = Set.of(in_use.map(name => caseless(name)))
@@ -42,6 +48,9 @@ pub fn propose(tracks: [Location], missing: [Gap], in_use: [Name]) -> List<Name>
   for position, track in tracks {
     invariant names.size == position
     invariant every i in 0..position { has_number(names[i], numbers[i], width) }
+    invariant every i in 0..position {
+      if contents.is_audio(tracks[i].name) { is_fit_name(names[i], tracks[i].name) }
+    }
 
     proof widths_rise(numbers[position], numbers[numbers.size - 1])
     names.push(free_name(padded(numbers[position], width), track, only_pads, taken))
@@ -58,6 +67,20 @@ pub fn propose(tracks: [Location], missing: [Gap], in_use: [Name]) -> List<Name>
   }
 
   names
+}
+
+// Whether a file can be renamed from `old_name` to `name`, on Linux or on a FAT card, and stay in
+// the same format. Its limits are the file systems' own, and don't come from the code that it
+// judges.
+pub spec fn is_fit_name(name: [u8], old_name: [u8]) -> Bool {
+  0 < name.size <= 255
+    and name[0].is_digit()
+    and (every byte in name { is_fit_byte(byte) })
+    and name.cut_last('.').1 == old_name.cut_last('.').1
+}
+
+spec fn is_fit_byte(byte: u8) -> Bool {
+  byte >= ' ' and byte is not ('"' | '*' | '/' | ':' | '<' | '>' | '?' | '\\' | '|')
 }
 
 spec fn has_number(name: [u8], number: Int, width: Int) -> Bool {
@@ -112,6 +135,11 @@ fn free_name(number: [u8], track: Location, only_pads: Bool, taken: Set<Text>) -
   claim result.size > number.size and result[..number.size] == number
   claim not result[number.size].is_digit()
   claim not taken.has(caseless(result)) or track == Location { name: result }
+  claim if contents.is_audio(track.name)
+      and 0 < number.size <= 20
+      and (every byte in number { byte.is_digit() }) {
+    is_fit_name(result, track.name)
+  }
 
   title = title_of(track, only_pads)
   extension = portable(track.name[track.stem().size..])
@@ -134,6 +162,8 @@ fn separated(rest: [u8]) -> List<u8> {
 
 // What follows the number: the old path, so that nothing it said is lost.
 fn title_of(track: Location, only_pads: Bool) -> Text {
+  claim every byte in result.bytes { is_fit_byte(byte) }
+
   old_number = leading_digits(track)
   if only_pads and not old_number.is_empty() { return portable(track.stem()[old_number.size..]) }
 
@@ -144,8 +174,13 @@ fn title_of(track: Location, only_pads: Bool) -> Text {
 
 // Replaces what a player's FAT card can't hold in a name.
 fn portable(name: [u8]) -> Text {
+  claim every byte in result.bytes { is_fit_byte(byte) }
+  claim if is_plain(name) { result.bytes == name }
+
   var text = ""
   for char in name.utf8_lossy().chars {
+    invariant if is_plain(name) { text.bytes + _rest.bytes == name }
+
     is_refused = char.is_unsafe_to_print()
       or char < ' '
       or char is '"' | '*' | '/' | ':' | '<' | '>' | '?' | '\\' | '|' | '\u{fffd}'
@@ -153,6 +188,11 @@ fn portable(name: [u8]) -> Text {
   }
 
   text
+}
+
+// True of a track's extension.
+spec fn is_plain(name: [u8]) -> Bool {
+  every byte in name { byte == '.' or byte.is_letter() or byte.is_digit() }
 }
 
 // On a FAT card, names that differ only in case are the same file.

@@ -50,6 +50,28 @@ test "the names play in order, whatever the old ones were" (stems: List<List<u8>
   expect names.all(name => name.size <= 255 and name.ends_with(".mp3") and name.utf8() is not none)
 }
 
+type Extension = Text where it is "mp3" | "M4B" | "flac" | "Opus"
+type Padding = Int where 230 <= it <= 260
+
+test "a name at the limit keeps its extension and whole characters, even if it's in use" (
+  folder: List<u8>,
+  start: List<u8>,
+  padding: Padding,
+  extension: Extension,
+) {
+  filler = each("a", "é", "語", "🐐")
+  name = concat([start, filler.repeat(padding / filler.size), ".{extension}"])
+  track = Location { folders: if folder.is_empty() { [] } else { [folder] }, name }
+  var in_use = List<Name>()
+  for _ in 0..11 {
+    proposal = propose([track], [], in_use)[0]
+    expect proposal.size <= 255 and proposal.ends_with(".{extension}") and not proposal.has('/')
+    expect proposal.utf8() is not none
+    expect proposal == name or not in_use.any(other => other.equals_no_case_ascii(proposal))
+    in_use.push(proposal.upper_ascii())
+  }
+}
+
 test "the names play in order where the numbers get wider" {
   tracks = List.filled(each(9, 10, 99, 100, 1000), helpers.location("a.mp3"))
   expect_plays_in_order(propose(tracks, [], []))
