@@ -1,6 +1,7 @@
 // Writes a survey as one line of JSON, for other programs. Paths are below the book's folder.
 import json { Json }
 import system
+import ./book { Location }
 import ./contents { StrayKind }
 import ./gaps { Gap }
 import ./players { Player }
@@ -25,15 +26,47 @@ data JumpJson { position: Size, plays: Text, instead_of: Text }
 data RenameJson { from: Text, to: Text }
 data CandidateJson { reading: Reading, order: List<Text> }
 
-pub fn line(title: Str, surveyed: Survey) -> Text {
-  paths = surveyed.contents.tracks.map(track => system.decode_file_name(track.path()))
+pub fn line(title: Str, surveyed: Survey) -> Text { json.encode(book_json(title, surveyed)) }
+
+fn book_json(title: Str, surveyed: Survey) -> BookJson {
+  spec tracks = surveyed.contents.tracks
+  claim result.verdict == surveyed.verdict()
+
+  // Each old path is paired with its own new name.
+  claim if surveyed.outcome is :played(playback) and playback.names is some(names) {
+    result.renames.size == names.size and every i in 0..names.size {
+      result.renames[i].from == path_text(tracks[playback.order[i]])
+        and result.renames[i].to.bytes == system.escaped_name(names[i])
+    }
+  } else {
+    result.renames.size == 0
+  }
+
+  claim if surveyed.outcome is :played(playback) {
+    result.order is some(order)
+      and lists(order, playback.order, tracks)
+      and result.competing_orders.size == 0
+      and result.players.size == playback.plays.size
+      and every i in 0..playback.plays.size { tells(result.players[i], playback.plays[i], tracks) }
+  }
+
+  claim if surveyed.outcome is :review(candidates) {
+    result.order is none
+      and result.players.size == 0
+      and result.competing_orders.size == candidates.size
+      and every i in 0..candidates.size {
+        lists(result.competing_orders[i].order, candidates[i].order, tracks)
+      }
+  }
+
+  paths = surveyed.contents.tracks.map(track => path_text(track))
   var output = BookJson {
     book: title,
     verdict: surveyed.verdict(),
     file_system: surveyed.contents.file_system,
     missing: surveyed.missing,
     strays: surveyed.contents.strays.map(stray => {
-      StrayJson { kind: stray.kind, path: system.decode_file_name(stray.location.path()) }
+      StrayJson { kind: stray.kind, path: path_text(stray.location) }
     }),
   }
 
@@ -56,8 +89,24 @@ pub fn line(title: Str, surveyed: Survey) -> Text {
     })
   }
 
-  json.encode(output)
+  output
 }
+
+spec fn lists(paths: [Text], order: [Size], tracks: [Location]) -> Bool {
+  paths.size == order.size and every i in 0..order.size { paths[i] == path_text(tracks[order[i]]) }
+}
+
+spec fn tells(told: PlayJson, play: Play, tracks: [Location]) -> Bool {
+  told.player == play.player and told.remedy == play.fault?.remedy and match play.fault {
+    none => told.first_wrong_jump is none
+    some(fault) => told.first_wrong_jump is some(jump)
+      and jump.position == fault.jump.position
+      and jump.plays == path_text(tracks[fault.jump.played])
+      and jump.instead_of == path_text(tracks[fault.jump.intended])
+  }
+}
+
+fn path_text(location: Location) -> Text { system.decode_file_name(location.path()) }
 
 fn play_json(play: Play, paths: [Text]) -> PlayJson {
   first_wrong_jump = (play.fault?.jump).map(jump => {

@@ -1,4 +1,6 @@
 // These tests run the real main on a simulated machine.
+import json
+import random
 import server/scenarios { CommandResult, run_command, write_file }
 
 // Runs a scene on a disk that lists these files in this order. It lists the newest first.
@@ -372,5 +374,56 @@ test "a word that only ends in a format's name keeps its number" with scenarios 
 
       """
     expect run_command("--player number Camp") == CommandResult { stdout }
+  })
+}
+
+// A % is the disc, and a # the track. Spelling misplaces the prologue of each.
+table Layout   | pattern: Str {
+  disc_folders | "Disc %/Chapter #.mp3"
+  nested       | "Heidi/CD%/#.OGG"
+  flat         | "%-# Who? Café.m4a"
+}
+
+type Small = Int where 1 <= it <= 11
+type DiscSizes = List<Small> where 1 <= it.size <= 3
+
+data Rename { from: Text, to: Text }
+data Renames is json.Json { renames: List<Rename> }
+
+// Reads the lines that have an arrow, as a person would.
+fn renames_in(stdout: Str) -> List<Rename> {
+  stdout.lines().filter_map(line => {
+    (numbered, to) = line.cut_text("  ->  ")
+    Rename { from: try numbered.trim().cut_text("  ").1, to: try to }
+  })
+}
+
+test "both reports give the same renames, and following them fixes the book" (
+  layout: Layout,
+  sizes: DiscSizes,
+  seed: u16,
+) with scenarios {
+  var intended: List<Text> = ["Prologue.mp3"]
+  for disc, size in sizes {
+    for track in 1..=size {
+      intended.push(layout.pattern.replace("%", "{disc + 1}").replace("#", "{track}"))
+    }
+  }
+
+  intended.push("Epilogue.mp3")
+  var listed = copy intended, rng = random.new(Int(seed))
+  rng.shuffle(edit listed)
+  with_files(listed.map(path => "Old/{path}").join(" | "), () => {
+    stdout = run_command("Old").stdout
+    renames = renames_in(stdout)
+    expect renames.map(rename => rename.from) == intended
+    expect renames.map(rename => rename.to).is_sorted()
+    expect json.decode<Renames>(run_command("--json Old").stdout).renames == renames
+
+    listing = stdout.cut_text("  Player by listing order: ").1 else panic("every player is tried")
+    expect not listing.contains("fix this")
+
+    for rename in renames { write_file("New/{rename.to}", "sound") }
+    expect run_command("-p spelling -p caseless-spelling -p number New").exit_code == 0
   })
 }

@@ -110,7 +110,7 @@ fn numbering(count: Size, missing: [Gap]) -> List<Int> {
 
 fn width_for(greatest: Int) -> Int { max(2, "{greatest}".size) }
 
-proof fn widths_rise(smaller: Int, greater: Int) {
+pub proof fn widths_rise(smaller: Int, greater: Int) {
   require 0 <= smaller <= greater
   claim decimal(smaller).size <= decimal(greater).size
 

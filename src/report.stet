@@ -4,10 +4,31 @@ import ./book { Location }
 import ./gaps { Gap }
 import ./mounts
 import ./players { Jump }
+import ./renames
 import ./sequence { Candidate }
 import ./survey { Playback, Remedy, Survey }
 
-pub fn text(title: [u8], surveyed: Survey) -> Text {
+pub fn text(title: [u8], surveyed: Survey) -> Text { lines_of(title, surveyed).join("\n") + "\n" }
+
+fn lines_of(title: [u8], surveyed: Survey) -> List<Text> {
+  spec tracks = surveyed.contents.tracks
+  claim result.size > 0 and result[0] == "{shown(title)}: {surveyed.verdict().title}"
+
+  // The report ends with a line for each track, which pairs its old path with its own new name.
+  claim if tracks.size > 0
+      and surveyed.outcome is :played(playback)
+      and playback.names is some(names) {
+    count = playback.order.size
+    count < result.size and count <= names.size and every i in 0..count {
+      shows_rename(
+        result[result.size - count + i],
+        count,
+        shown_path(tracks[playback.order[i]]),
+        shown(names[i]),
+      )
+    }
+  }
+
   paths = surveyed.contents.tracks.map(track => shown_path(track))
   var lines: List<Text> = ["{shown(title)}: {surveyed.verdict().title}"]
   if paths.is_empty() { lines.push("  It has no tracks.") }
@@ -30,7 +51,26 @@ pub fn text(title: [u8], surveyed: Survey) -> Text {
     :review(candidates) => lines.append(describe_candidates(candidates, paths))
   }
 
-  lines.join("\n") + "\n"
+  lines
+}
+
+// Whether one of `count` numbered lines has the old path after its number, and then the new name.
+spec fn shows_rename(line: [u8], count: Int, old_path: [u8], new_name: [u8]) -> Bool {
+  opaque
+  line.size >= margin(count) and is_rename(line[margin(count)..], old_path, new_name)
+}
+
+// Where a numbered line's own text starts.
+spec fn margin(count: Int) -> Int { 6 + decimal(count).size }
+
+// Only spaces and an arrow stand between the two.
+spec fn is_rename(row: [u8], old_path: [u8], new_name: [u8]) -> Bool {
+  opaque
+  arrow = row.size - new_name.size - 6
+  old_path.size <= arrow
+    and row[..old_path.size] == old_path
+    and (every i in old_path.size..arrow { row[i] == ' ' })
+    and row[arrow..] == "  ->  ".bytes + new_name
 }
 
 // `playing` has the tracks' paths in order. A book with a gap has at least one.
@@ -80,16 +120,30 @@ table advice(remedy: Remedy) -> Str {
 }
 
 fn describe_order(playback: Playback, paths: [Text]) -> List<Text> {
+  spec count = playback.order.size
+  claim result.size == count + 1
+  claim if playback.names is some(names) {
+    count <= names.size and every i in 0..count {
+      shows_rename(result[i + 1], count, paths[playback.order[i]], shown(names[i]))
+    }
+  }
+
   playing = playback.order.map(track => paths[track])
   names = playback.names else return ["  Intended order:"] + numbered(playing)
 
   width = playing.map(path => unicode.display_width(path)).max() else 0
   rows = List.filled_by(playing.size, position => {
-    "{unicode.pad_end(playing[position], width)}  ->  {shown(names[position])}"
+    rename_row(playing[position], width, shown(names[position]))
   })
 
   ["  Intended order, and proposed names for players that sort (all in the book's own folder):"]
     + numbered(rows)
+}
+
+fn rename_row(old_path: Str, width: Int, new_name: Str) -> Text {
+  claim is_rename(result, old_path, new_name)
+
+  "{unicode.pad_end(old_path, width)}  ->  {new_name}"
 }
 
 fn describe_candidates(candidates: [Candidate], paths: [Text]) -> List<Text> {
@@ -108,8 +162,20 @@ fn describe_candidates(candidates: [Candidate], paths: [Text]) -> List<Text> {
 }
 
 fn numbered(rows: [Text]) -> List<Text> {
-  width = "{rows.size}".size
-  List.filled_by(rows.size, index => "    {"{index + 1}".pad_start(width)}  {rows[index]}")
+  claim result.size == rows.size
+  claim every i in 0..rows.size {
+    result[i].size >= margin(rows.size) and result[i].bytes[margin(rows.size)..] == rows[i].bytes
+  }
+
+  List.filled_by(rows.size, index => numbered_line(index + 1, rows.size, rows[index]))
+}
+
+fn numbered_line(number: Int, count: Int, row: Str) -> Text {
+  proved require 0 < number <= count
+  claim result.size >= margin(count) and result.bytes[margin(count)..] == row.bytes
+
+  proof renames.widths_rise(number, count)
+  "    {"{number}".pad_start("{count}".size)}  {row}"
 }
 
 fn shown_path(location: Location) -> Text { shown(location.path()) }
