@@ -7,6 +7,71 @@ pub type NameSort =
 
 pub const digits = ascii_set("0123456789")
 
+// What each sort means.
+pub spec fn sorts_before(sort: NameSort, a: [u8], b: [u8]) -> Bool {
+  opaque
+  match sort {
+    :spelling => a.less(b)
+    :caseless_spelling => if a.lower_ascii() == b.lower_ascii() {
+      a.less(b)
+    } else {
+      a.lower_ascii().less(b.lower_ascii())
+    }
+    :number => pieces_before(a, b) or (not pieces_before(b, a) and a.less(b))
+  }
+}
+
+// Compares two names a piece at a time. A piece is a run of digits, or any other byte.
+spec fn pieces_before(a: [u8], b: [u8]) -> Bool {
+  decreases a.size
+
+  if a.size == 0 or b.size == 0 { return a.size < b.size }
+  if piece_rank(a) != piece_rank(b) { return piece_rank(a) < piece_rank(b) }
+  if piece_value(a) != piece_value(b) { return piece_value(a) < piece_value(b) }
+  pieces_before(a[piece_size(a)..], b[piece_size(b)..])
+}
+
+// These describe a name's first piece.
+spec fn piece_size(name: [u8]) -> Int {
+  claim if name.size > 0 { 0 < result <= name.size }
+
+  max(1, name.skip(0, digits))
+}
+
+spec fn piece_rank(name: [u8]) -> Int {
+  if name.size == 0 or name[0].is_digit() { Int('0') } else { Int(name[0].lower_ascii()) }
+}
+
+spec fn piece_value(name: [u8]) -> Int { value_of_digits(name[..name.skip(0, digits)], 10) }
+
+// Every sort puts any set of names in just one order.
+pub proof fn sorts_are_total(sort: NameSort, a: [u8], b: [u8], c: [u8]) {
+  claim not (sorts_before(sort, a, b) and sorts_before(sort, b, a))
+  claim sorts_before(sort, a, b) or sorts_before(sort, b, a) or a == b
+  claim if sorts_before(sort, a, c) { sorts_before(sort, a, b) or sorts_before(sort, b, c) }
+
+  pieces_are_ordered(a, b, c)
+  pieces_are_ordered(b, c, a)
+  pieces_are_ordered(c, a, b)
+  pieces_are_ordered(a, c, b)
+  pieces_are_ordered(b, a, c)
+  pieces_are_ordered(c, b, a)
+}
+
+proof fn pieces_are_ordered(a: [u8], b: [u8], c: [u8]) {
+  claim not (pieces_before(a, b) and pieces_before(b, a))
+  claim if pieces_before(a, c) { pieces_before(a, b) or pieces_before(b, c) }
+  decreases a.size + b.size + c.size
+
+  if a.size > 0 and b.size > 0 {
+    pieces_are_ordered(
+      a[piece_size(a)..],
+      b[piece_size(b)..],
+      if c.size > 0 { c[piece_size(c)..] } else { c },
+    )
+  }
+}
+
 // Whether a name starts with exactly `width` digits, and has more after them.
 pub spec fn is_numbered(name: [u8], width: Int) -> Bool {
   0 < width < name.size
@@ -40,6 +105,8 @@ proof fn digits_sort_by_value(a: [u8], b: [u8]) {
 
 // Names that a sort can't tell apart, such as "01" and "1", go by their plain spelling.
 pub fn NameSort.is_before(self, a: [u8], b: [u8]) -> Bool {
+  claim result == sorts_before(self, a, b)
+
   verdict = match self {
     :spelling => none
     :caseless_spelling => before_by_caseless_spelling(a, b)
@@ -60,13 +127,21 @@ fn before_by_number(a: [u8], b: [u8]) -> Bool? {
   spec width = a.skip(0, digits)
   spec numbers_differ = width == b.skip(0, digits) and a[..width] != b[..width]
   claim if numbers_differ { result == some(a[..width] < b[..width]) }
+  claim (result == some(true)) == pieces_before(a, b)
+  claim (result == some(false)) == pieces_before(b, a)
 
   var i = 0, j = 0
   while i < a.size and j < b.size {
     invariant if numbers_differ { i == 0 and j == 0 }
+    invariant 0 <= i <= a.size and 0 <= j <= b.size
+    invariant pieces_before(a, b) == pieces_before(a[i..], b[j..])
+    invariant pieces_before(b, a) == pieces_before(b[j..], a[i..])
 
     if a[i].is_digit() and b[j].is_digit() {
       (a_end, b_end) = (a.skip(i, digits), b.skip(j, digits))
+      prove a[i..].skip(0, digits) == a_end - i and b[j..].skip(0, digits) == b_end - j
+      prove piece_value(a[i..]) == value_of_digits(a[i..a_end], 10)
+      prove piece_value(b[j..]) == value_of_digits(b[j..b_end], 10)
       if is_smaller(a[i..a_end], b[j..b_end]) is some(verdict) { return verdict }
       (i, j) = (a_end, b_end)
     } else {
@@ -81,9 +156,38 @@ fn before_by_number(a: [u8], b: [u8]) -> Bool? {
 
 // Compares two runs of digits by value, however long they are. Returns none if they're equal.
 fn is_smaller(a: [u8], b: [u8]) -> Bool? {
+  proved require every byte in a { byte.is_digit() }
+  proved require every byte in b { byte.is_digit() }
+  claim (result == some(true)) == (value_of_digits(a, 10) < value_of_digits(b, 10))
+  claim (result == some(false)) == (value_of_digits(b, 10) < value_of_digits(a, 10))
+  claim if a.size == b.size and a != b { result == some(a < b) }
+
   width = min(a.size, b.size)
   (a_extra, b_extra) = (a.size - width, b.size - width)
+  proof extra_digits_decide(a, a_extra, b[b_extra..])
+  proof extra_digits_decide(b, b_extra, a[a_extra..])
+  proof digits_sort_by_value(a[a_extra..], b[b_extra..])
   if a[..a_extra].any(digit => digit != '0') { return false }
   if b[..b_extra].any(digit => digit != '0') { return true }
   if a[a_extra..] == b[b_extra..] { none } else { a[a_extra..] < b[b_extra..] }
+}
+
+// The first `extra` digits of a longer run add nothing if they're zeros, and otherwise make it
+// greater.
+proof fn extra_digits_decide(long: [u8], extra: Int, short: [u8]) {
+  require 0 <= extra, long.size == extra + short.size
+  require every byte in long { byte.is_digit() }, every byte in short { byte.is_digit() }
+  claim if long[..extra].any(digit => digit != '0') {
+    value_of_digits(short, 10) < value_of_digits(long, 10)
+  } else {
+    value_of_digits(long, 10) == value_of_digits(long[extra..], 10)
+  }
+
+  decreases long.size
+
+  if short.size > 0 {
+    extra_digits_decide(long[..long.size - 1], extra, short[..short.size - 1])
+  } else if extra > 0 {
+    extra_digits_decide(long[..extra - 1], extra - 1, short)
+  }
 }
