@@ -36,6 +36,8 @@ pub fn Location.name_at(self, depth: Size) -> [u8] {
 // The number of folders that two paths have in common, which is the depth where they part.
 pub fn shared_depth(a: Location, b: Location) -> Size {
   claim result <= a.folders.size and result <= b.folders.size
+  claim every i in 0..result { a.folders[i] == b.folders[i] }
+  claim if result < min(a.folders.size, b.folders.size) { a.folders[result] != b.folders[result] }
 
   var depth = 0
   while depth < min(a.folders.size, b.folders.size) and a.folders[depth] == b.folders[depth] {

@@ -20,11 +20,22 @@ pub data Jump {
 pub fn Player.play(self, tracks: [Location]) -> Order {
   claim book.has_each_once(result, tracks.size)
 
-  // With no subfolders, and names that the sort can put in one order, it plays them in that order.
-  claim if @sort is some(sort)
-      and (every track in tracks { track.folders.size == 0 })
-      and is_strict_weak_order(tracks, (a, b) => sort.is_before(a.name, b.name)) {
-    result.sorted((a, b) => sort.is_before(tracks[a].name, tracks[b].name))
+  claim if self == :listing {
+    every i in 0..result.size { result[i] == i }
+  }
+
+  // A sorting player plays every two tracks as its walk meets them, however deep their folders are.
+  claim if @sort is some(sort) {
+    result.sorted((a, b) => meets_before(sort, tracks[a], tracks[b], 0))
+  }
+
+  // So with no subfolders, it plays them in the order of its sort.
+  claim if @sort is some(sort) and (every track in tracks { track.folders.size == 0 }) {
+    result.sorted((a, b) => name_sorts.sorts_before(sort, tracks[a].name, tracks[b].name))
+  }
+
+  if @sort is some(sort) {
+    proof walk_orders_tracks(sort, tracks)
   }
 
   book.order_by(tracks.size, (a, b) => {
@@ -32,11 +43,70 @@ pub fn Player.play(self, tracks: [Location]) -> Order {
   })
 }
 
-// A player plays a folder's own tracks first, and then each subfolder in turn.
+// Whether a player that's in the folder at this depth of both paths meets `a` first. It plays the
+// folder's own tracks in the order of its sort, and then each subfolder, whole, in that order.
+pub spec fn meets_before(sort: NameSort, a: Location, b: Location, depth: Int) -> Bool {
+  decreases a.folders.size - depth
+
+  match (a.folders.get(depth), b.folders.get(depth)) {
+    (none, none) => name_sorts.sorts_before(sort, a.name, b.name)
+    (none, some(_)) => true
+    (some(_), none) => false
+    (some(first), some(second)) => if first == second {
+      meets_before(sort, a, b, depth + 1)
+    } else {
+      name_sorts.sorts_before(sort, first, second)
+    }
+  }
+}
+
+proof fn walk_orders_tracks(sort: NameSort, tracks: [Location]) {
+  claim every a in tracks {
+    every b in tracks {
+      every c in tracks {
+        not (meets_before(sort, a, b, 0) and meets_before(sort, b, a, 0))
+          and (not meets_before(sort, a, c, 0)
+            or meets_before(sort, a, b, 0)
+            or meets_before(sort, b, c, 0))
+      }
+    }
+  } by {
+    walk_is_ordered(sort, a, b, c, 0)
+  }
+}
+
+proof fn walk_is_ordered(sort: NameSort, a: Location, b: Location, c: Location, depth: Int) {
+  require depth >= 0
+  claim not (meets_before(sort, a, b, depth) and meets_before(sort, b, a, depth))
+  claim if meets_before(sort, a, c, depth) {
+    meets_before(sort, a, b, depth) or meets_before(sort, b, c, depth)
+  }
+
+  decreases a.folders.size - depth
+
+  (x, y, z) = (
+    a.folders.get(depth) else a.name,
+    b.folders.get(depth) else b.name,
+    c.folders.get(depth) else c.name,
+  )
+  name_sorts.sorts_are_total(sort, x, y, z)
+  if depth < a.folders.size { walk_is_ordered(sort, a, b, c, depth + 1) }
+}
+
+// The folders that two paths share don't affect their order.
+proof fn shared_folders_are_passed(sort: NameSort, a: Location, b: Location, depth: Int) {
+  require 0 <= depth <= min(a.folders.size, b.folders.size)
+  require every i in 0..depth { a.folders[i] == b.folders[i] }
+  claim meets_before(sort, a, b, 0) == meets_before(sort, a, b, depth)
+
+  if depth > 0 { shared_folders_are_passed(sort, a, b, depth - 1) }
+}
+
 fn plays_before(sort: NameSort, a: Location, b: Location) -> Bool {
-  claim if a.folders.size == 0 and b.folders.size == 0 { result == sort.is_before(a.name, b.name) }
+  claim result == meets_before(sort, a, b, 0)
 
   depth = book.shared_depth(a, b)
+  proof shared_folders_are_passed(sort, a, b, depth)
   (a_is_here, b_is_here) = (depth == a.folders.size, depth == b.folders.size)
   if a_is_here != b_is_here { return a_is_here }
   sort.is_before(a.name_at(depth), b.name_at(depth))

@@ -80,6 +80,30 @@ fn play_back(found: Contents, order: [Size], missing: [Gap], chosen: [Player]) -
   Playback { order, plays, names }
 }
 
+// Once a book has its proposed names, a sorting player never plays a later track before an earlier
+// one. `listed` is the renamed book in any order, and `positions` has each one's place in the
+// story.
+pub proof fn renaming_fixes_the_order(
+  player: Player,
+  intended: [Location],
+  missing: [Gap],
+  in_use: [Name],
+  listed: [Location],
+  positions: [Size],
+) {
+  require player != :listing, positions.size == listed.size
+  require every gap in missing { gap.position <= intended.size }
+  claim if renames.propose(intended, missing, in_use) returns names
+      and (every i in 0..listed.size {
+        positions[i] < names.size
+          and listed[i].folders.size == 0
+          and listed[i].name == names[positions[i]]
+      })
+      and player.play(listed) returns played {
+    played.sorted((a, b) => positions[a] < positions[b])
+  }
+}
+
 fn in_order(tracks: [Location], order: [Size]) -> List<Location> {
   claim result.size == order.size and every i in 0..order.size { result[i] == tracks[order[i]] }
 
