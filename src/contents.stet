@@ -8,6 +8,10 @@ pub data Contents {
   file_system: Text? = none,   // its kind, if that's known
 }
 
+pub spec fn Contents.has_only_audio(self) -> Bool {
+  every track in @tracks { is_audio(track.name) }
+}
+
 pub data Stray { kind: StrayKind, location: Location }
 
 pub table StrayKind | title: Str      | advice: Str {

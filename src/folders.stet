@@ -13,14 +13,29 @@ import ./name_sorts { NameSort }
 // A folder of books. `loose` is what it holds outside of them.
 pub data Library { books: List<Name>, loose: Contents }
 
+// Whether every listing, every look at an entry and every opening of a folder has worked.
+spec fn disk_always_answered() -> Bool {
+  (every FileInfo.read_folder(_) returned answer { answer is :ok(_) })
+    and (every io.Folder.stat(_, _) returned answer { answer is not none })
+    and io.Folder.stat never failed
+    and io.Folder.subfolder never failed
+}
+
 // Fails if any part of the book that isn't hidden can't be read.
 pub fn read_book(folder: io.Folder) -> Contents {
+  // No failure is swallowed. It leaves at least a stray, and a book with one is never ready.
+  claim if succeeds and result.strays.size == 0 { disk_always_answered() }
+  claim if succeeds { result.has_only_audio() }
+
   entries = list(folder)
   read_entries(folder, entries, entries)
 }
 
 // Each folder that isn't hidden is a book. They're named in order, and aren't read yet.
 pub fn read_library(folder: io.Folder) -> Library {
+  claim if succeeds and result.loose.strays.size == 0 { disk_always_answered() }
+  claim if succeeds { result.loose.has_only_audio() }
+
   entries = list(folder)
   var books = entries.filter(entry => is_book(entry)).map(entry => entry.name)
   books.sort_with((a, b) => NameSort.number.is_before(a, b))
@@ -43,6 +58,8 @@ fn read_entries(folder: io.Folder, chosen: [unix.Entry], all: [unix.Entry]) -> C
 
 // Returns the entries in listing order, each with its kind.
 fn list(folder: io.Folder) -> List<unix.Entry> {
+  claim if succeeds { disk_always_answered() }
+
   var entries = match FileInfo.read_folder(folder.handle) {
     :ok(listed) => listed
     :failed(reason) => fail folder.error("", reason)
@@ -63,8 +80,12 @@ fn stat(folder: io.Folder, name: [u8]) -> system.Stat {
 
 // `above` has the names from the book's folder down to the one that's being read.
 type Walk { found: Contents, above: List<Name> = [] }
+  claim @found.has_only_audio()
 
 fn Walk.visit(edit self, folder: io.Folder, entries: [unix.Entry]) {
+  claim @found.strays.size >= old @found.strays.size
+  claim if succeeds and @found.strays.size == old @found.strays.size { disk_always_answered() }
+
   for entry in entries {
     if entry.kind != :folder { @add_file(folder, entry) }
   }
@@ -89,6 +110,9 @@ fn Walk.add_file(edit self, folder: io.Folder, entry: unix.Entry) {
 }
 
 fn Walk.add_folder(edit self, parent: io.Folder, name: [u8]) {
+  claim @found.strays.size >= old @found.strays.size
+  claim if succeeds and @found.strays.size == old @found.strays.size { disk_always_answered() }
+
   (depth, tracks_before) = (@above.size, @found.tracks.size)
   @enter(parent, name) catch e {
     @above.truncate(depth)
@@ -102,6 +126,9 @@ fn Walk.add_folder(edit self, parent: io.Folder, name: [u8]) {
 }
 
 fn Walk.enter(edit self, parent: io.Folder, name: [u8]) {
+  claim @found.strays.size >= old @found.strays.size
+  claim if succeeds and @found.strays.size == old @found.strays.size { disk_always_answered() }
+
   folder = parent.subfolder(system.decode_file_name(name))
   @above.push(name)
   @visit(folder, list(folder))

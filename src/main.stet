@@ -11,6 +11,9 @@ import ./players { Player }
 import ./report
 import ./survey { Verdict }
 
+// The survey changes nothing on the disk.
+claim never uses files except [files.read]
+
 // Infers each audiobook's chapter order, and shows where cheap players would scramble it.
 data Options {
   named: Folders,         // a book's folder
@@ -49,11 +52,19 @@ fn Run.note(edit self, status: Status) {
 }
 
 fn Run.note_failure(edit self, failure: io.Error) {
+  claim @status == :unreadable
+
   io.print_error("playorder: {failure}")
   @note(:unreadable)
 }
 
+spec fn a_read_failed() -> Bool {
+  io.Folder.open_to_read failed _ or folders.read_book failed _ or folders.read_library failed _
+}
+
 fn Run.survey_book(edit self, title: Str, take found: Contents) {
+  claim if old @status == :unreadable { @status == :unreadable }
+
   surveyed = survey.of(found, @players)
   output = if @prints_json {
     json_report.line(title, surveyed)
@@ -66,8 +77,14 @@ fn Run.survey_book(edit self, title: Str, take found: Contents) {
 }
 
 fn Run.survey_library(edit self, title: Str, folder: io.Folder) {
+  claim if old @status == :unreadable { @status == :unreadable }
+  claim if succeeds and a_read_failed() { @status == :unreadable }
+
   library = folders.read_library(folder)
   for name in library.books {
+    invariant if old @status == :unreadable { @status == :unreadable }
+    invariant if a_read_failed() { @status == :unreadable }
+
     text = system.decode_file_name(name)
     found = folders.read_book(folder.subfolder(text)) catch e {
       @note_failure(e)
@@ -89,10 +106,20 @@ fn report_lost_output(cause: io.Error) -> u8 {
 }
 
 fn main() -> u8 {
+  // A report is only about what a read returned, so a book that failed partway gets none.
+  claim before Run.survey_book(_, _, found) {
+    (any folders.read_book(_) returned book { book == found })
+      or any folders.read_library(_) returned library { library.loose == found }
+  }
+
+  claim if a_read_failed() { result is 2 | 141 }
+
   options = cli.read<Options>("playorder") catch e { return cli.report(e) }
   chosen = Player.all.filter(player => options.players.is_empty() or options.players.has(player))
   var run = Run { players: chosen, prints_json: options.json }
   for named in options.named {
+    invariant if a_read_failed() { run.status == :unreadable }
+
     {
       folder = io.Folder.open_to_read(named.path())
       if options.library {
