@@ -72,3 +72,99 @@ test "kinds that a listing leaves out are looked up" {
   FileInfo.read_folder.answer_next(:ok([unix.Entry { name: copy "CD1".bytes, kind: :unknown }]))
   expect tracks_read() == "CD1/1.mp3"
 }
+
+table FolderName | text: Str  | is_hidden: Bool {
+  disc           | "CD1"      | false
+  label          | "Epilogue" | false
+  artwork        | "Artwork"  | false
+  dotted         | ".Trashes" | true
+  system         | "__MACOSX" | true
+}
+
+table FileName | text: Str   | is_audio: Bool | is_hidden: Bool {
+  first        | "1.mp3"     | true           | false
+  second       | "2.FLAC"    | true           | false
+  fork         | "._1.mp3"   | true           | true
+  cover        | "cover.jpg" | false          | false
+}
+
+type FolderNames = List<FolderName> where it.size <= 3
+data File { folders: FolderNames, name: FileName }
+type Tree = List<File> where 1 <= it.size <= 8
+
+fn path_to(folders: [FolderName]) -> Text { folders.map(folder => "{folder.text}/").join("") }
+fn File.path(self) -> Text { path_to(@folders) + @name.text }
+fn File.is_hidden(self) -> Bool { @name.is_hidden or @folders.any(folder => folder.is_hidden) }
+
+// Makes the files, and returns them without repeats.
+fn make_tree(tree: Tree) -> List<File> {
+  files = Set.of(tree).keys()
+  for file in files { Fs.write_file("book/{file.path()}", "sound") }
+  files
+}
+
+// What a player that follows the listing plays below a folder, going by the disk's own answers.
+fn listed_tracks(above: Str, tracks: [Text]) -> List<Text> {
+  folder = io.Folder.open_to_read(system.any_path("book/{above}"))
+  :ok(entries) = FileInfo.read_folder(folder.handle) else panic("the disk has no faults")
+  var played = entries.map(entry => above + entry.text()).filter(path => tracks.has(path))
+  for entry in entries {
+    if entry.kind == :folder { played += listed_tracks("{above}{entry.text()}/", tracks) }
+  }
+
+  played
+}
+
+test "each audio file in a tree is a track, in listing order, or else a hidden one" (tree: Tree) {
+  audio = make_tree(tree).filter(file => file.name.is_audio)
+  tracks = audio.filter(file => not file.is_hidden()).map(file => file.path())
+  played = read().tracks.map(track => helpers.path_of(track))
+  expect played.sorted() == tracks.sorted()
+  expect played == listed_tracks("", tracks)
+  expect strays_read().filter(stray => stray.starts_with("hidden_track"))
+    == audio.filter(file => file.is_hidden()).map(file => "hidden_track {file.path()}").sorted()
+}
+
+test "any folder that's closed fails the book, or is reported if it's hidden" (tree: Tree, at: u8) {
+  files = make_tree(tree)
+  folders = files[Int(at) % files.size].folders
+  closed = folders.first_items(1 + Int(at) % 3)
+  path = path_to(closed).trim_suffix("/")
+  file_details.chmod(system.any_path("book/{path}"), 0)
+  if closed.any(folder => folder.is_hidden) {
+    expect strays_read().has("closed_folder {path}")
+  } else {
+    expect read() fails io.Error { reason: :denied, .. }
+  }
+}
+
+test "whichever call to the disk fails, the book fails or has a closed folder" (tree: Tree) {
+  _ = make_tree(tree)
+  whole = read()
+  var calls = 0
+  loop {
+    Fs.failing_calls = [calls]
+    found: Contents? = read() catch _ { none }
+    if not Fs.failing_calls.is_empty() { break }  // The read ended before that call.
+    if found is some(partial) {
+      expect partial.tracks == whole.tracks
+      expect partial == whole or partial.strays.any(stray => stray.kind == :closed_folder)
+    }
+
+    calls += 1
+  }
+
+  expect calls > whole.tracks.size
+}
+
+test "a track that's gone by the time it's looked at fails the book" {
+  make_listed("1.mp3")
+  kind = each(system.FileKind.file, :unknown)
+  FileInfo.read_folder.answer_next(:ok([unix.Entry { name: copy "2.mp3".bytes, kind }]))
+  expect read() fails io.Error { reason: :missing, .. }
+}
+
+test "an empty folder with a label is part of the story" {
+  make_listed("1.mp3 | Epilogue/cover.jpg")
+  expect strays_read() == ["empty_folder Epilogue"]
+}

@@ -118,6 +118,20 @@ test "a book in a library that can't be read gets no verdict" with scenarios {
   })
 }
 
+test "no book in a library is ready unless all of it was read" with scenarios {
+  with_files("all/A/CD1/1.mp3 | all/A/CD2/1.mp3 | all/B/1.mp3 | all/B/.old/notes.txt", () => {
+    denied = each("all", "all/A", "all/A/CD1", "all/A/CD2/1.mp3", "all/B/1.mp3", "all/B/.old")
+    expect verdicts(run_command("--library all")) == ["all/A: ready", "all/B: ready"]
+
+    scenarios.main_host().edit_disk(disk => disk.denied = [denied])
+    result = run_command("--library all")
+    ready = ["all/A", "all/B"].filter(book => not denied.starts_with(book) and denied != "all")
+    expect verdicts(result).filter(line => line.ends_with(": ready"))
+      == ready.map(book => "{book}: ready")
+    expect result.exit_code == if denied == "all/B/.old" { 1 } else { 2 }
+  })
+}
+
 test "only the chosen players count" with scenarios {
   with_files("Heidi/Two.mp3 | Heidi/One.mp3", () => {
     expect run_command("-p spelling -p number Heidi").exit_code == 0
