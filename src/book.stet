@@ -6,6 +6,18 @@ pub type Name = List<u8>
 // Where a file or a folder is, below the book's folder.
 pub data Location { folders: List<Name> = [], name: Name }
 
+// True of what's on any disk, since no two entries of a folder have the same name.
+pub spec fn no_file_is_a_folder(tracks: [Location]) -> Bool {
+  every file in tracks {
+    every other in tracks {
+      depth = file.folders.size
+      not (depth < other.folders.size
+        and other.folders[..depth] == file.folders
+        and other.folders[depth] == file.name)
+    }
+  }
+}
+
 // The positions of a book's tracks in its list of them, in the order that they're played.
 pub type Order = List<Size>
 

@@ -10,11 +10,41 @@ pub data Outlined {
   rereadings: Map<Size, Rereading>,  // by depth, for each folder whose discs may count first
 } where clues.size == location.folders.size + 1
 
+pub spec fn Outlined.name_in_path(self, depth: Int) -> [u8] {
+  @location.folders.get(depth) else @location.name
+}
+
+pub spec fn Outlined.clues_at(self, depth: Int) -> [Clue] { @clues.get(depth) else [] }
+
+// Whether the names at this depth of two paths are in the same folder.
+pub spec fn Outlined.is_beside(self, other: Outlined, depth: Int) -> Bool {
+  0 <= depth <= min(@location.folders.size, other.location.folders.size)
+    and @location.folders[..depth] == other.location.folders[..depth]
+}
+
+// A name that two paths share has the same clues in both, and isn't both a file's and a folder's.
+pub spec fn Outlined.fits_with(self, other: Outlined) -> Bool {
+  every depth in 0..=@location.folders.size {
+    if @is_beside(other, depth) and @name_in_path(depth) == other.name_in_path(depth) {
+      @clues_at(depth) == other.clues_at(depth)
+        and (depth == @location.folders.size) == (depth == other.location.folders.size)
+    }
+  }
+}
+
+pub spec fn is_one_tree(tracks: [Outlined]) -> Bool {
+  every a in tracks {
+    every b in tracks { a.fits_with(b) }
+  }
+}
+
 // The names in one folder.
 pub type Siblings = Map<Name, List<Clue>>
 
 pub fn of(tracks: [Location]) -> List<Outlined> {
   claim result.size == tracks.size
+  claim every i in 0..tracks.size { result[i].location == tracks[i] }
+  claim if book.no_file_is_a_folder(tracks) { is_one_tree(result) }
 
   var folders = Map<List<Name>, Siblings>()
   for track in tracks {
@@ -32,22 +62,61 @@ pub fn of(tracks: [Location]) -> List<Outlined> {
     if discs.may_count_first(siblings) { reread[folder] = discs.reread(siblings) }
   }
 
-  tracks.map(track => {
-    var rereadings = Map<Size, Rereading>()
-    for depth in 0..=track.folders.size {
-      if reread.get(track.folders[..depth]) is some(siblings) {
-        rereadings[depth] = siblings[track.name_at(depth)]
-      }
-    }
+  outline_each(tracks, folders, reread)
+}
 
+fn outline_each(
+  tracks: [Location],
+  folders: Map<List<Name>, Siblings>,
+  reread: Map<List<Name>, Map<Name, Rereading>>,
+) -> List<Outlined> {
+  claim result.size == tracks.size
+  claim every i in 0..tracks.size { result[i].location == tracks[i] }
+  claim if book.no_file_is_a_folder(tracks) { is_one_tree(result) }
+
+  outlined = tracks.map(track => {
     Outlined {
       location: track,
-      clues: List.filled_by(track.folders.size + 1, depth => {
-        folders[track.folders[..depth]][track.name_at(depth)]
-      }),
-      rereadings,
+      clues: clues_of(track, folders),
+      rereadings: rereadings_of(track, reread),
     }
   })
+
+  prove every each in outlined {
+    every depth in 0..=each.location.folders.size {
+      folders.get(each.location.folders[..depth]) is some(siblings)
+        and siblings.get(each.name_in_path(depth)) == each.clues_at(depth)
+    }
+  }
+
+  outlined
+}
+
+fn rereadings_of(
+  track: Location,
+  reread: Map<List<Name>, Map<Name, Rereading>>,
+) -> Map<Size, Rereading> {
+  var rereadings = Map<Size, Rereading>()
+  for depth in 0..=track.folders.size {
+    if reread.get(track.folders[..depth]) is some(siblings) {
+      rereadings[depth] = siblings[track.name_at(depth)]
+    }
+  }
+
+  rereadings
+}
+
+fn clues_of(track: Location, folders: Map<List<Name>, Siblings>) -> List<List<Clue>> {
+  claim result.size == track.folders.size + 1
+  claim every depth in 0..result.size {
+    folders.get(track.folders[..depth]) is some(siblings)
+      and siblings.get(track.folders.get(depth) else track.name) == result[depth]
+  }
+
+  List.filled_by(
+    track.folders.size + 1,
+    depth => folders[track.folders[..depth]][track.name_at(depth)],
+  )
 }
 
 // Makes counts alike where they plainly belong to one series. The names agree on every clue before

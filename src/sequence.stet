@@ -1,5 +1,7 @@
 // Infers a book's intended order. The names are read in several ways, which differ wherever the
 // clues leave a choice, and the order is only certain if every reading gives the same one.
+part proofs/sequence
+
 import ./book { Order }
 import ./clues { Clue }
 import ./outline { Outlined }
@@ -27,7 +29,60 @@ pub data Candidate { reading: Reading, order: Order }
 
 pub type Sequence = certain(Order) | ambiguous(List<Candidate>)
 
+// Whether the names themselves put `a` before `b`, where their paths part at this depth or below.
+// This doesn't mention the readings, so it still has to hold if one of them changes.
+pub spec fn names_settle(a: Outlined, b: Outlined, depth: Int) -> Bool {
+  decreases a.location.folders.size - depth
+
+  if share_folder(a, b, depth) { return names_settle(a, b, depth + 1) }
+  clues_settle(a.clues_at(depth), b.clues_at(depth), 0)
+}
+
+spec fn share_folder(a: Outlined, b: Outlined, depth: Int) -> Bool {
+  a.location.folders.get(depth) is some(name) and b.location.folders.get(depth) == name
+}
+
+// The first clues that differ have to be numbers of one series, or else a label has to decide. So a
+// tie settles nothing, and nor does a number that one name lacks, or two different series.
+spec fn clues_settle(a: [Clue], b: [Clue], level: Int) -> Bool {
+  decreases max(a.size, b.size) - level
+
+  if level >= max(a.size, b.size) { return false }
+  if are_alike(a.get(level), b.get(level)) { return clues_settle(a, b, level + 1) }
+  match (a.get(level), b.get(level)) {
+    (some(:count(first)), some(:count(second))) =>
+      first.unit == second.unit and first.lead_in == second.lead_in and first.value < second.value
+    (some(:label(first)), some(:label(second))) => Int(first) < Int(second)
+    (some(:label(first)), _) => first.is_opening
+    (_, some(:label(second))) => not second.is_opening
+    else => false
+  }
+}
+
+spec fn are_alike(a: Clue?, b: Clue?) -> Bool {
+  match (a, b) {
+    (some(:count(first)), some(:count(second))) =>
+      first.unit == second.unit and first.lead_in == second.lead_in and first.value == second.value
+    (some(:label(first)), some(:label(second))) => first == second
+    else => a is none and b is none
+  }
+}
+
+// Whether the names put every two tracks the way round that the order has them.
+pub spec fn is_settled(order: [Size], tracks: [Outlined]) -> Bool {
+  every j in 0..order.size {
+    every i in 0..j {
+      tracks.get(order[i]) is some(a)
+        and tracks.get(order[j]) is some(b)
+        and (a.location == b.location or names_settle(a, b, 0))
+    }
+  }
+}
+
 pub fn infer(tracks: [Outlined]) -> Sequence {
+  // An order is never a guess.
+  claim if result is :certain(order) and outline.is_one_tree(tracks) { is_settled(order, tracks) }
+
   claim if result is :certain(order) {
     book.has_each_once(order, tracks.size) and every reading: Reading {
       if reading.applies_to(tracks) { order_under(reading, tracks) == order }
@@ -60,13 +115,20 @@ pub fn infer(tracks: [Outlined]) -> Sequence {
     }
   }
 
-  if candidates is [only] { :certain(only.order) } else { :ambiguous(candidates) }
+  [only] = candidates else return :ambiguous(candidates)
+  prove only.order == order_under(:likeliest, tracks)
+  prove only.order == order_under(:ties_reversed, tracks)
+  prove only.order == order_under(:unnumbered_moved, tracks)
+  prove only.order == order_under(:series_reversed, tracks)
+  proof agreement_settles_order(only.order, tracks)
+  :certain(only.order)
 }
 
 fn order_under(reading: Reading, tracks: [Outlined]) -> Order {
   claim book.has_each_once(result, tracks.size)
+  claim if is_plain(reading) and outline.is_one_tree(tracks) { follows(result, reading, tracks) }
 
-  order = book.order_by(tracks.size, (a, b) => comes_before(reading, tracks[a], tracks[b]))
+  order = sorted_under(reading, tracks)
   spec sorted = order
   reordered = match reading {
     :chapters_trusted => story.by_chapters(order, tracks)
@@ -81,9 +143,53 @@ fn order_under(reading: Reading, tracks: [Outlined]) -> Order {
   reordered
 }
 
+fn sorted_under(reading: Reading, tracks: [Outlined]) -> Order {
+  claim book.has_each_once(result, tracks.size)
+  claim if is_plain(reading) and outline.is_one_tree(tracks) { follows(result, reading, tracks) }
+
+  proof reading_orders_tracks(reading, tracks)
+  spec applies = is_plain(reading) and outline.is_one_tree(tracks)
+  prove every a in 0..tracks.size {
+    every b in 0..tracks.size {
+      if applies {
+        comes_before(reading, tracks[a], tracks[b])
+          == path_goes_first(reading, tracks[a], tracks[b], 0)
+      }
+    }
+  }
+
+  prove if applies {
+    is_strict_weak_order(
+      range_list(0, tracks.size),
+      (a, b) => path_goes_first(reading, tracks[a], tracks[b], 0),
+    )
+  }
+
+  prove if applies {
+    is_strict_weak_order(
+      range_list(0, tracks.size),
+      (a, b) => comes_before(reading, tracks[a], tracks[b]),
+    )
+  }
+
+  order = book.order_by(tracks.size, (a, b) => comes_before(reading, tracks[a], tracks[b]))
+  prove if applies {
+    order.sorted((a, b) => comes_before(reading, tracks[a], tracks[b]))
+  }
+
+  prove if is_plain(reading) and outline.is_one_tree(tracks) {
+    order.sorted((a, b) => path_goes_first(reading, tracks[a], tracks[b], 0))
+  }
+
+  order
+}
+
 // Two tracks go by the names at which their paths part, so a folder's tracks stay together.
 fn comes_before(reading: Reading, a: Outlined, b: Outlined) -> Bool {
+  claim if is_plain(reading) { result == path_goes_first(reading, a, b, 0) }
+
   depth = book.shared_depth(a.location, b.location)
+  proof shared_folders_are_passed(reading, a, b, depth)
   verdict = if reading == :discs_first and a.rereadings.get(depth) is some(first) {
     second = b.rereadings[depth]  // Both names are in the same folder.
     less(first.discs, second.discs) else clues_before(reading, first.rest, second.rest)
@@ -99,7 +205,17 @@ fn comes_before(reading: Reading, a: Outlined, b: Outlined) -> Bool {
 
 // Goes by the first clue in which two names differ. Returns none for a tie.
 fn clues_before(reading: Reading, a: [Clue], b: [Clue]) -> Bool? {
+  claim if is_plain(reading) {
+    (result == some(true)) == clues_go_first(reading, a, b, 0)
+      and (result == some(false)) == clues_go_first(reading, b, a, 0)
+  }
+
   for level in 0..max(a.size, b.size) {
+    invariant if is_plain(reading) {
+      clues_go_first(reading, a, b, 0) == clues_go_first(reading, a, b, level)
+        and clues_go_first(reading, b, a, 0) == clues_go_first(reading, b, a, level)
+    }
+
     verdict = clue_before(reading, level, a.get(level), b.get(level))
     if verdict is not none { return verdict }
   }
@@ -109,6 +225,12 @@ fn clues_before(reading: Reading, a: [Clue], b: [Clue]) -> Bool? {
 
 // A clue is none if its name has run out of them. Returns none for a tie.
 fn clue_before(reading: Reading, level: Size, a: read Clue?, b: read Clue?) -> Bool? {
+  claim if is_plain(reading) {
+    (result is none) == are_alike(a, b)
+      and (result == some(true)) == clue_goes_first(reading, level, a, b)
+      and (result == some(false)) == clue_goes_first(reading, level, b, a)
+  }
+
   if a is some(:count(first)) and b is some(:count(second)) {
     (a_series, b_series) = (outline.series_of(first), outline.series_of(second))
     if a_series == b_series or (reading == :series_merged and first.value != second.value) {

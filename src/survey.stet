@@ -36,6 +36,12 @@ pub fn of(take found: Contents, chosen: [Player]) -> Survey {
     :ambiguous(candidates) => result.outcome == :review(candidates)
   }
 
+  // A book is only played through, and given names, if its own names settle its order.
+  claim if result.outcome is :played(playback)
+      and book.no_file_is_a_folder(result.contents.tracks) {
+    sequence.is_settled(playback.order, outline.of(result.contents.tracks))
+  }
+
   tracks = outline.of(found.tracks)
   (missing, outcome) = match sequence.infer(tracks) {
     :certain(order) => {
