@@ -82,6 +82,7 @@ fn Run.survey_library(edit self, title: Str, folder: io.Folder) {
 
   library = folders.read_library(folder)
   for name in library.books {
+    // No later book undoes a failure.
     invariant if old @status == :unreadable { @status == :unreadable }
     invariant if a_read_failed() { @status == :unreadable }
 
@@ -118,6 +119,7 @@ fn main() -> u8 {
   chosen = Player.all.filter(player => options.players.is_empty() or options.players.has(player))
   var run = Run { players: chosen, prints_json: options.json }
   for named in options.named {
+    // Every failure so far has been noted.
     invariant if a_read_failed() { run.status == :unreadable }
 
     {

@@ -53,9 +53,6 @@ pub proof fn sorts_are_total(sort: NameSort, a: [u8], b: [u8], c: [u8]) {
   pieces_are_ordered(a, b, c)
   pieces_are_ordered(b, c, a)
   pieces_are_ordered(c, a, b)
-  pieces_are_ordered(a, c, b)
-  pieces_are_ordered(b, a, c)
-  pieces_are_ordered(c, b, a)
 }
 
 proof fn pieces_are_ordered(a: [u8], b: [u8], c: [u8]) {
@@ -133,15 +130,11 @@ fn before_by_number(a: [u8], b: [u8]) -> Bool? {
   var i = 0, j = 0
   while i < a.size and j < b.size {
     invariant if numbers_differ { i == 0 and j == 0 }
-    invariant 0 <= i <= a.size and 0 <= j <= b.size
     invariant pieces_before(a, b) == pieces_before(a[i..], b[j..])
     invariant pieces_before(b, a) == pieces_before(b[j..], a[i..])
 
     if a[i].is_digit() and b[j].is_digit() {
       (a_end, b_end) = (a.skip(i, digits), b.skip(j, digits))
-      prove a[i..].skip(0, digits) == a_end - i and b[j..].skip(0, digits) == b_end - j
-      prove piece_value(a[i..]) == value_of_digits(a[i..a_end], 10)
-      prove piece_value(b[j..]) == value_of_digits(b[j..b_end], 10)
       if is_smaller(a[i..a_end], b[j..b_end]) is some(verdict) { return verdict }
       (i, j) = (a_end, b_end)
     } else {

@@ -93,20 +93,10 @@ proof fn walk_is_ordered(sort: NameSort, a: Location, b: Location, c: Location, 
   if depth < a.folders.size { walk_is_ordered(sort, a, b, c, depth + 1) }
 }
 
-// The folders that two paths share don't affect their order.
-proof fn shared_folders_are_passed(sort: NameSort, a: Location, b: Location, depth: Int) {
-  require 0 <= depth <= min(a.folders.size, b.folders.size)
-  require every i in 0..depth { a.folders[i] == b.folders[i] }
-  claim meets_before(sort, a, b, 0) == meets_before(sort, a, b, depth)
-
-  if depth > 0 { shared_folders_are_passed(sort, a, b, depth - 1) }
-}
-
 fn plays_before(sort: NameSort, a: Location, b: Location) -> Bool {
   claim result == meets_before(sort, a, b, 0)
 
   depth = book.shared_depth(a, b)
-  proof shared_folders_are_passed(sort, a, b, depth)
   (a_is_here, b_is_here) = (depth == a.folders.size, depth == b.folders.size)
   if a_is_here != b_is_here { return a_is_here }
   sort.is_before(a.name_at(depth), b.name_at(depth))

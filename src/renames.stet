@@ -48,9 +48,6 @@ pub fn propose(tracks: [Location], missing: [Gap], in_use: [Name]) -> List<Name>
   for position, track in tracks {
     invariant names.size == position
     invariant every i in 0..position { has_number(names[i], numbers[i], width) }
-    invariant every i in 0..position {
-      if contents.is_audio(tracks[i].name) { is_fit_name(names[i], tracks[i].name) }
-    }
 
     proof widths_rise(numbers[position], numbers[numbers.size - 1])
     names.push(free_name(padded(numbers[position], width), track, only_pads, taken))

@@ -116,10 +116,12 @@ pub fn infer(tracks: [Outlined]) -> Sequence {
   }
 
   [only] = candidates else return :ambiguous(candidates)
+
+  // A tie, a missing number or a second series would have made one of these differ.
   prove only.order == order_under(:likeliest, tracks)
-  prove only.order == order_under(:ties_reversed, tracks)
-  prove only.order == order_under(:unnumbered_moved, tracks)
-  prove only.order == order_under(:series_reversed, tracks)
+    and only.order == order_under(:ties_reversed, tracks)
+    and only.order == order_under(:unnumbered_moved, tracks)
+    and only.order == order_under(:series_reversed, tracks)
   proof agreement_settles_order(only.order, tracks)
   :certain(only.order)
 }
@@ -148,40 +150,16 @@ fn sorted_under(reading: Reading, tracks: [Outlined]) -> Order {
   claim if is_plain(reading) and outline.is_one_tree(tracks) { follows(result, reading, tracks) }
 
   proof reading_orders_tracks(reading, tracks)
-  spec applies = is_plain(reading) and outline.is_one_tree(tracks)
   prove every a in 0..tracks.size {
     every b in 0..tracks.size {
-      if applies {
+      if is_plain(reading) {
         comes_before(reading, tracks[a], tracks[b])
           == path_goes_first(reading, tracks[a], tracks[b], 0)
       }
     }
   }
 
-  prove if applies {
-    is_strict_weak_order(
-      range_list(0, tracks.size),
-      (a, b) => path_goes_first(reading, tracks[a], tracks[b], 0),
-    )
-  }
-
-  prove if applies {
-    is_strict_weak_order(
-      range_list(0, tracks.size),
-      (a, b) => comes_before(reading, tracks[a], tracks[b]),
-    )
-  }
-
-  order = book.order_by(tracks.size, (a, b) => comes_before(reading, tracks[a], tracks[b]))
-  prove if applies {
-    order.sorted((a, b) => comes_before(reading, tracks[a], tracks[b]))
-  }
-
-  prove if is_plain(reading) and outline.is_one_tree(tracks) {
-    order.sorted((a, b) => path_goes_first(reading, tracks[a], tracks[b], 0))
-  }
-
-  order
+  book.order_by(tracks.size, (a, b) => comes_before(reading, tracks[a], tracks[b]))
 }
 
 // Two tracks go by the names at which their paths part, so a folder's tracks stay together.

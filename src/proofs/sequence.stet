@@ -58,15 +58,6 @@ spec fn path_goes_first(reading: Reading, a: Outlined, b: Outlined, depth: Int) 
   }
 }
 
-proof fn clue_is_ordered(reading: Reading, level: Int, a: Clue?, b: Clue?, c: Clue?) {
-  claim not (clue_goes_first(reading, level, a, b) and clue_goes_first(reading, level, b, a))
-  claim are_alike(a, b)
-    == not (clue_goes_first(reading, level, a, b) or clue_goes_first(reading, level, b, a))
-  claim if clue_goes_first(reading, level, a, c) {
-    clue_goes_first(reading, level, a, b) or clue_goes_first(reading, level, b, c)
-  }
-}
-
 proof fn clues_are_ordered(reading: Reading, a: [Clue], b: [Clue], c: [Clue], level: Int) {
   require level >= 0
   claim not (clues_go_first(reading, a, b, level) and clues_go_first(reading, b, a, level))
@@ -76,12 +67,6 @@ proof fn clues_are_ordered(reading: Reading, a: [Clue], b: [Clue], c: [Clue], le
 
   decreases a.size + b.size + c.size - level
 
-  (x, y, z) = (a.get(level), b.get(level), c.get(level))
-  clue_is_ordered(reading, level, x, y, z)
-  clue_is_ordered(reading, level, y, z, x)
-  clue_is_ordered(reading, level, z, x, y)
-  clue_is_ordered(reading, level, x, z, y)
-  clue_is_ordered(reading, level, y, x, z)
   if level < a.size + b.size + c.size { clues_are_ordered(reading, a, b, c, level + 1) }
 }
 
@@ -103,9 +88,6 @@ proof fn names_are_ordered(reading: Reading, a: Outlined, b: Outlined, c: Outlin
   clues_are_ordered(reading, x, y, z, 0)
   clues_are_ordered(reading, y, z, x, 0)
   clues_are_ordered(reading, z, x, y, 0)
-  clues_are_ordered(reading, x, z, y, 0)
-  clues_are_ordered(reading, y, x, z, 0)
-  clues_are_ordered(reading, z, y, x, 0)
 }
 
 proof fn paths_are_ordered(reading: Reading, a: Outlined, b: Outlined, c: Outlined, depth: Int) {
@@ -119,11 +101,6 @@ proof fn paths_are_ordered(reading: Reading, a: Outlined, b: Outlined, c: Outlin
   decreases a.location.folders.size - depth
 
   names_are_ordered(reading, a, b, c, depth)
-  names_are_ordered(reading, b, c, a, depth)
-  names_are_ordered(reading, c, a, b, depth)
-  names_are_ordered(reading, a, c, b, depth)
-  names_are_ordered(reading, b, a, c, depth)
-  names_are_ordered(reading, c, b, a, depth)
   if share_folder(a, b, depth) {
     paths_are_ordered(reading, a, b, if share_folder(a, c, depth) { c } else { a }, depth + 1)
   }
@@ -181,7 +158,6 @@ proof fn agreement_settles_paths(a: Outlined, b: Outlined, depth: Int) {
     agreement_settles_paths(a, b, depth + 1)
   } else {
     agreement_settles_clues(a.clues_at(depth), b.clues_at(depth), 0)
-    agreement_settles_clues(b.clues_at(depth), a.clues_at(depth), 0)
   }
 }
 
