@@ -40,3 +40,41 @@ test "names are only shown for a book that isn't under review" (jumble: helpers.
     expect report.contains("->") == report.contains("The proposed names fix this.")
   }
 }
+
+// The paths on the numbered lines, without any mark or new name.
+fn paths_listed(report: Str) -> List<Text> {
+  report.lines().filter_map(line => {
+    (number, row) = line.trim().cut_text("  ")
+    _ = try number.to_int()
+    Text((try row).cut_text("  ").0)
+  })
+}
+
+test "the text has each order and each first wrong jump" (jumble: helpers.Names) {
+  tracks = helpers.tracks_of(jumble)
+  paths = tracks.map(track => helpers.path_of(track))
+  report = report_of(tracks)
+  match survey.of(Contents { tracks }, Player.all).outcome {
+    :review(candidates) => expect paths_listed(report)
+      == candidates.flat_map(each => each.order).map(track => paths[track])
+    :played(playback) => if not tracks.is_empty() {
+      intended = playback.order.map(track => paths[track])
+      expect paths_listed(report) == intended
+      for player in Player.all {
+        played = player.play(tracks).map(track => paths[track])
+        wrong = List.filled_by(played.size, at => played[at] != intended[at]).find(true)
+        told = match wrong {
+          none => "plays in order"
+          some(0) => "starts with \"{played[0]}\" instead of \"{intended[0]}\""
+          some(at) =>
+            "jumps from \"{played[at - 1]}\" to \"{played[at]}\" instead of \"{intended[at]}\""
+        }
+
+        after = report.cut_text("  Player {player.title}: {told}\n").1 else ""
+        expect not after.is_empty()
+        expect after.starts_with("    The proposed names fix")
+          == (wrong is not none and player != :listing)
+      }
+    }
+  }
+}
