@@ -10,6 +10,8 @@
 - **May chapters start again where only their titles change?** Words only name a story if they lead
   to two different numbers. So "01 Heidi - Storm - Chapter 1", "02 Heidi - Home - Chapter 2",
   "03 Bambi - Birth - Chapter 1" goes to review, though a person would see two stories.
+- **Does rule 6 cover a track that can't be opened?** The survey reads folders and sizes, and opens
+  no track. So one whose permissions forbid reading doesn't keep its book from being ready.
 
 ## Rules that must always hold
 1. If I use the proposed names, the book plays in order on every player that sorts by name.

@@ -69,22 +69,51 @@ to divide that chapter. But a book, disc or side number may count first wherever
 NOTES.md has the finer rules.
 
 ## What's proved, and what's tested
-Proved:
-- Each of the three name sorts puts every two proposed names in the intended order. The names all
-  differ, and none is already that of another entry in the book's folder.
-- The remedy for the listing player is never renaming, and names are proposed just when another
-  player goes wrong.
-- A book gets one order only if every modeled reading of its names gives that order. Otherwise it
-  gets at least two different orders, among them that of every reading, and no names.
+Proved, of the order:
+- A book gets one order only if, for every two tracks, the first clues that differ where their paths
+  part are numbers of one series or include a label, and put them that way round. So a tie, a
+  number that one name lacks, or a second series is never guessed at. This starts from the clues
+  that were read, and supposes that no file has the path of a folder.
+- It also gets one only if every modeled reading of its names gives that order. Otherwise it gets at
+  least two different orders, among them that of every reading, and no names.
 - Every intended, competing and played order has each track that was found exactly once.
+
+Of the players:
+- Each name sort compares any two names as the table above says, with ties going by spelling. A
+  sorting player plays a folder's own tracks in that order, and then each subfolder, at any depth.
+  The listing player keeps the order in which the tracks were found.
 - A player has no fault just when its order is the intended one, and a fault is the first place
   where they differ.
-- A book is only ready if it has tracks, and no gap, stray or fault was found.
+- The remedy for the listing player is never renaming, and names are proposed just when another
+  player goes wrong.
 
-Only tested: reading the disk; reading the names, and that the readings catch the doubts that a
-person would have; when discs may count first, and the order that gives; that a format's name is an
-ordinary word; finding gaps and strays; how players compare other names and walk subfolders; that
-names fit a FAT card; and the reports. The sorts are compared with `sort` and the listing with the
-kernel's, but nothing has been tried on a real player or a FAT card.
+Of the proposed names:
+- Each sorting player plays them in the intended order, however they're listed. They all differ, and
+  none is already that of another entry in the book's folder.
+- Each starts with a digit, keeps its track's extension and fits in 255 bytes. It has no slash, no
+  byte below a space, and none of `"*:<>?\|`.
+- Both reports pair each old path with its own new name. The JSON also has the survey's verdict,
+  orders, jumps and remedies, and the text starts with its verdict. These stop at the text's lines
+  and the JSON's fields, before they're joined or encoded.
+
+Of the verdict and the disk:
+- A book is only ready if it has tracks, and no gap, stray or fault was found.
+- If a listing, a look at an entry or the opening of a subfolder fails while a book is read, it gets
+  no report or has a stray, so it isn't ready. A read that fails makes the exit code 2, or 141 if
+  the report's reader has gone.
+- The program uses files only to read them.
+
+Only tested, mostly on generated books:
+- Reading the clues in a name, which words name a series, and that a format's name is a plain word.
+- That chapters, parts and labels which contradict their numbers send a book to review; when discs
+  may count first; and that the competing orders are the ones that a person would think of.
+- That a clear book gets its one order, and isn't sent for review.
+- That the survey visits every entry, and keeps listing order; finding gaps and strays; and a book
+  in a library whose own folder can't be opened.
+- That a proposed name is UTF-8, and what it keeps of the old path.
+- How a path is joined and escaped, the rest of both reports, and the other exit codes.
+
+The sorts are compared with `sort` and the listing with the kernel's, but nothing has been tried on
+a real player or a FAT card.
 
 Checked at run time: the program may only read the folders that it's given, and the mount table.
