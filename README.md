@@ -99,8 +99,8 @@ Of the proposed names:
 Of the verdict and the disk:
 - A book is only ready if it has tracks, and no gap, stray or fault was found.
 - If a listing, a look at an entry or the opening of a subfolder fails while a book is read, it gets
-  no report or has a stray, so it isn't ready. A read that fails makes the exit code 2, or 141 if
-  the report's reader has gone.
+  no report or has a stray, so it isn't ready. If it gets none for that reason, the exit code is 2,
+  or 141 if the report's reader has gone.
 - The program uses files only to read them.
 
 Only tested, mostly on generated books:
