@@ -145,6 +145,17 @@ test "discs that follow a shared number compete with it" {
   ])
 }
 
+test "a title that ends in Book doesn't hide a late disc" {
+  expect_orders([
+    "The Jungle Book - 01 (CD1) | The Jungle Book - 01 (CD2) | The Jungle Book - 02 (CD1)",
+    "The Jungle Book - 01 (CD1) | The Jungle Book - 02 (CD1) | The Jungle Book - 01 (CD2)",
+  ])
+}
+
+test "a chapter keeps its ordinal, though its title starts with a number" {
+  expect_orders(["1st Chapter - 101 Dalmatians | 2nd Chapter - Home | 3rd Chapter - Away"])
+}
+
 // Expects a review whose last order is this one.
 fn expect_last_order(paths: Str) {
   orders = orders_of(helpers.locations(paths).reversed())
