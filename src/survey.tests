@@ -181,6 +181,53 @@ test "a ripped book has one order only if its names don't allow a second" (
   }
 }
 
+table BookTitle | text: Str {
+  jungle        | "The Jungle Book - "
+  no_article    | "Jungle Book: "
+  underscores   | "The_Blue_Fairy_Book_-_"
+  long_dash     | "The Second Jungle Book – "
+  numbered      | "My First Book - "
+}
+
+// Puts the title before the name of each track, and leaves out those that are lost.
+fn survey_titled(rip: Rip, title: Str, lost: [u8]) -> Survey {
+  var tracks = rip.tracks().map(track => track.location)
+  for at in lost.first_items(min(2, tracks.size - 1)) { _ = tracks.remove(Int(at) % tracks.size) }
+  survey_of(tracks.map(track => Location { ..track, name: title.bytes + track.name }))
+}
+
+test "a book's own title has no say in its orders and gaps" (
+  rip: Rip,
+  title: BookTitle,
+  lost: List<u8>,
+) {
+  (titled, plain) = (survey_titled(rip, title.text, lost), survey_titled(rip, "Heidi - ", lost))
+  expect orders_in(titled) == orders_in(plain)
+  expect titled.missing == plain.missing
+}
+
+table TrackTitle | text: Str {
+  plain          | "The Storm"
+  digits         | "101 Dalmatians"
+  small_digits   | "3 Wishes"
+  word           | "Seven"
+  roman          | "X"
+}
+
+type TrackTitles = List<TrackTitle> where 1 <= it.size <= 4
+
+test "a track's own title has no say in the order" (titles: TrackTitles) {
+  pattern = each("# Chapter - &.mp3", "The # Part: &.mp3", "Chapter # - &.mp3", "# - &.mp3")
+  places = each("1st 2nd 3rd 4th", "First Second Third Fourth").words().list()
+  tracks = List.filled_by(titles.size, at => {
+    helpers.location(pattern.replace("#", places[at]).replace("&", titles[at].text))
+  })
+
+  survey = survey_of(tracks)
+  expect orders_in(survey) == [List.filled_by(tracks.size, track => Size(track))]
+  expect survey.missing.is_empty()
+}
+
 // Each format whose name has a digit, and a word with none that sorts as it does.
 table FormatName | text: Str | plain_word: Str {
   m4a            | "m4a"     | "mfa"
