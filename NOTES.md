@@ -43,6 +43,8 @@ Order:
 - Words are read in English only, up to 999. A run of digits worth a billion or more isn't a number.
 - A number word or a Roman numeral counts after a word such as "Chapter", or at the end of a phrase.
   So "Three - The Storm" is third, and "Three Little Pigs" has no number.
+- "Book" is a title's last word if a dash or a colon follows it, so "The Jungle Book - 01" has a
+  plain number. It counts books in "Book - 1", in "Narnia Book 1", and after a track's own number.
 - A label counts at the end of a phrase or before a number. Prologue and epilogue count anywhere.
 - Names go by the first clue in which they differ, and a folder's tracks stay together.
 - A book goes to review if two names in a folder tie, if one lacks a number that the others have, or

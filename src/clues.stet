@@ -61,7 +61,8 @@ pub fn read(stem: [u8]) -> List<Clue> {
     if label_at(name, at) is some((label, end)) {
       found.push(:label(label))
       at = end
-    } else if count_at(name, at) is some((unit, number)) {
+    } else if not ends_title(name, at, lead_in, found)
+        and count_at(name, at) is some((unit, number)) {
       (through, range_end) = range_after(name, at, number)
       (total, end) = total_at(name, range_end)
       found.push(:count(Count {
@@ -109,6 +110,18 @@ fn end_of_phrase(name: [Word], at: Size, phrase: Str) -> Size? {
   end
 }
 
+// True of the Book in "The Jungle Book - 01", whose number is a track's. But in "01 Narnia Book -
+// 2" the track has its number already.
+fn ends_title(name: [Word], at: Size, lead_in: [Str], earlier: [Clue]) -> Bool {
+  name[at].text == "book"
+    and not lead_in.is_empty()
+    and not name[at].gap.is_pause()
+    and dash_follows(name, at)
+    and not earlier.any(clue => clue is :count(count) and count.unit.counts_tracks())
+}
+
+fn dash_follows(name: [Word], at: Size) -> Bool { name.get(at + 1)?.gap == :dash }
+
 fn count_at(name: [Word], at: Size) -> (Unit, Number)? {
   if marker_at(name, at) is some(unit) {
     return (unit, try number_after_marker(name, at + 1, unit))
@@ -120,7 +133,7 @@ fn count_at(name: [Word], at: Size) -> (Unit, Number)? {
   if number.notation == :ordinal
       and words.continuing(name, number.end) is not none
       and marker_at(name, number.end) is some(unit)
-      and count_at(name, number.end) is none {
+      and (dash_follows(name, number.end) or count_at(name, number.end) is none) {
     return (unit, Number { ..number, end: number.end + 1 })  // as in "The Second Chapter"
   }
 
@@ -141,7 +154,7 @@ fn number_after_marker(name: [Word], at: Size, unit: Unit) -> Number? {
   }
 
   number = try numbers.read_at(name, at)
-  if name[at].gap != :pause or stands_alone(name, number) { number } else { none }
+  if not name[at].gap.is_pause() or stands_alone(name, number) { number } else { none }
 }
 
 fn count_follows(name: [Word], at: Size) -> Bool {

@@ -23,6 +23,12 @@ test shown {
   "IX. The Storm"                => "number 9"
   "Seven - The Storm"            => "number 7"
   "The Second Chapter"           => "(the) chapter 2"
+  "2nd Chapter - 3 Wishes"       => "chapter 2, number 3"
+  "The Jungle Book - 07"         => "(the jungle book) number 7"
+  "Book - 7"                     => "book 7"
+  "Narnia Book #7"               => "(narnia) book 7"
+  "Narnia - Book - 7"            => "(narnia) book 7"
+  "01 Narnia Book - 7"           => "number 1, (narnia) book 7"
   "Chapter 3b"                   => "chapter 3, letter 2"
   "Tape 1 Side B"                => "disc 1, side 2"
   "Disc C Track 2"               => "disc 3, track 2"

@@ -7,7 +7,10 @@ import ./contents
 pub type Gap =
   | nothing  // as in "3a" or "ChapterOne"
   | space    // spaces and underscores, or a lone hyphen or dot, as in "twenty-one"
-  | pause    // any other punctuation, as in "One - The Storm" or "One: The Storm"
+  | dash     // any other dash, or a colon, as in "One - The Storm" or "One: The Storm"
+  | mark     // any other punctuation, as in "One (The Storm)" or "Book #1"
+
+pub fn Gap.is_pause(self) -> Bool { self is :dash | :mark }
 
 // The text is in lower case. It's all ASCII digits or has none, except in a format such as "mp3".
 pub data Word { text: Text, gap: Gap }
@@ -83,11 +86,12 @@ fn starts_word(previous: Kind?, kind: Kind) -> Bool {
 fn gap_of(separator: Str) -> Gap {
   if separator.is_empty() { return :nothing }
   is_blank = separator.bytes.all(byte => byte is ' ' | '_')
-  if is_blank or separator is "-" | "." { :space } else { :pause }
+  if is_blank or separator is "-" | "." { return :space }
+  if separator.chars.any(char => char is '-' | '–' | '—' | ':') { :dash } else { :mark }
 }
 
 // Returns the word at this position, unless the name has ended or a pause comes before it.
 pub fn continuing(words: [Word], at: Int) -> Str? {
   word = try words.get(at)
-  if word.gap == :pause { none } else { word.text }
+  if word.gap.is_pause() { none } else { word.text }
 }

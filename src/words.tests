@@ -1,4 +1,4 @@
-// Shows each gap as "+" for nothing, " " for a space and " / " for a pause.
+// Shows each gap as "+" for nothing, " " for a space, " - " for a dash and " / " for a mark.
 fn shown(name: [u8]) -> Text {
   var text = ""
   for position, word in split(name) {
@@ -6,7 +6,8 @@ fn shown(name: [u8]) -> Text {
       text.add(match word.gap {
         :nothing => "+"
         :space => " "
-        :pause => " / "
+        :dash => " - "
+        :mark => " / "
       })
     }
 
@@ -20,7 +21,7 @@ test shown {
   ""                         => ""
   "Chapter_03a"              => "chapter 03+a"
   "ChapterTwenty-One"        => "chapter+twenty one"
-  "CD1 - The Storm (part 2)" => "cd+1 / the storm / part 2"
+  "CD1 - The Storm (part 2)" => "cd+1 - the storm / part 2"
   "Author’s Note"            => "authors note"
   "Ｃhapter １２"            => "chapter 12"
   "Chapter Ⅳ"                => "chapter iv"
