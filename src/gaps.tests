@@ -28,6 +28,19 @@ test gaps_in {
   "1 | 999999999"                                   => "number 2-999999998 at 1"
 }
 
+test "a tape, a chapter or a disc that lacks its start has a gap" {
+  expect gaps_in("Tape 1 Side A | Tape 1 Side B | Tape 2 Side B") == "side 1-1 at 2"
+  expect gaps_in("Ch 1 Part 1 | Ch 1 Part 2 | Ch 2 Part 2") == "part 1-1 at 2"
+  expect gaps_in("Chapter 1 | Chapter 2b | Chapter 3") == "letter 1-1 at 1"
+  expect gaps_in("1a | 1b | 2b | 2c") == "letter 1-1 at 2"
+  expect gaps_in("1-1 | 1-2 | 2-2 | 3-1 | 3-2") == "number 1-1 at 2"
+}
+
+test "a track that's there isn't missing" {
+  expect gaps_in("Ch 1 - 001 | Ch 1 - 002 | Ch 2 - 003 | Ch 3 - 004 | Ch 3 - 005") == ""
+  expect gaps_in("98 | 99 Epilogue | 100 Closing Credits") == "number 1-97 at 0"
+}
+
 test "complete books have no gaps" {
   paths = each(
     "39 Steps",
