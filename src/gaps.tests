@@ -82,3 +82,88 @@ test "exactly the numbers that were left out are missing" (layout: Layout, prese
     == numbers.filter(number => not kept.has(number) and number < kept[kept.size - 1])
   expect gaps.all(gap => kept[gap.position] == gap.last + 1)
 }
+
+// A book in groups, such as tapes or chapters. A % is the group's number, and a # or a @ is the
+// track's number or letter.
+table Grouping   | pattern: Str               | may_run_on: Bool {
+  disc_folders   | "CD%/#"                    | true
+  titled_tracks  | "Disc %/Heidi #"           | true
+  track_words    | "Disc % Track #"           | true
+  disc_prefixes  | "%-# The Storm"            | true
+  split_chapters | "Chapter % - #"            | true
+  folders        | "Part %/#/Storm"           | true
+  sides          | "Tape % Side @"            | false
+  side_folders   | "Heidi Tape %/Side @/1"    | false
+  parts          | "Chapter % Part #"         | false
+  part_files     | "Chapter %/Heidi - Part #" | false
+  letters        | "Chapter %@"               | false
+  plain_letters  | "%@ The Storm"             | false
+}
+
+type GroupSize = Int where 1 <= it <= 4
+type GroupSizes = List<GroupSize> where 2 <= it.size <= 4
+
+data Grouped { grouping: Grouping, sizes: GroupSizes, runs_on: Bool }
+
+fn Grouped.numbers_run_on(self) -> Bool { @runs_on and @grouping.may_run_on }
+
+fn Grouped.number(self, group: Size, index: Int) -> Int {
+  if @numbers_run_on() { @sizes[..group].sum() + index + 1 } else { index + 1 }
+}
+
+fn Grouped.paths(self) -> List<Text> {
+  var paths = List<Text>()
+  for group, size in @sizes {
+    for index in 0..size {
+      number = @number(group, index)
+      paths.push(
+        @grouping.pattern
+          .replace("%", "{group + 1}")
+          .replace("#", "{number}")
+          .replace("@", Unit.letter.spell(number))
+      )
+    }
+  }
+
+  paths
+}
+
+fn gaps_of(paths: [Text]) -> List<Gap> {
+  find(
+    List.filled_by(paths.size, track => track),
+    outline.of(paths.map(path => helpers.location(path))),
+  )
+}
+
+test "a whole book in groups has no gap" (book: Grouped) { expect gaps_of(book.paths()).is_empty() }
+
+test "a track that's lost from before the end of its group is missing" (
+  drawn: Grouped,
+  at: (u8, u8),
+) {
+  // The group needs a later track. One other has two tracks as well, to show how they're numbered.
+  group = Int(at.0) % drawn.sizes.size
+  var sizes: List<GroupSize> = copy drawn.sizes
+  for other in [group, (group + 1) % sizes.size] { sizes[other] = max(sizes[other], 2) }
+  book = Grouped { ..drawn, sizes }
+  index = Int(at.1) % (sizes[group] - 1)
+  (position, lost) = (sizes[..group].sum() + index, book.number(group, index))
+  var paths = book.paths()
+  _ = paths.remove(position)
+
+  // After a group of one, a 2 could be carrying on, and NOTES.md says that it's taken to be.
+  could_carry_on = not book.numbers_run_on() and index == 0 and group > 0 and sizes[group - 1] == 1
+  expect gaps_of(paths).map(gap => (gap.position, gap.first, gap.last))
+    == if could_carry_on { [] } else { [(position, lost, lost)] }
+}
+
+test "a closing label leaves no gap, whatever its place in a whole book" {
+  size = each(98..102)
+  labeled = each(97..=size)
+  total = each("", " of {size}")
+  paths = List.filled_by(size, at => {
+    "{at + 1}{total} - {if at + 1 >= labeled { "Appendix" } else { "Storm" }}"
+  })
+
+  expect gaps_of(paths).is_empty()
+}
