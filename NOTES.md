@@ -67,6 +67,10 @@ Players:
 Missing chapters:
 - Numbers start at 0 or 1, and on a new disc they may carry on or start again. A first number that
   could be carrying on is taken to be.
+- A chapter may be split between discs. But once a tape has had several sides, the next tape starts
+  again, and so do a chapter's parts and a number's letters. "Chapter 2b" alone lacks its a.
+- A plain number that never changes in its folder, disc or chapter is part of a title. But it counts
+  if one name has it, and it leads that name or stands where most tracks have their numbers.
 - A missing last chapter only shows if a name has a total, such as "3 of 12".
 - Plain numbers that start above 100 are a disc and a track (101, 102, 201), and those that start at
   1000 or above are dates. A closing label may be numbered 99 or 999. None of those leaves a gap.

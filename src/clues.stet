@@ -37,6 +37,7 @@ pub data Count {
   through: Value,  // the end of a range such as "Chapters 1-3", and otherwise the value
   total: Value?,   // the 12 of "3 of 12"
   lead_in: Text,   // the words since the last clue, such as a title
+  wording: Text,   // the same words, which stay when the outline drops a title from `lead_in`
 }
 
 pub type Clue = count(Count) | label(Label)
@@ -65,12 +66,14 @@ pub fn read(stem: [u8]) -> List<Clue> {
         and count_at(name, at) is some((unit, number)) {
       (through, range_end) = range_after(name, at, number)
       (total, end) = total_at(name, range_end)
+      wording = lead_in.join(" ")
       found.push(:count(Count {
         unit,
         value: number.value,
         through,
         total,
-        lead_in: lead_in.join(" "),
+        lead_in: wording,
+        wording,
       }))
 
       at = end

@@ -7,12 +7,30 @@ import ./outline { Outlined, Place }
 pub data Gap { position: Size, unit: Unit, first: Int, last: Int } where first <= last
 
 // A count in a track's path, and all that comes before it there.
-type Mention { count: Count, scope: Scope, leads_file_name: Bool }
+type Mention {
+  count: Count,
+  scope: Scope,
+  leads_file_name: Bool,
+  divides: Int?,  // the number of the tape for a side, of the chapter for a part, or the 3 of "3b"
+}
+
 type Scope { folders: List<Name>, places: List<Place> }
 
 // The values of one series in one scope.
-type Usage { first: Int, varies: Bool = false, tracks: Int = 0 }
-type Usages = Map<(Scope, Unit, Text), Usage>
+type Usage { first: Int, first_name: Name, varies: Bool = false, is_shared: Bool = false }
+
+// The counts that stand at one place in the paths, whatever their scope.
+type Column {
+  tracks: Int = 0,
+  greatest: Int = 0,            // of those that vary in their scope
+  wordings: Set<Text> = Set(),  // the words before those
+}
+
+type Usages {
+  series: Map<(Scope, Unit, Text), Usage> = Map(),
+  columns: Map<(Size, Size, Unit), Column> = Map(),
+  book_size: Size,
+}
 
 // Follows one numbering through the book.
 type Counter {
@@ -23,6 +41,8 @@ type Counter {
   reached: Int,  // differs from `latest` after a range such as "Chapters 1-3"
   total: Int?,
   end: Size,  // the position after the latest track that it counted
+  divides: Int?,
+  first_piece: Int,  // its first value since `divides` last changed
 }
 
 // Returns the gaps in the order that a listener would meet them.
@@ -32,10 +52,11 @@ pub fn find(order: [Size], tracks: [Outlined]) -> List<Gap> {
   for position, track in order {
     // The two numbers of "2-07" have the same unit, and each has a counter of its own.
     var seen = Map<Unit, Int>()
-    for mention in counted(tracks[track], usages, tracks.size) {
+    for mention in counted(tracks[track], usages) {
       unit = if is_track_number(mention.count.unit) { Unit.number } else { mention.count.unit }
       seen.increment(unit)
       edit counter = counters.get_or_insert((unit, seen[unit]), Counter(mention))
+      if counter.is_parked_after(tracks[track], mention.count) { continue }
       if counter.restarts_at(mention) {
         if counter.shortfall() is some(gap) { found.add(gap) }
         counter = Counter(mention)
@@ -63,15 +84,29 @@ fn Counter.new(mention: Mention) -> Counter {
     reached: 0,
     total: none,
     end: 0,
+    divides: mention.divides,
+    first_piece: mention.count.value,
   }
 }
 
 // Numbers may either carry on or start again on a new disc. If one ends with 5 and the next begins
-// with 5, that's a chapter that was split between them, but tracks aren't split.
+// with 5, that's a chapter that was split between them, but tracks aren't split. Nor is a side
+// split between two tapes, or a part between two chapters, once one of those has had several.
 fn Counter.restarts_at(self, mention: Mention) -> Bool {
   value = mention.count.value
   if value != @latest { return value < @latest }
+  if mention.divides != @divides and @first_piece < @latest { return true }
   mention.numbering_scope() != @scope and (value == 1 or is_track_number(@unit))
+}
+
+// "99 Closing Credits" is numbered to come last, and not because there are 98 tracks before it,
+// unless there are.
+fn Counter.is_parked_after(self, track: Outlined, count: Count) -> Bool {
+  count.value is 99 | 999
+    and not (@reached <= count.value <= @reached + 1)
+    and track.clues[track.location.folders.size].any(clue => {
+      clue is :label(label) and not label.is_opening
+    })
 }
 
 // Counts the track at this position, and returns what was skipped on the way to it.
@@ -81,6 +116,7 @@ fn Counter.advance(edit self, mention: Mention, position: Size) -> Gap? {
   @scope = mention.numbering_scope()
   (@latest, @reached, @end) = (count.value, max(@reached, count.through), position + 1)
   if count.total is some(total) { @total = total }
+  if mention.divides != @divides { (@divides, @first_piece) = (mention.divides, count.value) }
 
   if expected >= count.value { return none }
   Gap { position, unit: count.unit, first: expected, last: count.value - 1 }
@@ -122,7 +158,10 @@ fn mentions_in(track: Outlined) -> List<Mention> {
       if clue is :count(count) {
         leads_file_name =
           depth == track.location.folders.size and level == 0 and count.lead_in.is_empty()
-        mentions.push(Mention { count, scope, leads_file_name })
+        divides = mentions
+          .last_where(outer => is_divided_by(outer.count.unit, count.unit))
+          .map(outer => Int(outer.count.value))
+        mentions.push(Mention { count, scope, leads_file_name, divides })
       }
 
       scope.places.push(outline.place_of(clue))
@@ -132,15 +171,39 @@ fn mentions_in(track: Outlined) -> List<Mention> {
   mentions
 }
 
+table is_divided_by(outer: Unit, inner: Unit) -> Bool {
+  :disc    | :side   => true
+  :chapter | :part   => true
+  _        | :letter => true
+  _        | _       => false
+}
+
 fn Mention.series(self) -> (Scope, Unit, Text) { (@scope, @count.unit, @count.lead_in) }
 
+fn Mention.column(self) -> (Size, Size, Unit) {
+  (@scope.folders.size, @scope.places.size, @count.unit)
+}
+
 fn usages_of(tracks: [Outlined]) -> Usages {
-  var usages = Usages()
+  var usages = Usages { book_size: tracks.size }
   for track in tracks {
     for mention in mentions_in(track) {
-      edit usage = usages.get_or_insert(mention.series(), Usage { first: mention.count.value })
-      usage.tracks += 1
-      if mention.count.value != usage.first { usage.varies = true }
+      value = mention.count.value
+      name = track.location.name_at(mention.scope.folders.size)
+      edit usage = usages.series.get_or_insert_by(mention.series(), () => Usage {
+        first: value,
+        first_name: name,
+      })
+
+      if name != usage.first_name { usage.is_shared = true }
+      if value != usage.first { usage.varies = true }
+
+      edit column = usages.columns.get_or_insert(mention.column(), Column {})
+      column.tracks += 1
+      if usage.varies {
+        column.greatest = max(column.greatest, max(usage.first, value))
+        column.wordings.add(mention.count.wording)
+      }
     }
   }
 
@@ -148,33 +211,47 @@ fn usages_of(tracks: [Outlined]) -> Usages {
 }
 
 // Returns the counts in a track's path that are part of a numbering.
-fn counted(track: Outlined, usages: Usages, book_size: Size) -> List<Mention> {
+fn counted(track: Outlined, usages: Usages) -> List<Mention> {
   mentions = mentions_in(track)
 
   // A path has one chapter number, and "Chapters 1-5/Chapter 2" has it in the inner name.
   chapters = mentions.filter(mention => mention.count.unit == :chapter)
   chapter = chapters.min_by(mention => -mention.scope.folders.size)
 
-  mentions.filter(mention => {
-    usage = usages[mention.series()]
-    if is_parked_at_the_end(track, mention.count) { return false }
-    if mention.count.total is not none and mention.count.unit != :book { return true }
-    match mention.count.unit {
+  var kept = List<Mention>(), previous_counts = false
+  for mention in mentions {
+    varies = usages.series[mention.series()].varies
+    has_total = mention.count.total is not none
+    counts = match mention.count.unit {
       :part | :disc | :side | :track => true
-      :chapter => mention.scope == chapter?.scope
-      :book | :letter => usage.varies
-
-      // A number that never changes is in the title, as in "39 Steps - 01", unless it looks like
-      // that of the only track on a disc.
-      :number => usage.varies
-        or (mention.leads_file_name and usage.tracks == 1 and book_size > 1 and usage.first < 100)
+      :chapter => has_total or mention.scope == chapter?.scope
+      :book => varies
+      :letter => has_total or varies or (previous_counts and usages.is_lone_letter(mention))
+      :number => has_total or varies or usages.is_lone_number(mention)
     }
-  })
+
+    if counts { kept.push(mention) }
+    previous_counts = counts
+  }
+
+  kept
 }
 
-// "99 Closing Credits" is numbered to come last, and not because there are 98 tracks before it.
-fn is_parked_at_the_end(track: Outlined, count: Count) -> Bool {
-  count.value is 99 | 999 and track.clues[track.location.folders.size].any(clue => {
-    clue is :label(label) and not label.is_opening
-  })
+// A number that never changes is in the title, as in "39 Steps - 01", unless it looks like that of
+// the only track of a disc or a chapter. Then it leads the name, or stands where most tracks have
+// their numbers, after the same words.
+fn Usages.is_lone_number(self, mention: Mention) -> Bool {
+  if @series[mention.series()].is_shared or @book_size == 1 { return false }
+  (value, column) = (mention.count.value, @columns[mention.column()])
+  if column.wordings.has(mention.count.wording) and column.tracks * 2 > @book_size {
+    return value < 100 or value <= column.greatest
+  }
+
+  mention.leads_file_name and value < 100
+}
+
+// The b of "Chapter 2b" has had an a, but the r of "Chapter 2r" is only a suffix, unless other
+// letters go that far.
+fn Usages.is_lone_letter(self, mention: Mention) -> Bool {
+  mention.count.value <= max(2, @columns[mention.column()].greatest)
 }

@@ -58,6 +58,14 @@ test "complete books have no gaps" {
     "20240101 | 20240108",
     "01 | 02 | 99 Closing Credits",
     "Chapters 1-3 | Chapters 4-6",
+    "Ch 1 Side A | Ch 2 Side A | Ch 2 Side B | Ch 3 Side B",
+    "Ch 1 Part 1 | Ch 2 Part 1 | Ch 3 Part 2 | Ch 4 Part 2",
+    "1 Tape 1 Side A | 2 Tape 1 Side B | 3 Tape 1 Side B",
+    "1 | 2 221B Baker Street | 3r | 4 In 3D",
+    "Ch 1 | Ch 2 (1) | Ch 2 (2) | Ch 3 - 7 Ravens | Ch 4 | Ch 5 | Ch 6",
+    "CD1/Heidi 1 | CD1/Heidi 2 | CD2/12 Princesses 1 | CD2/12 Princesses 2",
+    "CD1/1 | CD1/2 | CD2/101 Dalmatians",
+    "1/Heidi 1 | 1/Heidi 2 | 2/The 7 Ravens",
   )
 
   expect gaps_in(paths) == ""
