@@ -441,3 +441,12 @@ test "both reports give the same renames, and following them fixes the book" (
     expect run_command("-p spelling -p caseless-spelling -p number New").exit_code == 0
   })
 }
+
+test "a total after a letter is the number's" with scenarios {
+  with_files("A/1 of 200.mp3 | A/2a of 200.mp3 | A/2b of 200.mp3", () => {
+    result = run_command("A")
+    expect result.exit_code == 1
+    expect result.stdout.lines().filter(line => line.contains("Missing"))
+      == [`  Missing: numbers 3 to 200, after "2b of 200.mp3"`]
+  })
+}
