@@ -78,3 +78,25 @@ test "the text has each order and each first wrong jump" (jumble: helpers.Names)
     }
   }
 }
+
+type Letters = Int where 0 <= it <= 26
+type Chapters = List<Letters> where 1 <= it.size <= 4
+
+test "a total shows just the last chapters that are missing, however the others are split" (
+  chapters: Chapters,
+  lost: u16,
+) {
+  total = chapters.size + Int(lost)
+  var paths = List<Text>()
+  for index, letters in chapters {
+    endings: List<Text> = List.filled_by(letters, at => "{Char(u8(at) + 'a')}")
+    for ending in if endings.is_empty() { [""] } else { endings } {
+      paths.push("Chapter {index + 1}{ending} of {total}.mp3")
+    }
+  }
+
+  what = if lost == 1 { "chapter {total}" } else { "chapters {chapters.size + 1} to {total}" }
+  report = report_of(paths.map(path => helpers.location(path)))
+  expect report.lines().filter(line => line.contains("Missing")).join("\n")
+    == if lost == 0 { "" } else { "  Missing: {what}, after \"{paths[paths.size - 1]}\"" }
+}
