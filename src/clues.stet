@@ -65,7 +65,7 @@ pub fn read(stem: [u8]) -> List<Clue> {
     } else if not ends_title(name, at, lead_in, found)
         and count_at(name, at) is some((unit, number)) {
       (through, range_end) = range_after(name, at, number)
-      (total, end) = total_at(name, range_end)
+      (total, end) = total_of(unit, name, range_end)
       wording = lead_in.join(" ")
       found.push(:count(Count {
         unit,
@@ -199,6 +199,13 @@ fn range_after(name: [Word], marker: Size, first: Number) -> (Value, Size) {
   }
 
   (first.value, first.end)
+}
+
+// Returns the total of the count that ends here, and where the next clue may start. The 12 of "7b
+// of 12" is the total of the 7, and a letter has none.
+fn total_of(unit: Unit, name: [Word], at: Size) -> (Value?, Size) {
+  if unit == :letter { return (none, total_at(name, at).1) }
+  if is_letter_suffix(name, at) { (total_at(name, at + 1).0, at) } else { total_at(name, at) }
 }
 
 // Reads "of 12", if it's there. Returns the total, and its end.

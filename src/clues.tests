@@ -30,6 +30,7 @@ test shown {
   "Narnia - Book - 7"            => "(narnia) book 7"
   "01 Narnia Book - 7"           => "number 1, (narnia) book 7"
   "Chapter 3b"                   => "chapter 3, letter 2"
+  "7b of 12"                     => "number 7/12, letter 2"
   "Tape 1 Side B"                => "disc 1, side 2"
   "Disc C Track 2"               => "disc 3, track 2"
   "Chapter C"                    => "chapter 100"

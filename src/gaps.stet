@@ -226,7 +226,7 @@ fn counted(track: Outlined, usages: Usages) -> List<Mention> {
       :part | :disc | :side | :track => true
       :chapter => has_total or mention.scope == chapter?.scope
       :book => varies
-      :letter => has_total or varies or (previous_counts and usages.is_lone_letter(mention))
+      :letter => varies or (previous_counts and usages.is_lone_letter(mention))
       :number => has_total or varies or usages.is_lone_number(mention)
     }
 
