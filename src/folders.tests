@@ -168,3 +168,8 @@ test "an empty folder with a label is part of the story" {
   make_listed("1.mp3 | Epilogue/cover.jpg")
   expect strays_read() == ["empty_folder Epilogue"]
 }
+
+test "an empty folder that's numbered like the others is part of the story" {
+  make_listed("Heidi 1/01.mp3 | Heidi 2/01.mp3 | Heidi 3/cover.jpg")
+  expect strays_read() == ["empty_folder Heidi 3"]
+}
