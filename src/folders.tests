@@ -173,3 +173,38 @@ test "an empty folder that's numbered like the others is part of the story" {
   make_listed("Heidi 1/01.mp3 | Heidi 2/01.mp3 | Heidi 3/cover.jpg")
   expect strays_read() == ["empty_folder Heidi 3"]
 }
+
+// The ways in which a book's discs are named. A # is the disc's number.
+table DiscName | pattern: Str {
+  bare         | "#"
+  marked       | "Disc #"
+  title_first  | "Heidi #"
+  in_brackets  | "The Jungle Book - (#)"
+  title_last   | "Heidi # - The Storm"
+  initial      | "D#"
+  with_a_total | "Heidi # of 4"
+}
+
+type HasTracks = List<Bool> where it.size <= 3
+
+test "just the discs that have no tracks are empty folders" (
+  naming: DiscName,
+  later_discs: HasTracks,
+  first_is_a_file: Bool,
+  is_nested: Bool,
+) {
+  above = if is_nested { "Audio/" } else { "" }
+  first = naming.pattern.replace("#", "1") + if first_is_a_file { ".mp3" } else { "/1.mp3" }
+  for path in [first, "Scans 1/front.jpg", "Scans 2/back.jpg", "Heidi 1 Artwork/cover.jpg"] {
+    make_listed(above + path)
+  }
+
+  var expected = List<Text>()
+  for index, has_tracks in later_discs {
+    folder = above + naming.pattern.replace("#", "{index + 2}")
+    make_listed(if has_tracks { "{folder}/1.mp3" } else { "{folder}/cover.jpg" })
+    if not has_tracks { expected.push("empty_folder {folder}") }
+  }
+
+  expect strays_read() == expected
+}
