@@ -36,7 +36,8 @@ Tracks and strays:
 - Links inside a book aren't followed. A book needs fixing if it has one that isn't hidden, a pipe or
   a device named as a track, an empty track, a hidden folder that can't be read, or no tracks.
 - It also does if a folder that's named as part of the story, such as "Disc 3", has no tracks. So
-  remove the disc folders once their tracks have been renamed out of them.
+  remove the disc folders once their tracks have been renamed out of them. "Heidi 3" is such a name
+  if "Heidi 1" beside it is a track or has one.
 - What a library holds outside its books is surveyed as one more book, if it has a track or a stray.
 
 Order:

@@ -62,4 +62,9 @@ pub fn shared_depth(a: Location, b: Location) -> Size {
 // The file's name without its extension.
 pub fn Location.stem(self) -> [u8] { @name.cut_last('.').0 }
 
+// The name at this depth of the path, without its extension if it's the file's own.
+pub fn Location.stem_at(self, depth: Size) -> [u8] {
+  if depth < @folders.size { @folders[depth] } else { @stem() }
+}
+
 pub fn Location.path(self) -> List<u8> { (@folders + [@name]).join("/".bytes) }

@@ -86,12 +86,20 @@ fn Walk.visit(edit self, folder: io.Folder, entries: [unix.Entry]) {
   claim @found.strays.size >= old @found.strays.size
   claim if succeeds and @found.strays.size == old @found.strays.size { disk_always_answered() }
 
+  tracks_before = @found.tracks.size
   for entry in entries {
     if entry.kind != :folder { @add_file(folder, entry) }
   }
 
   for entry in entries {
     if entry.kind == :folder { @add_folder(folder, entry.name) }
+  }
+
+  subfolders = entries
+    .filter(entry => entry.kind == :folder and not @hides(entry.name))
+    .map(entry => entry.name)
+  for name in empty_parts(subfolders, @found.tracks[tracks_before..], @above.size) {
+    @add_stray(:empty_folder, name)
   }
 }
 
@@ -113,15 +121,11 @@ fn Walk.add_folder(edit self, parent: io.Folder, name: [u8]) {
   claim @found.strays.size >= old @found.strays.size
   claim if succeeds and @found.strays.size == old @found.strays.size { disk_always_answered() }
 
-  (depth, tracks_before) = (@above.size, @found.tracks.size)
+  depth = @above.size
   @enter(parent, name) catch e {
     @above.truncate(depth)
     if not @hides(name) { fail e }
     @add_stray(:closed_folder, name)
-  }
-
-  if @found.tracks.size == tracks_before and not @hides(name) and names_part_of_story(name) {
-    @add_stray(:empty_folder, name)
   }
 }
 
@@ -141,6 +145,29 @@ fn Walk.hides(self, name: [u8]) -> Bool {
 
 fn Walk.add_stray(edit self, kind: StrayKind, name: [u8]) {
   @found.strays.push(Stray { kind, location: Location { folders: @above, name } })
+}
+
+// Returns the subfolders that are named as part of the story, but have none of the tracks. Those
+// are all that were found below the folder at this depth.
+fn empty_parts(subfolders: [Name], tracks: [Location], depth: Size) -> List<Name> {
+  if subfolders.is_empty() { return [] }
+  holding = Set.of(tracks.filter_map(track => track.folders.get(depth)))
+  empty = subfolders.filter(name => not holding.has(name))
+  if empty.is_empty() { return [] }
+
+  // "Heidi 3" is the next of "Heidi 1" and "Heidi 2", though "Heidi 2 Artwork" isn't.
+  numbered = Set.of(tracks.filter_map(track => first_number(track.stem_at(depth))))
+  titles = Set.of(numbered.map(number => number.0))
+  empty.filter(name => {
+    names_part_of_story(name)
+      or (first_number(name) is some(number) and titles.has(number.0) and not numbered.has(number))
+  })
+}
+
+// A name's first number, after the words before it.
+fn first_number(stem: [u8]) -> (Text, Int)? {
+  :count(count) = try clues.read(stem).first() else return none
+  (count.lead_in, count.value)
 }
 
 // True of "Disc 3", "03" and "Epilogue", but not of "Artwork" or "Scans 2019".

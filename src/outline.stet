@@ -50,8 +50,7 @@ pub fn of(tracks: [Location]) -> List<Outlined> {
   for track in tracks {
     for depth in 0..=track.folders.size {
       edit siblings = folders.get_or_insert(track.folders[..depth], Map())
-      stem = if depth < track.folders.size { track.folders[depth][..] } else { track.stem() }
-      _ = siblings.get_or_insert_by(track.name_at(depth), () => clues.read(stem))
+      _ = siblings.get_or_insert_by(track.name_at(depth), () => clues.read(track.stem_at(depth)))
     }
   }
 
