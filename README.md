@@ -89,7 +89,7 @@ Of the players:
 
 Of the proposed names:
 - Each sorting player plays them in the intended order, however they're listed. They all differ, and
-  none is already that of another entry in the book's folder.
+  none is already that of another entry that was found in the book's folder.
 - Each starts with a digit, keeps its track's extension and fits in 255 bytes. It has no slash, no
   byte below a space, and none of `"*:<>?\|`.
 - Both reports pair each old path with its own new name. The JSON also has the survey's verdict,
@@ -110,6 +110,7 @@ Only tested, mostly on generated books:
 - That a clear book gets its one order, and isn't sent for review.
 - That the survey visits every entry, and keeps listing order; finding gaps and strays; and a book
   in a library whose own folder can't be opened.
+- That all the names in a book's folder are found, and that a proposed name avoids them in any case.
 - That a proposed name is UTF-8, and what it keeps of the old path.
 - How a path is joined and escaped, the rest of both reports, and the other exit codes.
 

@@ -125,6 +125,13 @@ test "each audio file in a tree is a track, in listing order, or else a hidden o
     == audio.filter(file => file.is_hidden()).map(file => "hidden_track {file.path()}").sorted()
 }
 
+test "every entry of a book's or a library's own folder is a name that's in use" (tree: Tree) {
+  _ = make_tree(tree)
+  names = io.list_names("book").map(name => copy name.bytes).sorted()
+  expect read().top_names.sorted() == names
+  expect read_library(io.Folder.open_to_read("book")).loose.top_names.sorted() == names
+}
+
 test "any folder that's closed fails the book, or is reported if it's hidden" (tree: Tree, at: u8) {
   files = make_tree(tree)
   folders = files[Int(at) % files.size].folders
