@@ -197,11 +197,16 @@ fn usages_of(tracks: [Outlined]) -> Usages {
 
       if name != usage.first_name { usage.is_shared = true }
       if value != usage.first { usage.varies = true }
+    }
+  }
 
+  // Only now is it known which series vary.
+  for track in tracks {
+    for mention in mentions_in(track) {
       edit column = usages.columns.get_or_insert(mention.column(), Column {})
       column.tracks += 1
-      if usage.varies {
-        column.greatest = max(column.greatest, max(usage.first, value))
+      if usages.series[mention.series()].varies {
+        column.greatest = max(column.greatest, mention.count.value)
         column.wordings.add(mention.count.wording)
       }
     }

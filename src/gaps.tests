@@ -175,3 +175,10 @@ test "a closing label leaves no gap, whatever its place in a whole book" {
 
   expect gaps_of(paths).is_empty()
 }
+
+test "the listing order has no effect on the gaps" {
+  paths = "CD1/Storm 1 | CD1/Home 2 | CD2/Storm 3 | CD3/Hut 4 | CD3/Snow 5"
+  backwards = outline.of(helpers.locations(paths).reversed())
+  expect gaps_in(paths) == ""
+  expect find([4, 3, 2, 1, 0], backwards).is_empty()
+}
