@@ -1,17 +1,28 @@
 # Notes
 
 ## Open questions about the spec
+- **Should the rule for a late disc be wider?** It needs two names in one folder that share a track,
+  chapter or plain number, and are first told apart by the disc. These fall outside it, so they get
+  the order shown, and can be called ready. Rule 8 could be read to send them all to review.
+  - "Side A Tape 1", "Side A Tape 2", "Side B Tape 1", and likewise "CD1 Book 1" and "Part 1 CD1".
+  - "01 Chapter 1 CD1", "01 Chapter 2 CD2", "02 Song CD1", where another clue comes first.
+  - "Track 1/Disc 1.mp3", "Track 1/Disc 2.mp3", "Track 2/Disc 1.mp3", across folders.
+  - "Jungle Book 01 CD1", "Jungle Book 01 CD2", "Jungle Book 02 CD1", which with no dash reads just
+    like "Narnia Book 1 CD1". So does a title that ends in Part or Side, even with a dash.
+- **Should a label that names its disc or part go with it?** It keeps its end of the book. So "Intro
+  CD2" goes before "01 CD1", and "Epilogue to Part 1" after "Part 2", with names to match.
+- **Should a file that may be a track in another format be reported?** It's passed over like a cover
+  picture. So "01.mp3", "02.mp3", "03.mp4" is ready, without its last chapter.
+- **Does every tape but the last have a side B?** It isn't assumed. So "Tape 1 Side A", "Tape 2 Side
+  A", "Tape 2 Side B" is ready.
+- **Does rule 6 cover a track that can't be opened?** The survey reads folders and sizes, and opens
+  no track. So one whose permissions forbid reading doesn't keep its book from being ready.
 - **Where does a name with no disc number go, when discs count first?** Only the unnumbered prologue
   and epilogue were settled. One with an opening label, such as "00 Intro", goes before the discs,
   and any other after them. So "Chapter 1", "Chapter 2 CD1", "Chapter 2 CD2" goes to review.
-- **Should a late disc count if another clue tells the names apart first?** The rule in README.md
-  says no, so "01 Chapter 1 CD1", "01 Chapter 2 CD2", "02 Song CD1" has that one order. Nor does it
-  look across folders, as in "Track 1/Disc 1.mp3". Rule 8 could be read to cover both.
 - **May chapters start again where only their titles change?** Words only name a story if they lead
   to two different numbers. So "01 Heidi - Storm - Chapter 1", "02 Heidi - Home - Chapter 2",
   "03 Bambi - Birth - Chapter 1" goes to review, though a person would see two stories.
-- **Does rule 6 cover a track that can't be opened?** The survey reads folders and sizes, and opens
-  no track. So one whose permissions forbid reading doesn't keep its book from being ready.
 
 ## Rules that must always hold
 1. If I use the proposed names, the book plays in order on every player that sorts by name.
@@ -45,7 +56,8 @@ Order:
 - A number word or a Roman numeral counts after a word such as "Chapter", or at the end of a phrase.
   So "Three - The Storm" is third, and "Three Little Pigs" has no number.
 - "Book" is a title's last word if a dash or a colon follows it, so "The Jungle Book - 01" has a
-  plain number. It counts books in "Book - 1", in "Narnia Book 1", and after a track's own number.
+  plain number. So does "Narnia Book - 1", which can send a boxed set to review. It counts books in
+  "Book - 1", in "Narnia Book 1", and after a track's own number.
 - A label counts at the end of a phrase or before a number. Prologue and epilogue count anywhere.
 - Names go by the first clue in which they differ, and a folder's tracks stay together.
 - A book goes to review if two names in a folder tie, if one lacks a number that the others have, or
@@ -75,6 +87,8 @@ Missing chapters:
 - A missing last chapter only shows if a name has a total, such as "3 of 12".
 - Plain numbers that start above 100 are a disc and a track (101, 102, 201), and those that start at
   1000 or above are dates. A closing label may be numbered 99 or 999. None of those leaves a gap.
+- A number in a title can be misread. "Chapter 1 of 101 Dalmatians" has a total, and "02 The Second
+  Part" lacks part 1. Only "Chapters" starts a range, so "Chapter 1-3" is chapter 1.
 - A book under review is only said to lack what every competing order lacks.
 
 Proposed names:
