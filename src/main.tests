@@ -450,3 +450,52 @@ test "a total after a letter is the number's" with scenarios {
       == [`  Missing: numbers 3 to 200, after "2b of 200.mp3"`]
   })
 }
+
+test "a last chapter in another format is a possible track" with scenarios {
+  with_files("Heidi/01.mp3 | Heidi/02.mp3 | Heidi/03.mp4 | Heidi/cover.jpg", () => {
+    stdout = """
+      Heidi: needs fixing
+        Possible track: "03.mp4" (it may be part of the story, so convert, finish or remove it)
+        Player by number: plays in order
+        Intended order:
+          1  01.mp3
+          2  02.mp3
+
+
+      """
+    expect run_command("--player number Heidi") == CommandResult { exit_code: 1, stdout }
+  })
+}
+
+test "an unfinished download is a possible track, but a checksum or a hidden file isn't"
+    with scenarios {
+  paths = [
+    "Heidi/CD1/01.mp3",
+    "Heidi/CD1/01.mp3.md5",
+    "Heidi/CD2/01.mp3",
+    "Heidi/CD2/02.mp3.PART",
+    "Heidi/CD2/._02.mp4",
+  ]
+
+  with_files(paths.join(" | "), () => {
+    stdout = """
+      Heidi: needs fixing
+        Possible track: "CD2/02.mp3.PART" (it may be part of the story, so convert, finish or remove it)
+        Player by number: plays in order
+        Intended order:
+          1  CD1/01.mp3
+          2  CD2/01.mp3
+
+
+      """
+    expect run_command("--player number Heidi") == CommandResult { exit_code: 1, stdout }
+  })
+}
+
+test "JSON has a possible track as a stray, even outside a library's books" with scenarios {
+  with_files("all/Heidi/1.mp3 | all/Bambi.aax", () => {
+    result = run_command("--json --library all")
+    expect result.stdout.lines()[1].contains(`[{"kind":"possible_track","path":"Bambi.aax"}]`)
+    expect result.exit_code == 1
+  })
+}
