@@ -215,3 +215,46 @@ test "just the discs that have no tracks are empty folders" (
 
   expect strays_read() == expected
 }
+
+// Files that may hold some of the story, though they aren't tracks, and files that only look so.
+table Ending  | text: Str         | may_be_story: Bool {
+  aa          | ".aa"             | true
+  aax         | ".aax"            | true
+  aaxc        | ".aaxc"           | true
+  amr         | ".amr"            | true
+  m4p         | ".m4p"            | true
+  mka         | ".mka"            | true
+  mp4         | ".mp4"            | true
+  webm        | ".webm"           | true
+  part        | ".mp3.part"       | true
+  crdownload  | ".mp3.crdownload" | true
+  checksum    | ".mp4.md5"        | false
+  longer_word | ".partial"        | false
+  no_dot      | " part"           | false
+}
+
+data OtherFile { folders: FolderNames, is_dotted: Bool, is_capitals: Bool }
+
+test "a file that may hold some of the story is a stray, wherever it is, unless it's hidden" (
+  tree: Tree,
+  other: OtherFile,
+) {
+  _ = make_tree(tree)
+  ending = each(Ending.all)
+  name = if other.is_dotted { "._3{ending.text}" } else { "3{ending.text}" }
+  path = path_to(other.folders) + if other.is_capitals { name.upper_ascii() } else { name }
+  tracks = read().tracks
+  make_listed(path)
+
+  is_hidden = other.is_dotted or other.folders.any(folder => folder.is_hidden)
+  expect strays_read().filter(stray => stray.ends_with(path))
+    == if ending.may_be_story and not is_hidden { ["possible_track {path}"] } else { [] }
+  expect read().tracks == tracks
+}
+
+test "only a regular file is a possible track" {
+  make_listed("Heidi.mp4/1.mp3")
+  file_details.make_symlink("Heidi.mp4", "book/2.mp4")
+  file_details.make_pipe("book/3.mp4", 0o600)
+  expect strays_read() == ["link 2.mp4"]
+}
