@@ -11,8 +11,6 @@
     like "Narnia Book 1 CD1". So does a title that ends in Part or Side, even with a dash.
 - **Should a label that names its disc or part go with it?** It keeps its end of the book. So "Intro
   CD2" goes before "01 CD1", and "Epilogue to Part 1" after "Part 2", with names to match.
-- **Should a file that may be a track in another format be reported?** It's passed over like a cover
-  picture. So "01.mp3", "02.mp3", "03.mp4" is ready, without its last chapter.
 - **Does every tape but the last have a side B?** It isn't assumed. So "Tape 1 Side A", "Tape 2 Side
   A", "Tape 2 Side B" is ready.
 - **Does rule 6 cover a track that can't be opened?** The survey reads folders and sizes, and opens
@@ -36,11 +34,15 @@
 8. A book whose names allow both orders, disc by disc and track by track, is never called ready and
    gets no proposed names. I'm shown both orders.
 9. A format's name never decides an order or makes a chapter seem missing.
+10. A book with a possible track is never called ready.
 
 ## Other rules
 Tracks and strays:
 - A track is a regular file that ends in aac, aif, aiff, ape, flac, m4a, m4b, mp2, mp3, oga, ogg,
   opus, wav or wma, in any case. Its sound and its tags aren't read.
+- A regular file that isn't hidden, and ends in aa, aax, aaxc, amr, m4p, mka, mp4, webm, part or
+  crdownload, in any case, is a stray: a possible track. It's in no order and gets no name, so its
+  number may be reported as missing too. Other files are passed over.
 - A name is hidden if it starts with a dot, or is `__MACOSX`, `$RECYCLE.BIN`, `lost+found` or
   `System Volume Information`. So is all that's below it. FAT's hidden attribute isn't read.
 - A hidden track is reported as a stray to remove, and is left out of the play-through.

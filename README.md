@@ -2,9 +2,9 @@
 
 Will the chapters play in order? `playorder` works out an audiobook's intended order from its disc
 folders, chapter numbers, number words and labels, and then plays it through on paper as cheap
-players would. It reports each player's first wrong jump, missing chapters, hidden tracks, and names
-that would fix the sorting. A book whose order is in doubt is sent for review, with the competing
-orders. It runs on Linux, and only reads.
+players would. It reports each player's first wrong jump, missing chapters, strays such as a hidden
+track or an unfinished download, and names that would fix the sorting. A book whose order is in
+doubt is sent for review, with the competing orders. It runs on Linux, and only reads.
 
 ## Running it
 Build it with `stet release -o out/playorder`. Then, for a small example:

@@ -14,18 +14,24 @@ pub spec fn Contents.has_only_audio(self) -> Bool {
 
 pub data Stray { kind: StrayKind, location: Location }
 
-pub table StrayKind | title: Str      | advice: Str {
-  hidden_track      | "Hidden track"  | "some players will play it, so remove it"
-  empty_track       | "Empty track"   | "it has no bytes"
-  empty_folder      | "Empty folder"  | "it's named as part of the story, but has no tracks"
-  link              | "Link"          | "it wasn't followed, and a player's card can't hold it"
-  special_file      | "Not a file"    | "it's a pipe, a socket or a device"
-  closed_folder     | "Hidden folder" | "it couldn't be searched for hidden tracks"
+pub table StrayKind | title: Str       | advice: Str {
+  hidden_track      | "Hidden track"   | "some players will play it, so remove it"
+  possible_track    | "Possible track" | "it may be part of the story, so convert, finish or remove it"
+  empty_track       | "Empty track"    | "it has no bytes"
+  empty_folder      | "Empty folder"   | "it's named as part of the story, but has no tracks"
+  link              | "Link"           | "it wasn't followed, and a player's card can't hold it"
+  special_file      | "Not a file"     | "it's a pipe, a socket or a device"
+  closed_folder     | "Hidden folder"  | "it couldn't be searched for hidden tracks"
 }
 
 const audio_extensions: [Str] = [
   "aac", "aif", "aiff", "ape", "flac", "m4a", "m4b", "mp2", "mp3", "oga", "ogg", "opus", "wav",
   "wma",
+]
+
+// Other formats that a story comes in, and downloads that haven't finished.
+const possible_extensions: [Str] = [
+  "aa", "aax", "aaxc", "amr", "m4p", "mka", "mp4", "webm", "part", "crdownload",
 ]
 
 // Folders that other systems keep out of sight, though their names have no dot.
@@ -39,6 +45,11 @@ const system_folders: [Str] = [
 pub fn is_audio(name: [u8]) -> Bool {
   extension = name.cut_last('.').1 else return false
   is_format(extension)
+}
+
+pub fn is_possible_track(name: [u8]) -> Bool {
+  extension = name.cut_last('.').1 else return false
+  possible_extensions.any(known => extension.equals_no_case_ascii(known))
 }
 
 pub fn is_format(word: [u8]) -> Bool {

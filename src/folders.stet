@@ -114,6 +114,8 @@ fn Walk.add_file(edit self, folder: io.Folder, entry: unix.Entry) {
   } else if is_audio {
     if stat(folder, entry.name).size == 0 { @add_stray(:empty_track, entry.name) }
     @found.tracks.push(Location { folders: @above, name: entry.name })
+  } else if entry.kind == :file and contents.is_possible_track(entry.name) {
+    @add_stray(:possible_track, entry.name)
   }
 }
 
