@@ -1,4 +1,5 @@
 // These tests run the real main on a simulated machine.
+import file_details
 import json
 import random
 import server/scenarios { CommandResult, run_command, write_file }
@@ -497,5 +498,28 @@ test "JSON has a possible track as a stray, even outside a library's books" with
     result = run_command("--json --library all")
     expect result.stdout.lines()[1].contains(`[{"kind":"possible_track","path":"Bambi.aax"}]`)
     expect result.exit_code == 1
+  })
+}
+
+test "a track that can't be opened keeps its place, and its book needs fixing" with scenarios {
+  with_files("Heidi/01.mp3 | Heidi/02.mp3 | Heidi/03.mp3", () => {
+    scenarios.main_host().edit_disk(disk => {
+      with Fs, Disk, FileInfo, FileControl = edit disk { file_details.chmod("Heidi/02.mp3", 0o200) }
+    })
+
+    stdout = """
+      Heidi: needs fixing
+        Unreadable track: "02.mp3" (it can't be opened, so it can't be copied)
+        Player by number: plays in order
+        Intended order:
+          1  01.mp3
+          2  02.mp3
+          3  03.mp3
+
+
+      """
+    expect run_command("--player number Heidi") == CommandResult { exit_code: 1, stdout }
+    expect run_command("--json Heidi").stdout
+      .contains(`"strays":[{"kind":"unreadable_track","path":"02.mp3"}]`)
   })
 }
