@@ -13,18 +13,27 @@ import ./name_sorts { NameSort }
 // A folder of books. `loose` is what it holds outside of them.
 pub data Library { books: List<Name>, loose: Contents }
 
-// Whether every listing, every look at an entry and every opening of a folder has worked.
+// Whether every listing, every look at an entry and every opening has worked.
 spec fn disk_always_answered() -> Bool {
   (every FileInfo.read_folder(_) returned answer { answer is :ok(_) })
     and (every io.Folder.stat(_, _) returned answer { answer is not none })
     and io.Folder.stat never failed
     and io.Folder.subfolder never failed
+    and io.Folder.open never failed
+}
+
+// Whether a file has been opened for each of these tracks.
+spec fn were_opened(tracks: [Location]) -> Bool {
+  io.Folder.open.calls.size == tracks.size and every track in tracks {
+    any io.Folder.open(_, name) returned _ { name.bytes == system.escaped_name(track.name) }
+  }
 }
 
 // Fails if any part of the book that isn't hidden can't be read.
 pub fn read_book(folder: io.Folder) -> Contents {
   // No failure is swallowed. It leaves at least a stray, and a book with one is never ready.
   claim if succeeds and result.strays.size == 0 { disk_always_answered() }
+  claim if succeeds and result.strays.size == 0 { were_opened(result.tracks) }
   claim if succeeds { result.has_only_audio() }
 
   entries = list(folder)
@@ -34,6 +43,7 @@ pub fn read_book(folder: io.Folder) -> Contents {
 // Each folder that isn't hidden is a book. They're named in order, and aren't read yet.
 pub fn read_library(folder: io.Folder) -> Library {
   claim if succeeds and result.loose.strays.size == 0 { disk_always_answered() }
+  claim if succeeds and result.loose.strays.size == 0 { were_opened(result.loose.tracks) }
   claim if succeeds { result.loose.has_only_audio() }
 
   entries = list(folder)

@@ -258,3 +258,28 @@ test "only a regular file is a possible track" {
   file_details.make_pipe("book/3.mp4", 0o600)
   expect strays_read() == ["link 2.mp4"]
 }
+
+data Access { can_read: Bool, has_bytes: Bool }
+
+test "just the tracks that have bytes and can't be opened are unreadable, and they stay tracks" (
+  drawn: List<(File, Access)>,
+) {
+  files = Map.of_pairs(drawn.first_items(8))
+  make_listed("cover.png")
+  for file, access in files {
+    Fs.write_file("book/{file.path()}", if access.has_bytes { "sound" } else { "" })
+  }
+
+  tracks = read().tracks
+  var expected = List<Text>()
+  for file, access in files {
+    if access.can_read { continue }
+    file_details.chmod(system.any_path("book/{file.path()}"), 0o200)
+    if access.has_bytes and file.name.is_audio and not file.is_hidden() {
+      expected.push("unreadable_track {file.path()}")
+    }
+  }
+
+  expect strays_read().filter(stray => stray.starts_with("unreadable_track")) == expected.sorted()
+  expect read().tracks == tracks
+}
