@@ -13,8 +13,6 @@
   CD2" goes before "01 CD1", and "Epilogue to Part 1" after "Part 2", with names to match.
 - **Does every tape but the last have a side B?** It isn't assumed. So "Tape 1 Side A", "Tape 2 Side
   A", "Tape 2 Side B" is ready.
-- **Does rule 6 cover a track that can't be opened?** The survey reads folders and sizes, and opens
-  no track. So one whose permissions forbid reading doesn't keep its book from being ready.
 - **Where does a name with no disc number go, when discs count first?** Only the unnumbered prologue
   and epilogue were settled. One with an opening label, such as "00 Intro", goes before the discs,
   and any other after them. So "Chapter 1", "Chapter 2 CD1", "Chapter 2 CD2" goes to review.
@@ -34,7 +32,7 @@
 8. A book whose names allow both orders, disc by disc and track by track, is never called ready and
    gets no proposed names. I'm shown both orders.
 9. A format's name never decides an order or makes a chapter seem missing.
-10. A book with a possible track is never called ready.
+10. A book with a possible track, or a track that I can't open, is never called ready.
 
 ## Other rules
 Tracks and strays:
@@ -43,6 +41,8 @@ Tracks and strays:
 - A regular file that isn't hidden, and ends in aa, aax, aaxc, amr, m4p, mka, mp4, webm, part or
   crdownload, in any case, is a stray: a possible track. It's in no order and gets no name, so its
   number may be reported as missing too. Other files are passed over.
+- A track that isn't empty is opened. If that fails, for any reason, it's a stray: an unreadable
+  track. It keeps its place in every order, as an empty one does, and by itself gives exit code 1.
 - A name is hidden if it starts with a dot, or is `__MACOSX`, `$RECYCLE.BIN`, `lost+found` or
   `System Volume Information`. So is all that's below it. FAT's hidden attribute isn't read.
 - A hidden track is reported as a stray to remove, and is left out of the play-through.

@@ -101,6 +101,8 @@ Of the verdict and the disk:
 - If a listing, a look at an entry or the opening of a subfolder fails while a book is read, it gets
   no report or has a stray, so it isn't ready. If it gets none for that reason, the exit code is 2,
   or 141 if the report's reader has gone.
+- A book only has no stray if a file was opened for each of its tracks, by that track's name, and no
+  opening failed. None of a track's sound is read, so damage inside one isn't found.
 - The program uses files only to read them.
 
 Only tested, mostly on generated books:

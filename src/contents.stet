@@ -14,14 +14,15 @@ pub spec fn Contents.has_only_audio(self) -> Bool {
 
 pub data Stray { kind: StrayKind, location: Location }
 
-pub table StrayKind | title: Str       | advice: Str {
-  hidden_track      | "Hidden track"   | "some players will play it, so remove it"
-  possible_track    | "Possible track" | "it may be part of the story, so convert, finish or remove it"
-  empty_track       | "Empty track"    | "it has no bytes"
-  empty_folder      | "Empty folder"   | "it's named as part of the story, but has no tracks"
-  link              | "Link"           | "it wasn't followed, and a player's card can't hold it"
-  special_file      | "Not a file"     | "it's a pipe, a socket or a device"
-  closed_folder     | "Hidden folder"  | "it couldn't be searched for hidden tracks"
+pub table StrayKind | title: Str         | advice: Str {
+  hidden_track      | "Hidden track"     | "some players will play it, so remove it"
+  possible_track    | "Possible track"   | "it may be part of the story, so convert, finish or remove it"
+  empty_track       | "Empty track"      | "it has no bytes"
+  unreadable_track  | "Unreadable track" | "it can't be opened, so it can't be copied"
+  empty_folder      | "Empty folder"     | "it's named as part of the story, but has no tracks"
+  link              | "Link"             | "it wasn't followed, and a player's card can't hold it"
+  special_file      | "Not a file"       | "it's a pipe, a socket or a device"
+  closed_folder     | "Hidden folder"    | "it couldn't be searched for hidden tracks"
 }
 
 const audio_extensions: [Str] = [

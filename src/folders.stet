@@ -88,13 +88,22 @@ fn stat(folder: io.Folder, name: [u8]) -> system.Stat {
   folder.stat(text) else fail folder.error(text, :missing)
 }
 
+// Only an opening shows this, since a mode doesn't say what an access list or a server allows.
+fn can_open(folder: io.Folder, name: [u8]) -> Bool {
+  _ = folder.open(system.decode_file_name(name)) catch _ { return false }
+  true
+}
+
 // `above` has the names from the book's folder down to the one that's being read.
 type Walk { found: Contents, above: List<Name> = [] }
   claim @found.has_only_audio()
 
 fn Walk.visit(edit self, folder: io.Folder, entries: [unix.Entry]) {
   claim @found.strays.size >= old @found.strays.size
-  claim if succeeds and @found.strays.size == old @found.strays.size { disk_always_answered() }
+  claim @found.tracks.starts_with(old @found.tracks)
+  claim if succeeds and @found.strays.size == old @found.strays.size {
+    disk_always_answered() and were_opened(@found.tracks[old @found.tracks.size..])
+  }
 
   tracks_before = @found.tracks.size
   for entry in entries {
@@ -122,7 +131,12 @@ fn Walk.add_file(edit self, folder: io.Folder, entry: unix.Entry) {
   } else if is_audio and entry.kind != :file {
     @add_stray(:special_file, entry.name)
   } else if is_audio {
-    if stat(folder, entry.name).size == 0 { @add_stray(:empty_track, entry.name) }
+    if stat(folder, entry.name).size == 0 {
+      @add_stray(:empty_track, entry.name)
+    } else if not can_open(folder, entry.name) {
+      @add_stray(:unreadable_track, entry.name)
+    }
+
     @found.tracks.push(Location { folders: @above, name: entry.name })
   } else if entry.kind == :file and contents.is_possible_track(entry.name) {
     @add_stray(:possible_track, entry.name)
@@ -131,7 +145,10 @@ fn Walk.add_file(edit self, folder: io.Folder, entry: unix.Entry) {
 
 fn Walk.add_folder(edit self, parent: io.Folder, name: [u8]) {
   claim @found.strays.size >= old @found.strays.size
-  claim if succeeds and @found.strays.size == old @found.strays.size { disk_always_answered() }
+  claim @found.tracks.starts_with(old @found.tracks)
+  claim if succeeds and @found.strays.size == old @found.strays.size {
+    disk_always_answered() and were_opened(@found.tracks[old @found.tracks.size..])
+  }
 
   depth = @above.size
   @enter(parent, name) catch e {
@@ -143,7 +160,10 @@ fn Walk.add_folder(edit self, parent: io.Folder, name: [u8]) {
 
 fn Walk.enter(edit self, parent: io.Folder, name: [u8]) {
   claim @found.strays.size >= old @found.strays.size
-  claim if succeeds and @found.strays.size == old @found.strays.size { disk_always_answered() }
+  claim @found.tracks.starts_with(old @found.tracks)
+  claim if succeeds and @found.strays.size == old @found.strays.size {
+    disk_always_answered() and were_opened(@found.tracks[old @found.tracks.size..])
+  }
 
   folder = parent.subfolder(system.decode_file_name(name))
   @above.push(name)

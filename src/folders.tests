@@ -145,7 +145,7 @@ test "any folder that's closed fails the book, or is reported if it's hidden" (t
   }
 }
 
-test "whichever call to the disk fails, the book fails or has a closed folder" (tree: Tree) {
+test "whichever call to the disk fails, the book fails or a stray says so" (tree: Tree) {
   _ = make_tree(tree)
   whole = read()
   var calls = 0
@@ -155,7 +155,10 @@ test "whichever call to the disk fails, the book fails or has a closed folder" (
     if not Fs.failing_calls.is_empty() { break }  // The read ended before that call.
     if found is some(partial) {
       expect partial.tracks == whole.tracks
-      expect partial == whole or partial.strays.any(stray => stray.kind == :closed_folder)
+      expect partial == whole or partial.strays.any(stray => {
+        stray.kind == :closed_folder
+          or (stray.kind == :unreadable_track and whole.tracks.has(stray.location))
+      })
     }
 
     calls += 1
