@@ -523,3 +523,72 @@ test "a track that can't be opened keeps its place, and its book needs fixing" w
       .contains(`"strays":[{"kind":"unreadable_track","path":"02.mp3"}]`)
   })
 }
+
+test "a tape that lacks its side B has a gap, whether it's named in files or in folders"
+    with scenarios {
+  paths = [
+    "Bambi/Tape 1 Side A.mp3",
+    "Bambi/Tape 2 Side A.mp3",
+    "Bambi/Tape 2 Side B.mp3",
+    "Pooh/Tape 1/Side A/01.mp3",
+    "Pooh/Tape 1/Side A/02.mp3",
+    "Pooh/Tape 2/Side A/01.mp3",
+    "Pooh/Tape 2/Side B/01.mp3",
+  ]
+
+  with_files(paths.join(" | "), () => {
+    stdout = """
+      Bambi: needs fixing
+        Missing: side 2, before "Tape 2 Side A.mp3"
+        Player by number: plays in order
+        Intended order:
+          1  Tape 1 Side A.mp3
+          2  Tape 2 Side A.mp3
+          3  Tape 2 Side B.mp3
+
+      Pooh: needs fixing
+        Missing: side 2, before "Tape 2/Side A/01.mp3"
+        Player by number: plays in order
+        Intended order:
+          1  Tape 1/Side A/01.mp3
+          2  Tape 1/Side A/02.mp3
+          3  Tape 2/Side A/01.mp3
+          4  Tape 2/Side B/01.mp3
+
+
+      """
+    expect run_command("--player number Bambi Pooh") == CommandResult { exit_code: 1, stdout }
+  })
+}
+
+test "a book's last tape needs no side B, and nor does any tape if none has one" with scenarios {
+  paths = [
+    "Narnia/Book 1 Tape 1 Side A.mp3",
+    "Narnia/Book 1 Tape 1 Side B.mp3",
+    "Narnia/Book 1 Tape 2 Side A.mp3",
+    "Narnia/Book 2 Tape 1 Side A.mp3",
+    "Pooh/Tape 1 Side A.mp3",
+    "Pooh/Tape 2 Side A.mp3",
+  ]
+
+  with_files(paths.join(" | "), () => {
+    stdout = """
+      Narnia: ready
+        Player by number: plays in order
+        Intended order:
+          1  Book 1 Tape 1 Side A.mp3
+          2  Book 1 Tape 1 Side B.mp3
+          3  Book 1 Tape 2 Side A.mp3
+          4  Book 2 Tape 1 Side A.mp3
+
+      Pooh: ready
+        Player by number: plays in order
+        Intended order:
+          1  Tape 1 Side A.mp3
+          2  Tape 2 Side A.mp3
+
+
+      """
+    expect run_command("--player number Narnia Pooh") == CommandResult { stdout }
+  })
+}
