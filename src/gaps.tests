@@ -182,3 +182,57 @@ test "the listing order has no effect on the gaps" {
   expect gaps_in(paths) == ""
   expect find([4, 3, 2, 1, 0], backwards).is_empty()
 }
+
+// Books on tapes. An & is the book's number, a % the tape's and a @ the side's letter. A # counts
+// the tracks of a side, and a * all of the tracks.
+table Taping   | pattern: Str {
+  files        | "Book & Tape % Side @ - #"
+  folders      | "Book &/Tape %/Side @/#"
+  tape_folders | "Volume &/Heidi CD%/Side @ Track #"
+  side_folders | "Book & - Cassette % Side @/#"
+  book_last    | "Tape % Side @ (Book &) - #"
+  own_numbers  | "* Book & Tape % Side @"
+  chapters     | "Book &/Chapter * - Tape % Side @"
+  parts        | "Book &/Part * - Tape % Side @"
+  folder_each  | "Book &/*/Tape % Side @"
+  title_below  | "Book &/Tape %/Side @/The Jungle Book #"
+  named_twice  | "Book &/Tape %/Side @/Tape % Side @ #"
+}
+
+// The number of tracks on each side.
+data Cassette { a: GroupSize, b: GroupSize? }
+type Cassettes = List<Cassette> where 1 <= it.size <= 3
+type BoxedSet = List<Cassettes> where 1 <= it.size <= 3
+
+test "just the tapes that stop at side A before their book ends lack side B, if any tape has one" (
+  taping: Taping,
+  books: BoxedSet,
+  tapes_run_on: Bool,
+) {
+  var paths = List<Text>(), lost = List<Gap>(), tape_number = 0
+  for book, tapes in books {
+    if not tapes_run_on { tape_number = 0 }
+    for index, tape in tapes {
+      tape_number += 1
+      for (side, size) in [("A", Int(tape.a)), ("B", tape.b else 0)] {
+        for track in 1..=size {
+          paths.push(
+            taping.pattern
+              .replace("&", "{book + 1}")
+              .replace("%", "{tape_number}")
+              .replace("@", side)
+              .replace("#", "{track}")
+              .replace("*", "{paths.size + 1}")
+          )
+        }
+      }
+
+      if tape.b is none and index < tapes.size - 1 {
+        lost.push(Gap { position: paths.size, unit: :side, first: 2, last: 2 })
+      }
+    }
+  }
+
+  has_side_b = books.any(tapes => tapes.any(tape => tape.b is not none))
+  expect gaps_of(paths) == if has_side_b { lost } else { [] }
+}
