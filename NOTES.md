@@ -11,8 +11,8 @@
     like "Narnia Book 1 CD1". So does a title that ends in Part or Side, even with a dash.
 - **Should a label that names its disc or part go with it?** It keeps its end of the book. So "Intro
   CD2" goes before "01 CD1", and "Epilogue to Part 1" after "Part 2", with names to match.
-- **Does every tape but the last have a side B?** It isn't assumed. So "Tape 1 Side A", "Tape 2 Side
-  A", "Tape 2 Side B" is ready.
+- **May the last tape of a part stop at side A?** Only the last of a book may. So "Part 1/Tape 2
+  Side A", followed by "Part 2/Tape 1 Side A", lacks side 2 if any tape has both.
 - **Where does a name with no disc number go, when discs count first?** Only the unnumbered prologue
   and epilogue were settled. One with an opening label, such as "00 Intro", goes before the discs,
   and any other after them. So "Chapter 1", "Chapter 2 CD1", "Chapter 2 CD2" goes to review.
@@ -84,13 +84,19 @@ Missing chapters:
   could be carrying on is taken to be.
 - A chapter may be split between discs. But once a tape has had several sides, the next tape starts
   again, and so do a chapter's parts and a number's letters. "Chapter 2b" alone lacks its a.
+- If any tape or disc has both side 1 and side 2 (A and B), one that has only side 1 lacks side 2,
+  unless it's the last of its book. The gap comes before the next tape's first track. Tapes and
+  sides may be named in files or in folders.
+- In a boxed set, each book or volume number has its own last tape. So does a folder with a plain
+  number, such as "1 Heidi", if the tapes start again after it.
 - A plain number that never changes in its folder, disc or chapter is part of a title. But it counts
   if one name has it, and it leads that name or stands where most tracks have their numbers.
 - A missing last chapter only shows if a name has a total, such as "3 of 12".
 - Plain numbers that start above 100 are a disc and a track (101, 102, 201), and those that start at
   1000 or above are dates. A closing label may be numbered 99 or 999. None of those leaves a gap.
 - A number in a title can be misread. "Chapter 1 of 101 Dalmatians" has a total, and "02 The Second
-  Part" lacks part 1. Only "Chapters" starts a range, so "Chapter 1-3" is chapter 1.
+  Part" lacks part 1. Only "Chapters" starts a range, so "Chapter 1-3" is chapter 1, and
+  "Side A + Side B" in one name is said to lack a side 1.
 - A book under review is only said to lack what every competing order lacks.
 
 Proposed names:

@@ -2,6 +2,7 @@
 import ./book { Name }
 import ./clues { Count, Unit }
 import ./outline { Outlined, Place }
+import ./tapes
 
 // The numbers from `first` to `last` are missing, after `position` tracks have played.
 pub data Gap { position: Size, unit: Unit, first: Int, last: Int } where first <= last
@@ -47,6 +48,24 @@ type Counter {
 
 // Returns the gaps in the order that a listener would meet them.
 pub fn find(order: [Size], tracks: [Outlined]) -> List<Gap> {
+  skipped = skipped_numbers(order, tracks)
+  (lost_sides(order, tracks, skipped) + skipped).sorted_by(gap => gap.position)
+}
+
+// Leaves out a side that the numbers already show to be missing, as "Side 1 of 2" does.
+fn lost_sides(order: [Size], tracks: [Outlined], skipped: [Gap]) -> List<Gap> {
+  shown = skipped
+    .filter(gap => gap.unit == :side and gap.first <= 2 <= gap.last)
+    .map(gap => gap.position)
+    .sorted()
+  tapes.lacking_side_two(order, tracks)
+    .filter(((start, next)) => {
+      shown.partition_point(at => at <= start) == shown.partition_point(at => at <= next)
+    })
+    .map(((_, next)) => Gap { position: next, unit: :side, first: 2, last: 2 })
+}
+
+fn skipped_numbers(order: [Size], tracks: [Outlined]) -> List<Gap> {
   usages = usages_of(tracks)
   var counters = Map<(Unit, Int), Counter>(), found = Set<Gap>()
   for position, track in order {
@@ -70,7 +89,7 @@ pub fn find(order: [Size], tracks: [Outlined]) -> List<Gap> {
     if counter.shortfall() is some(gap) { found.add(gap) }
   }
 
-  found.keys().sorted_by(gap => gap.position)
+  found.keys()
 }
 
 fn is_track_number(unit: Unit) -> Bool { unit is :track | :number }

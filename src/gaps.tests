@@ -36,6 +36,27 @@ test "a tape, a chapter or a disc that lacks its start has a gap" {
   expect gaps_in("1-1 | 1-2 | 2-2 | 3-1 | 3-2") == "number 1-1 at 2"
 }
 
+test "a lost side B comes once, before the next tape and whatever else is missing there" {
+  whole = "Tape 1 Side A | Tape 1 Side B"
+  expect gaps_in("{whole} | Tape 2 Side A | Tape 4 Side A") == "side 2-2 at 3, disc 3-3 at 3"
+  expect gaps_in("{whole} | Tape 2 Side A | Tape 2 Outro | Tape 3") == "side 2-2 at 4"
+  expect gaps_in("{whole} | Tape 2 Side A | Tape 3 Intro | Tape 3 Side A") == "side 2-2 at 3"
+  expect gaps_in("{whole} | Tape 2 Side 1 of 2 | Tape 2 Outro | Tape 3 Side A") == "side 2-2 at 3"
+  expect gaps_in("Side A/Tape 1 | Side A/Tape 2 | Side A/Tape 3 | Side B/Tape 1") == "side 2-2 at 2"
+}
+
+test "a track that names both sides has its side B" {
+  expect not gaps_in("Tape 1 Side A | Tape 1 Side B | Tape 2 Side A + Side B | Tape 3")
+    .contains("side 2")
+}
+
+test "tapes that start again end a book in a numbered folder, but not in a part" {
+  tapes = "%1/Tape 1 Side A | %1/Tape 1 Side B | %1/Tape 2 Side A"
+    + " | %2/Tape 1 Side A | %2/Tape 2 Side A"
+  expect gaps_in(tapes.replace("%", "Story ")) == "side 2-2 at 4"
+  expect gaps_in(tapes.replace("%", "Part ")) == "side 2-2 at 3, side 2-2 at 4"
+}
+
 test "a track that's there isn't missing" {
   expect gaps_in("Ch 1 - 001 | Ch 1 - 002 | Ch 2 - 003 | Ch 3 - 004 | Ch 3 - 005") == ""
   expect gaps_in("98 | 99 Epilogue | 100 Closing Credits") == "number 1-97 at 0"
@@ -61,6 +82,9 @@ test "complete books have no gaps" {
     "Ch 1 Side A | Ch 2 Side A | Ch 2 Side B | Ch 3 Side B",
     "Ch 1 Part 1 | Ch 2 Part 1 | Ch 3 Part 2 | Ch 4 Part 2",
     "1 Tape 1 Side A | 2 Tape 1 Side B | 3 Tape 1 Side B",
+    "Tape 1 Side A | Tape 1 Side B | Tape 2 | Tape 3 Side A | Epilogue",
+    "Tape 1 Side 1 | Tape 1 Side 2 | Tape 2 Side 3 | Tape 3 Side 4",
+    "m4a/Tape 1 Side A | m4a/Tape 1 Side B | m4a/Tape 2 Side A | mp3/Tape 1 Side A",
     "1 | 2 221B Baker Street | 3r | 4 In 3D",
     "Ch 1 | Ch 2 (1) | Ch 2 (2) | Ch 3 - 7 Ravens | Ch 4 | Ch 5 | Ch 6",
     "CD1/Heidi 1 | CD1/Heidi 2 | CD2/12 Princesses 1 | CD2/12 Princesses 2",
@@ -143,7 +167,19 @@ fn gaps_of(paths: [Text]) -> List<Gap> {
   )
 }
 
-test "a whole book in groups has no gap" (book: Grouped) { expect gaps_of(book.paths()).is_empty() }
+// Where each tape but the last ends, if it has only side A and some tape has a side B.
+fn Grouped.lost_sides(self) -> List<Int> {
+  if @grouping is not (:sides | :side_folders) or @sizes.all(size => size == 1) { return [] }
+  List
+    .filled_by(@sizes.size - 1, group => group)
+    .filter(group => @sizes[group] == 1)
+    .map(group => @sizes[..group + 1].sum())
+}
+
+test "a book in whole groups has no gap, unless a tape stops at side A" (book: Grouped) {
+  expect gaps_of(book.paths())
+    == book.lost_sides().map(position => Gap { position, unit: :side, first: 2, last: 2 })
+}
 
 test "a track that's lost from before the end of its group is missing" (
   drawn: Grouped,
@@ -161,8 +197,10 @@ test "a track that's lost from before the end of its group is missing" (
 
   // After a group of one, a 2 could be carrying on, and NOTES.md says that it's taken to be.
   could_carry_on = not book.numbers_run_on() and index == 0 and group > 0 and sizes[group - 1] == 1
-  expect gaps_of(paths).map(gap => (gap.position, gap.first, gap.last))
-    == if could_carry_on { [] } else { [(position, lost, lost)] }
+  var expected =
+    book.lost_sides().map(at_end => (if at_end > position { at_end - 1 } else { at_end }, 2, 2))
+  if not could_carry_on { expected.push((position, lost, lost)) }
+  expect gaps_of(paths).map(gap => (Int(gap.position), gap.first, gap.last)) == expected.sorted()
 }
 
 test "a closing label leaves no gap, whatever its place in a whole book" {

@@ -33,6 +33,18 @@ test "a book under review is only missing what all of its orders lack" {
   expect missing == [Gap { position: 2, unit: :number, first: 2, last: 2 }]
 }
 
+test "a book under review lacks a side B just once, though its tapes' tracks are mixed" {
+  survey = survey_of(
+    helpers.locations(
+      "1 Tape 1 Side A | 1 Tape 1 Side B | 1 Tape 2 Side A | 1 Tape 3 Side A"
+        + " | 2 Tape 1 Side A | 2 Tape 2 Side A"
+    )
+  )
+
+  expect survey.verdict() == :needs_review
+  expect survey.missing == [Gap { position: 3, unit: :side, first: 2, last: 2 }]
+}
+
 // The ways in which a generated book is named. A # is the chapter, and a % the disc.
 table Layout    | pattern: Str {
   bare          | "#.mp3"
