@@ -592,3 +592,54 @@ test "a book's last tape needs no side B, and nor does any tape if none has one"
     expect run_command("--player number Narnia Pooh") == CommandResult { stdout }
   })
 }
+
+test "a side that's named before its tape is still part of that tape" with scenarios {
+  paths = [
+    "Bambi/Side A Tape 1.mp3",
+    "Bambi/Side B Tape 1.mp3",
+    "Bambi/Side A Tape 2.mp3",
+    "Bambi/Side B Tape 2.mp3",
+  ]
+
+  with_files(paths.join(" | "), () => {
+    stdout = """
+      Bambi: needs fixing
+        Player by number: jumps from "Side A Tape 1.mp3" to "Side A Tape 2.mp3" instead of "Side B Tape 1.mp3"
+          The proposed names fix this.
+        Intended order, and proposed names for players that sort (all in the book's own folder):
+          1  Side A Tape 1.mp3  ->  01 - Side A Tape 1.mp3
+          2  Side B Tape 1.mp3  ->  02 - Side B Tape 1.mp3
+          3  Side A Tape 2.mp3  ->  03 - Side A Tape 2.mp3
+          4  Side B Tape 2.mp3  ->  04 - Side B Tape 2.mp3
+
+
+      """
+    expect run_command("--player number Bambi") == CommandResult { exit_code: 1, stdout }
+  })
+}
+
+test "a lost side B is found when sides are named before their tapes" with scenarios {
+  paths = [
+    "Bambi/Side A Tape 1.mp3",
+    "Bambi/Side B Tape 1.mp3",
+    "Bambi/Side A Tape 2.mp3",
+    "Bambi/Side A Tape 3.mp3",
+  ]
+
+  with_files(paths.join(" | "), () => {
+    stdout = """
+      Bambi: needs fixing
+        Missing: side 2, before "Side A Tape 3.mp3"
+        Player by number: jumps from "Side A Tape 1.mp3" to "Side A Tape 2.mp3" instead of "Side B Tape 1.mp3"
+          The proposed names fix this.
+        Intended order, and proposed names for players that sort (all in the book's own folder):
+          1  Side A Tape 1.mp3  ->  01 - Side A Tape 1.mp3
+          2  Side B Tape 1.mp3  ->  02 - Side B Tape 1.mp3
+          3  Side A Tape 2.mp3  ->  03 - Side A Tape 2.mp3
+          4  Side A Tape 3.mp3  ->  05 - Side A Tape 3.mp3
+
+
+      """
+    expect run_command("--player number Bambi") == CommandResult { exit_code: 1, stdout }
+  })
+}
