@@ -1,4 +1,5 @@
 import random
+import ./clues
 import ./helpers
 
 fn survey_of(tracks: [Location]) -> Survey {
@@ -286,4 +287,63 @@ test "a format's name has no more say in orders and gaps than a plain word" (tra
   with_words = survey_naming(tracks, format => "{format.plain_word}")
   expect orders_in(with_formats) == orders_in(with_words)
   expect with_formats.missing == with_words.missing
+}
+
+// Where a name gives its tape and its side, which are the two %. A # is the track.
+table TapeLayout | pattern: Str {
+  alone          | "% % #.mp3"
+  titled         | "Heidi - % - % - #.mp3"
+  title_between  | "% - Heidi - % Track #.mp3"
+  track_first    | "# (%, %).mp3"
+  track_between  | "% - # - %.mp3"
+  in_a_book      | "Book 1 % % Chapter #.mp3"
+  folders        | "Heidi % %/#.mp3"
+}
+
+// How the two are written. A # is the number, a @ the same as a letter, and an & a piece's letter.
+table TapeStyle | tape: Str         | side: Str {
+  usual         | "Tape #"          | "Side @"
+  digits        | "CD#"             | "side_#"
+  totals        | "Cassette # of 4" | "Side # of 3"
+  split_sides   | "Tape #"          | "Side #&"
+  split_tapes   | "Disc #&"         | "Side #"
+}
+
+type Few = Int where 1 <= it <= 3
+data TapeTrack { tape: Few, side: Few, letter: Few, number: Few }
+
+fn TapeTrack.path(self, layout: TapeLayout, style: TapeStyle, names_side_first: Bool) -> Text {
+  [tape, side] = [(style.tape, @tape), (style.side, @side)].map(((pattern, value)) => {
+    pattern
+      .replace("#", "{value}")
+      .replace("@", clues.Unit.letter.spell(value))
+      .replace("&", clues.Unit.letter.spell(@letter))
+  }) else panic("there are two")
+
+  [before, between, after] = layout.pattern.replace("#", "{@number}")
+      .split('%')
+      .map(text => Text(text))
+    else panic("there are two %")
+  (first, second) = if names_side_first { (side, tape) } else { (tape, side) }
+  "{before}{first}{between}{second}{after}"
+}
+
+test "a name gets the same place and gaps whether it gives its side or its tape first" (
+  layout: TapeLayout,
+  style: TapeStyle,
+  drawn: List<TapeTrack>,
+  side_first: Set<(Few, Few)>,
+) {
+  var usual = List<Location>(), mixed = List<Location>()
+  for track in drawn.first_items(12) {
+    location = helpers.location(track.path(layout, style, false))
+    if usual.has(location) { continue }
+    usual.push(location)
+    mixed.push(
+      helpers.location(track.path(layout, style, side_first.has((track.tape, track.side))))
+    )
+  }
+
+  expect orders_in(survey_of(mixed)) == orders_in(survey_of(usual))
+  expect survey_of(mixed).missing == survey_of(usual).missing
 }
