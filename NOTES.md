@@ -4,7 +4,7 @@
 - **Should the rule for a late disc be wider?** It needs two names in one folder that share a track,
   chapter or plain number, and are first told apart by the disc. These fall outside it, so they get
   the order shown, and can be called ready. Rule 8 could be read to send them all to review.
-  - "Side A Tape 1", "Side A Tape 2", "Side B Tape 1", and likewise "CD1 Book 1" and "Part 1 CD1".
+  - "CD1 Book 1", "CD1 Book 2", "CD2 Book 1", and likewise "Part 1 CD1".
   - "01 Chapter 1 CD1", "01 Chapter 2 CD2", "02 Song CD1", where another clue comes first.
   - "Track 1/Disc 1.mp3", "Track 1/Disc 2.mp3", "Track 2/Disc 1.mp3", across folders.
   - "Jungle Book 01 CD1", "Jungle Book 01 CD2", "Jungle Book 02 CD1", which with no dash reads just
@@ -33,6 +33,7 @@
    gets no proposed names. I'm shown both orders.
 9. A format's name never decides an order or makes a chapter seem missing.
 10. A book with a possible track, or a track that I can't open, is never called ready.
+11. A name gets the same place and gaps whether it gives its side or its tape first.
 
 ## Other rules
 Tracks and strays:
@@ -61,6 +62,8 @@ Order:
   plain number. So does "Narnia Book - 1", which can send a boxed set to review. It counts books in
   "Book - 1", in "Narnia Book 1", and after a track's own number.
 - A label counts at the end of a phrase or before a number. Prologue and epilogue count anywhere.
+- Where a side and its tape change places, each takes its total and its letter along, as in "Side 1b
+  Tape 2 of 3". They only do so within one name, and not in "Side A/Tape 1.mp3".
 - Names go by the first clue in which they differ, and a folder's tracks stay together.
 - A book goes to review if two names in a folder tie, if one lacks a number that the others have, or
   if they belong to different series, such as "Disc 1" and "Chapter 1", or "Bambi 1" and "Heidi 1".

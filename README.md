@@ -55,7 +55,11 @@ The name of a track format, such as `mp3` or `M4A`, is an ordinary word wherever
 touches it. It gives no number and no letter, though "Camp3" still has its 3.
 
 Clues count from left to right, so a part number after a chapter, as in "Chapter 2 Part 1", is taken
-to divide that chapter. But a book, disc or side number may count first wherever it stands:
+to divide that chapter. But a side is part of its tape. If a name's first side number stands before
+its first disc number, the two count as if they had changed places, for the order and for gaps. So
+"Side B Tape 1" is read as "Tape 1 Side B".
+
+A book, disc or side number may also count first wherever it stands:
 - The rule applies where two names in a folder, of tracks or of folders, share a track, chapter or
   plain number, and are first told apart by a later book, disc or side number, as "Track 1 Disc 1"
   and "Track 1 Disc 2" are. Volume, CD, tape and the other words for those count too.

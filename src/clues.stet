@@ -54,7 +54,8 @@ pub fn Unit.spell(self, value: Int) -> Text {
 // Whether the label is part of the story itself, and not something that's said about the book.
 pub fn Label.is_story(self) -> Bool { self is :prologue | :epilogue }
 
-// Returns the clues from left to right. A file's name must come without its extension.
+// Returns the clues from left to right, except that a disc comes before its side. A file's name
+// must come without its extension.
 pub fn read(stem: [u8]) -> List<Clue> {
   name = words.split(stem)
   var found = List<Clue>(), at = 0, lead_in = List<Str>()
@@ -86,7 +87,37 @@ pub fn read(stem: [u8]) -> List<Clue> {
     lead_in.clear()
   }
 
-  found
+  with_disc_before_side(found)
+}
+
+// A side is part of its tape, so "Side A Tape 1" reads as "Tape 1 Side A". The words before each
+// number stay where they are, since they may be the book's title.
+fn with_disc_before_side(take found: List<Clue>) -> List<Clue> {
+  (side_at, side) = first_count(found, :side) else return found
+  (disc_at, disc) = first_count(found, :disc) else return found
+  if disc_at < side_at { return found }
+
+  found[side_at] = :count(Count { ..side, lead_in: disc.lead_in, wording: disc.wording })
+  found[disc_at] = :count(Count { ..disc, lead_in: side.lead_in, wording: side.wording })
+  (side_end, disc_end) = (end_of_count(found, side_at), end_of_count(found, disc_at))
+  found[..side_at]
+    + found[disc_at..disc_end]
+    + found[side_end..disc_at]
+    + found[side_at..side_end]
+    + found[disc_end..]
+}
+
+fn first_count(found: [Clue], unit: Unit) -> (Size, Count)? {
+  for at, clue in found {
+    if clue is :count(count) and count.unit == unit { return (at, count) }
+  }
+
+  none
+}
+
+// The b of "Side 1b" goes with its number.
+fn end_of_count(found: [Clue], at: Size) -> Size {
+  if found.get(at + 1) is some(:count(next)) and next.unit == :letter { at + 2 } else { at + 1 }
 }
 
 // Returns the label and where it ends. "An Introduction to Dragons" is only a title.

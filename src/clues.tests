@@ -32,6 +32,10 @@ test shown {
   "Chapter 3b"                   => "chapter 3, letter 2"
   "7b of 12"                     => "number 7/12, letter 2"
   "Tape 1 Side B"                => "disc 1, side 2"
+  "Heidi Side B Tape 1"          => "(heidi) disc 1, side 2"
+  "Side 2b - 07 - CD1 of 3"      => "disc 1/3, number 7, side 2, letter 2"
+  "Side A CD1 Side B CD2"        => "disc 1, side 1, side 2, disc 2"
+  "CD1 Side B Tape 3"            => "disc 1, side 2, disc 3"
   "Disc C Track 2"               => "disc 3, track 2"
   "Chapter C"                    => "chapter 100"
   "Part I"                       => "part 1"

@@ -140,8 +140,8 @@ test "discs that follow a shared number compete with it" {
   expect_orders(["1a CD9 | 1a CD10 | 1b CD9", "1a CD9 | 1b CD9 | 1a CD10"])
   expect_orders(["1 Prologue CD1 | 1 CD2 | 2 CD1", "1 Prologue CD1 | 2 CD1 | 1 CD2"])
   expect_orders([
-    "1 Side A Tape 1 | 1 Side A Tape 2 | 1 Side B Tape 1 | 2 Side A Tape 1",
-    "1 Side A Tape 1 | 2 Side A Tape 1 | 1 Side A Tape 2 | 1 Side B Tape 1",
+    "1 Side A Tape 1 | 1 Side B Tape 1 | 1 Side A Tape 2 | 2 Side A Tape 1",
+    "1 Side A Tape 1 | 2 Side A Tape 1 | 1 Side B Tape 1 | 1 Side A Tape 2",
   ])
 }
 
