@@ -289,6 +289,13 @@ test "a format's name has no more say in orders and gaps than a plain word" (tra
   expect with_formats.missing == with_words.missing
 }
 
+test "a side's letter counts before a word, whichever comes first" {
+  expect verdict_of("Side A Tape 1 Storm.mp3 | Side B Tape 1 The Hut.mp3") == :ready
+  expect verdict_of("Tape 1 Side A Storm.mp3 | Tape 1 Side B The Hut.mp3") == :ready
+  expect verdict_of("Side A of Tape 1.mp3 | Side B of Tape 1.mp3") == :ready
+  expect verdict_of("Tape 1 Side B Storm.mp3 | Tape 2 Side A The Hut.mp3") == :needs_fixing
+}
+
 // Where a name gives its tape and its side, which are the two %. A # is the track.
 table TapeLayout | pattern: Str {
   alone          | "% % #.mp3"
