@@ -301,6 +301,8 @@ table TapeLayout | pattern: Str {
   alone          | "% % #.mp3"
   titled         | "Heidi - % - % - #.mp3"
   title_between  | "% - Heidi - % Track #.mp3"
+  word_after     | "% % The Storm #.mp3"
+  word_between   | "% of % - #.mp3"
   track_first    | "# (%, %).mp3"
   track_between  | "% - # - %.mp3"
   in_a_book      | "Book 1 % % Chapter #.mp3"
@@ -310,6 +312,7 @@ table TapeLayout | pattern: Str {
 // How the two are written. A # is the number, a @ the same as a letter, and an & a piece's letter.
 table TapeStyle | tape: Str         | side: Str {
   usual         | "Tape #"          | "Side @"
+  letters       | "Tape @"          | "Side #"
   digits        | "CD#"             | "side_#"
   totals        | "Cassette # of 4" | "Side # of 3"
   split_sides   | "Tape #"          | "Side #&"
