@@ -62,6 +62,8 @@ Order:
   plain number. So does "Narnia Book - 1", which can send a boxed set to review. It counts books in
   "Book - 1", in "Narnia Book 1", and after a track's own number.
 - A label counts at the end of a phrase or before a number. Prologue and epilogue count anywhere.
+- A letter after a word such as "Side" doesn't count if a plain word follows it, as in "By My Side a
+  Friend". But a side's or a tape's does in a name that has both, such as "Side A of Tape 1".
 - Where a side and its tape change places, each takes its total and its letter along, as in "Side 1b
   Tape 2 of 3". They only do so within one name, and not in "Side A/Tape 1.mp3".
 - Names go by the first clue in which they differ, and a folder's tracks stay together.

@@ -183,7 +183,9 @@ fn number_after_marker(name: [Word], at: Size, unit: Unit) -> Number? {
   // "Chapter C" is the hundredth, but "Disc C" is the third.
   if unit != :chapter
       and letter_at(name, at, 'h') is some(letter)
-      and (ends_phrase(name, letter.end) or count_follows(name, letter.end)) {
+      and (ends_phrase(name, letter.end)
+        or count_follows(name, letter.end)
+        or is_paired(name, at, unit)) {
     return letter
   }
 
@@ -193,6 +195,15 @@ fn number_after_marker(name: [Word], at: Size, unit: Unit) -> Number? {
 
 fn count_follows(name: [Word], at: Size) -> Bool {
   marker_at(name, at) is not none or numbers.read_at(name, at)?.notation == :digits
+}
+
+// Whether this word follows "Side" in a name that has a tape too, or the other way about. Then a
+// letter counts whatever follows it, so that it doesn't matter which of the two comes last.
+fn is_paired(name: [Word], at: Size, unit: Unit) -> Bool {
+  other: Unit = if unit == :side { :disc } else { :side }
+  unit is :side | :disc
+    and not name[at].gap.is_pause()
+    and any index in 0..name.size { marker_at(name, index) == other }
 }
 
 // Whether a number with no marker is a clue. Digits always are, but "Three Little Pigs" and

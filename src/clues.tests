@@ -36,6 +36,8 @@ test shown {
   "Side 2b - 07 - CD1 of 3"      => "disc 1/3, number 7, side 2, letter 2"
   "Side A CD1 Side B CD2"        => "disc 1, side 1, side 2, disc 2"
   "CD1 Side B Tape 3"            => "disc 1, side 2, disc 3"
+  "Tape 1 Side C The Storm"      => "disc 1, side 3"
+  "CD1 Far Side - A New Day"     => "disc 1"
   "Disc C Track 2"               => "disc 3, track 2"
   "Chapter C"                    => "chapter 100"
   "Part I"                       => "part 1"
@@ -65,6 +67,7 @@ test "the words of a title aren't clues" {
     "An Introduction to Dragons",
     "The Book a Boy Found",
     "The Jungle Book - One Fine Day",
+    "By My Side a Friend",
     "Two's Company",
     "Credits",
   )
