@@ -643,3 +643,60 @@ test "a lost side B is found when sides are named before their tapes" with scena
     expect run_command("--player number Bambi") == CommandResult { exit_code: 1, stdout }
   })
 }
+
+test "a book whose discs each have an introduction is sent for review" with scenarios {
+  paths = [
+    "Heidi/Intro CD1.mp3",
+    "Heidi/01 CD1.mp3",
+    "Heidi/02 CD1.mp3",
+    "Heidi/Intro CD2.mp3",
+    "Heidi/03 CD2.mp3",
+  ]
+
+  with_files(paths.join(" | "), () => {
+    stdout = """
+      Heidi: needs review
+        The names allow more than one order. A * marks where one differs from the first.
+        Order 1, the likeliest reading of the names:
+          1  Intro CD1.mp3
+          2  Intro CD2.mp3
+          3  01 CD1.mp3
+          4  02 CD1.mp3
+          5  03 CD2.mp3
+        Order 2, if the book, disc or side number counts first, wherever it stands in the name:
+          1  Intro CD1.mp3
+          2  01 CD1.mp3  *
+          3  02 CD1.mp3  *
+          4  Intro CD2.mp3  *
+          5  03 CD2.mp3
+
+
+      """
+    expect run_command("Heidi") == CommandResult { exit_code: 3, stdout }
+  })
+}
+
+test "labels that name their discs raise no doubt if the order is the same" with scenarios {
+  paths = [
+    "Heidi/Prologue CD1.mp3",
+    "Heidi/01 CD1.mp3",
+    "Heidi/02 CD2.mp3",
+    "Heidi/Epilogue CD2.mp3",
+  ]
+
+  with_files(paths.join(" | "), () => {
+    stdout = """
+      Heidi: needs fixing
+        Player by number: starts with "01 CD1.mp3" instead of "Prologue CD1.mp3"
+          The proposed names fix this.
+        Intended order, and proposed names for players that sort (all in the book's own folder):
+          1  Prologue CD1.mp3  ->  01 - Prologue CD1.mp3
+          2  01 CD1.mp3        ->  02 - 01 CD1.mp3
+          3  02 CD2.mp3        ->  03 - 02 CD2.mp3
+          4  Epilogue CD2.mp3  ->  04 - Epilogue CD2.mp3
+
+
+      """
+    expect run_command("--player number Heidi") == CommandResult { exit_code: 1, stdout }
+  })
+}
