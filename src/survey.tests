@@ -194,6 +194,51 @@ test "a ripped book has one order only if its names don't allow a second" (
   }
 }
 
+// Where a label names its disc, which is a %. The label is a *.
+table LabelLayout | pattern: Str {
+  plain           | "* %.mp3"
+  titled          | "Heidi - * (%).mp3"
+  folder          | "* - %/1.mp3"
+}
+
+data LabeledDisc { has_intro: Bool, size: Small, has_outro: Bool }
+type LabeledDiscs = List<LabeledDisc> where 1 <= it.size <= 4
+
+test "a label that names its disc may go with it, or at its end of the book" (
+  layout: LabelLayout,
+  word: DiscWord,
+  discs: LabeledDiscs,
+  seed: u16,
+) {
+  (opening, closing) = each(("Intro", "Outro"), ("Prologue", "Afterword"))
+
+  // Each track has the part of the book that its label suggests: the start, the middle or the end.
+  var tracks = List<(Int, Location)>(), number = 0
+  for index, disc in discs {
+    name = "{word.text}{index + 1}"
+    labeled = layout.pattern.replace("%", name)
+    if disc.has_intro {
+      tracks.push((0, helpers.location(labeled.replace("*", opening))))
+    }
+
+    for _ in 0..disc.size {
+      number += 1
+      tracks.push((1, helpers.location("{number} {name}.mp3")))
+    }
+
+    if disc.has_outro {
+      tracks.push((2, helpers.location(labeled.replace("*", closing))))
+    }
+  }
+
+  by_disc = tracks.map(track => track.1)
+  by_label = tracks.sorted_by(track => track.0).map(track => track.1)
+  var listed = copy by_disc, rng = random.new(Int(seed))
+  rng.shuffle(edit listed)
+  expect orders_in(survey_of(listed)).map(order => in_order(listed, order))
+    == if by_label == by_disc { [by_disc] } else { [by_label, by_disc] }
+}
+
 table BookTitle | text: Str {
   jungle        | "The Jungle Book - "
   no_article    | "Jungle Book: "
