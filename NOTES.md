@@ -9,8 +9,8 @@
   - "Track 1/Disc 1.mp3", "Track 1/Disc 2.mp3", "Track 2/Disc 1.mp3", across folders.
   - "Jungle Book 01 CD1", "Jungle Book 01 CD2", "Jungle Book 02 CD1", which with no dash reads just
     like "Narnia Book 1 CD1". So does a title that ends in Part or Side, even with a dash.
-- **Should a label that names its disc or part go with it?** It keeps its end of the book. So "Intro
-  CD2" goes before "01 CD1", and "Epilogue to Part 1" after "Part 2", with names to match.
+- **Should a label that names its part go with it?** It keeps its end of the book. So "Epilogue to
+  Part 1" goes after "Part 2", with names to match.
 - **May the last tape of a part stop at side A?** Only the last of a book may. So "Part 1/Tape 2
   Side A", followed by "Part 2/Tape 1 Side A", lacks side 2 if any tape has both.
 - **Where does a name with no disc number go, when discs count first?** Only the unnumbered prologue

@@ -63,9 +63,11 @@ A book, disc or side number may also count first wherever it stands:
 - The rule applies where two names in a folder, of tracks or of folders, share a track, chapter or
   plain number, and are first told apart by a later book, disc or side number, as "Track 1 Disc 1"
   and "Track 1 Disc 2" are. Volume, CD, tape and the other words for those count too.
+- It also applies where a name's first clue is a label, and its next is a book, disc or side number,
+  as in "Intro CD2".
 - That folder then has one more reading. Each name's book, disc and side numbers count first, in the
-  order that they stand, and the rest counts as usual. An unnumbered prologue or epilogue keeps its
-  end of the book.
+  order that they stand but with a tape before its side, and the rest counts as usual. An unnumbered
+  prologue or epilogue keeps its end of the book.
 - If that gives a different order, the book goes to review, and that order is shown last. In JSON
   its reading is `discs_first`. If it gives the same order, as for a chapter that's split between
   two discs, it raises no doubt.

@@ -1,6 +1,6 @@
-// A book, disc or side number that stands late in a name, as in "Track 1 Disc 2", may divide the
-// track or may count before it. This finds the folders where that's open, and gives their names the
-// second reading. Here each of the three numbers is called a disc.
+// A book, disc or side number that stands late in a name, as in "Track 1 Disc 2" or "Intro CD2",
+// may divide the track or may count before it. This finds the folders where that's open, and gives
+// their names the second reading. Here each of the three numbers is called a disc.
 import ./book { Name }
 import ./clues { Clue, Label, Unit }
 import ./outline { Siblings }
@@ -28,9 +28,14 @@ fn mark_of(clue: Clue) -> Mark {
 
 fn is_disc(clue: Clue) -> Bool { mark_of(clue) is :disc(_, _) }
 
+pub fn may_count_first(siblings: Siblings) -> Bool {
+  siblings.any((_, name) => name is [:label(_), next, ..] and is_disc(next))
+    or disc_divides_a_track(siblings)
+}
+
 // Whether two names in the folder share a track, chapter or plain number, and are first told apart
 // by a later disc, which one or both of them have.
-pub fn may_count_first(siblings: Siblings) -> Bool {
+fn disc_divides_a_track(siblings: Siblings) -> Bool {
   // For each start of a name that has such a number and then goes on with a disc, one such disc.
   var disc_after = Map<List<Mark>, Mark>()
   for _, name in siblings {
