@@ -1,24 +1,10 @@
 # Notes
 
 ## Open questions about the spec
-- **Should the rule for a late disc be wider?** It needs two names in one folder that share a track,
-  chapter or plain number, and are first told apart by the disc. These fall outside it, so they get
-  the order shown, and can be called ready. Rule 8 could be read to send them all to review.
-  - "CD1 Book 1", "CD1 Book 2", "CD2 Book 1", and likewise "Part 1 CD1".
-  - "01 Chapter 1 CD1", "01 Chapter 2 CD2", "02 Song CD1", where another clue comes first.
-  - "Track 1/Disc 1.mp3", "Track 1/Disc 2.mp3", "Track 2/Disc 1.mp3", across folders.
-  - "Jungle Book 01 CD1", "Jungle Book 01 CD2", "Jungle Book 02 CD1", which with no dash reads just
-    like "Narnia Book 1 CD1". So does a title that ends in Part or Side, even with a dash.
-- **Should a label that names its part go with it?** It keeps its end of the book. So "Epilogue to
-  Part 1" goes after "Part 2", with names to match.
 - **May the last tape of a part stop at side A?** Only the last of a book may. So "Part 1/Tape 2
   Side A", followed by "Part 2/Tape 1 Side A", lacks side 2 if any tape has both.
-- **Where does a name with no disc number go, when discs count first?** Only the unnumbered prologue
-  and epilogue were settled. One with an opening label, such as "00 Intro", goes before the discs,
-  and any other after them. So "Chapter 1", "Chapter 2 CD1", "Chapter 2 CD2" goes to review.
-- **May chapters start again where only their titles change?** Words only name a story if they lead
-  to two different numbers. So "01 Heidi - Storm - Chapter 1", "02 Heidi - Home - Chapter 2",
-  "03 Bambi - Birth - Chapter 1" goes to review, though a person would see two stories.
+- **Should a label go with its disc after a book's number too?** Discs only count first if the label
+  is a name's first clue. So "Book 1 Intro CD2" goes before "Book 1 - 01 CD1", with names to match.
 
 ## Rules that must always hold
 1. If I use the proposed names, the book plays in order on every player that sorts by name.
@@ -30,7 +16,8 @@
 6. A book that couldn't be read in full is never called ready.
 7. The survey changes nothing on my disk. It proposes names, and renames nothing.
 8. A book whose names allow both orders, disc by disc and track by track, is never called ready and
-   gets no proposed names. I'm shown both orders.
+   gets no proposed names. I'm shown both orders. README.md gives this rule's limit, under "What
+   names can't settle".
 9. A format's name never decides an order or makes a chapter seem missing.
 10. A book with a possible track, or a track that I can't open, is never called ready.
 11. A name gets the same place and gaps whether it gives its side or its tape first.
@@ -73,11 +60,16 @@ Order:
   includes the part of "Chapter 1 Part 2" or "Part 2 Chapter 1", and the letter of "Chapter 1b". Of
   several chapters or parts in one path, the last is checked.
 - Chapters and parts may start again under a new folder, book, disc or story's name, but not just
-  after a track's own number or title.
+  after a track's own number or title. Words only name a story if they lead to two different
+  numbers. So "01 Heidi - Storm - Chapter 1", "02 Heidi - Home - Chapter 2", "03 Bambi - Birth -
+  Chapter 1" goes to review.
 - Among tracks that name no chapter, a prologue may follow some of them on the first disc, and an
   epilogue may precede some on the last, as in "1 Welcome", "2 Prologue", "3 Storm".
 - In the rule for a late book, disc or side number, titles don't tell two names apart, and it's
   enough that one of the two has that number, as with "Track 1" and "Track 1 Disc 2".
+- When discs count first, a name with no disc number goes before them if it has an opening label, as
+  "00 Intro" does, and otherwise after them. So "Chapter 1", "Chapter 2 CD1", "Chapter 2 CD2" goes
+  to review.
 - The competing orders each change one assumption. They aren't every order that's possible. An order
   that several readings give is shown once, under the first of them.
 

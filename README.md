@@ -72,7 +72,26 @@ A book, disc or side number may also count first wherever it stands:
   its reading is `discs_first`. If it gives the same order, as for a chapter that's split between
   two discs, it raises no doubt.
 
+A label keeps its end of the book though it names a part, so "Epilogue to Part 1" follows "Part 2".
+
 NOTES.md has the finer rules.
+
+### What names can't settle
+Names can't settle every late disc. Each of these gets one order, the one shown, with its discs
+mixed. It can be called ready or be given names, so check such a book yourself.
+
+| Form | Example |
+|-|-|
+| Another clue tells the names apart first | `01 Chapter 1 CD1`, `01 Chapter 2 CD2`, `02 Song CD1` |
+| A number in a folder's name, with the disc below it | `Track 1/Disc 1`, `Track 1/Disc 2`, `Track 2/Disc 1` |
+| A title that ends in Book, with no dash after it | `Jungle Book 01 CD1`, `Jungle Book 01 CD2`, `Jungle Book 02 CD1` |
+| A title that ends in Part | `The Best Part - 01 CD1`, `The Best Part - 01 CD2`, `The Best Part - 02 CD1` |
+| A title that ends in Side | `The Far Side - 01 Vol 1`, `The Far Side - 01 Vol 2`, `The Far Side - 02 Vol 1` |
+| A part before the disc | `Part 1 CD1`, `Part 1 CD2`, `Part 2 CD1` |
+| A disc before the book | `CD1 Book 1`, `CD1 Book 2`, `CD2 Book 1` |
+
+So does a side's folder with its tapes below it, as in `Side A/Tape 1`, `Side A/Tape 2`,
+`Side B/Tape 1`, and a label with its discs below it, as in `Intro/CD1`, `Intro/CD2`, `01 CD1`.
 
 ## What's proved, and what's tested
 Proved, of the order:
@@ -113,11 +132,12 @@ Of the verdict and the disk:
 
 Only tested, mostly on generated books:
 - Reading the clues in a name, which words name a series, and that a format's name is a plain word.
+- That a name gets the same place and gaps whether it gives its side or its tape first.
 - That chapters, parts and labels which contradict their numbers send a book to review; when discs
   may count first; and that the competing orders are the ones that a person would think of.
 - That a clear book gets its one order, and isn't sent for review.
-- That the survey visits every entry, and keeps listing order; finding gaps and strays; and a book
-  in a library whose own folder can't be opened.
+- That the survey visits every entry, and keeps listing order; finding gaps, such as a lost side B,
+  and strays, such as a possible track; and a book in a library whose own folder can't be opened.
 - That all the names in a book's folder are found, and that a proposed name avoids them in any case.
 - That a proposed name is UTF-8, and what it keeps of the old path.
 - How a path is joined and escaped, the rest of both reports, and the other exit codes.
