@@ -122,9 +122,23 @@ def test_a_large_book_with_its_discs_named_last():
     ]
 
 
+def test_a_large_book_on_tapes_that_lack_sides():
+    sides = [(tape, side) for tape in range(1, 5001) for side in "AB" if side == "A" or tape % 2]
+    intended = [f"Side {side} Tape {tape}.mp3" for tape, side in sides]
+    make("taped", intended + ["Epilogue.mp3.part"])
+    found = survey("taped", exit_code=1)
+    assert found["order"] == intended
+    assert found["strays"] == [{"kind": "possible_track", "path": "Epilogue.mp3.part"}]
+    assert found["missing"] == [
+        {"position": position, "unit": "side", "first": 2, "last": 2}
+        for position in range(3, len(intended), 3)
+    ]
+
+
 test_listing_order_is_the_kernels()
 test_renames_satisfy_other_sorters()
 test_odd_entries_are_reported_and_left_alone()
 test_a_lost_report_is_an_error()
 test_a_large_book_and_a_large_library()
 test_a_large_book_with_its_discs_named_last()
+test_a_large_book_on_tapes_that_lack_sides()
