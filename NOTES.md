@@ -1,26 +1,30 @@
 # Notes
 
 ## Open questions about the spec
-- **May the last tape of a part stop at side A?** Only the last of a book may. So "Part 1/Tape 2
-  Side A", followed by "Part 2/Tape 1 Side A", lacks side 2 if any tape has both.
-- **Should a label go with its disc after a book's number too?** Discs only count first if the label
-  is a name's first clue. So "Book 1 Intro CD2" goes before "Book 1 - 01 CD1", with names to match.
+- **Should a dot or a space at the end of a book's name become `_`?** FAT can't keep either, so
+  "Monsters Inc." is copied to "Monsters Inc_", on any kind of disk.
+- **Does "playorder.txt" count directly in a library's folder?** It orders the tracks that are
+  outside the books, since those are surveyed as one more book. If there's no such book, it isn't read.
 
 ## Rules that must always hold
 1. If I use the proposed names, the book plays in order on every player that sorts by name.
 2. I'm never told that renaming will fix a player that follows listing order.
 3. A book whose order is in doubt is never guessed at. I get the competing orders, and no names.
+   An order that I give in "playorder.txt" isn't in doubt, here or in rule 8.
 4. No track is lost or doubled in an order, and no proposed name would overwrite a file.
 5. A player is only said to play in order if it does, and the jump that I'm shown is its first
    wrong one.
 6. A book that couldn't be read in full is never called ready.
-7. The survey changes nothing on my disk. It proposes names, and renames nothing.
+7. Nothing is written except in the CARD of `--copy-to`, and no file of mine is changed or removed.
 8. A book whose names allow both orders, disc by disc and track by track, is never called ready and
    gets no proposed names. I'm shown both orders. README.md gives this rule's limit, under "What
    names can't settle".
 9. A format's name never decides an order or makes a chapter seem missing.
 10. A book with a possible track, or a track that I can't open, is never called ready.
 11. A name gets the same place and gaps whether it gives its side or its tape first.
+12. A book's folder on the card is whole or absent, even if a run is killed or two run at once.
+13. A copy plays in the intended order on every player that sorts by name. I'm only told that it
+    does by listing if the card really lists it so.
 
 ## Other rules
 Tracks and strays:
@@ -73,6 +77,11 @@ Order:
 - The competing orders each change one assumption. They aren't every order that's possible. An order
   that several readings give is shown once, under the first of them.
 
+A given order:
+- The file's name and its lines have to match byte for byte. So "./1.mp3", a line of spaces and a
+  hidden track's path name no track, and a path with a line break in it can't be given.
+- If "playorder.txt" is a link, a folder or a pipe, it can't be read. In a subfolder it's passed over.
+
 Players:
 - Every player plays a folder's own tracks before its subfolders.
 
@@ -83,7 +92,7 @@ Missing chapters:
   again, and so do a chapter's parts and a number's letters. "Chapter 2b" alone lacks its a.
 - If any tape or disc has both side 1 and side 2 (A and B), one that has only side 1 lacks side 2,
   unless it's the last of its book. The gap comes before the next tape's first track. Tapes and
-  sides may be named in files or in folders.
+  sides may be named in files or in folders. The last tape of a part isn't the last of its book.
 - In a boxed set, each book or volume number has its own last tape. So does a folder with a plain
   number, such as "1 Heidi", if the tapes start again after it.
 - A plain number that never changes in its folder, disc or chapter is part of a title. But it counts
@@ -103,6 +112,20 @@ Proposed names:
 - The numbers leave room for what's missing, so that a later survey still sees the gap.
 - Characters that FAT refuses, and bytes that aren't UTF-8, become `_`. A name is cut to 255 bytes,
   and gets " (2)" if another entry has it in any case.
+
+Copying:
+- A book's own folder is the one that its path leads to, so "." or a link gives that folder's name.
+- A hidden folder that couldn't be searched is a hidden stray, and doesn't stop a copy.
+- A copy is only already there if it's a folder of regular files, with no link and nothing extra. If
+  what has its name can't be read to tell, the book is treated as one that can't be read.
+- A track that changes while it's copied fails its book.
+- If a finished copy can't be listed, it stays, but its book is treated as one that can't be read.
+- The jump in a copy's listing is given in the copy's names.
+- A copy is made in the folder ".playorder-unfinished" in CARD, so that name is always taken. If what
+  a killed run left there can't be removed, the run only prints an error.
+- Runs with the same CARD take turns, a book at a time, by a lock on that folder. On a network disk,
+  that may only hold among the runs on one machine.
+- CARD may hold the folders that are surveyed.
 
 Reports:
 - Text shows control characters and bytes that aren't UTF-8 as `\xNN`. JSON has such a byte as the
