@@ -89,6 +89,7 @@ mixed. It can be called ready or be given names, so check such a book yourself.
 | A title that ends in Side | `The Far Side - 01 Vol 1`, `The Far Side - 01 Vol 2`, `The Far Side - 02 Vol 1` |
 | A part before the disc | `Part 1 CD1`, `Part 1 CD2`, `Part 2 CD1` |
 | A disc before the book | `CD1 Book 1`, `CD1 Book 2`, `CD2 Book 1` |
+| A label after a book's number | `Book 1 Intro CD1`, `Book 1 Intro CD2`, `Book 1 - 01 CD1` |
 
 So does a side's folder with its tapes below it, as in `Side A/Tape 1`, `Side A/Tape 2`,
 `Side B/Tape 1`, and a label with its discs below it, as in `Intro/CD1`, `Intro/CD2`, `01 CD1`.

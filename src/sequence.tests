@@ -216,6 +216,7 @@ test "the books that README.md says names can't settle get the order that it sho
     "The Far Side - 01 Vol 1 | The Far Side - 01 Vol 2 | The Far Side - 02 Vol 1",
     "Part 1 CD1 | Part 1 CD2 | Part 2 CD1",
     "CD1 Book 1 | CD1 Book 2 | CD2 Book 1",
+    "Book 1 Intro CD1 | Book 1 Intro CD2 | Book 1 - 01 CD1",
     "Side A/Tape 1 | Side A/Tape 2 | Side B/Tape 1",
     "Intro/CD1 | Intro/CD2 | 01 CD1",
   )
