@@ -1,0 +1,35 @@
+// Reads the file in which a book's owner gives its order, with a track on each line.
+import ./book { Location, Order }
+
+pub const file_name = "playorder.txt"
+
+const byte_order_mark = "\u{feff}"
+
+pub type Mistake =
+  | no_such_track(line_number: Int, path: List<u8>)
+  | repeated(line_number: Int, path: List<u8>)
+  | left_out(path: List<u8>)
+
+// Fails with the first wrong line, or else with a track that no line names.
+pub fn parse(text: [u8], tracks: [Location]) -> Order {
+  var by_path = Map<List<u8>, Size>()
+  for track, location in tracks { by_path[location.path()] = track }
+
+  var order: Order = [], is_named = List.filled(tracks.size, false)
+  for index, path in lines_in(text) {
+    if path.is_empty() { continue }
+    track = by_path.get(path) else fail Mistake.no_such_track(index + 1, path)
+    if is_named[track] { fail Mistake.repeated(index + 1, path) }
+    is_named[track] = true
+    order.push(track)
+  }
+
+  if is_named.find(false) is some(track) { fail Mistake.left_out(tracks[track].path()) }
+  order
+}
+
+// A line is bytes, since a path needn't be UTF-8.
+fn lines_in(text: [u8]) -> List<List<u8>> {
+  body = text.strip_prefix(byte_order_mark) else text
+  body.split('\n').map(line => copy (line.strip_suffix("\r") else line))
+}
