@@ -45,6 +45,20 @@ isn't a fix for it, and may change it.
 The exit code is 2 if something couldn't be read or written, or the command line is wrong. Otherwise
 it's 3 if a book needs review, 1 if one needs fixing, and 0 if all are ready.
 
+## Giving the order
+To settle a book's order yourself, put `playorder.txt` directly in its folder, with a track's path
+below that folder on each line:
+
+    Chapter 1-3.mp3
+    Interlude.mp3
+    Extras/Song.mp3
+
+Empty lines, CRLF endings and a leading byte order mark are allowed. If it names every track exactly
+once, that's the intended order: the book isn't sent for review, and its names show no gaps. The
+report says so, and JSON has `"order_given": true`. Otherwise the book is treated as one that can't
+be read, and the error gives the first wrong line, or a track that's left out. So if you rename the
+tracks, change the file too.
+
 ## What it reads in a name
 - Numbers: `7`, `7th`, `Seven`, `Seventh`, `VII`, `2-07`, `7b`, `7 of 12` and `Chapters 7-9`.
 - What they count: book, volume, part, disc, CD, tape, side, chapter and track.
@@ -78,7 +92,8 @@ NOTES.md has the finer rules.
 
 ### What names can't settle
 Names can't settle every late disc. Each of these gets one order, the one shown, with its discs
-mixed. It can be called ready or be given names, so check such a book yourself.
+mixed. It can be called ready or be given names, so check such a book yourself, and give
+its order.
 
 | Form | Example |
 |-|-|

@@ -1,5 +1,7 @@
 // Reads the file in which a book's owner gives its order, with a track on each line.
+import io
 import ./book { Location, Order }
+import ./contents { Contents }
 
 pub const file_name = "playorder.txt"
 
@@ -9,6 +11,12 @@ pub type Mistake =
   | no_such_track(line_number: Int, path: List<u8>)
   | repeated(line_number: Int, path: List<u8>)
   | left_out(path: List<u8>)
+
+// Returns none if the book has no such file. One that's there is never passed over.
+pub fn read(folder: io.Folder, found: Contents) -> Order? {
+  if not found.top_names.any(name => name == file_name.bytes) { return none }
+  parse(folder.read(file_name), found.tracks)
+}
 
 // Fails with the first wrong line, or else with a track that no line names.
 pub fn parse(text: [u8], tracks: [Location]) -> Order {

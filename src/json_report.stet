@@ -11,6 +11,7 @@ import ./survey { Play, Remedy, Survey, Verdict }
 data BookJson is Json {
   book: Text,
   verdict: Verdict,
+  order_given: Bool?,  // left out unless it's true
   file_system: Text?,
   missing: List<Gap>,
   strays: List<StrayJson>,
@@ -31,6 +32,7 @@ pub fn line(title: Str, surveyed: Survey) -> Text { json.encode(book_json(title,
 fn book_json(title: Str, surveyed: Survey) -> BookJson {
   spec tracks = surveyed.contents.tracks
   claim result.verdict == surveyed.verdict()
+  claim result.order_given == if surveyed.is_order_given { some(true) } else { none }
 
   // Each old path is paired with its own new name.
   claim if surveyed.outcome is :played(playback) and playback.names is some(names) {
@@ -63,6 +65,7 @@ fn book_json(title: Str, surveyed: Survey) -> BookJson {
   var output = BookJson {
     book: title,
     verdict: surveyed.verdict(),
+    order_given: if surveyed.is_order_given { true } else { none },
     file_system: surveyed.contents.file_system,
     missing: surveyed.missing,
     strays: surveyed.contents.strays.map(stray => {

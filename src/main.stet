@@ -6,6 +6,7 @@ import io
 import system
 import ./contents { Contents }
 import ./folders
+import ./given_order { Mistake }
 import ./json_report
 import ./players { Player }
 import ./report
@@ -51,21 +52,39 @@ fn Run.note(edit self, status: Status) {
   if Int(status) > Int(@status) { @status = status }
 }
 
-fn Run.note_failure(edit self, failure: io.Error) {
+fn Run.note_failure(edit self, message: Str) {
   claim @status == :unreadable
 
-  io.print_error("playorder: {failure}")
+  io.print_error("playorder: {message}")
   @note(:unreadable)
 }
 
 spec fn a_read_failed() -> Bool {
-  io.Folder.open_to_read failed _ or folders.read_book failed _ or folders.read_library failed _
+  io.Folder.open_to_read failed _
+    or folders.read_book failed _
+    or folders.read_library failed _
+    or given_order.read failed _
 }
 
-fn Run.survey_book(edit self, title: Str, take found: Contents) {
+fn Run.survey_book(edit self, title: Str, take found: Contents, folder: io.Folder) {
   claim if old @status == :unreadable { @status == :unreadable }
+  claim if a_read_failed() { @status == :unreadable }
 
-  surveyed = survey.of(found, @players)
+  given = given_order.read(folder, found) catch e {
+    return @note_failure(match e {
+      io.Error(failure) => "{failure}"
+      Mistake(mistake) => {
+        path = system.raw_name_bytes(folder.name_of(given_order.file_name))
+        "\"{report.shown(path)}\": {report.describe_mistake(mistake)}"
+      }
+    })
+  }
+
+  surveyed = match given {
+    some(order) => survey.in_given_order(found, order, @players)
+    none => survey.of(found, @players)
+  }
+
   output = if @prints_json {
     json_report.line(title, surveyed)
   } else {
@@ -87,17 +106,17 @@ fn Run.survey_library(edit self, title: Str, folder: io.Folder) {
     invariant if a_read_failed() { @status == :unreadable }
 
     text = system.decode_file_name(name)
-    found = folders.read_book(folder.subfolder(text)) catch e {
-      @note_failure(e)
-      continue
+    {
+      own = folder.subfolder(text)
+      @survey_book("{title.trim_suffix("/")}/{text}", folders.read_book(own), own)
+    } catch io.Error(failure) {
+      @note_failure("{failure}")
     }
-
-    @survey_book("{title.trim_suffix("/")}/{text}", found)
   }
 
   // A player would find what's outside the books too. And an empty library mustn't pass as ready.
   has_loose = not library.loose.tracks.is_empty() or not library.loose.strays.is_empty()
-  if has_loose or library.books.is_empty() { @survey_book(title, library.loose) }
+  if has_loose or library.books.is_empty() { @survey_book(title, library.loose, folder) }
 }
 
 // A reader that has gone, as after `| head`, gets no message, and the exit code of a SIGPIPE.
@@ -108,7 +127,7 @@ fn report_lost_output(cause: io.Error) -> u8 {
 
 fn main() -> u8 {
   // A report is only about what a read returned, so a book that failed partway gets none.
-  claim before Run.survey_book(_, _, found) {
+  claim before Run.survey_book(_, _, found, _) {
     (any folders.read_book(_) returned book { book == found })
       or any folders.read_library(_) returned library { library.loose == found }
   }
@@ -127,11 +146,11 @@ fn main() -> u8 {
       if options.library {
         run.survey_library(named.text(), folder)
       } else {
-        run.survey_book(named.text(), folders.read_book(folder))
+        run.survey_book(named.text(), folders.read_book(folder), folder)
       }
     } catch e {
       match e {
-        io.Error(failure) => run.note_failure(failure)
+        io.Error(failure) => run.note_failure("{failure}")
         OutputLost(lost) => return report_lost_output(lost.cause)
       }
     }

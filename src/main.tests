@@ -700,3 +700,77 @@ test "labels that name their discs raise no doubt if the order is the same" with
     expect run_command("--player number Heidi") == CommandResult { exit_code: 1, stdout }
   })
 }
+
+test "a given order is the intended one, and a wrong one fails just its own book" with scenarios {
+  paths = "Alice/1.mp3 | Bambi/1.mp3 | Heidi/1.mp3 | Heidi/Interlude.mp3 | Pooh/1.mp3 | Pooh/2.mp3"
+  with_files(paths, () => {
+    write_file("Alice/playorder.txt", "1.mp3\n2.mp3\n")
+    write_file("Bambi/playorder.txt", "1.mp3\n1.mp3\n")
+    write_file("Heidi/playorder.txt", "1.mp3\n")
+    write_file("Pooh/playorder.txt", "2.mp3\n1.mp3\n")
+    stdout = """
+      Pooh: needs fixing
+        Order given by "playorder.txt"
+        Player by number: starts with "1.mp3" instead of "2.mp3"
+          The proposed names fix this.
+        Intended order, and proposed names for players that sort (all in the book's own folder):
+          1  2.mp3  ->  01 - 2.mp3
+          2  1.mp3  ->  02 - 1.mp3
+
+
+      """
+    stderr = """
+      playorder: "Alice/playorder.txt": line 2 names no track: "2.mp3"
+      playorder: "Bambi/playorder.txt": line 2 repeats a track: "1.mp3"
+      playorder: "Heidi/playorder.txt": a track is left out: "Interlude.mp3"
+
+      """
+    expect run_command("--player number Alice Bambi Heidi Pooh")
+      == CommandResult { exit_code: 2, stdout, stderr }
+  })
+}
+
+test "a given order ends a review and closes the gaps, but strays remain" with scenarios {
+  with_files("A/1.mp3 | A/5.mp3 | A/Song.mp3 | A/.x.mp3", () => {
+    expect run_command("A").exit_code == 3
+    write_file("A/playorder.txt", "1.mp3\n5.mp3\nSong.mp3\n")
+    stdout = `{"book":"A","verdict":"needs_fixing","order_given":true,"missing":[],`
+      + `"strays":[{"kind":"hidden_track","path":".x.mp3"}],"order":["1.mp3","5.mp3","Song.mp3"],`
+      + `"players":[{"player":"number"}],"renames":[],"competing_orders":[]}`
+    expect run_command("--json -p number A") == CommandResult { exit_code: 1, stdout: "{stdout}\n" }
+  })
+}
+
+test "an order that can't be read is never passed over" with scenarios {
+  with_files("all/A/1.mp3 | all/B/1.mp3 | all/B/Notes/playorder.txt", () => {
+    write_file("all/A/order.txt", "1.mp3\n")
+    kind = each(system.FileKind.file, :link, :folder, :pipe)
+    scenarios.main_host().run_function(() => {
+      match kind {
+        :link => file_details.make_symlink("order.txt", "all/A/playorder.txt")
+        :folder => io.make_folders("all/A/playorder.txt")
+        :pipe => file_details.make_pipe("all/A/playorder.txt", 0o600)
+        else => {
+          io.save("all/A/playorder.txt", "1.mp3\n")
+          file_details.chmod("all/A/playorder.txt", 0o200)
+        }
+      }
+    })
+
+    result = run_command("--library all")
+    expect verdicts(result) == ["all/B: ready"]
+    expect result.stderr.starts_with(`playorder: "all/A/playorder.txt": `)
+    expect result.exit_code == 2
+  })
+}
+
+test "an order in a library's folder is only for the tracks outside its books" with scenarios {
+  with_files("all/Heidi/1.mp3", () => {
+    write_file("all/playorder.txt", "a.mp3\nb.mp3\n")
+    expect run_command("--library all").exit_code == 0
+    write_file("all/a.mp3", "sound")
+    expect run_command("--library all").exit_code == 2
+    write_file("all/b.mp3", "sound")
+    expect verdicts(run_command("-p number --library all")) == ["all/Heidi: ready", "all: ready"]
+  })
+}

@@ -2,6 +2,7 @@
 import unicode
 import ./book { Location }
 import ./gaps { Gap }
+import ./given_order { Mistake }
 import ./mounts
 import ./players { Jump }
 import ./renames
@@ -31,6 +32,7 @@ fn lines_of(title: [u8], surveyed: Survey) -> List<Text> {
 
   paths = surveyed.contents.tracks.map(track => shown_path(track))
   var lines: List<Text> = ["{shown(title)}: {surveyed.verdict().title}"]
+  if surveyed.is_order_given { lines.push("  Order given by \"{given_order.file_name}\"") }
   if paths.is_empty() { lines.push("  It has no tracks.") }
 
   likeliest = surveyed.outcome.likeliest_order().map(track => paths[track])
@@ -176,6 +178,14 @@ fn numbered_line(number: Int, count: Int, row: Str) -> Text {
 
   proof renames.widths_rise(number, count)
   "    {"{number}".pad_start("{count}".size)}  {row}"
+}
+
+pub fn describe_mistake(mistake: Mistake) -> Text {
+  match mistake {
+    :no_such_track(line_number, path) => "line {line_number} names no track: \"{shown(path)}\""
+    :repeated(line_number, path) => "line {line_number} repeats a track: \"{shown(path)}\""
+    :left_out(path) => "a track is left out: \"{shown(path)}\""
+  }
 }
 
 fn shown_path(location: Location) -> Text { shown(location.path()) }

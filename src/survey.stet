@@ -8,7 +8,12 @@ import ./players { Jump, Player }
 import ./renames
 import ./sequence { Candidate }
 
-pub data Survey { contents: Contents, missing: List<Gap>, outcome: Outcome }
+pub data Survey {
+  contents: Contents,
+  missing: List<Gap>,
+  outcome: Outcome,
+  is_order_given: Bool = false,
+}
 
 pub type Outcome = played(Playback) | review(List<Candidate>)
 
@@ -29,7 +34,7 @@ pub table Verdict | title: Str {
 }
 
 pub fn of(take found: Contents, chosen: [Player]) -> Survey {
-  claim result.contents == old found
+  claim result.contents == old found and not result.is_order_given
   claim match sequence.infer(outline.of(result.contents.tracks)) {
     :certain(order) =>
       result.outcome == :played(play_back(result.contents, order, result.missing, chosen))
@@ -52,6 +57,15 @@ pub fn of(take found: Contents, chosen: [Player]) -> Survey {
   }
 
   Survey { contents: found, missing, outcome }
+}
+
+// The names have no say here, so they raise no doubt and show no gap.
+pub fn in_given_order(take found: Contents, order: [Size], chosen: [Player]) -> Survey {
+  claim result.contents == old found and result.is_order_given and result.missing.size == 0
+  claim result.outcome == :played(play_back(result.contents, order, result.missing, chosen))
+
+  playback = play_back(found, order, [], chosen)
+  Survey { contents: found, missing: [], outcome: :played(playback), is_order_given: true }
 }
 
 // A wrong order makes gaps of its own, so only those that every order has are reported.
