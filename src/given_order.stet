@@ -1,6 +1,6 @@
-// Reads the file in which a book's owner gives its order, with a track on each line.
+// Reads and writes the file in which a book's owner gives its order, with a track on each line.
 import io
-import ./book { Location, Order }
+import ./book { Location, Name, Order }
 import ./contents { Contents }
 
 pub const file_name = "playorder.txt"
@@ -41,3 +41,5 @@ fn lines_in(text: [u8]) -> List<List<u8>> {
   body = text.strip_prefix(byte_order_mark) else text
   body.split('\n').map(line => copy (line.strip_suffix("\r") else line))
 }
+
+pub fn text_for(names: [Name]) -> List<u8> { names.flat_map(name => name + "\n".bytes) }

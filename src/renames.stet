@@ -169,6 +169,12 @@ fn title_of(track: Location, only_pads: Bool) -> Text {
   title + " - {portable(track.stem())}"
 }
 
+// What a folder is called on a FAT card, which can't keep a dot or a space at the end of a name.
+pub fn folder_name(own_name: [u8]) -> Text {
+  name = portable(own_name)
+  if name.ends_with(".") or name.ends_with(" ") { name[..name.size - 1] + "_" } else { name }
+}
+
 // Replaces what a player's FAT card can't hold in a name.
 fn portable(name: [u8]) -> Text {
   claim every byte in result.bytes { is_fit_byte(byte) }
@@ -193,4 +199,4 @@ spec fn is_plain(name: [u8]) -> Bool {
 }
 
 // On a FAT card, names that differ only in case are the same file.
-fn caseless(name: [u8]) -> Text { unicode.fold_simple(name.utf8_lossy()) }
+pub fn caseless(name: [u8]) -> Text { unicode.fold_simple(name.utf8_lossy()) }

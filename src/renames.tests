@@ -76,3 +76,12 @@ test "the names play in order where the numbers get wider" {
   tracks = List.filled(each(9, 10, 99, 100, 1000), helpers.location("a.mp3"))
   expect_plays_in_order(propose(tracks, [], []))
 }
+
+test folder_name {
+  "Café, Vol. 2"  => "Café, Vol. 2"
+  "Toad: Tales?"  => "Toad_ Tales_"
+  "Monsters Inc." => "Monsters Inc_"
+  " Heidi\t "     => " Heidi__"
+}
+
+expect folder_name(['c', 0xe9]) == "c_"

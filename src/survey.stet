@@ -124,7 +124,7 @@ pub proof fn renaming_fixes_the_order(
   }
 }
 
-fn in_order(tracks: [Location], order: [Size]) -> List<Location> {
+pub fn in_order(tracks: [Location], order: [Size]) -> List<Location> {
   claim result.size == order.size and every i in 0..order.size { result[i] == tracks[order[i]] }
 
   order.map(track => tracks[track])

@@ -1,0 +1,36 @@
+// Decides whether a book may go on the card, and what its copy holds.
+import ./book { Location, Name }
+import ./given_order
+import ./renames
+import ./survey { Survey }
+
+pub table Refusal | reason: Str {
+  needs_review    | "it needs review"
+  loose           | "it's outside the library's books"
+  not_whole       | "it may not be whole"
+}
+
+pub data Plan {
+  tracks: List<Location>,  // in the intended order
+  names: List<Name>,       // what each of those is called in the copy
+  order_file: List<u8>?,   // what the copy's own playorder.txt holds, if it gets one
+} where names.size == tracks.size
+
+// Fails with the first Refusal that applies. `is_loose` is true of what a library holds outside its
+// books.
+pub fn plan(surveyed: Survey, is_loose: Bool) -> Plan {
+  :played(playback) = surveyed.outcome else fail Refusal.needs_review
+  if is_loose { fail Refusal.loose }
+
+  found = surveyed.contents
+  if found.tracks.is_empty()
+      or not surveyed.missing.is_empty()
+      or found.strays.any(stray => stray.kind is not (:hidden_track | :closed_folder)) {
+    fail Refusal.not_whole
+  }
+
+  tracks = survey.in_order(found.tracks, playback.order)
+  names = renames.propose(tracks, surveyed.missing, found.top_names)
+  order_file = if surveyed.is_order_given { given_order.text_for(names) } else { none }
+  Plan { tracks, names, order_file }
+}
