@@ -1,0 +1,80 @@
+// Puts books on the card. No other module changes anything on a disk.
+import io
+import system
+import ./copies { Plan }
+import ./given_order
+import ./renames
+
+// A copy is made in this hidden folder, and gets its own name in one step. Only the run whose turn
+// it is uses it, so whatever is there as a turn starts was left by a run that didn't finish.
+const unfinished = ".playorder-unfinished"
+
+pub type Card { folder: io.Folder }
+
+pub type Placement = name_taken | copied
+
+// Removes what a killed run left.
+pub fn open(path: Path) -> Card {
+  card = Card { folder: io.Folder.open_to_edit(path) }
+  _turn = card.folder.lock()
+  card.remove_unfinished()
+  card
+}
+
+// Copies the book to a folder of this name, unless something on the card has that name.
+pub fn Card.put(self, name: Str, book: io.Folder, plan: Plan) -> Placement {
+  _turn = @folder.lock()
+  @remove_unfinished()
+  if @is_taken(name) { :name_taken } else { @add(name, book, plan) }
+}
+
+fn Card.remove_unfinished(self) {
+  if @folder.stat(unfinished)?.kind == :folder { @folder.remove_tree(unfinished) }
+}
+
+fn Card.is_taken(self, name: Str) -> Bool {
+  wanted = renames.caseless(name)
+  wanted == unfinished or @folder.list_names().any(other => renames.caseless(other) == wanted)
+}
+
+fn Card.add(self, name: Str, book: io.Folder, plan: Plan) -> Placement {
+  written = @write_unfinished(book, plan) catch e {
+    @remove_unfinished() catch _ {}  // The first failure is the one to report.
+    fail e
+  }
+
+  @folder.rename_new(unfinished, name) catch e {
+    // It may have moved, and only the flush have failed. It mustn't lose a track under its name.
+    if @folder.stat(name) is some(found) and written.stat()?.is_same_file(found) == true {
+      @folder.rename_new(name, unfinished)
+    }
+
+    @remove_unfinished()
+    if e.reason == :exists { return :name_taken }
+    fail e
+  }
+
+  :copied
+}
+
+// Returns the folder once all of it has been flushed. A FAT card lists files as they were created,
+// so each is created in its turn and under its own name, and not saved under a temporary one.
+fn Card.write_unfinished(self, book: io.Folder, plan: Plan) -> io.Folder {
+  @folder.make_folders(unfinished, durable: false)
+  folder = @folder.subfolder(unfinished)
+  for position, track in plan.tracks {
+    source = book.open(system.decode_file_name(track.path()))
+    file = folder.create_new(system.decode_file_name(plan.names[position]), replacing: none)
+    source.fail_if_changed(() => source.read_with(chunk => file.add(chunk)))
+    file.sync()
+  }
+
+  if plan.order_file is some(text) {
+    file = folder.create_new(given_order.file_name, replacing: none)
+    file.add(text)
+    file.sync()
+  }
+
+  folder.sync()
+  folder
+}
