@@ -9,9 +9,11 @@ import ./renames
 // it is uses it, so whatever is there as a turn starts was left by a run that didn't finish.
 const unfinished = ".playorder-unfinished"
 
+const chunk_bytes = 1 << 16
+
 pub type Card { folder: io.Folder }
 
-pub type Placement = name_taken | copied
+pub type Placement = already_there | name_taken | copied
 
 // Removes what a killed run left.
 pub fn open(path: Path) -> Card {
@@ -25,11 +27,48 @@ pub fn open(path: Path) -> Card {
 pub fn Card.put(self, name: Str, book: io.Folder, plan: Plan) -> Placement {
   _turn = @folder.lock()
   @remove_unfinished()
+  if @holds(name, book, plan) {
+    @folder.sync()  // The run that named it may have been killed before it flushed that name.
+    return :already_there
+  }
+
   if @is_taken(name) { :name_taken } else { @add(name, book, plan) }
 }
 
 fn Card.remove_unfinished(self) {
   if @folder.stat(unfinished)?.kind == :folder { @folder.remove_tree(unfinished) }
+}
+
+// Whether this is a folder with just what a copy would have, byte for byte.
+fn Card.holds(self, name: Str, book: io.Folder, plan: Plan) -> Bool {
+  if @folder.stat(name)?.kind != :folder { return false }
+  folder = @folder.subfolder(name)
+  names = plan.names.map(bytes => system.decode_file_name(bytes))
+  expected = if plan.order_file is none { names } else { names + [given_order.file_name] }
+  entries = folder.list()
+  if entries.any(entry => entry.stat.kind != :file) { return false }
+  if Set.of(entries.map(entry => entry.name)) != Set.of(expected) { return false }
+
+  for position, track in plan.tracks {
+    source = book.open(system.decode_file_name(track.path()))
+    if not have_same_bytes(source, folder.open(names[position])) { return false }
+  }
+
+  text = plan.order_file else return true
+  file = folder.open(given_order.file_name)
+  file.size() == text.size and file.read_all() == text
+}
+
+fn have_same_bytes(a: io.File, b: io.File) -> Bool {
+  size = a.size()
+  if b.size() != size { return false }
+  for at in 0..size by chunk_bytes {
+    length = min(chunk_bytes, size - at)
+    chunk = a.read_exact(at, length) else fail a.error(:changed)
+    if b.read_exact(at, length) != chunk { return false }
+  }
+
+  true
 }
 
 fn Card.is_taken(self, name: Str) -> Bool {

@@ -93,3 +93,55 @@ test "after a power cut at any point, the book's folder is whole or absent" {
   _ = open("card")
   expect on_card() == whole or (placement is none and on_card() == untouched)
 }
+
+test "a copy that's already there needs no room" {
+  expect put() == :copied
+  Fs.free_bytes = 0
+  expect put() == :already_there
+  expect on_card() == whole
+}
+
+test "a folder that differs from the copy in any way is taken" {
+  expect put() == :copied
+  path = each("01.mp3", "02.mp3", "playorder.txt")
+  folder = io.Folder.open_to_edit("card/Heidi")
+  bytes = folder.read(path)
+  match each("removed", "renamed", "changed", "longer", "shorter", "extra", "folder", "link") {
+    "removed" => folder.remove(path)
+    "renamed" => folder.rename(path, path.upper_ascii())
+    "changed" => folder.save(path, bytes.upper_ascii())
+    "longer" => folder.save(path, bytes + bytes)
+    "shorter" => folder.save(path, bytes[..2])
+    "extra" => folder.save(".{path}", bytes)
+    "folder" => folder.make_folders("Extras")
+    else => {
+      io.rename("card/Heidi/{path}", "card/moved")
+      file_details.make_symlink("../moved", "card/Heidi/{path}")
+    }
+  }
+
+  before = on_card()
+  expect put() == :name_taken
+  expect on_card() == before
+}
+
+test "a link to a copy isn't one, and nor is a copy in another case, unless the card ignores case" {
+  expect put("HEIDI") == :copied
+  expect put() == :name_taken
+  file_details.make_symlink("HEIDI", "card/Bambi")
+  expect put("Bambi") == :name_taken
+  Fs.ignores_case = true
+  expect put() == :already_there
+}
+
+test "every byte of a long track is copied and compared" {
+  var sound = List.filled_by(2 * chunk_bytes + 1, at => u8(at % 251))
+  Fs.write_file("book/Epilogue.mp3", sound)
+  expect put() == :copied
+  expect io.read("card/Heidi/02.mp3") == sound
+  expect put() == :already_there
+
+  sound[each(0, chunk_bytes - 1, chunk_bytes, 2 * chunk_bytes)] = 255
+  Fs.write_file("card/Heidi/02.mp3", sound)
+  expect put() == :name_taken
+}
