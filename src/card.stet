@@ -15,6 +15,23 @@ pub type Card { folder: io.Folder }
 
 pub type Placement = already_there | name_taken | copied
 
+// Whether the card is this folder or lies inside it, by whatever path. What can't be read of the
+// folder is left for its survey to report.
+pub fn lies_in(card: Path, folder: Path) -> Bool {
+  own = io.stat(card) else return false
+  is_below = io.is_within(card, folder) catch e {
+    if e.reason is not (:missing | :not_folder | :denied | :invalid) { fail e }
+    false
+  }
+
+  if is_below { return true }
+
+  // Paths don't show it if a folder is mounted in two places, or if its disk ignores case.
+  top = (io.stat(folder) catch _ { none }) else return false
+  below = io.walk(folder, enter: _ => true, on_failure: (_, _) => {}) catch _ { [] }
+  top.is_same_file(own) or below.any(entry => entry.stat.is_same_file(own))
+}
+
 // Removes what a killed run left.
 pub fn open(path: Path) -> Card {
   card = Card { folder: io.Folder.open_to_edit(path) }

@@ -145,3 +145,35 @@ test "every byte of a long track is copied and compared" {
   Fs.write_file("card/Heidi/02.mp3", sound)
   expect put() == :name_taken
 }
+
+fn lies(card: Str, folder: Str) -> Bool {
+  file_details.make_symlink("book/CD1", "disc")
+  file_details.make_symlink("../card", "book/outside")
+  Fs.write_file("bookcase/notes.txt", "mine")
+  lies_in(system.any_path(card), system.any_path(folder))
+}
+
+test lies {
+  "book", "book/"            => true
+  "book/CD1", "."            => true
+  "card/../book/CD1", "book" => true
+  "disc", "book"             => true
+  "disc/..", "book"          => true
+  "book/CD1", "disc"         => true
+  "book/../card", "book"     => false
+  "book/outside", "book"     => false
+  "bookcase", "book"         => false
+  ".", "book"                => false
+  "card", "lost"             => false
+  "card", "card/notes.txt/x" => false
+}
+
+test "a card is found in a folder that has two paths, or that can't be listed" {
+  Fs.ignores_case = true
+  expect lies_in("BOOK", "book") and lies_in("BOOK/CD1", "book")
+  file_details.chmod("book", 0o100)
+  expect lies_in("book/CD1", "book")
+  expect not lies_in("card", "book")
+  file_details.chmod("book", 0)
+  expect not lies_in("card", "book/CD1")
+}
