@@ -4,7 +4,8 @@ Will the chapters play in order? `playorder` works out an audiobook's intended o
 folders, chapter numbers, number words and labels, and then plays it through on paper as cheap
 players would. It reports each player's first wrong jump, missing chapters, strays such as a hidden
 track or an unfinished download, and names that would fix the sorting. A book whose order is in
-doubt is sent for review, with the competing orders. It runs on Linux, and only reads.
+doubt is sent for review, with the competing orders. It can also copy each book to a player's card, in
+order. It runs on Linux, and writes nowhere else.
 
 ## Running it
 Build it with `stet release -o out/playorder`. Then, for a small example:
@@ -45,6 +46,28 @@ isn't a fix for it, and may change it.
 The exit code is 2 if something couldn't be read or written, or the command line is wrong. Otherwise
 it's 3 if a book needs review, 1 if one needs fixing, and 0 if all are ready.
 
+## Copying to a card
+    out/playorder --library --copy-to /media/card Stories
+
+Each book is surveyed as usual, and copied to a new folder in the card. That's named as the book's
+own folder is, with `_` for what FAT refuses. The tracks are created directly in it, one by one in
+the intended order, under their proposed names. Other files and hidden tracks stay behind. The
+report ends with the first of these lines that applies, whose exit code replaces the verdict's:
+
+| Line | When | JSON `copy` | Exit |
+|-|-|-|-|
+| `Not copied: it needs review` | | `needs_review` | 3 |
+| `Not copied: it's outside the library's books` | | `loose` | 1 |
+| `Not copied: it may not be whole` | No tracks, a gap, or a stray that isn't hidden | `not_whole` | 1 |
+| `Already in "card/Heidi"` | That holds just what would be written | `already_there` | 0 |
+| `Not copied: "card/Heidi" is taken` | Anything there has that name, in any case | `name_taken` | 1 |
+| `Copied to "card/Heidi"` | | `copied` | 0 |
+
+A copy gets its name only once it's whole and flushed. If copying fails, as on a full card, what was
+written of that book is removed, it gets an error in place of its report, and the others go on. What
+a killed run leaves is hidden, and the next run with that card removes it. The card has to be an
+existing folder, and can't be or lie inside a folder that's surveyed.
+
 ## Giving the order
 To settle a book's order yourself, put `playorder.txt` directly in its folder, with a track's path
 below that folder on each line:
@@ -57,7 +80,7 @@ Empty lines, CRLF endings and a leading byte order mark are allowed. If it names
 once, that's the intended order: the book isn't sent for review, and its names show no gaps. The
 report says so, and JSON has `"order_given": true`. Otherwise the book is treated as one that can't
 be read, and the error gives the first wrong line, or a track that's left out. So if you rename the
-tracks, change the file too.
+tracks, change the file too. A copy on the card gets its own, with the new names.
 
 ## What it reads in a name
 - Numbers: `7`, `7th`, `Seven`, `Seventh`, `VII`, `2-07`, `7b`, `7 of 12` and `Chapters 7-9`.

@@ -1,6 +1,8 @@
 stet 55 sha384:26ddffcae810c9e652173bd82c143449b901fbec22662ef3d37be99e9c436ea6b13803723d2f2c6d0cbd96cded67af8a
 
-// All that this program may access. It can't change any file.
+// All that this program may access. It can only change what's in the card.
 limits src/main.stet
   may read args, /proc/self/mountinfo
+  may edit $--copy-to
   may run nothing
+  only src/card may use files except files.read

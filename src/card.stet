@@ -1,9 +1,11 @@
 // Puts books on the card. No other module changes anything on a disk.
 import io
 import system
-import ./copies { Plan }
+import unix { FileInfo }
+import ./copies { Outcome, Placed, Placement, Plan }
 import ./given_order
 import ./renames
+import ./survey { Survey }
 
 // A copy is made in this hidden folder, and gets its own name in one step. Only the run whose turn
 // it is uses it, so whatever is there as a turn starts was left by a run that didn't finish.
@@ -12,8 +14,6 @@ const unfinished = ".playorder-unfinished"
 const chunk_bytes = 1 << 16
 
 pub type Card { folder: io.Folder }
-
-pub type Placement = already_there | name_taken | copied
 
 // Whether the card is this folder or lies inside it, by whatever path. What can't be read of the
 // folder is left for its survey to report.
@@ -40,8 +40,23 @@ pub fn open(path: Path) -> Card {
   card
 }
 
-// Copies the book to a folder of this name, unless something on the card has that name.
-pub fn Card.put(self, name: Str, book: io.Folder, plan: Plan) -> Placement {
+// Copies the book that was surveyed in this folder, if it may be copied and its name is free.
+pub fn Card.offer(self, book: io.Folder, surveyed: Survey, is_loose: Bool) -> Outcome {
+  plan = copies.plan(surveyed, is_loose) catch refusal { return :refused(refusal) }
+  name = system.decode_file_name(renames.folder_name(own_name(book)))
+  path = system.raw_name_bytes("{@folder.name.trim_suffix("/")}/{name}")
+  :placed(Placed { path, placement: @put(name, book, plan) })
+}
+
+// The path that was given for a folder needn't end in its name, as "." doesn't.
+fn own_name(folder: io.Folder) -> List<u8> {
+  match FileInfo.real_path_of(folder.handle) {
+    :ok(path) => system.raw_name_bytes(path.cut_last('/').1 else path)
+    :failed(reason) => fail folder.error("", reason)
+  }
+}
+
+fn Card.put(self, name: Str, book: io.Folder, plan: Plan) -> Placement {
   _turn = @folder.lock()
   @remove_unfinished()
   if @holds(name, book, plan) {
@@ -61,10 +76,11 @@ fn Card.holds(self, name: Str, book: io.Folder, plan: Plan) -> Bool {
   if @folder.stat(name)?.kind != :folder { return false }
   folder = @folder.subfolder(name)
   names = plan.names.map(bytes => system.decode_file_name(bytes))
-  expected = if plan.order_file is none { names } else { names + [given_order.file_name] }
+  var expected = Set.of(names)
+  if plan.order_file is not none { expected.add(given_order.file_name) }
   entries = folder.list()
   if entries.any(entry => entry.stat.kind != :file) { return false }
-  if Set.of(entries.map(entry => entry.name)) != Set.of(expected) { return false }
+  if Set.of(entries.map(entry => entry.name)) != expected { return false }
 
   for position, track in plan.tracks {
     source = book.open(system.decode_file_name(track.path()))

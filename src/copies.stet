@@ -10,6 +10,12 @@ pub table Refusal | reason: Str {
   not_whole       | "it may not be whole"
 }
 
+pub type Placement = already_there | name_taken | copied
+
+// What came of a book. `path` is where its copy belongs.
+pub type Outcome = refused(Refusal) | placed(Placed)
+pub data Placed { path: List<u8>, placement: Placement }
+
 pub data Plan {
   tracks: List<Location>,  // in the intended order
   names: List<Name>,       // what each of those is called in the copy

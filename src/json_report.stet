@@ -3,12 +3,13 @@ import json { Json }
 import system
 import ./book { Location }
 import ./contents { StrayKind }
+import ./copies
 import ./gaps { Gap }
 import ./players { Player }
 import ./sequence { Reading }
 import ./survey { Play, Remedy, Survey, Verdict }
 
-data BookJson is Json {
+data BookJson {
   book: Text,
   verdict: Verdict,
   order_given: Bool?,  // left out unless it's true
@@ -19,7 +20,10 @@ data BookJson is Json {
   players: List<PlayJson> = [],
   renames: List<RenameJson> = [],
   competing_orders: List<CandidateJson> = [],
+  copying: Text? = none,
 }
+
+BookJson is Json { copying as "copy" }
 
 data StrayJson { kind: StrayKind, path: Text }
 data PlayJson { player: Player, first_wrong_jump: JumpJson?, remedy: Remedy? }
@@ -27,7 +31,16 @@ data JumpJson { position: Size, plays: Text, instead_of: Text }
 data RenameJson { from: Text, to: Text }
 data CandidateJson { reading: Reading, order: List<Text> }
 
-pub fn line(title: Str, surveyed: Survey) -> Text { json.encode(book_json(title, surveyed)) }
+pub fn line(title: Str, surveyed: Survey, copying: copies.Outcome?) -> Text {
+  var output = book_json(title, surveyed)
+  match copying {
+    none => {}
+    some(:refused(refusal)) => output.copying = refusal.name
+    some(:placed(placed)) => output.copying = placed.placement.name
+  }
+
+  json.encode(output)
+}
 
 fn book_json(title: Str, surveyed: Survey) -> BookJson {
   spec tracks = surveyed.contents.tracks

@@ -1,10 +1,13 @@
-// playorder [--library] [--json] [--player KIND]... FOLDER...
+// playorder [--library] [--json] [--player KIND]... [--copy-to CARD] FOLDER...
 //
-// Surveys each audiobook folder, and prints where cheap players would scramble its story.
+// Surveys each audiobook folder, and prints where cheap players would scramble its story. It
+// can also copy each book to a player's card, in order.
 import cli
 import io
 import system
+import ./card { Card }
 import ./contents { Contents }
+import ./copies
 import ./folders
 import ./given_order { Mistake }
 import ./json_report
@@ -12,8 +15,8 @@ import ./players { Player }
 import ./report
 import ./survey { Verdict }
 
-// The survey changes nothing on the disk.
-claim never uses files except [files.read]
+// Only the card is changed.
+claim never uses files except [files.read, card.open, Card.offer]
 
 // Infers each audiobook's chapter order, and shows where cheap players would scramble it.
 data Options {
@@ -21,10 +24,14 @@ data Options {
   library: Bool,          // take each FOLDER to hold a folder for each book
   players: List<Player>,  // only try this kind of player
   json: Bool,             // print a line of JSON for each book
+  copy_to: cli.File?,     // copy each book to a new folder in CARD, in order
 }
 
 Options is cli.Cli {
-  named as "FOLDER", library as "-l --library", players as "-p --player KIND"
+  named as "FOLDER",
+  library as "-l --library",
+  players as "-p --player KIND",
+  copy_to as "--copy-to CARD"
 }
 
 type Folders = List<cli.File> where it.size > 0
@@ -43,10 +50,18 @@ table status_of(verdict: Verdict) -> Status {
   :needs_review => :needs_review
 }
 
+fn status_after(outcome: copies.Outcome) -> Status {
+  match outcome {
+    :refused(:needs_review) => :needs_review
+    :refused(:loose | :not_whole) => :needs_fixing
+    :placed(placed) => if placed.placement == :name_taken { :needs_fixing } else { :ready }
+  }
+}
+
 // Unlike a book that can't be read, this ends the run.
 type OutputLost { cause: io.Error }
 
-type Run { players: List<Player>, prints_json: Bool, status: Status = :ready }
+type Run { players: List<Player>, prints_json: Bool, card: Card?, status: Status = :ready }
 
 fn Run.note(edit self, status: Status) {
   if Int(status) > Int(@status) { @status = status }
@@ -64,9 +79,16 @@ spec fn a_read_failed() -> Bool {
     or folders.read_book failed _
     or folders.read_library failed _
     or given_order.read failed _
+    or Card.offer failed _
 }
 
-fn Run.survey_book(edit self, title: Str, take found: Contents, folder: io.Folder) {
+fn Run.survey_book(
+  edit self,
+  title: Str,
+  take found: Contents,
+  folder: io.Folder,
+  is_loose: Bool = false,
+) {
   claim if old @status == :unreadable { @status == :unreadable }
   claim if a_read_failed() { @status == :unreadable }
 
@@ -85,14 +107,20 @@ fn Run.survey_book(edit self, title: Str, take found: Contents, folder: io.Folde
     none => survey.of(found, @players)
   }
 
+  copying = @card?.offer(folder, surveyed, is_loose) catch e {
+    return @note_failure("copying \"{report.shown(system.raw_name_bytes(title))}\": {e}")
+  }
+
   output = if @prints_json {
-    json_report.line(title, surveyed)
+    json_report.line(title, surveyed, copying)
   } else {
-    report.text(system.raw_name_bytes(title), surveyed)
+    report.text(system.raw_name_bytes(title), surveyed, copying)
   }
 
   io.write_stdout("{output}\n") catch cause { fail OutputLost { cause } }
-  @note(status_of(surveyed.verdict()))
+  @note(
+    if copying is some(outcome) { status_after(outcome) } else { status_of(surveyed.verdict()) }
+  )
 }
 
 fn Run.survey_library(edit self, title: Str, folder: io.Folder) {
@@ -116,7 +144,9 @@ fn Run.survey_library(edit self, title: Str, folder: io.Folder) {
 
   // A player would find what's outside the books too. And an empty library mustn't pass as ready.
   has_loose = not library.loose.tracks.is_empty() or not library.loose.strays.is_empty()
-  if has_loose or library.books.is_empty() { @survey_book(title, library.loose, folder) }
+  if has_loose or library.books.is_empty() {
+    @survey_book(title, library.loose, folder, is_loose: true)
+  }
 }
 
 // A reader that has gone, as after `| head`, gets no message, and the exit code of a SIGPIPE.
@@ -125,9 +155,29 @@ fn report_lost_output(cause: io.Error) -> u8 {
   io.report(2, "playorder: the report is incomplete: {cause}")
 }
 
+type CardInside { card: Text, folder: Text }
+
+CardInside is Shown {
+  fn text(self) -> LogLine {
+    "can't copy to {@card}, which is within {@folder}, a folder to survey"
+  }
+}
+
+// Returns none if no card was asked for. One that's refused is left as it is.
+fn open_card(options: Options) -> Card? {
+  chosen = try options.copy_to
+  for named in options.named {
+    if card.lies_in(chosen.path(), named.path()) {
+      fail CardInside { card: chosen.text(), folder: named.text() }
+    }
+  }
+
+  card.open(chosen.path())
+}
+
 fn main() -> u8 {
   // A report is only about what a read returned, so a book that failed partway gets none.
-  claim before Run.survey_book(_, _, found, _) {
+  claim before Run.survey_book(_, _, found, _, _) {
     (any folders.read_book(_) returned book { book == found })
       or any folders.read_library(_) returned library { library.loose == found }
   }
@@ -136,7 +186,12 @@ fn main() -> u8 {
 
   options = cli.read<Options>("playorder") catch e { return cli.report(e) }
   chosen = Player.all.filter(player => options.players.is_empty() or options.players.has(player))
-  var run = Run { players: chosen, prints_json: options.json }
+  opened = open_card(options) catch e {
+    io.print_error("playorder: {e}")
+    return 2
+  }
+
+  var run = Run { players: chosen, prints_json: options.json, card: opened }
   for named in options.named {
     // Every failure so far has been noted.
     invariant if a_read_failed() { run.status == :unreadable }

@@ -774,3 +774,240 @@ test "an order in a library's folder is only for the tracks outside its books" w
     expect verdicts(run_command("-p number --library all")) == ["all/Heidi: ready", "all: ready"]
   })
 }
+
+// Runs a scene on a disk that has these files, each with what it holds.
+fn with_contents(files: [(Str, Str)], scene: fn()) {
+  scenarios.run(main, autostart: false, () => {
+    for (path, text) in files { write_file(path, text) }
+    scene()
+  })
+}
+
+// Every file below a folder, with what it holds.
+fn files_in(folder: Str) -> Text {
+  scenarios.main_host().run_function(() => {
+    io
+      .walk(system.any_path(folder), _ => true)
+      .filter(entry => entry.stat.kind == :file)
+      .map(entry => "{entry.name}={io.read_text(entry.path)}")
+      .join(" | ")
+  })
+}
+
+test "a book is copied in order, and then each of its library's is dealt with" with scenarios {
+  files: List<(Str, Str)> = [
+    ("Stories/Heidi/CD1/1.mp3", "one"),
+    ("Stories/Heidi/CD1/2.mp3", "two"),
+    ("Stories/Heidi/CD2/1.mp3", "three"),
+    ("Stories/Heidi/Epilogue.mp3", "four"),
+    ("Stories/Heidi/CD1/._1.mp3", "fork"),
+    ("Stories/Heidi/cover.jpg", "picture"),
+    ("Stories/Alice/Chapter 1.mp3", "one"),
+    ("Stories/Alice/Bonus.mp3", "two"),
+    ("Stories/Bambi/01.mp3", "one"),
+    ("Stories/Bambi/03.mp3", "three"),
+    ("Stories/Pooh/01.mp3", "one"),
+    ("Stories/Toad: Tales/1 River.mp3", "one"),
+    ("Stories/Toad: Tales/2 Road.mp3", "two"),
+    ("Stories/Jingle.mp3", "tune"),
+    ("card/POOH/notes.txt", "mine"),
+  ]
+
+  with_contents(files, () => {
+    stories = files_in("Stories")
+    first = """
+      Stories/Heidi: needs fixing
+        Hidden track: "CD1/._1.mp3" (some players will play it, so remove it)
+        Player by number: starts with "Epilogue.mp3" instead of "CD1/1.mp3"
+          The proposed names fix this.
+        Intended order, and proposed names for players that sort (all in the book's own folder):
+          1  CD1/1.mp3     ->  01 - CD1 - 1.mp3
+          2  CD1/2.mp3     ->  02 - CD1 - 2.mp3
+          3  CD2/1.mp3     ->  03 - CD2 - 1.mp3
+          4  Epilogue.mp3  ->  04 - Epilogue.mp3
+        Copied to "card/Heidi"
+
+
+      """
+    expect run_command("--player number --copy-to card Stories/Heidi")
+      == CommandResult { stdout: first }
+
+    second = """
+      Stories/Alice: needs review
+        The names allow more than one order. A * marks where one differs from the first.
+        Order 1, the likeliest reading of the names:
+          1  Chapter 1.mp3
+          2  Bonus.mp3
+        Order 2, if names that lack a number go on the other side of those that have it:
+          1  Bonus.mp3  *
+          2  Chapter 1.mp3  *
+        Not copied: it needs review
+
+      Stories/Bambi: needs fixing
+        Missing: number 2, before "03.mp3"
+        Player by number: plays in order
+        Intended order:
+          1  01.mp3
+          2  03.mp3
+        Not copied: it may not be whole
+
+      Stories/Heidi: needs fixing
+        Hidden track: "CD1/._1.mp3" (some players will play it, so remove it)
+        Player by number: starts with "Epilogue.mp3" instead of "CD1/1.mp3"
+          The proposed names fix this.
+        Intended order, and proposed names for players that sort (all in the book's own folder):
+          1  CD1/1.mp3     ->  01 - CD1 - 1.mp3
+          2  CD1/2.mp3     ->  02 - CD1 - 2.mp3
+          3  CD2/1.mp3     ->  03 - CD2 - 1.mp3
+          4  Epilogue.mp3  ->  04 - Epilogue.mp3
+        Already in "card/Heidi"
+
+      Stories/Pooh: ready
+        Player by number: plays in order
+        Intended order:
+          1  01.mp3
+        Not copied: "card/Pooh" is taken
+
+      Stories/Toad: Tales: ready
+        Player by number: plays in order
+        Intended order:
+          1  1 River.mp3
+          2  2 Road.mp3
+        Copied to "card/Toad_ Tales"
+
+      Stories: ready
+        Player by number: plays in order
+        Intended order:
+          1  Jingle.mp3
+        Not copied: it's outside the library's books
+
+
+      """
+    expect run_command("--player number --library --copy-to card Stories")
+      == CommandResult { exit_code: 3, stdout: second }
+
+    third = """
+      card/Heidi: ready
+        Player by spelling: plays in order
+        Player by spelling, any case: plays in order
+        Player by number: plays in order
+        Intended order:
+          1  01 - CD1 - 1.mp3
+          2  02 - CD1 - 2.mp3
+          3  03 - CD2 - 1.mp3
+          4  04 - Epilogue.mp3
+
+      card/Toad_ Tales: ready
+        Player by spelling: plays in order
+        Player by spelling, any case: plays in order
+        Player by number: plays in order
+        Intended order:
+          1  01 River.mp3
+          2  02 Road.mp3
+
+
+      """
+    expect run_command(`-p spelling -p caseless-spelling -p number card/Heidi "card/Toad_ Tales"`)
+      == CommandResult { stdout: third }
+
+    expect files_in("Stories") == stories
+    expect files_in("card")
+      == "Heidi/01 - CD1 - 1.mp3=one | Heidi/02 - CD1 - 2.mp3=two"
+        + " | Heidi/03 - CD2 - 1.mp3=three | Heidi/04 - Epilogue.mp3=four | POOH/notes.txt=mine"
+        + " | Toad_ Tales/01 River.mp3=one | Toad_ Tales/02 Road.mp3=two"
+  })
+}
+
+test "a book with a possible track isn't copied, nor is one over other bytes" with scenarios {
+  files: List<(Str, Str)> = [
+    ("Bambi/01.mp3", "one"),
+    ("Bambi/02.mp3.part", "tw"),
+    ("Pooh/01.mp3", "one"),
+    ("Pooh/02.mp3", "two"),
+    ("card/Pooh/01.mp3", "one"),
+    ("card/Pooh/02.mp3", "TWO"),
+  ]
+
+  with_contents(files, () => {
+    stdout = """
+      Bambi: needs fixing
+        Possible track: "02.mp3.part" (it may be part of the story, so convert, finish or remove it)
+        Player by number: plays in order
+        Intended order:
+          1  01.mp3
+        Not copied: it may not be whole
+
+      Pooh: ready
+        Player by number: plays in order
+        Intended order:
+          1  01.mp3
+          2  02.mp3
+        Not copied: "card/Pooh" is taken
+
+
+      """
+    expect run_command("--player number --copy-to card Bambi Pooh")
+      == CommandResult { exit_code: 1, stdout }
+    expect files_in("card") == "Pooh/01.mp3=one | Pooh/02.mp3=TWO"
+  })
+}
+
+test "a given order goes with its book, so that a survey of the card agrees" with scenarios {
+  files: List<(Str, Str)> = [
+    ("Oz/Chapter 1-3.mp3", "Chapter 1-3.mp3"),
+    ("Oz/Interlude.mp3", "Interlude.mp3"),
+    ("Oz/Chapter 4-6.mp3", "Chapter 4-6.mp3"),
+    ("Oz/Extras/Song.mp3", "Extras/Song.mp3"),
+    (
+      "Oz/playorder.txt",
+      "\u{feff}Chapter 1-3.mp3\r\nInterlude.mp3\r\n\r\nChapter 4-6.mp3\r\nExtras/Song.mp3",
+    ),
+    ("card/notes.txt", "mine"),
+  ]
+
+  with_contents(files, () => {
+    first = """
+      Oz: needs fixing
+        Order given by "playorder.txt"
+        Player by number: jumps from "Chapter 1-3.mp3" to "Chapter 4-6.mp3" instead of "Interlude.mp3"
+          The proposed names fix this.
+        Intended order, and proposed names for players that sort (all in the book's own folder):
+          1  Chapter 1-3.mp3  ->  01 - Chapter 1-3.mp3
+          2  Interlude.mp3    ->  02 - Interlude.mp3
+          3  Chapter 4-6.mp3  ->  03 - Chapter 4-6.mp3
+          4  Extras/Song.mp3  ->  04 - Extras - Song.mp3
+        Copied to "card/Oz"
+
+
+      """
+    expect run_command("--player number --copy-to card Oz") == CommandResult { stdout: first }
+
+    second = """
+      card/Oz: ready
+        Order given by "playorder.txt"
+        Player by number: plays in order
+        Intended order:
+          1  01 - Chapter 1-3.mp3
+          2  02 - Interlude.mp3
+          3  03 - Chapter 4-6.mp3
+          4  04 - Extras - Song.mp3
+
+
+      """
+    expect run_command("--player number --library card") == CommandResult { stdout: second }
+  })
+}
+
+test "a card inside a folder to survey, or one that isn't a folder, only gets an error"
+    with scenarios {
+  with_files(
+    "Pooh/01.mp3 | Heidi/01.mp3 | Heidi/card/.playorder-unfinished/1.txt | notes.txt",
+    () => {
+      before = files_in(".")
+      path = each("Pooh/../Heidi/card", "Heidi", "lost", "notes.txt")
+      result = run_command("--player number --copy-to {path} Pooh Heidi")
+      expect result.exit_code == 2 and result.stdout == "" and result.stderr.contains(path)
+      expect files_in(".") == before
+    },
+  )
+}

@@ -1,6 +1,7 @@
 // Writes a survey for a person to read.
 import unicode
 import ./book { Location }
+import ./copies
 import ./gaps { Gap }
 import ./given_order { Mistake }
 import ./mounts
@@ -9,7 +10,11 @@ import ./renames
 import ./sequence { Candidate }
 import ./survey { Playback, Remedy, Survey }
 
-pub fn text(title: [u8], surveyed: Survey) -> Text { lines_of(title, surveyed).join("\n") + "\n" }
+pub fn text(title: [u8], surveyed: Survey, copying: copies.Outcome? = none) -> Text {
+  var lines = lines_of(title, surveyed)
+  if copying is some(outcome) { lines.append(describe_copy(outcome)) }
+  lines.join("\n") + "\n"
+}
 
 fn lines_of(title: [u8], surveyed: Survey) -> List<Text> {
   spec tracks = surveyed.contents.tracks
@@ -178,6 +183,21 @@ fn numbered_line(number: Int, count: Int, row: Str) -> Text {
 
   proof renames.widths_rise(number, count)
   "    {"{number}".pad_start("{count}".size)}  {row}"
+}
+
+fn describe_copy(outcome: copies.Outcome) -> List<Text> {
+  match outcome {
+    :refused(refusal) => ["  Not copied: {refusal.reason}"]
+    :placed(placed) => ["  {describe_placement(placed.placement, shown(placed.path))}"]
+  }
+}
+
+fn describe_placement(placement: copies.Placement, path: Str) -> Text {
+  match placement {
+    :already_there => "Already in \"{path}\""
+    :name_taken => "Not copied: \"{path}\" is taken"
+    :copied => "Copied to \"{path}\""
+  }
 }
 
 pub fn describe_mistake(mistake: Mistake) -> Text {
