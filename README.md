@@ -63,6 +63,11 @@ report ends with the first of these lines that applies, whose exit code replaces
 | `Not copied: "card/Heidi" is taken` | Anything there has that name, in any case | `name_taken` | 1 |
 | `Copied to "card/Heidi"` | | `copied` | 0 |
 
+If the listing player is tried, a book that's copied or already there gets one more line, from the
+card's real listing: `Copy by listing: plays in order`, or else its first wrong jump, with exit
+code 1. JSON has that jump as `copy_wrong_jump`. A disk such as ext4 doesn't list files in the order
+that they were created, so expect a jump there.
+
 A copy gets its name only once it's whole and flushed. If copying fails, as on a full card, what was
 written of that book is removed, it gets an error in place of its report, and the others go on. What
 a killed run leaves is hidden, and the next run with that card removes it. The card has to be an

@@ -2,7 +2,8 @@
 import io
 import system
 import unix { FileInfo }
-import ./copies { Outcome, Placed, Placement, Plan }
+import ./copies { Listing, Outcome, Placed, Placement, Plan }
+import ./folders
 import ./given_order
 import ./renames
 import ./survey { Survey }
@@ -45,7 +46,18 @@ pub fn Card.offer(self, book: io.Folder, surveyed: Survey, is_loose: Bool) -> Ou
   plan = copies.plan(surveyed, is_loose) catch refusal { return :refused(refusal) }
   name = system.decode_file_name(renames.folder_name(own_name(book)))
   path = system.raw_name_bytes("{@folder.name.trim_suffix("/")}/{name}")
-  :placed(Placed { path, placement: @put(name, book, plan) })
+  placement = @put(name, book, plan)
+  if placement == :name_taken or not surveyed.has_tried(:listing) {
+    return :placed(Placed { path, placement })
+  }
+
+  :placed(Placed { path, placement, listing: @read_listing(name, plan) })
+}
+
+// Creating files in order doesn't make every file system list them so, and so this asks the card.
+fn Card.read_listing(self, name: Str, plan: Plan) -> Listing {
+  listed = folders.listed_audio(@folder.subfolder(name))
+  copies.listing_of(plan.names, listed) else fail @folder.error(name, :changed)
 }
 
 // The path that was given for a folder needn't end in its name, as "." doesn't.

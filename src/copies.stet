@@ -1,6 +1,7 @@
 // Decides whether a book may go on the card, and what its copy holds.
 import ./book { Location, Name }
 import ./given_order
+import ./players { Jump }
 import ./renames
 import ./survey { Survey }
 
@@ -14,7 +15,15 @@ pub type Placement = already_there | name_taken | copied
 
 // What came of a book. `path` is where its copy belongs.
 pub type Outcome = refused(Refusal) | placed(Placed)
-pub data Placed { path: List<u8>, placement: Placement }
+
+pub data Placed {
+  path: List<u8>,
+  placement: Placement,
+  listing: Listing? = none,  // if the copy is there, and the listing player is tried
+}
+
+// How the card lists a copy. The jump's tracks are positions in `names`, the intended order.
+pub data Listing { names: List<Name>, jump: Jump? }
 
 pub data Plan {
   tracks: List<Location>,  // in the intended order
@@ -39,4 +48,20 @@ pub fn plan(surveyed: Survey, is_loose: Bool) -> Plan {
   names = renames.propose(tracks, surveyed.missing, found.top_names)
   order_file = if surveyed.is_order_given { given_order.text_for(names) } else { none }
   Plan { tracks, names, order_file }
+}
+
+// `listed` has the tracks in a copy's folder, as the card lists them. Returns none if they aren't
+// the planned ones.
+pub fn listing_of(names: [Name], listed: [Name]) -> Listing? {
+  if listed.size != names.size { return none }
+  for position, name in listed {
+    if name != names[position] {
+      return Listing {
+        names,
+        jump: Jump { position, played: try names.find(name), intended: position },
+      }
+    }
+  }
+
+  Listing { names, jump: none }
 }

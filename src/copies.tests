@@ -48,3 +48,9 @@ test "a copy has the report's names, and its own order file agrees" (jumble: hel
   expect given_order.parse(copied.order_file else [], on_card) == backward
   expect each(Player.spelling, :caseless_spelling, :number).play(on_card) == backward
 }
+
+test "a listing that has lost or gained a track isn't the copy's" {
+  names = helpers.locations("1.mp3 | 2.mp3").map(track => track.name)
+  listed = helpers.locations(each("1.mp3", "1.mp3 | 3.mp3", "1.mp3 | 2.mp3 | 3.mp3"))
+  expect listing_of(names, listed.map(track => track.name)) is none
+}

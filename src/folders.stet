@@ -55,6 +55,11 @@ pub fn read_library(folder: io.Folder) -> Library {
   }
 }
 
+// The audio files that are directly in a folder, in listing order.
+pub fn listed_audio(folder: io.Folder) -> List<Name> {
+  list(folder).map(entry => entry.name).filter(name => contents.is_audio(name))
+}
+
 fn is_book(entry: unix.Entry) -> Bool {
   entry.kind == :folder and not contents.is_hidden(entry.name)
 }

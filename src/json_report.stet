@@ -5,7 +5,7 @@ import ./book { Location }
 import ./contents { StrayKind }
 import ./copies
 import ./gaps { Gap }
-import ./players { Player }
+import ./players { Jump, Player }
 import ./sequence { Reading }
 import ./survey { Play, Remedy, Survey, Verdict }
 
@@ -21,6 +21,7 @@ data BookJson {
   renames: List<RenameJson> = [],
   competing_orders: List<CandidateJson> = [],
   copying: Text? = none,
+  copy_wrong_jump: JumpJson? = none,
 }
 
 BookJson is Json { copying as "copy" }
@@ -36,7 +37,13 @@ pub fn line(title: Str, surveyed: Survey, copying: copies.Outcome?) -> Text {
   match copying {
     none => {}
     some(:refused(refusal)) => output.copying = refusal.name
-    some(:placed(placed)) => output.copying = placed.placement.name
+    some(:placed(placed)) => {
+      output.copying = placed.placement.name
+      if placed.listing is some(listing) and listing.jump is some(jump) {
+        names = listing.names.map(name => system.decode_file_name(name))
+        output.copy_wrong_jump = jump_json(jump, names)
+      }
+    }
   }
 
   json.encode(output)
@@ -125,13 +132,10 @@ spec fn tells(told: PlayJson, play: Play, tracks: [Location]) -> Bool {
 fn path_text(location: Location) -> Text { system.decode_file_name(location.path()) }
 
 fn play_json(play: Play, paths: [Text]) -> PlayJson {
-  first_wrong_jump = (play.fault?.jump).map(jump => {
-    JumpJson {
-      position: jump.position,
-      plays: paths[jump.played],
-      instead_of: paths[jump.intended],
-    }
-  })
-
+  first_wrong_jump = (play.fault?.jump).map(jump => jump_json(jump, paths))
   PlayJson { player: play.player, first_wrong_jump, remedy: play.fault?.remedy }
+}
+
+fn jump_json(jump: Jump, paths: [Text]) -> JumpJson {
+  JumpJson { position: jump.position, plays: paths[jump.played], instead_of: paths[jump.intended] }
 }

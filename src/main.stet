@@ -54,7 +54,10 @@ fn status_after(outcome: copies.Outcome) -> Status {
   match outcome {
     :refused(:needs_review) => :needs_review
     :refused(:loose | :not_whole) => :needs_fixing
-    :placed(placed) => if placed.placement == :name_taken { :needs_fixing } else { :ready }
+    :placed(placed) => {
+      is_wrong = placed.placement == :name_taken or placed.listing?.jump is not none
+      if is_wrong { :needs_fixing } else { :ready }
+    }
   }
 }
 

@@ -1011,3 +1011,50 @@ test "a card inside a folder to survey, or one that isn't a folder, only gets an
     },
   )
 }
+
+// The lines about copies.
+fn copy_lines(result: CommandResult) -> Text {
+  starts = ["Cop", "Not copied", "Already in"]
+  lines = result.stdout.lines().map(line => line.trim())
+  lines.filter(line => starts.any(start => line.starts_with(start))).join(" | ")
+}
+
+test "a new copy is only said to play by listing if the card lists it so" with scenarios {
+  with_files("A/1.mp3 | B/1.mp3 | B/2.mp3 | card/notes.txt", () => {
+    one = run_command("--copy-to card/ A")
+    expect copy_lines(one) == `Copied to "card/A" | Copy by listing: plays in order`
+    expect one.exit_code == 0
+
+    // This disk lists the newest first.
+    two = run_command("--copy-to card B")
+    expect copy_lines(two)
+      == `Copied to "card/B" | Copy by listing: starts with "02.mp3" instead of "01.mp3"`
+    expect two.exit_code == 1
+    expect run_command("-p number --copy-to card B").exit_code == 0
+  })
+}
+
+test "a copy that's already there is judged by its own listing, and a taken name isn't"
+    with scenarios {
+  with_files(
+    "A/3.mp3 | A/2.mp3 | A/1.mp3 | good/A/01.mp3 | good/A/02.mp3 | good/A/03.mp3"
+      + " | bad/A/01.mp3 | bad/A/03.mp3 | bad/A/02.mp3 | taken/A/01.mp3",
+    () => {
+      good = run_command("--copy-to good A")
+      expect copy_lines(good) == `Already in "good/A" | Copy by listing: plays in order`
+      expect good.exit_code == 0
+      expect run_command("--json --copy-to good A").stdout
+        .ends_with(`,"copy":"already_there"}` + "\n")
+
+      bad = run_command("--copy-to bad A")
+      expect copy_lines(bad)
+        == `Already in "bad/A"`
+          + ` | Copy by listing: jumps from "01.mp3" to "03.mp3" instead of "02.mp3"`
+      expect bad.exit_code == 1
+      expect run_command("--json --copy-to bad A").stdout
+        .contains(`"copy_wrong_jump":{"position":1,"plays":"03.mp3","instead_of":"02.mp3"}`)
+
+      expect copy_lines(run_command("--copy-to taken A")) == `Not copied: "taken/A" is taken`
+    },
+  )
+}

@@ -188,8 +188,18 @@ fn numbered_line(number: Int, count: Int, row: Str) -> Text {
 fn describe_copy(outcome: copies.Outcome) -> List<Text> {
   match outcome {
     :refused(refusal) => ["  Not copied: {refusal.reason}"]
-    :placed(placed) => ["  {describe_placement(placed.placement, shown(placed.path))}"]
+    :placed(placed) => {
+      line = "  {describe_placement(placed.placement, shown(placed.path))}"
+      listing = placed.listing else return [line]
+      [line, "  Copy by listing: {describe_listing(listing)}"]
+    }
   }
+}
+
+fn describe_listing(listing: copies.Listing) -> Text {
+  jump = listing.jump else return "plays in order"
+  order: List<Size> = List.filled_by(listing.names.size, position => position)
+  describe_jump(jump, order, listing.names.map(name => shown(name)))
 }
 
 fn describe_placement(placement: copies.Placement, path: Str) -> Text {

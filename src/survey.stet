@@ -149,6 +149,10 @@ pub fn Outcome.likeliest_order(self) -> [Size] {
   }
 }
 
+pub fn Survey.has_tried(self, player: Player) -> Bool {
+  @outcome is :played(playback) and playback.plays.any(each => each.player == player)
+}
+
 pub fn Survey.verdict(self) -> Verdict {
   claim (result == :needs_review) == (@outcome is :review(_))
   claim if result == :ready {
