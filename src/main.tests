@@ -2,6 +2,7 @@
 import file_details
 import json
 import random
+import sim
 import server/scenarios { CommandResult, run_command, write_file }
 
 // Runs a scene on a disk that lists these files in this order. It lists the newest first.
@@ -1057,4 +1058,126 @@ test "a copy that's already there is judged by its own listing, and a taken name
       expect copy_lines(run_command("--copy-to taken A")) == `Not copied: "taken/A" is taken`
     },
   )
+}
+
+test "JSON names each outcome, and the outcome gives the exit code" with scenarios {
+  paths = "all/A/a.mp3 | all/A/b.mp3 | all/B/1.mp3 | all/B/3.mp3 | all/C/1.mp3 | all/C/.1.mp3"
+  with_files("{paths} | all/D/1.mp3 | all/1.mp3 | card/d", () => {
+    for (arguments, outcome, exit_code) in [
+      ("all/A", "needs_review", 3),
+      ("all/B", "not_whole", 1),
+      ("all/C", "copied", 0),
+      ("all/C", "already_there", 0),
+      ("all/D", "name_taken", 1),
+      ("--library all/D", "loose", 1),
+    ] {
+      result = run_command("--json --copy-to card {arguments}")
+      expect json.parse(result.stdout).at("copy").text() == outcome
+      expect result.exit_code == exit_code
+    }
+  })
+}
+
+test "a copy is named for the book's own folder, however that's reached" with scenarios {
+  with_files("Heidi/CD1/1.mp3 | card/notes.txt", () => {
+    scenarios.main_host().run_function(() => file_details.make_symlink("Heidi", "latest"))
+    path = each("Heidi/", "Heidi/.", "Heidi/CD1/..", "latest")
+    expect copy_lines(run_command("-p number --copy-to card {path}")) == `Copied to "card/Heidi"`
+  })
+}
+
+test "a book that doesn't fit gets no report and leaves nothing, and the others go on"
+    with scenarios {
+  with_files("all/A/1.mp3 | all/A/2.mp3 | all/B/1.mp3 | card/notes.txt", () => {
+    scenarios.main_host().edit_disk(disk => disk.free_bytes = 7)
+    result = run_command(each("--copy-to card --library all", "--copy-to card all/A all/B"))
+    expect verdicts(result) == ["all/B: ready"]
+    expect result.stderr.starts_with(`playorder: copying "all/A": `)
+    expect result.exit_code == 2
+    expect files_in("card") == "B/01.mp3=sound | notes.txt=sound"
+  })
+}
+
+const two_books: [(Str, Str)] = [
+  ("old/Heidi/1.mp3", "one"),
+  ("old/Heidi/2.mp3", "two"),
+  ("old/Heidi/playorder.txt", "2.mp3\n1.mp3"),
+  ("new/heidi/1.mp3", "uno"),
+  ("new/Bambi/1.mp3", "eins"),
+  ("card/notes.txt", "mine"),
+]
+
+test "a copy is whole or absent through a kill, a power cut or a failing disk" with scenarios {
+  with_contents(two_books, () => {
+    scenarios.check_all_or_nothing("-p number --copy-to card old/Heidi", reads: [
+      "-p number card/Heidi",
+    ])
+  })
+}
+
+test "whatever fails, nothing of mine changes, and the next run clears what's left" with scenarios {
+  with_contents(two_books, () => {
+    before = files_in("old")
+    result = simulate(() => run_command("-p number --copy-to card old/Heidi"))
+    expect run_command("--copy-to card lost").exit_code == 2
+    whole = "Heidi/01 - 2.mp3=two | Heidi/02 - 1.mp3=one"
+      + " | Heidi/playorder.txt=01 - 2.mp3\n02 - 1.mp3\n | notes.txt=mine"
+    left = files_in("card")
+    expect left == whole or (result.exit_code != 0 and left == "notes.txt=mine")
+    expect files_in("old") == before
+  })
+}
+
+test "two runs at once come out as if one had followed the other" with scenarios {
+  with_contents(two_books, () => {
+    other = each("old/Heidi", "new/heidi", "new/Bambi")
+    scenarios.check_concurrent(
+      "-p number --copy-to card old/Heidi",
+      "-p number --copy-to card {other}",
+    )
+  })
+}
+
+test "a track that's rewritten during a run is never copied as a mixture" with scenarios {
+  with_contents([("A/1.mp3", "old"), ("card/notes.txt", "mine")], () => {
+    operation = each(1..=70)
+    (result, rewrite) = sim.pause_at_file_operation(
+      operation,
+      1m,
+      () => run_command("-p number --copy-to card A"),
+      _ => scenarios.main_host()
+        .run_function(() => io.open_to_write("A/1.mp3").write_at(0, "newer")),
+    )
+
+    if operation == 70 { expect rewrite is none }  // So no operation was left out.
+    if result.exit_code == 0 {
+      expect files_in("card") is "A/01.mp3=old | notes.txt=mine" | "A/01.mp3=newer | notes.txt=mine"
+    } else {
+      expect result.exit_code == 2 and files_in("card") == "notes.txt=mine"
+    }
+  })
+}
+
+test "a folder that I make during a copy is never replaced" with scenarios {
+  with_contents([("A/1.mp3", "one"), ("card/notes.txt", "mine")], () => {
+    operation = each(1..=70)
+    (result, was_made) = sim.pause_at_file_operation(
+      operation,
+      1m,
+      () => run_command("-p number --copy-to card A"),
+      _ => scenarios.main_host().run_function(() => {
+        is_free = not io.exists("card/A")
+        if is_free { io.make_folders("card/A") }
+        is_free
+      }),
+    )
+
+    if operation == 70 { expect was_made is none }  // So no operation was left out.
+    expect (copy_lines(result), files_in("card"))
+      == if was_made == true {
+        (`Not copied: "card/A" is taken`, "notes.txt=mine")
+      } else {
+        (`Copied to "card/A"`, "A/01.mp3=one | notes.txt=mine")
+      }
+  })
 }
