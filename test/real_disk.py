@@ -2,7 +2,9 @@
 """Runs the built program, $PROGRAM, on real folders. It starts in an empty one."""
 import json
 import os
+import resource
 import subprocess
+import time
 
 PROGRAM = os.environ["PROGRAM"]
 
@@ -135,6 +137,88 @@ def test_a_large_book_on_tapes_that_lack_sides():
     ]
 
 
+def files_in(folder):
+    return {name: open(os.path.join(folder, name), "rb").read() for name in os.listdir(folder)}
+
+
+def test_a_copy_is_judged_by_the_kernels_listing():
+    make("Toad: Tales", [f"{number}.mp3" for number in range(1, 41)])
+    names = [f"{number:02}.mp3" for number in range(1, 41)]
+    os.mkdir("card")
+    for outcome in ["copied", "already_there"]:
+        arguments = [PROGRAM, "--json", "--copy-to=../card", "."]
+        result = subprocess.run(arguments, cwd="Toad: Tales", capture_output=True, timeout=50)
+        found = json.loads(result.stdout)
+        listed = os.listdir("card/Toad_ Tales")
+        wrong = [at for at in range(40) if listed[at] != names[at]]
+        jumps = [{"position": at, "plays": listed[at], "instead_of": names[at]} for at in wrong]
+        assert found["copy"] == outcome
+        assert found.get("copy_wrong_jump") == (jumps[0] if jumps else None)
+        assert result.returncode == (1 if jumps else 0)
+
+    assert files_in("card/Toad_ Tales") == {name: b"%d" % at for at, name in enumerate(names)}
+
+
+def test_odd_names_are_given_an_order_and_copied():
+    paths = [b"caf\xe9/b.mp3", b"a?.mp3"]
+    make(b"Caf\xe9.", paths)
+    with open(b"Caf\xe9./playorder.txt", "wb") as order:
+        order.write(b"\n".join(paths))
+    os.mkdir("odd card")
+    run("-p", "number", "--copy-to", "odd card", b"Caf\xe9.", exit_code=0)
+    assert files_in("odd card/Caf__") == {
+        "01 - caf_ - b.mp3": b"0",
+        "02 - a_.mp3": b"1",
+        "playorder.txt": b"01 - caf_ - b.mp3\n02 - a_.mp3\n",
+    }
+
+
+def test_a_card_inside_a_book_is_refused_through_a_link():
+    make("nest", ["1.mp3", "inner/notes.txt"])
+    os.symlink("nest/inner", "link to inner")
+    os.symlink("nest", "link to nest")
+    before = snapshot()
+    for card, book in [("link to inner", "nest"), ("nest/inner", "link to nest"), ("nest", ".")]:
+        assert run("--copy-to", card, book, exit_code=2) == ""
+    assert snapshot() == before
+
+
+def test_a_failed_write_removes_its_book_and_the_others_go_on():
+    make("mixed", ["A/1.mp3", "A/2.mp3", "B/1.mp3"])
+    os.truncate("mixed/A/2.mp3", 1 << 20)
+    os.mkdir("small card")
+    result = subprocess.run(
+        [PROGRAM, "--library", "--copy-to", "small card", "mixed"],
+        capture_output=True,
+        timeout=50,
+        preexec_fn=lambda: resource.setrlimit(resource.RLIMIT_FSIZE, (1 << 16, 1 << 16)),
+    )
+    assert result.returncode == 2 and result.stdout.startswith(b"mixed/B: ready"), result
+    assert os.listdir("small card") == ["B"]
+
+
+def test_a_large_copy_is_killed_and_then_made_by_two_runs_at_once():
+    make("big", [f"{number}.mp3" for number in range(1, 2001)])
+    with open("big/2000.mp3", "wb") as track:
+        track.write(os.urandom(20 << 20))
+    whole = {name.zfill(8): sound for name, sound in files_in("big").items()}
+    os.mkdir("busy card")
+    arguments = [PROGRAM, "--json", "-p", "number", "--copy-to", "busy card", "big"]
+
+    killed = subprocess.Popen(arguments, stdout=subprocess.DEVNULL)
+    while killed.poll() is None and not os.listdir("busy card"):
+        time.sleep(0.001)
+    killed.kill()
+    killed.wait()
+    left = os.listdir("busy card")
+    assert left == [".playorder-unfinished"] or files_in("busy card/big") == whole
+
+    runs = [subprocess.Popen(arguments, stdout=subprocess.PIPE) for _ in range(2)]
+    outcomes = sorted(json.loads(each.communicate(timeout=50)[0])["copy"] for each in runs)
+    assert outcomes == ["already_there", "already_there" if left == ["big"] else "copied"]
+    assert os.listdir("busy card") == ["big"] and files_in("busy card/big") == whole
+
+
 test_listing_order_is_the_kernels()
 test_renames_satisfy_other_sorters()
 test_odd_entries_are_reported_and_left_alone()
@@ -142,3 +226,8 @@ test_a_lost_report_is_an_error()
 test_a_large_book_and_a_large_library()
 test_a_large_book_with_its_discs_named_last()
 test_a_large_book_on_tapes_that_lack_sides()
+test_a_copy_is_judged_by_the_kernels_listing()
+test_odd_names_are_given_an_order_and_copied()
+test_a_card_inside_a_book_is_refused_through_a_link()
+test_a_failed_write_removes_its_book_and_the_others_go_on()
+test_a_large_copy_is_killed_and_then_made_by_two_runs_at_once()
