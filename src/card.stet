@@ -43,6 +43,16 @@ pub fn open(path: Path) -> Card {
 
 // Copies the book that was surveyed in this folder, if it may be copied and its name is free.
 pub fn Card.offer(self, book: io.Folder, surveyed: Survey, is_loose: Bool) -> Outcome {
+  // A copy only plays by listing if the card, when it was asked, listed just the planned order.
+  claim if succeeds
+      and result is :placed(placed)
+      and placed.listing is some(listing)
+      and listing.jump is none {
+    any copies.plan(_, _) returned plan {
+      last folders.listed_audio returned listed and listed == plan.names
+    }
+  }
+
   plan = copies.plan(surveyed, is_loose) catch refusal { return :refused(refusal) }
   name = system.decode_file_name(renames.folder_name(own_name(book)))
   path = system.raw_name_bytes("{@folder.name.trim_suffix("/")}/{name}")
@@ -122,6 +132,19 @@ fn Card.is_taken(self, name: Str) -> Bool {
 }
 
 fn Card.add(self, name: Str, book: io.Folder, plan: Plan) -> Placement {
+  // A copy is only named once each of its files has been written and flushed, and then its folder.
+  claim before io.Folder.rename_new(_, _, _, _, _) {
+    io.Folder.create_new.calls.size
+        == plan.tracks.size + if plan.order_file is none { 0 } else { 1 }
+      and io.File.sync.calls.size == io.Folder.create_new.calls.size
+      and io.Folder.sync returned _
+      and io.File.add never failed
+      and io.File.sync never failed
+      and io.Folder.create_new never failed
+  }
+
+  claim if succeeds and result == :copied { io.Folder.rename_new(to: name) returned _ }
+
   written = @write_unfinished(book, plan) catch e {
     @remove_unfinished() catch _ {}  // The first failure is the one to report.
     fail e

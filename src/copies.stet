@@ -1,6 +1,7 @@
 // Decides whether a book may go on the card, and what its copy holds.
 import ./book { Location, Name }
 import ./given_order
+import ./name_sorts { NameSort }
 import ./players { Jump }
 import ./renames
 import ./survey { Survey }
@@ -34,6 +35,30 @@ pub data Plan {
 // Fails with the first Refusal that applies. `is_loose` is true of what a library holds outside its
 // books.
 pub fn plan(surveyed: Survey, is_loose: Bool) -> Plan {
+  spec contents = surveyed.contents
+  spec is_whole = contents.tracks.size > 0
+    and surveyed.missing.size == 0
+    and every stray in contents.strays { stray.kind is :hidden_track | :closed_folder }
+  claim succeeds == (surveyed.outcome is :played(_) and not is_loose and is_whole)
+
+  // The copy has the intended order, and the names that the report proposes for it.
+  claim if succeeds and surveyed.outcome is :played(playback) {
+    result.tracks == survey.in_order(contents.tracks, playback.order)
+      and result.names == renames.propose(result.tracks, surveyed.missing, contents.top_names)
+  }
+
+  // No player that sorts by name plays a later track of the copy before an earlier one.
+  claim if succeeds {
+    every sort: NameSort {
+      every j in 0..result.names.size {
+        every i in 0..j {
+          not sort.is_before(result.names[j], result.names[i])
+            and sort.is_before(result.names[i], result.names[j])
+        }
+      }
+    }
+  }
+
   :played(playback) = surveyed.outcome else fail Refusal.needs_review
   if is_loose { fail Refusal.loose }
 
@@ -53,6 +78,17 @@ pub fn plan(surveyed: Survey, is_loose: Bool) -> Plan {
 // `listed` has the tracks in a copy's folder, as the card lists them. Returns none if they aren't
 // the planned ones.
 pub fn listing_of(names: [Name], listed: [Name]) -> Listing? {
+  claim (result is some(listing) and listing.jump is none) == (listed == names)
+  claim if result is some(listing) and listing.jump is some(jump) {
+    listing.names == names
+      and jump.position < names.size
+      and jump.played < names.size
+      and listed[..jump.position] == names[..jump.position]
+      and names[jump.played] == listed[jump.position]
+      and jump.intended == jump.position
+      and jump.played != jump.intended
+  }
+
   if listed.size != names.size { return none }
   for position, name in listed {
     if name != names[position] {

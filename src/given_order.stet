@@ -14,17 +14,42 @@ pub type Mistake =
 
 // Returns none if the book has no such file. One that's there is never passed over.
 pub fn read(folder: io.Folder, found: Contents) -> Order? {
+  claim if succeeds {
+    (result is none) == not found.top_names.any(name => name == file_name.bytes)
+  }
+
+  claim if succeeds and result is some(order) { book.has_each_once(order, found.tracks.size) }
+
   if not found.top_names.any(name => name == file_name.bytes) { return none }
   parse(folder.read(file_name), found.tracks)
 }
 
 // Fails with the first wrong line, or else with a track that no line names.
 pub fn parse(text: [u8], tracks: [Location]) -> Order {
+  claim if succeeds { book.has_each_once(result, tracks.size) }
+  claim if succeeds {
+    result.map(track => tracks[track].path()) == lines_in(text).filter(line => line.size > 0)
+  }
+
   var by_path = Map<List<u8>, Size>()
-  for track, location in tracks { by_path[location.path()] = track }
+  for track, location in tracks {
+    invariant every path, each in by_path { each < tracks.size and tracks[each].path() == path }
+
+    by_path[location.path()] = track
+  }
 
   var order: Order = [], is_named = List.filled(tracks.size, false)
-  for index, path in lines_in(text) {
+  lines = lines_in(text)
+  for index, path in lines {
+    invariant is_named.size == tracks.size and every each in order { each < tracks.size }
+    invariant order.size == is_named.count(each => each)
+    invariant every i in 0..tracks.size {
+      order.count(each => each == i) == if is_named[i] { 1 } else { 0 }
+    }
+
+    invariant order.map(track => tracks[track].path())
+      == lines[..index].filter(line => line.size > 0)
+
     if path.is_empty() { continue }
     track = by_path.get(path) else fail Mistake.no_such_track(index + 1, path)
     if is_named[track] { fail Mistake.repeated(index + 1, path) }

@@ -15,8 +15,29 @@ import ./players { Player }
 import ./report
 import ./survey { Verdict }
 
-// Only the card is changed.
+// A run only creates new files, and renames without replacing. All that it removes is an unfinished
+// copy.
+claim never uses files except [
+  files.read,
+  io.Folder.open_to_edit,
+  io.Folder.lock,
+  io.Folder.make_folders,
+  io.Folder.create_new,
+  io.File.add,
+  io.File.sync,
+  io.Folder.sync,
+  io.Folder.rename_new,
+  io.Folder.remove_tree,
+]
+
+claim before io.Folder.remove_tree(_, path, _) { path == ".playorder-unfinished" }
+
+// All of that takes a card, and there's only one if the command line names it.
 claim never uses files except [files.read, card.open, Card.offer]
+
+claim before card.open(_) {
+  any cli.read<Options>(_, _, _, _, _) returned options { options.copy_to is not none }
+}
 
 // Infers each audiobook's chapter order, and shows where cheap players would scramble it.
 data Options {
@@ -77,7 +98,7 @@ fn Run.note_failure(edit self, message: Str) {
   @note(:unreadable)
 }
 
-spec fn a_read_failed() -> Bool {
+spec fn a_book_failed() -> Bool {
   io.Folder.open_to_read failed _
     or folders.read_book failed _
     or folders.read_library failed _
@@ -93,7 +114,7 @@ fn Run.survey_book(
   is_loose: Bool = false,
 ) {
   claim if old @status == :unreadable { @status == :unreadable }
-  claim if a_read_failed() { @status == :unreadable }
+  claim if a_book_failed() { @status == :unreadable }
 
   given = given_order.read(folder, found) catch e {
     return @note_failure(match e {
@@ -128,13 +149,13 @@ fn Run.survey_book(
 
 fn Run.survey_library(edit self, title: Str, folder: io.Folder) {
   claim if old @status == :unreadable { @status == :unreadable }
-  claim if succeeds and a_read_failed() { @status == :unreadable }
+  claim if succeeds and a_book_failed() { @status == :unreadable }
 
   library = folders.read_library(folder)
   for name in library.books {
     // No later book undoes a failure.
     invariant if old @status == :unreadable { @status == :unreadable }
-    invariant if a_read_failed() { @status == :unreadable }
+    invariant if a_book_failed() { @status == :unreadable }
 
     text = system.decode_file_name(name)
     {
@@ -185,7 +206,7 @@ fn main() -> u8 {
       or any folders.read_library(_) returned library { library.loose == found }
   }
 
-  claim if a_read_failed() { result is 2 | 141 }
+  claim if a_book_failed() { result is 2 | 141 }
 
   options = cli.read<Options>("playorder") catch e { return cli.report(e) }
   chosen = Player.all.filter(player => options.players.is_empty() or options.players.has(player))
@@ -197,7 +218,7 @@ fn main() -> u8 {
   var run = Run { players: chosen, prints_json: options.json, card: opened }
   for named in options.named {
     // Every failure so far has been noted.
-    invariant if a_read_failed() { run.status == :unreadable }
+    invariant if a_book_failed() { run.status == :unreadable }
 
     {
       folder = io.Folder.open_to_read(named.path())
