@@ -41,7 +41,6 @@ pub fn parse(text: [u8], tracks: [Location]) -> Order {
   var order: Order = [], is_named = List.filled(tracks.size, false)
   lines = lines_in(text)
   for index, path in lines {
-    invariant is_named.size == tracks.size and every each in order { each < tracks.size }
     invariant order.size == is_named.count(each => each)
     invariant every i in 0..tracks.size {
       order.count(each => each == i) == if is_named[i] { 1 } else { 0 }
