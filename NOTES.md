@@ -4,7 +4,7 @@
 - **Should a dot or a space at the end of a book's name become `_`?** FAT can't keep either, so
   "Monsters Inc." is copied to "Monsters Inc_", on any kind of disk.
 - **Does "playorder.txt" count directly in a library's folder?** It orders the tracks that are
-  outside the books, since those are surveyed as one more book. If there's no such book, it isn't read.
+  outside the books, which are surveyed as one more book. If there's no such book, it isn't read.
 
 ## Rules that must always hold
 1. If I use the proposed names, the book plays in order on every player that sorts by name.
@@ -125,7 +125,8 @@ Copying:
   a killed run left there can't be removed, the run only prints an error.
 - Runs with the same CARD take turns, a book at a time, by a lock on that folder. On a network disk,
   that may only hold among the runs on one machine.
-- CARD may hold the folders that are surveyed.
+- CARD may hold the folders that are surveyed. But one that's named by a link that's in CARD, and
+  leads out of it, can't be read.
 
 Reports:
 - Text shows control characters and bytes that aren't UTF-8 as `\xNN`. JSON has such a byte as the

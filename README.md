@@ -44,7 +44,8 @@ Listing order belongs to one copy of a book, so survey the player's own card to 
 isn't a fix for it, and may change it.
 
 The exit code is 2 if something couldn't be read or written, or the command line is wrong. Otherwise
-it's 3 if a book needs review, 1 if one needs fixing, and 0 if all are ready.
+it's 3 if a book needs review, 1 if one needs fixing, and 0 if all are ready. With `--copy-to`,
+each book's code comes from the table below.
 
 ## Copying to a card
     out/playorder --library --copy-to /media/card Stories
@@ -139,12 +140,14 @@ So does a side's folder with its tapes below it, as in `Side A/Tape 1`, `Side A/
 
 ## What's proved, and what's tested
 Proved, of the order:
-- A book gets one order only if, for every two tracks, the first clues that differ where their paths
-  part are numbers of one series or include a label, and put them that way round. So a tie, a
-  number that one name lacks, or a second series is never guessed at. This starts from the clues
-  that were read, and supposes that no file has the path of a folder.
-- It also gets one only if every modeled reading of its names gives that order. Otherwise it gets at
+- A book's names give it one order only if, for every two tracks, the first clues that differ where
+  their paths part are numbers of one series or include a label, and put them that way round. So a
+  tie, a number that one name lacks, or a second series is never guessed at. This starts from the
+  clues that were read, and supposes that no file has the path of a folder.
+- They also give it one only if every modeled reading of them gives that order. Otherwise it gets at
   least two different orders, among them that of every reading, and no names.
+- A given order is only accepted if its tracks' paths are just the lines that aren't empty, in turn.
+  Splitting the file into lines, and accepting every right one, are only tested.
 - Every intended, competing and played order has each track that was found exactly once.
 
 Of the players:
@@ -172,7 +175,20 @@ Of the verdict and the disk:
   or 141 if the report's reader has gone.
 - A book only has no stray if a file was opened for each of its tracks, by that track's name, and no
   opening failed. None of a track's sound is read, so damage inside one isn't found.
-- The program uses files only to read them.
+- If a book's `playorder.txt` can't be read or is wrong, or its copying fails, the exit code is 2,
+  or 141 as above.
+
+Of copies:
+- Without `--copy-to`, the program uses files only to read them. With it, it only opens a file to
+  write by creating a new one, never renames over anything, and removes nothing but
+  `.playorder-unfinished`.
+- A copy is planned just for a book that isn't under review or outside a library's books, and has
+  tracks, no gap, and no stray but hidden ones. The plan has the intended order and the proposed
+  names, and every name sort puts those in that order.
+- A copy only gets its name once as many files were created and flushed as it should hold, no write
+  has failed, and a folder has been flushed. That each file has its own track's bytes is only tested.
+- A copy's listing has no jump only if a listing that was read has just the planned names, in order,
+  and a jump is the first place where they differ. That it's the copy's own listing is only tested.
 
 Only tested, mostly on generated books:
 - Reading the clues in a name, which words name a series, and that a format's name is a plain word.
@@ -184,9 +200,14 @@ Only tested, mostly on generated books:
   and strays, such as a possible track; and a book in a library whose own folder can't be opened.
 - That all the names in a book's folder are found, and that a proposed name avoids them in any case.
 - That a proposed name is UTF-8, and what it keeps of the old path.
+- That a copy is whole or absent through a kill, a power cut, a full or failing disk, or a second
+  run; that what's left is removed; and that a folder that someone makes meanwhile is left alone.
+- A copy's name, its own `playorder.txt`, whether it's already there or its name is taken, and
+  refusing a card that's inside a surveyed folder. No folder that's mounted twice was tried.
 - How a path is joined and escaped, the rest of both reports, and the other exit codes.
 
 The sorts are compared with `sort` and the listing with the kernel's, but nothing has been tried on
 a real player or a FAT card.
 
-Checked at run time: the program may only read the folders that it's given, and the mount table.
+Checked at run time: the program may only read the folders that it's given, and the mount table. It
+may only write in the card.
