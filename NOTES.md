@@ -80,7 +80,8 @@ Order:
 A given order:
 - The file's name and its lines have to match byte for byte. So "./1.mp3", a line of spaces and a
   hidden track's path name no track, and a path with a line break in it can't be given.
-- If "playorder.txt" is a link, a folder or a pipe, it can't be read. In a subfolder it's passed over.
+- If "playorder.txt" is a link, a folder or a pipe, it can't be read. One in a subfolder is
+  passed over.
 
 Players:
 - Every player plays a folder's own tracks before its subfolders.
@@ -121,8 +122,8 @@ Copying:
 - A track that changes while it's copied fails its book.
 - If a finished copy can't be listed, it stays, but its book is treated as one that can't be read.
 - The jump in a copy's listing is given in the copy's names.
-- A copy is made in the folder ".playorder-unfinished" in CARD, so that name is always taken. If what
-  a killed run left there can't be removed, the run only prints an error.
+- A copy is made in the folder ".playorder-unfinished" in CARD, so that name is always taken. If
+  what a killed run left there can't be removed, the run only prints an error.
 - Runs with the same CARD take turns, a book at a time, by a lock on that folder. On a network disk,
   that may only hold among the runs on one machine.
 - CARD may hold the folders that are surveyed. But one that's named by a link that's in CARD, and

@@ -4,8 +4,8 @@ Will the chapters play in order? `playorder` works out an audiobook's intended o
 folders, chapter numbers, number words and labels, and then plays it through on paper as cheap
 players would. It reports each player's first wrong jump, missing chapters, strays such as a hidden
 track or an unfinished download, and names that would fix the sorting. A book whose order is in
-doubt is sent for review, with the competing orders. It can also copy each book to a player's card, in
-order. It runs on Linux, and writes nowhere else.
+doubt is sent for review, with the competing orders. It can also copy each book to a player's card,
+in order. It runs on Linux, and writes nowhere else.
 
 ## Running it
 Build it with `stet release -o out/playorder`. Then, for a small example:
@@ -186,7 +186,8 @@ Of copies:
   tracks, no gap, and no stray but hidden ones. The plan has the intended order and the proposed
   names, and every name sort puts those in that order.
 - A copy only gets its name once as many files were created and flushed as it should hold, no write
-  has failed, and a folder has been flushed. That each file has its own track's bytes is only tested.
+  has failed, and a folder has been flushed. That each file has its own track's bytes is only
+  tested.
 - A copy's listing has no jump only if a listing that was read has just the planned names, in order,
   and a jump is the first place where they differ. That it's the copy's own listing is only tested.
 
