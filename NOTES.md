@@ -1,10 +1,11 @@
 # Notes
 
 ## Open questions about the spec
-- **Should a dot or a space at the end of a book's name become `_`?** FAT can't keep either, so
-  "Monsters Inc." is copied to "Monsters Inc_", on any kind of disk.
-- **Does "playorder.txt" count directly in a library's folder?** It orders the tracks that are
-  outside the books, which are surveyed as one more book. If there's no such book, it isn't read.
+- **Should `--keep-names` keep names that only the chosen `--player` sorts in order?** Rule 13 says
+  no. So "Chapter 1" to "Chapter 10" get their proposed names, even with `--player number`.
+- **Should a copy get a "playorder.txt" if its kept names don't tell their order?** It only gets one
+  if its book has one. So "CD1/Ant.mp3" and "CD2/Bee.mp3" keep their names and play in order, but a
+  survey of that copy, which has no folders to go by, sends it for review.
 
 ## Rules that must always hold
 1. If I use the proposed names, the book plays in order on every player that sorts by name.
@@ -25,6 +26,8 @@
 12. A book's folder on the card is whole or absent, even if a run is killed or two run at once.
 13. A copy plays in the intended order on every player that sorts by name. I'm only told that it
     does by listing if the card really lists it so.
+14. I'm told that a book's names were kept only if every track of its copy has its own.
+15. Without `--keep-names`, a copy has the proposed names, and no report says if names were kept.
 
 ## Other rules
 Tracks and strays:
@@ -82,6 +85,8 @@ A given order:
   hidden track's path name no track, and a path with a line break in it can't be given.
 - If "playorder.txt" is a link, a folder or a pipe, it can't be read. One in a subfolder is
   passed over.
+- One that's directly in a library's folder orders only the tracks that are outside the books. If
+  there's nothing to survey outside them, it isn't read.
 
 Players:
 - Every player plays a folder's own tracks before its subfolders.
@@ -116,6 +121,12 @@ Proposed names:
 
 Copying:
 - A book's own folder is the one that its path leads to, so "." or a link gives that folder's name.
+- FAT can't keep a dot or a space at the end of a name, so "Monsters Inc." is copied to
+  "Monsters Inc_", on any kind of disk.
+- With `--keep-names`, names are judged as the copy would have them, with their `_`. They're kept
+  just if all three name sorts put them in the intended order, no two are the same in any case, and
+  each fits in 255 bytes. The listing player has no say.
+- If a copy's first name starts with a byte order mark, its "playorder.txt" has one more before it.
 - A hidden folder that couldn't be searched is a hidden stray, and doesn't stop a copy.
 - A copy is only already there if it's a folder of regular files, with no link and nothing extra. If
   what has its name can't be read to tell, the book is treated as one that can't be read.
