@@ -113,6 +113,11 @@ pub fn NameSort.is_before(self, a: [u8], b: [u8]) -> Bool {
   verdict else (a < b)
 }
 
+// Whether the names are already in this sort's order, with no repeat.
+pub fn NameSort.keeps_order(self, names: [List<u8>]) -> Bool {
+  every i in 1..names.size { @is_before(names[i - 1], names[i]) }
+}
+
 // Returns none for a tie.
 fn before_by_caseless_spelling(a: [u8], b: [u8]) -> Bool? {
   (left, right) = (a.lower_ascii(), b.lower_ascii())

@@ -66,6 +66,17 @@ pub fn propose(tracks: [Location], missing: [Gap], in_use: [Name]) -> List<Name>
   names
 }
 
+// Takes the tracks in their intended order, and returns the name that each would keep on a FAT
+// card. Returns none if they can't share one folder there, or if some player would sort them
+// wrongly.
+pub fn own_names(tracks: [Location]) -> List<Name>? {
+  names = tracks.map(track => portable(track.name).into_bytes())
+  if names.any(name => name.size > max_name_bytes) { return none }
+  if Set.of(names.map(name => caseless(name))).size != names.size { return none }
+  if not NameSort.all.all(sort => sort.keeps_order(names)) { return none }
+  names
+}
+
 // Whether a file can be renamed from `old_name` to `name`, on Linux or on a FAT card, and stay in
 // the same format. Its limits are the file systems' own, and don't come from the code that it
 // judges.

@@ -77,6 +77,63 @@ test "the names play in order where the numbers get wider" {
   expect_plays_in_order(propose(tracks, [], []))
 }
 
+// The paths are in their intended order.
+fn kept(paths: Str) -> Text {
+  names = own_names(helpers.locations(paths)) else return "not kept"
+  names.map(name => name.utf8_lossy()).join(" | ")
+}
+
+test kept {
+  "Chapter 1.mp3"                => "Chapter 1.mp3"
+  "CD1/1.mp3 | CD2/2.MP3"        => "1.mp3 | 2.MP3"
+  "Ant.mp3 | Bee: Why?\n.mp3"    => "Ant.mp3 | Bee_ Why__.mp3"
+  "Prologue.mp3 | Chapter 1.mp3" => "not kept"
+  "CD1/1.mp3 | CD2/1.mp3"        => "not kept"
+}
+
+test "names aren't kept if just one sort scrambles them" {
+  by_spelling = "apple.mp3 | Zebra.mp3"
+  by_caseless_spelling = "A9.mp3 | a10.mp3"
+  by_number = "10.mp3 | 9.mp3"
+  expect kept(each(by_spelling, by_caseless_spelling, by_number)) == "not kept"
+}
+
+test "names aren't kept if FAT would take two of them for one" {
+  expect kept(each("A.mp3 | a.mp3", "1.MP3 | 1.mp3", "É.mp3 | à.mp3 | é.mp3", "a*.mp3 | a?.mp3"))
+    == "not kept"
+}
+
+test "names are sorted as the card would have them" {
+  expect kept("1?.mp3 | 1A.mp3") == "not kept"
+  expect kept("1=.mp3 | 1:.mp3") == "1=.mp3 | 1_.mp3"
+}
+
+test "a name is kept whole or not at all" {
+  longest = "{"a".repeat(251)}.mp3"
+  expect kept(longest) == longest
+  expect kept("a{longest}") == "not kept"
+}
+
+type Letter = Text where it is "1" | "9" | "0" | "a" | "A" | "Z" | "_" | "?" | " "
+type Stem = List<Letter> where 1 <= it.size <= 3
+type Stems = List<Stem> where it.size <= 5
+
+test "names are kept just if they differ and every sorting player plays them in order" (
+  stems: Stems,
+) {
+  var paths = stems.map(stem => stem.join("") + ".mp3")
+  if each(true, false) { paths.sort() }  // Few would be kept otherwise.
+  on_card = paths.map(path => helpers.location(path.replace("?", "_")))
+  backward = on_card.reversed()
+  is_played_in_order = [Player.spelling, :caseless_spelling, :number].all(player => {
+    player.play(backward).map(track => backward[track]) == on_card
+  })
+
+  differ = Set.of(on_card.map(track => track.name.lower_ascii())).size == on_card.size
+  expect own_names(paths.map(path => helpers.location("CD1/{path}")))
+    == if differ and is_played_in_order { some(on_card.map(track => track.name)) } else { none }
+}
+
 test folder_name {
   "Café, Vol. 2"  => "Café, Vol. 2"
   "Toad: Tales?"  => "Toad_ Tales_"
