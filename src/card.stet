@@ -48,7 +48,7 @@ pub fn Card.offer(self, book: io.Folder, surveyed: Survey, is_loose: Bool) -> Ou
       and result is :placed(placed)
       and placed.listing is some(listing)
       and listing.jump is none {
-    any copies.plan(_, _) returned plan {
+    any copies.plan(_, _, _) returned plan {
       last folders.listed_audio returned listed and listed == plan.names
     }
   }

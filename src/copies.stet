@@ -27,24 +27,37 @@ pub data Placed {
 pub data Listing { names: List<Name>, jump: Jump? }
 
 pub data Plan {
-  tracks: List<Location>,  // in the intended order
-  names: List<Name>,       // what each of those is called in the copy
-  order_file: List<u8>?,   // what the copy's own playorder.txt holds, if it gets one
+  tracks: List<Location>,    // in the intended order
+  names: List<Name>,         // what each of those is called in the copy
+  order_file: List<u8>?,     // what the copy's own playorder.txt holds, if it gets one
+  names_kept: Bool? = none,  // whether the names are the tracks' own, if that was asked for
 } where names.size == tracks.size
 
 // Fails with the first Refusal that applies. `is_loose` is true of what a library holds outside its
 // books.
-pub fn plan(surveyed: Survey, is_loose: Bool) -> Plan {
+pub fn plan(surveyed: Survey, is_loose: Bool, keep_names: Bool = false) -> Plan {
   spec contents = surveyed.contents
   spec is_whole = contents.tracks.size > 0
     and surveyed.missing.size == 0
     and every stray in contents.strays { stray.kind is :hidden_track | :closed_folder }
   claim succeeds == (surveyed.outcome is :played(_) and not is_loose and is_whole)
 
-  // The copy has the intended order, and the names that the report proposes for it.
   claim if succeeds and surveyed.outcome is :played(playback) {
     result.tracks == survey.in_order(contents.tracks, playback.order)
-      and result.names == renames.propose(result.tracks, surveyed.missing, contents.top_names)
+  }
+
+  // The copy has all of its own names, or else the ones that the report proposes for it.
+  claim if succeeds {
+    result.names_kept
+      == if keep_names { some(renames.own_names(result.tracks) is not none) } else { none }
+  }
+
+  claim if succeeds {
+    if result.names_kept == true {
+      renames.own_names(result.tracks) == result.names
+    } else {
+      result.names == renames.propose(result.tracks, surveyed.missing, contents.top_names)
+    }
   }
 
   // No player that sorts by name plays a later track of the copy before an earlier one.
@@ -70,9 +83,11 @@ pub fn plan(surveyed: Survey, is_loose: Bool) -> Plan {
   }
 
   tracks = survey.in_order(found.tracks, playback.order)
-  names = renames.propose(tracks, surveyed.missing, found.top_names)
+  kept = if keep_names { renames.own_names(tracks) } else { none }
+  names_kept = if keep_names { kept is not none } else { none }
+  names = kept else renames.propose(tracks, surveyed.missing, found.top_names)
   order_file = if surveyed.is_order_given { given_order.text_for(names) } else { none }
-  Plan { tracks, names, order_file }
+  Plan { tracks, names, order_file, names_kept }
 }
 
 // `listed` has the tracks in a copy's folder, as the card lists them. Returns none if they aren't

@@ -49,6 +49,44 @@ test "a copy has the report's names, and its own order file agrees" (jumble: hel
   expect each(Player.spelling, :caseless_spelling, :number).play(on_card) == backward
 }
 
+fn planned_keeping_names(paths: Str) -> (Text, Bool?) {
+  copied = plan(survey.of(found_in(helpers.locations(paths)), [:number]), false, keep_names: true)
+  (copied.names.map(name => name.utf8_lossy()).join(" | "), copied.names_kept)
+}
+
+test planned_keeping_names {
+  "2 Road.mp3 | 1 River.mp3"      => ("1 River.mp3 | 2 Road.mp3", true)
+  "CD2/2.mp3 | CD1/1.mp3"         => ("1.mp3 | 2.mp3", true)
+  "CD2/1.mp3 | CD1/1.mp3"         => ("01 - CD1 - 1.mp3 | 02 - CD2 - 1.mp3", false)
+  "One.mp3 | Two.mp3 | Three.mp3" => ("01 - One.mp3 | 02 - Two.mp3 | 03 - Three.mp3", false)
+}
+
+test "a copy has all of its own names, or is as it would be without them" (jumble: helpers.Names) {
+  tracks = helpers.tracks_of(jumble).sorted_by(track => track.name)
+  if tracks.is_empty() { return }
+  order: List<Size> = List.filled_by(tracks.size, at => at)
+  surveyed = survey.in_given_order(found_in(tracks), order, [:listing])
+  (usual, copied) = (plan(surveyed, false), plan(surveyed, false, keep_names: true))
+  expect usual.names_kept is none
+  if copied.names == tracks.map(track => track.name) {
+    expect copied.names_kept == true and copied.tracks == tracks
+  } else {
+    expect copied == Plan { ..usual, names_kept: false }
+  }
+
+  on_card = copied.names.reversed().map(name => Location { name })
+  expect given_order.parse(copied.order_file else [], on_card) == order.reversed()
+  expect each(Player.spelling, :caseless_spelling, :number).play(on_card) == order.reversed()
+}
+
+test "a kept name that starts with a byte order mark is read back from the order file" {
+  tracks = helpers.locations("\u{feff}1.mp3 | \u{feff}2.mp3")
+  surveyed = survey.in_given_order(found_in(tracks), [0, 1], Player.all)
+  copied = plan(surveyed, false, keep_names: true)
+  expect copied.names_kept == true
+  expect given_order.parse(copied.order_file else [], tracks) == [0, 1]
+}
+
 test "a listing that has lost or gained a track isn't the copy's" {
   names = helpers.locations("1.mp3 | 2.mp3").map(track => track.name)
   listed = helpers.locations(each("1.mp3", "1.mp3 | 3.mp3", "1.mp3 | 2.mp3 | 3.mp3"))

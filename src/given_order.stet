@@ -66,4 +66,9 @@ fn lines_in(text: [u8]) -> List<List<u8>> {
   body.split('\n').map(line => copy (line.strip_suffix("\r") else line))
 }
 
-pub fn text_for(names: [Name]) -> List<u8> { names.flat_map(name => name + "\n".bytes) }
+pub fn text_for(names: [Name]) -> List<u8> {
+  text = names.flat_map(name => name + "\n".bytes)
+
+  // A leading mark is dropped as the file is read, so it mustn't be the first name's own.
+  if text.starts_with(byte_order_mark) { concat([byte_order_mark, text]) } else { text }
+}
