@@ -42,7 +42,13 @@ pub fn open(path: Path) -> Card {
 }
 
 // Copies the book that was surveyed in this folder, if it may be copied and its name is free.
-pub fn Card.offer(self, book: io.Folder, surveyed: Survey, is_loose: Bool) -> Outcome {
+pub fn Card.offer(
+  self,
+  book: io.Folder,
+  surveyed: Survey,
+  is_loose: Bool,
+  keep_names: Bool,
+) -> Outcome {
   // A copy only plays by listing if the card, when it was asked, listed just the planned order.
   claim if succeeds
       and result is :placed(placed)
@@ -53,15 +59,14 @@ pub fn Card.offer(self, book: io.Folder, surveyed: Survey, is_loose: Bool) -> Ou
     }
   }
 
-  plan = copies.plan(surveyed, is_loose) catch refusal { return :refused(refusal) }
+  plan = copies.plan(surveyed, is_loose, keep_names) catch refusal { return :refused(refusal) }
   name = system.decode_file_name(renames.folder_name(own_name(book)))
   path = system.raw_name_bytes("{@folder.name.trim_suffix("/")}/{name}")
   placement = @put(name, book, plan)
-  if placement == :name_taken or not surveyed.has_tried(:listing) {
-    return :placed(Placed { path, placement })
-  }
+  if placement == :name_taken { return :placed(Placed { path, placement }) }
 
-  :placed(Placed { path, placement, listing: @read_listing(name, plan) })
+  listing = if surveyed.has_tried(:listing) { @read_listing(name, plan) } else { none }
+  :placed(Placed { path, placement, names_kept: plan.names_kept, listing })
 }
 
 // Creating files in order doesn't make every file system list them so, and so this asks the card.

@@ -20,6 +20,7 @@ pub type Outcome = refused(Refusal) | placed(Placed)
 pub data Placed {
   path: List<u8>,
   placement: Placement,
+  names_kept: Bool? = none,  // if the copy is there, and its own names were asked for
   listing: Listing? = none,  // if the copy is there, and the listing player is tried
 }
 

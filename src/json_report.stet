@@ -21,6 +21,7 @@ data BookJson {
   renames: List<RenameJson> = [],
   competing_orders: List<CandidateJson> = [],
   copying: Text? = none,
+  names_kept: Bool? = none,
   copy_wrong_jump: JumpJson? = none,
 }
 
@@ -39,6 +40,7 @@ pub fn line(title: Str, surveyed: Survey, copying: copies.Outcome?) -> Text {
     some(:refused(refusal)) => output.copying = refusal.name
     some(:placed(placed)) => {
       output.copying = placed.placement.name
+      output.names_kept = placed.names_kept
       if placed.listing is some(listing) and listing.jump is some(jump) {
         names = listing.names.map(name => system.decode_file_name(name))
         output.copy_wrong_jump = jump_json(jump, names)

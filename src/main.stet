@@ -1,4 +1,4 @@
-// playorder [--library] [--json] [--player KIND]... [--copy-to CARD] FOLDER...
+// playorder [--library] [--json] [--player KIND]... [--copy-to CARD [--keep-names]] FOLDER...
 //
 // Surveys each audiobook folder, and prints where cheap players would scramble its story. It
 // can also copy each book to a player's card, in order.
@@ -46,7 +46,8 @@ data Options {
   players: List<Player>,  // only try this kind of player
   json: Bool,             // print a line of JSON for each book
   copy_to: cli.File?,     // copy each book to a new folder in CARD, in order
-}
+  keep_names: Bool,       // copy a book under its tracks' own names, if those play in order
+} where copy_to is not none or not keep_names, "--keep-names needs --copy-to"
 
 Options is cli.Cli {
   named as "FOLDER",
@@ -85,7 +86,13 @@ fn status_after(outcome: copies.Outcome) -> Status {
 // Unlike a book that can't be read, this ends the run.
 type OutputLost { cause: io.Error }
 
-type Run { players: List<Player>, prints_json: Bool, card: Card?, status: Status = :ready }
+type Run {
+  players: List<Player>,
+  prints_json: Bool,
+  card: Card?,
+  keeps_names: Bool,
+  status: Status = :ready,
+}
 
 fn Run.note(edit self, status: Status) {
   if Int(status) > Int(@status) { @status = status }
@@ -131,7 +138,7 @@ fn Run.survey_book(
     none => survey.of(found, @players)
   }
 
-  copying = @card?.offer(folder, surveyed, is_loose) catch e {
+  copying = @card?.offer(folder, surveyed, is_loose, @keeps_names) catch e {
     return @note_failure("copying \"{report.shown(system.raw_name_bytes(title))}\": {e}")
   }
 
@@ -215,7 +222,13 @@ fn main() -> u8 {
     return 2
   }
 
-  var run = Run { players: chosen, prints_json: options.json, card: opened }
+  var run = Run {
+    players: chosen,
+    prints_json: options.json,
+    card: opened,
+    keeps_names: options.keep_names,
+  }
+
   for named in options.named {
     // Every failure so far has been noted.
     invariant if a_book_failed() { run.status == :unreadable }

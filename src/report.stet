@@ -189,9 +189,16 @@ fn describe_copy(outcome: copies.Outcome) -> List<Text> {
   match outcome {
     :refused(refusal) => ["  Not copied: {refusal.reason}"]
     :placed(placed) => {
-      line = "  {describe_placement(placed.placement, shown(placed.path))}"
-      listing = placed.listing else return [line]
-      [line, "  Copy by listing: {describe_listing(listing)}"]
+      var lines: List<Text> = ["  {describe_placement(placed.placement, shown(placed.path))}"]
+      if placed.names_kept is some(were_kept) {
+        lines.push(if were_kept { "  Names kept" } else { "  Names not kept" })
+      }
+
+      if placed.listing is some(listing) {
+        lines.push("  Copy by listing: {describe_listing(listing)}")
+      }
+
+      lines
     }
   }
 }
