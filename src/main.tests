@@ -1416,3 +1416,24 @@ test "JSON only says if names were kept of a copy that's on the card" with scena
     }
   })
 }
+
+test "of two runs at once, only one of which keeps names, the second finds the name taken"
+    with scenarios {
+  with_contents(two_books, () => {
+    scenarios.check_concurrent(
+      "-p number --keep-names --copy-to card new/Bambi",
+      "-p number --copy-to card new/Bambi",
+    )
+  })
+}
+
+test "whatever fails, I'm only told that names were kept if the copy has them" with scenarios {
+  files: List<(Str, Str)> = [("A/CD1/1.mp3", "one"), ("A/CD2/2.mp3", "two"), ("card/a.txt", "mine")]
+  with_contents(files, () => {
+    result = simulate(() => run_command("-p number --keep-names --copy-to card A"))
+    expect run_command("--copy-to card lost").exit_code == 2
+    left = files_in("card")
+    expect left == "A/1.mp3=one | A/2.mp3=two | a.txt=mine"
+      or (result.exit_code != 0 and not result.stdout.contains("Names") and left == "a.txt=mine")
+  })
+}

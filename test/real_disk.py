@@ -173,6 +173,44 @@ def test_odd_names_are_given_an_order_and_copied():
     }
 
 
+def test_odd_names_are_kept_and_the_card_agrees():
+    mark, longest = "\ufeff", "語" * 83 + "ab.mp3"
+    books = {
+        "marked": ([f"{mark}a.mp3", f"{mark}b.mp3"], [f"{mark}a.mp3", f"{mark}b.mp3"]),
+        "latin": (["b/caf\udce9.mp3", "a/d?.mp3"], ["caf_.mp3", "d_.mp3"]),
+        "long": ([" a.mp3", "-b.mp3", longest], [" a.mp3", "-b.mp3", longest]),
+    }
+    os.mkdir("kept card")
+    for book, (paths, names) in books.items():
+        make(f"kept/{book}", paths)
+        with open(f"kept/{book}/playorder.txt", "wb") as order:
+            order.write(os.fsencode(mark + "\n".join(paths)))
+        for outcome in ["copied", "already_there"]:
+            arguments = ["-p", "number", "--keep-names", "--copy-to", "kept card", f"kept/{book}"]
+            found = survey(*arguments, exit_code=0)
+            assert (found["copy"], found["names_kept"]) == (outcome, True)
+
+        copied = files_in(f"kept card/{book}")
+        del copied["playorder.txt"]
+        assert copied == {name: b"%d" % at for at, name in enumerate(names)}
+        sorts = ["-p", "spelling", "-p", "caseless-spelling", "-p", "number"]
+        assert survey(*sorts, f"kept card/{book}", exit_code=0)["order"] == names
+
+
+def test_a_large_book_keeps_its_names_unless_its_last_is_out_of_place():
+    names = [f"Chapter {number:04}.mp3" for number in range(1, 2001)]
+    make("padded", names)
+    make("closed", names + ["Afterword.mp3"])
+    os.mkdir("large card")
+    arguments = ["-p", "number", "--keep-names", "--copy-to", "large card"]
+    assert survey(*arguments, "padded", exit_code=0)["names_kept"] is True
+    assert files_in("large card/padded") == files_in("padded")
+    assert survey(*arguments, "closed", exit_code=0)["names_kept"] is False
+    assert files_in("large card/closed") == {
+        f"{at + 1:04} - {name}": b"%d" % at for at, name in enumerate(names + ["Afterword.mp3"])
+    }
+
+
 def test_a_card_inside_a_book_is_refused_through_a_link():
     make("nest", ["1.mp3", "inner/notes.txt"])
     os.symlink("nest/inner", "link to inner")
@@ -228,6 +266,8 @@ test_a_large_book_with_its_discs_named_last()
 test_a_large_book_on_tapes_that_lack_sides()
 test_a_copy_is_judged_by_the_kernels_listing()
 test_odd_names_are_given_an_order_and_copied()
+test_odd_names_are_kept_and_the_card_agrees()
+test_a_large_book_keeps_its_names_unless_its_last_is_out_of_place()
 test_a_card_inside_a_book_is_refused_through_a_link()
 test_a_failed_write_removes_its_book_and_the_others_go_on()
 test_a_large_copy_is_killed_and_then_made_by_two_runs_at_once()
