@@ -59,6 +59,18 @@ pub fn Card.offer(
     }
   }
 
+  // Whether names were kept is told just of a copy that's on the card, and only if that was asked.
+  claim if succeeds and result is :placed(placed) {
+    (placed.names_kept is not none) == (keep_names and placed.placement != :name_taken)
+  }
+
+  // They're only said to be kept if what was put on the card had every track's own.
+  claim if succeeds and result is :placed(placed) and placed.names_kept == true {
+    any Card.put(_, _, _, plan) returned placement {
+      placement != :name_taken and renames.own_names(plan.tracks) == plan.names
+    }
+  }
+
   plan = copies.plan(surveyed, is_loose, keep_names) catch refusal { return :refused(refusal) }
   name = system.decode_file_name(renames.folder_name(own_name(book)))
   path = system.raw_name_bytes("{@folder.name.trim_suffix("/")}/{name}")
@@ -172,6 +184,12 @@ fn Card.add(self, name: Str, book: io.Folder, plan: Plan) -> Placement {
 // Returns the folder once all of it has been flushed. A FAT card lists files as they were created,
 // so each is created in its turn and under its own name, and not saved under a temporary one.
 fn Card.write_unfinished(self, book: io.Folder, plan: Plan) -> io.Folder {
+  claim if succeeds {
+    every name in plan.names {
+      any io.Folder.create_new(_, path, _) returned _ { path.bytes == system.escaped_name(name) }
+    }
+  }
+
   @folder.make_folders(unfinished, durable: false)
   folder = @folder.subfolder(unfinished)
   for position, track in plan.tracks {

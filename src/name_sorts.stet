@@ -115,7 +115,46 @@ pub fn NameSort.is_before(self, a: [u8], b: [u8]) -> Bool {
 
 // Whether the names are already in this sort's order, with no repeat.
 pub fn NameSort.keeps_order(self, names: [List<u8>]) -> Bool {
+  claim result == are_sorted(self, names)
+
+  proof neighbors_decide(self, names, names.size)
   every i in 1..names.size { @is_before(names[i - 1], names[i]) }
+}
+
+// Whether the sort puts every two of these names the way round that they are.
+pub spec fn are_sorted(sort: NameSort, names: [List<u8>]) -> Bool {
+  every j in 0..names.size {
+    every i in 0..j {
+      sorts_before(sort, names[i], names[j]) and not sorts_before(sort, names[j], names[i])
+    }
+  }
+}
+
+proof fn neighbors_decide(sort: NameSort, names: [List<u8>], count: Int) {
+  require 0 <= count <= names.size
+  claim if (every i in 1..count { sorts_before(sort, names[i - 1], names[i]) }) {
+    every j in 0..count {
+      every i in 0..j {
+        sorts_before(sort, names[i], names[j]) and not sorts_before(sort, names[j], names[i])
+      }
+    }
+  }
+
+  decreases count
+
+  if count > 1 {
+    neighbors_decide(sort, names, count - 1)
+    last = count - 1
+    prove every i in 0..last {
+      if sorts_before(sort, names[last - 1], names[last])
+          and (i == last - 1 or sorts_before(sort, names[i], names[last - 1])) {
+        sorts_before(sort, names[i], names[last]) and not sorts_before(sort, names[last], names[i])
+      }
+    } by {
+      sorts_are_total(sort, names[i], names[last], names[last - 1])
+      sorts_are_total(sort, names[last - 1], names[last], names[i])
+    }
+  }
 }
 
 // Returns none for a tie.

@@ -70,6 +70,21 @@ pub fn propose(tracks: [Location], missing: [Gap], in_use: [Name]) -> List<Name>
 // card. Returns none if they can't share one folder there, or if some player would sort them
 // wrongly.
 pub fn own_names(tracks: [Location]) -> List<Name>? {
+  spec own = tracks.map(track => portable(track.name).into_bytes())
+  spec can_be_kept = (every name in own { name.size <= 255 })
+    and own.all_distinct(name => caseless(name))
+    and every sort: NameSort { name_sorts.are_sorted(sort, own) }
+  claim (result is not none) == can_be_kept
+  claim if result is some(names) { names == own }
+
+  // A kept name is one that FAT can hold, and nothing is done to one that it could hold already.
+  claim if result is some(names) {
+    names.size == tracks.size and every i in 0..tracks.size {
+      (every byte in names[i] { is_fit_byte(byte) })
+        and (not is_fit_ascii(tracks[i].name) or names[i] == tracks[i].name)
+    }
+  }
+
   names = tracks.map(track => portable(track.name).into_bytes())
   if names.any(name => name.size > max_name_bytes) { return none }
   if Set.of(names.map(name => caseless(name))).size != names.size { return none }
@@ -89,6 +104,10 @@ pub spec fn is_fit_name(name: [u8], old_name: [u8]) -> Bool {
 
 spec fn is_fit_byte(byte: u8) -> Bool {
   byte >= ' ' and byte is not ('"' | '*' | '/' | ':' | '<' | '>' | '?' | '\\' | '|')
+}
+
+spec fn is_fit_ascii(name: [u8]) -> Bool {
+  every byte in name { is_fit_byte(byte) and byte <= '~' }
 }
 
 spec fn has_number(name: [u8], number: Int, width: Int) -> Bool {
@@ -189,11 +208,11 @@ pub fn folder_name(own_name: [u8]) -> Text {
 // Replaces what a player's FAT card can't hold in a name.
 fn portable(name: [u8]) -> Text {
   claim every byte in result.bytes { is_fit_byte(byte) }
-  claim if is_plain(name) { result.bytes == name }
+  claim if is_fit_ascii(name) { result.bytes == name }
 
   var text = ""
   for char in name.utf8_lossy().chars {
-    invariant if is_plain(name) { text.bytes + _rest.bytes == name }
+    invariant if is_fit_ascii(name) { text.bytes + _rest.bytes == name }
 
     is_refused = char.is_unsafe_to_print()
       or char < ' '
@@ -202,11 +221,6 @@ fn portable(name: [u8]) -> Text {
   }
 
   text
-}
-
-// True of a track's extension.
-spec fn is_plain(name: [u8]) -> Bool {
-  every byte in name { byte == '.' or byte.is_letter() or byte.is_digit() }
 }
 
 // On a FAT card, names that differ only in case are the same file.
