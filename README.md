@@ -74,6 +74,19 @@ written of that book is removed, it gets an error in place of its report, and th
 a killed run leaves is hidden, and the next run with that card removes it. The card has to be an
 existing folder, and can't be or lie inside a folder that's surveyed.
 
+### Keeping a book's own names
+    out/playorder --keep-names --copy-to /media/card Heidi
+
+With `--keep-names`, which needs `--copy-to`, a copy has its tracks' own file names, with `_` for
+what FAT refuses. No number is added or padded, and no folder's name is put in. A book keeps all its
+names or none. It gets its proposed names, with the same exit code, if:
+- two would be the same in any case, as when two discs each have a "Track 1.mp3", or one is too long
+- any player that sorts by name would play them out of order, even one that `--player` leaves out.
+  So "Chapter 01" to "Chapter 10" are kept, but "Chapter 1" to "Chapter 10" aren't.
+
+`Names kept` or `Names not kept` comes right after `Copied to` or `Already in`, and JSON has
+`names_kept`. A copy under other names than this run would give it is taken.
+
 ## Giving the order
 To settle a book's order yourself, put `playorder.txt` directly in its folder, with a track's path
 below that folder on each line:
@@ -86,7 +99,7 @@ Empty lines, CRLF endings and a leading byte order mark are allowed. If it names
 once, that's the intended order: the book isn't sent for review, and its names show no gaps. The
 report says so, and JSON has `"order_given": true`. Otherwise the book is treated as one that can't
 be read, and the error gives the first wrong line, or a track that's left out. So if you rename the
-tracks, change the file too. A copy on the card gets its own, with the new names.
+tracks, change the file too. A copy on the card gets its own, with the names that it has.
 
 ## What it reads in a name
 - Numbers: `7`, `7th`, `Seven`, `Seventh`, `VII`, `2-07`, `7b`, `7 of 12` and `Chapters 7-9`.
@@ -183,11 +196,17 @@ Of copies:
   write by creating a new one, never renames over anything, and removes nothing but
   `.playorder-unfinished`.
 - A copy is planned just for a book that isn't under review or outside a library's books, and has
-  tracks, no gap, and no stray but hidden ones. The plan has the intended order and the proposed
-  names, and every name sort puts those in that order.
+  tracks, no gap, and no stray but hidden ones. The plan has the intended order, and either all
+  the proposed names or all the tracks' own. Every name sort puts those in that order.
+- A plan has the tracks' own names just if that's asked for and, with their `_`, they differ in any
+  case, fit in 255 bytes and are in order by every name sort. They have no slash, no byte below a
+  space and none of `"*:<>?\|`, and a name of printable ASCII that has none of those is unchanged.
+  What's kept of any other name is only tested.
+- A copy is only found to have kept its names if it was made from such a plan, or was already there
+  by it. Printing that, and passing `--keep-names` on from the command line, are only tested.
 - A copy only gets its name once as many files were created and flushed as it should hold, no write
-  has failed, and a folder has been flushed. That each file has its own track's bytes is only
-  tested.
+  has failed, and a folder has been flushed. Writing it creates a file by each planned name. That
+  each file has its own track's bytes is only tested.
 - A copy's listing has no jump only if a listing that was read has just the planned names, in order,
   and a jump is the first place where they differ. That it's the copy's own listing is only tested.
 
