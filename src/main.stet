@@ -162,6 +162,8 @@ fn Run.survey_library(edit self, title: Str, folder: io.Folder) {
   for name in library.books {
     // No later book undoes a failure.
     invariant if old @status == :unreadable { @status == :unreadable }
+
+    // Every failure so far has been noted.
     invariant if a_book_failed() { @status == :unreadable }
 
     text = system.decode_file_name(name)
