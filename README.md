@@ -201,9 +201,9 @@ Of copies:
 - A plan has the tracks' own names just if that's asked for and, with their `_`, they differ in any
   case, fit in 255 bytes and are in order by every name sort. They have no slash, no byte below a
   space and none of `"*:<>?\|`, and a name of printable ASCII that has none of those is unchanged.
-  What's kept of any other name is only tested.
-- A copy is only found to have kept its names if it was made from such a plan, or was already there
-  by it. Printing that, and passing `--keep-names` on from the command line, are only tested.
+  What's kept of any other name, and which names are the same but for case, are only tested.
+- A copy only counts as having kept its names if such a plan was copied, or was found to be already
+  there. Printing that, and passing `--keep-names` on from the command line, are only tested.
 - A copy only gets its name once as many files were created and flushed as it should hold, no write
   has failed, and a folder has been flushed. Writing it creates a file by each planned name. That
   each file has its own track's bytes is only tested.
