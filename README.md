@@ -152,19 +152,25 @@ So does a side's folder with its tapes below it, as in `Side A/Tape 1`, `Side A/
 `Side B/Tape 1`, and a label with its discs below it, as in `Intro/CD1`, `Intro/CD2`, `01 CD1`.
 
 ## What's proved, and what's tested
+The proofs have two limits, which apply to all that follows:
+- They start from the numbers, labels, gaps and strays that were found. Finding those is only tested,
+  so a misread name can still give a wrong order, and a book that lacks a piece can be called ready.
+- Each rule is proved of one step, such as choosing the order, planning a copy or writing it. That
+  each step is handed the right book, order, plan and options is mostly only tested.
+
 Proved, of the order:
-- A book's names give it one order only if, for every two tracks, the first clues that differ where
-  their paths part are numbers of one series or include a label, and put them that way round. So a
-  tie, a number that one name lacks, or a second series is never guessed at. This starts from the
-  clues that were read, and supposes that no file has the path of a folder.
-- They also give it one only if every modeled reading of them gives that order. Otherwise it gets at
-  least two different orders, among them that of every reading, and no names.
-- A given order is only accepted if its tracks' paths are just the lines that aren't empty, in turn.
-  Splitting the file into lines, and accepting every right one, are only tested.
+- A book's names give it one order only if they settle which of every two tracks comes first, by a
+  label or by two numbers of one series. So a tie, a number that one name lacks, or what was read as
+  a second series is never guessed at. This supposes that no file has the path of a folder.
+- Every reading of the names that the program tries has to give that same order. Otherwise the book
+  gets each reading's order, at least two in all, and no proposed names.
+- The lines of a `playorder.txt` are only accepted if they name each track once, and the order that
+  they give is that of the lines. Reading the file and splitting it into lines, refusing the book if
+  that fails, and accepting every right file are only tested.
 - Every intended, competing and played order has each track that was found exactly once.
 
 Of the players:
-- Each name sort compares any two names as the table above says, with ties going by spelling. A
+- Each name sort compares any two names as the players' table says, with ties going by spelling. A
   sorting player plays a folder's own tracks in that order, and then each subfolder, at any depth.
   The listing player keeps the order in which the tracks were found.
 - A player has no fault just when its order is the intended one, and a fault is the first place
@@ -178,37 +184,37 @@ Of the proposed names:
 - Each starts with a digit, keeps its track's extension and fits in 255 bytes. It has no slash, no
   byte below a space, and none of `"*:<>?\|`.
 - Both reports pair each old path with its own new name. The JSON also has the survey's verdict,
-  orders, jumps and remedies, and the text starts with its verdict. These stop at the text's lines
-  and the JSON's fields, before they're joined or encoded.
+  orders, jumps and remedies, and the text starts with its verdict. Joining the text's lines and
+  encoding the JSON are only tested.
 
 Of the verdict and the disk:
 - A book is only ready if it has tracks, and no gap, stray or fault was found.
-- If a listing, a look at an entry or the opening of a subfolder fails while a book is read, it gets
-  no report or has a stray, so it isn't ready. If it gets none for that reason, the exit code is 2,
+- A book isn't ready if any part of its folder couldn't be listed or looked at. It gets a stray, or
+  no report.
+- A book is only ready if a file was opened by each track's name, and no opening failed. A survey
+  reads none of the sound, so damage inside a track isn't found.
+- If reading a book, reading its `playorder.txt` or copying it ends in an error, the exit code is 2,
   or 141 if the report's reader has gone.
-- A book only has no stray if a file was opened for each of its tracks, by that track's name, and no
-  opening failed. None of a track's sound is read, so damage inside one isn't found.
-- If a book's `playorder.txt` can't be read or is wrong, or its copying fails, the exit code is 2,
-  or 141 as above.
 
 Of copies:
 - Without `--copy-to`, the program uses files only to read them. With it, it only opens a file to
-  write by creating a new one, never renames over anything, and removes nothing but
-  `.playorder-unfinished`.
+  write by creating a new one, and never renames over anything. It removes nothing but the folder
+  `.playorder-unfinished`, with whatever is in it.
 - A copy is planned just for a book that isn't under review or outside a library's books, and has
   tracks, no gap, and no stray but hidden ones. The plan has the intended order, and either all
   the proposed names or all the tracks' own. Every name sort puts those in that order.
-- A plan has the tracks' own names just if that's asked for and, with their `_`, they differ in any
-  case, fit in 255 bytes and are in order by every name sort. They have no slash, no byte below a
-  space and none of `"*:<>?\|`, and a name of printable ASCII that has none of those is unchanged.
-  What's kept of any other name, and which names are the same but for case, are only tested.
-- A copy only counts as having kept its names if such a plan was copied, or was found to be already
-  there. Printing that, and passing `--keep-names` on from the command line, are only tested.
+- A plan keeps the tracks' own names just when that's asked for and it can: once `_` is put in, no
+  two are the same but for case, each fits in 255 bytes, and every name sort puts them in order.
+  Which names are the same but for case is only tested.
+- A kept name has no slash, no byte below a space and none of `"*:<>?\|`. A name in printable ASCII
+  that had none of those is unchanged. What's kept of any other name is only tested.
+- A copy only counts as having kept its names if its plan kept them.
 - A copy only gets its name once as many files were created and flushed as it should hold, no write
   has failed, and a folder has been flushed. Writing it creates a file by each planned name. That
-  each file has its own track's bytes is only tested.
-- A copy's listing has no jump only if a listing that was read has just the planned names, in order,
-  and a jump is the first place where they differ. That it's the copy's own listing is only tested.
+  the files are created in order, and that each has its own track's bytes, are only tested.
+- A copy only counts as playing in order by listing if a listing was read that has just the planned
+  names, in order. A jump is the first place where they differ. That it's the copy's own listing is
+  only tested.
 
 Only tested, mostly on generated books:
 - Reading the clues in a name, which words name a series, and that a format's name is a plain word.
@@ -222,8 +228,9 @@ Only tested, mostly on generated books:
 - That a proposed name is UTF-8, and what it keeps of the old path.
 - That a copy is whole or absent through a kill, a power cut, a full or failing disk, or a second
   run; that what's left is removed; and that a folder that someone makes meanwhile is left alone.
-- A copy's name, its own `playorder.txt`, whether it's already there or its name is taken, and
-  refusing a card that's inside a surveyed folder. No folder that's mounted twice was tried.
+- That `Copied to`, `Already in`, `is taken` and `Names kept` are true of what's on the card.
+- A copy's name, its own `playorder.txt`, and refusing a card that's inside a surveyed folder. No
+  folder that's mounted twice was tried.
 - How a path is joined and escaped, the rest of both reports, and the other exit codes.
 
 The sorts are compared with `sort` and the listing with the kernel's, but nothing has been tried on
