@@ -3,6 +3,8 @@
 import json
 import os
 import resource
+import shutil
+import signal
 import subprocess
 import time
 
@@ -257,6 +259,68 @@ def test_a_large_copy_is_killed_and_then_made_by_two_runs_at_once():
     assert os.listdir("busy card") == ["big"] and files_in("busy card/big") == whole
 
 
+LARGE = 64 << 20
+
+
+def copy_and_interfere(interfere):
+    """Copies "Book" and "Other" to "stick", and stops to interfere partway through Book's "2"."""
+    second = "stick/.playorder-unfinished/02.mp3"
+    for _ in range(20):
+        for folder in ["Book", "stick"]:
+            shutil.rmtree(folder, ignore_errors=True)
+        make("Book", ["1.mp3", "2.mp3", "3.mp3", "4.mp3"])
+        make("Other", ["1.mp3"])
+        with open("Book/2.mp3", "wb") as track:
+            track.write(b"2" * LARGE)
+        os.mkdir("stick")
+
+        arguments = [PROGRAM, "-p", "number", "--copy-to", "stick", "Book", "Other"]
+        copying = subprocess.Popen(arguments, stdout=subprocess.PIPE, stderr=subprocess.PIPE)
+        while copying.poll() is None and size_of(second) < 1 << 20:
+            pass
+        copying.send_signal(signal.SIGSTOP)
+        if copying.returncode is None:
+            os.waitid(os.P_PID, copying.pid, os.WSTOPPED | os.WEXITED | os.WNOWAIT)
+        is_in_time = 0 < size_of(second) < LARGE
+        if is_in_time:
+            interfere()
+        copying.send_signal(signal.SIGCONT)
+        stdout, stderr = copying.communicate(timeout=50)
+        if is_in_time:
+            return copying.returncode, stdout.decode(), stderr.decode()
+    raise AssertionError("the copy was never stopped in time")
+
+
+def size_of(path):
+    try:
+        return os.path.getsize(path)
+    except FileNotFoundError:
+        return 0
+
+
+def expect_only_book_to_fail(interfere, named):
+    result = exit_code, stdout, stderr = copy_and_interfere(interfere)
+    assert exit_code == 2 and stdout.startswith("Other: ready"), result
+    assert stderr.startswith(f'playorder: copying "Book": "{named}": '), result
+    assert os.listdir("stick") == ["Other"]
+
+
+def exchange(first, second):
+    os.rename(first, "spare")
+    os.rename(second, first)
+    os.rename("spare", second)
+
+
+def test_a_track_that_changes_before_its_turn_fails_its_book():
+    expect_only_book_to_fail(lambda: exchange("Book/1.mp3", "Book/3.mp3"), "Book/3.mp3")
+    expect_only_book_to_fail(lambda: os.truncate("Book/3.mp3", 0), "Book/3.mp3")
+
+
+def test_playing_a_track_is_no_change():
+    assert copy_and_interfere(lambda: files_in("Book"))[0] == 0
+    assert files_in("stick/Book") == {f"0{name}": sound for name, sound in files_in("Book").items()}
+
+
 test_listing_order_is_the_kernels()
 test_renames_satisfy_other_sorters()
 test_odd_entries_are_reported_and_left_alone()
@@ -271,3 +335,5 @@ test_a_large_book_keeps_its_names_unless_its_last_is_out_of_place()
 test_a_card_inside_a_book_is_refused_through_a_link()
 test_a_failed_write_removes_its_book_and_the_others_go_on()
 test_a_large_copy_is_killed_and_then_made_by_two_runs_at_once()
+test_a_track_that_changes_before_its_turn_fails_its_book()
+test_playing_a_track_is_no_change()
