@@ -1,6 +1,7 @@
 import file_details
 import system { FakeDisk }
 import ./helpers
+import ./survey
 
 with Fs, Disk, FileInfo, FileControl = disk_with_book()
 
@@ -144,6 +145,34 @@ test "every byte of a long track is copied and compared" {
   sound[each(0, chunk_bytes - 1, chunk_bytes, 2 * chunk_bytes)] = 255
   Fs.write_file("card/Heidi/02.mp3", sound)
   expect put() == :name_taken
+}
+
+fn offer(surveyed: Survey) -> Outcome {
+  open("card").offer(io.Folder.open_to_read("book"), surveyed, is_loose: false, keep_names: false)
+}
+
+test "a book that has changed since its survey fails, even if the card has it already" {
+  surveyed = survey.of(folders.read_book(io.Folder.open_to_read("book")), [:number])
+  if each(false, true) { _ = offer(surveyed) }
+  before = on_card()
+  if each(false, true) {
+    io.open_to_write("book/CD1/1.mp3").resize(0)
+  } else {
+    io.rename("book/CD1", "moved")
+    io.make_folders("book/CD1")
+    file_details.copy_with_times("moved/1.mp3", "book/CD1/1.mp3")
+  }
+
+  expect offer(surveyed) fails io.Error { reason: :changed, .. }
+  expect on_card() == before
+}
+
+test "a track that's been played since its survey is copied" {
+  surveyed = survey.of(folders.read_book(io.Folder.open_to_read("book")), [:number])
+  modified = io.open("book/Epilogue.mp3").stat().modified
+  later = system.FileTime.from_seconds(modified.seconds + 60)
+  file_details.set_times("book/Epilogue.mp3", modified, accessed: later)
+  expect offer(surveyed) is :placed(Placed { placement: :copied, .. })
 }
 
 fn lies(card: Str, folder: Str) -> Bool {

@@ -3,6 +3,7 @@ import file_details
 import json
 import random
 import sim
+import tasks
 import server/scenarios { CommandResult, run_command, write_file }
 
 // Runs a scene on a disk that lists these files in this order. It lists the newest first.
@@ -1154,6 +1155,82 @@ test "a track that's rewritten during a run is never copied as a mixture" with s
       expect files_in("card") is "A/01.mp3=old | notes.txt=mine" | "A/01.mp3=newer | notes.txt=mine"
     } else {
       expect result.exit_code == 2 and files_in("card") == "notes.txt=mine"
+    }
+  })
+}
+
+// What another program may do to a file. `other` is one of the same size and time.
+type Meddling = emptied | shortened | lengthened | overwritten | replaced | exchanged | removed
+
+fn Meddling.apply(self, folder: io.Folder, name: Str, other: Str) {
+  match self {
+    :emptied => folder.open_to_write(name).resize(0)
+    :shortened => folder.open_to_write(name).resize(2)
+    :lengthened => folder.open_to_write(name).add("!")
+    :overwritten => folder.open_to_write(name).write_at(0, "!")
+    :replaced => {
+      modified = folder.open(name).stat().modified
+      folder.save(name, "!!!")
+      file_details.set_metadata(folder, name, modified: modified)
+    }
+    :exchanged => { _ = folder.swap(name, other) }
+    :removed => folder.remove(name)
+  }
+}
+
+const three_tracks: [(Str, Str)] = [
+  ("A/CD1/1.mp3", "one"),
+  ("A/CD1/2.mp3", "two"),
+  ("A/CD2/1.mp3", "six"),
+  ("card/notes.txt", "mine"),
+]
+
+const three_tracks_copied =
+  "A/01 - CD1 - 1.mp3=one | A/02 - CD1 - 2.mp3=two" + " | A/03 - CD2 - 1.mp3=six | notes.txt=mine"
+
+const most_operations = 150
+
+// Copies A, and pauses before each file operation in turn. If the copy has been begun by then and
+// isn't named yet, `meddle` is given its folder.
+fn copy_and_meddle<T: Owned>(options: Str, meddle: fn(io.Folder) -> T?) -> (CommandResult, T?) {
+  operation = each(1..=most_operations)
+  (result, paused) = sim.pause_at_file_operation(
+    operation,
+    1m,
+    () => run_command("{options} --copy-to card A"),
+    _ => scenarios.main_host().run_function(() => {
+      _ = tasks.sleep(3s)  // The disk's clock moves on.
+      if not io.exists("card/.playorder-unfinished") { return none }
+      meddle(io.Folder.open_to_edit("card/.playorder-unfinished"))
+    }),
+  )
+
+  if operation == most_operations { expect paused is none }  // So no operation was left out.
+  (result, paused else none)
+}
+
+fn expect_failure_naming(path: Str, result: CommandResult) {
+  expect result.exit_code == 2 and result.stdout == ""
+  expect result.stderr.starts_with("playorder: copying \"A\": \"{path}\": ")
+  expect files_in("card") == "notes.txt=mine"
+}
+
+test "whatever is done to a track, and whenever, its book is copied as surveyed or not at all"
+    with scenarios {
+  with_contents(three_tracks, () => {
+    meddling = each(Meddling.all)
+    (result, files_begun) = copy_and_meddle("-p number", unfinished => {
+      meddling.apply(io.Folder.open_to_edit("A"), "CD1/2.mp3", "CD1/1.mp3")
+      unfinished.list_names().size
+    })
+
+    // It may go either way as its own turn starts and ends, but not before or after.
+    if files_begun is none | some(3) or (files_begun != 0 and result.exit_code == 0) {
+      expect result.exit_code == 0 and files_in("card") == three_tracks_copied
+    } else if meddling == :exchanged and result.stderr.contains("CD1/1.mp3") {
+      expect_failure_naming("A/CD1/1.mp3", result)
+    } else {
+      expect_failure_naming("A/CD1/2.mp3", result)
     }
   })
 }
