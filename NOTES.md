@@ -28,6 +28,8 @@
     does by listing if the card really lists it so.
 14. I'm told that a book's names were kept only if every track of its copy has its own.
 15. Without `--keep-names`, a copy has the proposed names, and no report says if names were kept.
+16. A copy only gets its name if it holds each track once, whole and as it was surveyed. README.md
+    gives this rule's limit, under "Changes during a copy".
 
 ## Other rules
 Tracks and strays:
@@ -130,7 +132,8 @@ Copying:
 - A hidden folder that couldn't be searched is a hidden stray, and doesn't stop a copy.
 - A copy is only already there if it's a folder of regular files, with no link and nothing extra. If
   what has its name can't be read to tell, the book is treated as one that can't be read.
-- A track that changes while it's copied fails its book.
+- A track that changes while it's copied fails its book. So does one that has changed when it's
+  compared with a copy that may be there already, and that copy stays.
 - If a finished copy can't be listed, it stays, but its book is treated as one that can't be read.
 - The jump in a copy's listing is given in the copy's names.
 - A copy is made in the folder ".playorder-unfinished" in CARD, so that name is always taken. If

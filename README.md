@@ -74,6 +74,21 @@ written of that book is removed, it gets an error in place of its report, and th
 a killed run leaves is hidden, and the next run with that card removes it. The card has to be an
 existing folder, and can't be or lie inside a folder that's surveyed.
 
+### Changes during a copy
+A track that's changed, replaced or removed between its book's survey and the end of its own copying
+fails the book, with an error that names it. Playing it isn't a change. After its turn it may
+change freely, since the copy has it as it was surveyed.
+
+A track is known by its disk, its inode number, its size and its modification time. So these can't
+be noticed:
+- A change that keeps the size, and either puts the time back, as `cp -p` and some tag editors do,
+  or comes in the same tick of the disk's clock as the one before. On FAT a tick is 2 seconds.
+- A write through a memory mapping, or from another machine, that hasn't changed the time yet.
+- A new file of the same size and time that's given the removed one's inode number.
+
+A track that's added after the survey stays behind. And if a book is on a disk that renumbers its
+files, as FAT may, it can fail though nothing changed. Then run the copy again.
+
 ### Keeping a book's own names
     out/playorder --keep-names --copy-to /media/card Heidi
 
@@ -212,6 +227,9 @@ Of copies:
 - A copy only gets its name once as many files were created and flushed as it should hold, no write
   has failed, and a folder has been flushed. Writing it creates a file by each planned name. That
   the files are created in order, and that each has its own track's bytes, are only tested.
+- A copy only gets its name once, for each track, an open file was seen to have the inode number,
+  size and time that the plan has from the survey. That it's the file which is copied, and that it's
+  looked at again afterward, are only tested.
 - A copy only counts as playing in order by listing if a listing was read that has just the planned
   names, in order. A jump is the first place where they differ. That it's the copy's own listing is
   only tested.

@@ -2,6 +2,7 @@
 import io
 import system
 import unix { FileInfo }
+import ./book { Location }
 import ./copies { Listing, Outcome, Placed, Placement, Plan }
 import ./folders
 import ./given_order
@@ -122,13 +123,27 @@ fn Card.holds(self, name: Str, book: io.Folder, plan: Plan) -> Bool {
   if Set.of(entries.map(entry => entry.name)) != expected { return false }
 
   for position, track in plan.tracks {
-    source = book.open(system.decode_file_name(track.path()))
-    if not have_same_bytes(source, folder.open(names[position])) { return false }
+    source = open_as_surveyed(book, track, plan)
+    is_same = have_same_bytes(source, folder.open(names[position]))
+    fail_unless_as_surveyed(source, track, plan)
+    if not is_same { return false }
   }
 
   text = plan.order_file else return true
   file = folder.open(given_order.file_name)
   file.size() == text.size and file.read_all() == text
+}
+
+fn open_as_surveyed(book: io.Folder, track: Location, plan: Plan) -> io.File {
+  source = book.open(system.decode_file_name(track.path()))
+  fail_unless_as_surveyed(source, track, plan)
+  source
+}
+
+// A track's name may lead to another file by now, or to other bytes. Playing it leaves its Stat as
+// it was, though that may change its access time or its attributes.
+fn fail_unless_as_surveyed(source: io.File, track: Location, plan: Plan) {
+  if source.stat() != plan.stats[track] { fail source.error(:changed) }
 }
 
 fn have_same_bytes(a: io.File, b: io.File) -> Bool {
@@ -158,6 +173,13 @@ fn Card.add(self, name: Str, book: io.Folder, plan: Plan) -> Placement {
       and io.File.add never failed
       and io.File.sync never failed
       and io.Folder.create_new never failed
+  }
+
+  // Each track's file was seen to be the one that was surveyed, with the same size and time.
+  claim before io.Folder.rename_new(_, _, _, _, _) {
+    every track in plan.tracks {
+      any io.File.stat(_) returned seen { plan.stats.get(track) == seen }
+    }
   }
 
   claim if succeeds and result == :copied { io.Folder.rename_new(to: name) returned _ }
@@ -193,9 +215,10 @@ fn Card.write_unfinished(self, book: io.Folder, plan: Plan) -> io.Folder {
   @folder.make_folders(unfinished, durable: false)
   folder = @folder.subfolder(unfinished)
   for position, track in plan.tracks {
-    source = book.open(system.decode_file_name(track.path()))
+    source = open_as_surveyed(book, track, plan)
     file = folder.create_new(system.decode_file_name(plan.names[position]), replacing: none)
-    source.fail_if_changed(() => source.read_with(chunk => file.add(chunk)))
+    source.read_with(chunk => file.add(chunk))
+    fail_unless_as_surveyed(source, track, plan)
     file.sync()
   }
 

@@ -14,13 +14,16 @@ fn disk_with_book() -> FakeDisk {
 }
 
 fn put(name: Str = "Heidi") -> Placement {
+  book = io.Folder.open_to_read("book")
+  tracks = helpers.locations("CD1/1.mp3 | Epilogue.mp3")
   plan = Plan {
-    tracks: helpers.locations("CD1/1.mp3 | Epilogue.mp3"),
+    tracks,
+    stats: Map.of(tracks, track => (track, book.open(helpers.path_of(track)).stat())),
     names: [copy "01.mp3".bytes, copy "02.mp3".bytes],
     order_file: copy "order".bytes,
   }
 
-  open("card").put(name, io.Folder.open_to_read("book"), plan)
+  open("card").put(name, book, plan)
 }
 
 // All that's on the card, with what each file holds.

@@ -1,12 +1,17 @@
 // Says which of the things in a book's folder are its tracks, and which shouldn't be there.
+import system
 import ./book { Location, Name }
 
 pub data Contents {
   tracks: List<Location> = [],  // as they're listed, with a folder's own before its subfolders'
+  stats: Stats = Map(),
   strays: List<Stray> = [],
   top_names: List<Name> = [],  // everything that's directly in the book's folder
   file_system: Text? = none,   // its kind, if that's known
 }
+
+// Which file each track was when it was found, with its size and the time of its last change.
+pub type Stats = Map<Location, system.Stat>
 
 pub spec fn Contents.has_only_audio(self) -> Bool {
   every track in @tracks { is_audio(track.name) }

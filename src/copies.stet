@@ -1,5 +1,6 @@
 // Decides whether a book may go on the card, and what its copy holds.
 import ./book { Location, Name }
+import ./contents { Stats }
 import ./given_order
 import ./name_sorts { NameSort }
 import ./players { Jump }
@@ -29,6 +30,7 @@ pub data Listing { names: List<Name>, jump: Jump? }
 
 pub data Plan {
   tracks: List<Location>,    // in the intended order
+  stats: Stats,              // what the survey saw of them
   names: List<Name>,         // what each of those is called in the copy
   order_file: List<u8>?,     // what the copy's own playorder.txt holds, if it gets one
   names_kept: Bool? = none,  // whether the names are the tracks' own, if that was asked for
@@ -45,6 +47,7 @@ pub fn plan(surveyed: Survey, is_loose: Bool, keep_names: Bool = false) -> Plan 
 
   claim if succeeds and surveyed.outcome is :played(playback) {
     result.tracks == survey.in_order(contents.tracks, playback.order)
+      and result.stats == contents.stats
   }
 
   // The copy has all of its own names, or else the ones that the report proposes for it.
@@ -88,7 +91,7 @@ pub fn plan(surveyed: Survey, is_loose: Bool, keep_names: Bool = false) -> Plan 
   names_kept = if keep_names { kept is not none } else { none }
   names = kept else renames.propose(tracks, surveyed.missing, found.top_names)
   order_file = if surveyed.is_order_given { given_order.text_for(names) } else { none }
-  Plan { tracks, names, order_file, names_kept }
+  Plan { tracks, stats: found.stats, names, order_file, names_kept }
 }
 
 // `listed` has the tracks in a copy's folder, as the card lists them. Returns none if they aren't

@@ -136,13 +136,16 @@ fn Walk.add_file(edit self, folder: io.Folder, entry: unix.Entry) {
   } else if is_audio and entry.kind != :file {
     @add_stray(:special_file, entry.name)
   } else if is_audio {
-    if stat(folder, entry.name).size == 0 {
+    seen = stat(folder, entry.name)
+    if seen.size == 0 {
       @add_stray(:empty_track, entry.name)
     } else if not can_open(folder, entry.name) {
       @add_stray(:unreadable_track, entry.name)
     }
 
-    @found.tracks.push(Location { folders: @above, name: entry.name })
+    track = Location { folders: @above, name: entry.name }
+    @found.stats[track] = seen
+    @found.tracks.push(track)
   } else if entry.kind == :file and contents.is_possible_track(entry.name) {
     @add_stray(:possible_track, entry.name)
   }
