@@ -316,6 +316,13 @@ def test_a_track_that_changes_before_its_turn_fails_its_book():
     expect_only_book_to_fail(lambda: os.truncate("Book/3.mp3", 0), "Book/3.mp3")
 
 
+def test_a_copy_that_loses_a_file_or_some_of_one_is_never_named():
+    first, second = "stick/.playorder-unfinished/01.mp3", "stick/.playorder-unfinished/02.mp3"
+    expect_only_book_to_fail(lambda: os.remove(first), first)
+    expect_only_book_to_fail(lambda: os.truncate(first, 0), first)
+    expect_only_book_to_fail(lambda: os.truncate(second, 10), second)
+
+
 def test_playing_a_track_is_no_change():
     assert copy_and_interfere(lambda: files_in("Book"))[0] == 0
     assert files_in("stick/Book") == {f"0{name}": sound for name, sound in files_in("Book").items()}
@@ -336,4 +343,5 @@ test_a_card_inside_a_book_is_refused_through_a_link()
 test_a_failed_write_removes_its_book_and_the_others_go_on()
 test_a_large_copy_is_killed_and_then_made_by_two_runs_at_once()
 test_a_track_that_changes_before_its_turn_fails_its_book()
+test_a_copy_that_loses_a_file_or_some_of_one_is_never_named()
 test_playing_a_track_is_no_change()
