@@ -182,6 +182,11 @@ fn Card.add(self, name: Str, book: io.Folder, plan: Plan) -> Placement {
     }
   }
 
+  // Nothing that was flushed is taken to be there still. The card is asked afterward.
+  claim before io.Folder.rename_new(_, _, _, _, _) {
+    after io.Folder.sync(_, _) returned _ { io.Folder.list(path: unfinished) returned _ }
+  }
+
   claim if succeeds and result == :copied { io.Folder.rename_new(to: name) returned _ }
 
   written = @write_unfinished(book, plan) catch e {

@@ -1188,7 +1188,7 @@ const three_tracks: [(Str, Str)] = [
 const three_tracks_copied =
   "A/01 - CD1 - 1.mp3=one | A/02 - CD1 - 2.mp3=two" + " | A/03 - CD2 - 1.mp3=six | notes.txt=mine"
 
-const most_operations = 150
+const most_operations = 200
 
 // Copies A, and pauses before each file operation in turn. If the copy has been begun by then and
 // isn't named yet, `meddle` is given its folder.
@@ -1231,6 +1231,74 @@ test "whatever is done to a track, and whenever, its book is copied as surveyed 
       expect_failure_naming("A/CD1/1.mp3", result)
     } else {
       expect_failure_naming("A/CD1/2.mp3", result)
+    }
+  })
+}
+
+test "whatever is done to a file of an unfinished copy, it's only named if it's whole"
+    with scenarios {
+  // The copy's own playorder.txt comes last, so that each track is meddled with once it's finished.
+  order = ("A/playorder.txt", "CD1/1.mp3\nCD1/2.mp3\nCD2/1.mp3")
+  with_contents(three_tracks + [order], () => {
+    (meddling, name) = (each(Meddling.all), each("02 - CD1 - 2.mp3", "03 - CD2 - 1.mp3"))
+    (result, was_finished) = copy_and_meddle("-p number", unfinished => {
+      size = (try unfinished.stat(name)).size
+      if (unfinished.stat("playorder.txt")?.size else 0) > 0 { return none }
+      meddling.apply(unfinished, name, "01 - CD1 - 1.mp3")
+      size > 0
+    })
+
+    // What's done to a file that's still empty may be written over.
+    if was_finished is none or (was_finished == false and result.exit_code == 0) {
+      expect result.exit_code == 0
+      expect files_in("card/A").starts_with(
+        "01 - CD1 - 1.mp3=one | 02 - CD1 - 2.mp3=two | 03 - CD2 - 1.mp3=six | playorder.txt="
+      )
+    } else if meddling == :exchanged and result.stderr.contains("01 - CD1 - 1.mp3") {
+      expect_failure_naming("card/.playorder-unfinished/01 - CD1 - 1.mp3", result)
+    } else {
+      expect_failure_naming("card/.playorder-unfinished/{name}", result)
+    }
+  })
+}
+
+test "a file that's cut short as it's written fails its book, though it may end at the right size"
+    with scenarios {
+  sound = "x".repeat(200_000)
+  with_contents([("A/1.mp3", sound), ("card/notes.txt", "mine")], () => {
+    (result, was_cut) = copy_and_meddle(each("-p number", "-p listing"), unfinished => {
+      if not (0 < (try unfinished.stat("01.mp3")).size < sound.size) { return none }
+      Meddling.shortened.apply(unfinished, "01.mp3", "")
+      true
+    })
+
+    if was_cut is none {
+      expect result.exit_code == 0 and files_in("card/A") == "01.mp3={sound}"
+    } else {
+      expect_failure_naming("card/.playorder-unfinished/01.mp3", result)
+    }
+  })
+}
+
+test "a copy that gains a track, or whose folder is exchanged, is never named" with scenarios {
+  with_contents(three_tracks, () => {
+    (first, gains) = ("01 - CD1 - 1.mp3", each(true, false))
+    (result, was_done) = copy_and_meddle("-p number", unfinished => {
+      if unfinished.list_names().size != 2 { return none }
+      if gains {
+        unfinished.copy_file(first, "again.mp3")
+      } else {
+        io.rename("card/.playorder-unfinished", "moved")
+        io.make_folders("card/.playorder-unfinished")
+      }
+
+      true
+    })
+
+    if was_done is none {
+      expect result.exit_code == 0 and files_in("card") == three_tracks_copied
+    } else {
+      expect result.exit_code == 2 and files_in("card") == "notes.txt=mine"
     }
   })
 }
