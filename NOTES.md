@@ -134,6 +134,8 @@ Copying:
   what has its name can't be read to tell, the book is treated as one that can't be read.
 - A track that changes while it's copied fails its book. So does one that has changed when it's
   compared with a copy that may be there already, and that copy stays.
+- An error about a file of the unfinished copy gives its path on the card. A file that someone adds
+  there only fails the book if it has a track's extension.
 - If a finished copy can't be listed, it stays, but its book is treated as one that can't be read.
 - The jump in a copy's listing is given in the copy's names.
 - A copy is made in the folder ".playorder-unfinished" in CARD, so that name is always taken. If

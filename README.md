@@ -79,12 +79,17 @@ A track that's changed, replaced or removed between its book's survey and the en
 fails the book, with an error that names it. Playing it isn't a change. After its turn it may
 change freely, since the copy has it as it was surveyed.
 
-A track is known by its disk, its inode number, its size and its modification time. So these can't
-be noticed:
+Each file of the copy is read back once it's flushed, and all are looked at again just before the
+copy gets its name. If one is gone or has other bytes, or a track has been added, the book fails in
+the same way, whichever players are tried.
+
+A file is known by its disk, its inode number, its size and its modification time. So these can't be
+noticed:
 - A change that keeps the size, and either puts the time back, as `cp -p` and some tag editors do,
   or comes in the same tick of the disk's clock as the one before. On FAT a tick is 2 seconds.
 - A write through a memory mapping, or from another machine, that hasn't changed the time yet.
 - A new file of the same size and time that's given the removed one's inode number.
+- What's done to the copy in the moment between that last look and its naming, or afterward.
 
 A track that's added after the survey stays behind. And if a book is on a disk that renumbers its
 files, as FAT may, it can fail though nothing changed. Then run the copy again.
@@ -230,6 +235,8 @@ Of copies:
 - A copy only gets its name once, for each track, an open file was seen to have the inode number,
   size and time that the plan has from the survey. That it's the file which is copied, and that it's
   looked at again afterward, are only tested.
+- After its folder is flushed, the unfinished copy is listed again before it's named. That a lost or
+  damaged file then fails the book is only tested.
 - A copy only counts as playing in order by listing if a listing was read that has just the planned
   names, in order. A jump is the first place where they differ. That it's the copy's own listing is
   only tested.
@@ -246,6 +253,7 @@ Only tested, mostly on generated books:
 - That a proposed name is UTF-8, and what it keeps of the old path.
 - That a copy is whole or absent through a kill, a power cut, a full or failing disk, or a second
   run; that what's left is removed; and that a folder that someone makes meanwhile is left alone.
+- That it's also whole and as surveyed, or absent, if a track or the unfinished copy is meddled with.
 - That `Copied to`, `Already in`, `is taken` and `Names kept` are true of what's on the card.
 - A copy's name, its own `playorder.txt`, and refusing a card that's inside a surveyed folder. No
   folder that's mounted twice was tried.

@@ -3,6 +3,7 @@ import io
 import system
 import unix { FileInfo }
 import ./book { Location }
+import ./contents
 import ./copies { Listing, Outcome, Placed, Placement, Plan }
 import ./folders
 import ./given_order
@@ -115,23 +116,35 @@ fn Card.remove_unfinished(self) {
 fn Card.holds(self, name: Str, book: io.Folder, plan: Plan) -> Bool {
   if @folder.stat(name)?.kind != :folder { return false }
   folder = @folder.subfolder(name)
-  names = plan.names.map(bytes => system.decode_file_name(bytes))
-  var expected = Set.of(names)
-  if plan.order_file is not none { expected.add(given_order.file_name) }
+  names = file_names(plan)
   entries = folder.list()
   if entries.any(entry => entry.stat.kind != :file) { return false }
-  if Set.of(entries.map(entry => entry.name)) != expected { return false }
+  if Set.of(entries.map(entry => entry.name)) != Set.of(names) { return false }
 
-  for position, track in plan.tracks {
-    source = open_as_surveyed(book, track, plan)
-    is_same = have_same_bytes(source, folder.open(names[position]))
-    fail_unless_as_surveyed(source, track, plan)
-    if not is_same { return false }
+  for position, file_name in names {
+    if not has_planned_bytes(folder.open(file_name), position, book, plan) { return false }
   }
 
-  text = plan.order_file else return true
-  file = folder.open(given_order.file_name)
-  file.size() == text.size and file.read_all() == text
+  true
+}
+
+// A copy's files are its tracks, and then its order file if it has one.
+fn file_names(plan: Plan) -> List<Text> {
+  var names = plan.names.map(bytes => system.decode_file_name(bytes))
+  if plan.order_file is not none { names.push(given_order.file_name) }
+  names
+}
+
+// Whether this has just what the copy's file at this position should.
+fn has_planned_bytes(file: io.File, position: Size, book: io.Folder, plan: Plan) -> Bool {
+  if position == plan.tracks.size and plan.order_file is some(text) {
+    return file.size() == text.size and file.read_all() == text
+  }
+
+  source = open_as_surveyed(book, plan.tracks[position], plan)
+  is_same = have_same_bytes(source, file)
+  fail_unless_as_surveyed(source, plan.tracks[position], plan)
+  is_same
 }
 
 fn open_as_surveyed(book: io.Folder, track: Location, plan: Plan) -> io.File {
@@ -189,7 +202,11 @@ fn Card.add(self, name: Str, book: io.Folder, plan: Plan) -> Placement {
 
   claim if succeeds and result == :copied { io.Folder.rename_new(to: name) returned _ }
 
-  written = @write_unfinished(book, plan) catch e {
+  written = {
+    (folder, stats) = @write_unfinished(book, plan)
+    @check_unfinished(stats, book, plan)
+    folder
+  } catch e {
     @remove_unfinished() catch _ {}  // The first failure is the one to report.
     fail e
   }
@@ -208,9 +225,10 @@ fn Card.add(self, name: Str, book: io.Folder, plan: Plan) -> Placement {
   :copied
 }
 
-// Returns the folder once all of it has been flushed. A FAT card lists files as they were created,
-// so each is created in its turn and under its own name, and not saved under a temporary one.
-fn Card.write_unfinished(self, book: io.Folder, plan: Plan) -> io.Folder {
+// Returns the folder once all of it has been flushed, and each file's Stat as it was read back. A
+// FAT card lists files as they were created, so each is created in its turn and under its own name,
+// and not saved under a temporary one.
+fn Card.write_unfinished(self, book: io.Folder, plan: Plan) -> (io.Folder, List<system.Stat>) {
   claim if succeeds {
     every name in plan.names {
       any io.Folder.create_new(_, path, _) returned _ { path.bytes == system.escaped_name(name) }
@@ -219,20 +237,47 @@ fn Card.write_unfinished(self, book: io.Folder, plan: Plan) -> io.Folder {
 
   @folder.make_folders(unfinished, durable: false)
   folder = @folder.subfolder(unfinished)
+  var stats = List<system.Stat>()
   for position, track in plan.tracks {
     source = open_as_surveyed(book, track, plan)
-    file = folder.create_new(system.decode_file_name(plan.names[position]), replacing: none)
+    name = system.decode_file_name(plan.names[position])
+    file = folder.create_new(name, replacing: none)
     source.read_with(chunk => file.add(chunk))
-    fail_unless_as_surveyed(source, track, plan)
     file.sync()
+    stats.push(read_back(folder.open(name), position, book, plan))
   }
 
   if plan.order_file is some(text) {
     file = folder.create_new(given_order.file_name, replacing: none)
     file.add(text)
     file.sync()
+    stats.push(read_back(folder.open(given_order.file_name), plan.tracks.size, book, plan))
   }
 
   folder.sync()
-  folder
+  (folder, stats)
+}
+
+// Returns the Stat of a file of the copy, or fails if its bytes are wrong. Its size wouldn't show
+// that, since a file that's cut short just before a write gets a hole in place of what it lost.
+fn read_back(file: io.File, position: Size, book: io.Folder, plan: Plan) -> system.Stat {
+  stat = file.stat()
+  if not has_planned_bytes(file, position, book, plan) { fail file.error(:changed) }
+  stat
+}
+
+// Fails unless the folder that's about to be named has each file as it was read back, and no other
+// track. Other programs ignore the lock, and a long copy gives them time.
+fn Card.check_unfinished(self, stats: [system.Stat], book: io.Folder, plan: Plan) {
+  var found = Map.of(@folder.list(unfinished), entry => (entry.name, entry.stat))
+  for position, name in file_names(plan) {
+    // FAT may renumber a file that nobody has touched, so its bytes have the last word.
+    if found.swap_remove(name) != stats[position] {
+      _ = read_back(@folder.open("{unfinished}/{name}"), position, book, plan)
+    }
+  }
+
+  for name, _ in found {
+    if contents.is_audio(name) { fail @folder.error("{unfinished}/{name}", :changed) }
+  }
 }

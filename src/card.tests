@@ -13,17 +13,19 @@ fn disk_with_book() -> FakeDisk {
   disk
 }
 
-fn put(name: Str = "Heidi") -> Placement {
+fn planned() -> Plan {
   book = io.Folder.open_to_read("book")
   tracks = helpers.locations("CD1/1.mp3 | Epilogue.mp3")
-  plan = Plan {
+  Plan {
     tracks,
     stats: Map.of(tracks, track => (track, book.open(helpers.path_of(track)).stat())),
     names: [copy "01.mp3".bytes, copy "02.mp3".bytes],
     order_file: copy "order".bytes,
   }
+}
 
-  open("card").put(name, book, plan)
+fn put(name: Str = "Heidi") -> Placement {
+  open("card").put(name, io.Folder.open_to_read("book"), planned())
 }
 
 // All that's on the card, with what each file holds.
@@ -176,6 +178,19 @@ test "a track that's been played since its survey is copied" {
   later = system.FileTime.from_seconds(modified.seconds + 60)
   file_details.set_times("book/Epilogue.mp3", modified, accessed: later)
   expect offer(surveyed) is :placed(Placed { placement: :copied, .. })
+}
+
+test "the last look at a copy goes by its bytes, and covers its order file" {
+  (card, book, plan) = (open("card"), io.Folder.open_to_read("book"), planned())
+  (folder, stats) = card.write_unfinished(book, plan)
+  name = each("01.mp3", "02.mp3", "playorder.txt")
+  bytes = folder.read(name)
+  folder.save(name, bytes)  // It's another file now, as a renumbered one seems to be.
+  folder.save("Thumbs.db", "no track")
+  card.check_unfinished(stats, book, plan)
+
+  if each(true, false) { folder.remove(name) } else { folder.open_to_write(name).resize(2) }
+  expect card.check_unfinished(stats, book, plan) fails io.Error { reason: :missing | :changed, .. }
 }
 
 fn lies(card: Str, folder: Str) -> Bool {
