@@ -1582,3 +1582,108 @@ test "whatever fails, I'm only told that names were kept if the copy has them" w
       or (result.exit_code != 0 and not result.stdout.contains("Names") and left == "a.txt=mine")
   })
 }
+
+test "an episode that lacks its first or last part isn't copied" with scenarios {
+  paths = [
+    "Serial/Episode 1 Part 1 of 2.mp3",
+    "Serial/Episode 2 Part 1 of 2.mp3",
+    "Serial/Episode 2 Part 2 of 2.mp3",
+    "Tales/1 Storm Part 1 of 2.mp3",
+    "Tales/1 Storm Part 2 of 2.mp3",
+    "Tales/2 Home Part 2 of 2.mp3",
+    "card/notes.txt",
+  ]
+
+  with_files(paths.join(" | "), () => {
+    stdout = """
+      Serial: needs fixing
+        Missing: part 2, before "Episode 2 Part 1 of 2.mp3"
+        Player by number: plays in order
+        Intended order:
+          1  Episode 1 Part 1 of 2.mp3
+          2  Episode 2 Part 1 of 2.mp3
+          3  Episode 2 Part 2 of 2.mp3
+        Not copied: it may not be whole
+
+      Tales: needs fixing
+        Missing: part 1, before "2 Home Part 2 of 2.mp3"
+        Player by number: plays in order
+        Intended order:
+          1  1 Storm Part 1 of 2.mp3
+          2  1 Storm Part 2 of 2.mp3
+          3  2 Home Part 2 of 2.mp3
+        Not copied: it may not be whole
+
+
+      """
+    expect run_command("--player number --copy-to card Serial Tales")
+      == CommandResult { exit_code: 1, stdout }
+  })
+}
+
+test "a chapter whose only track is its second part lacks the first" with scenarios {
+  paths = [
+    "Heidi/Chapter 1 Part 1 of 2.mp3",
+    "Heidi/Chapter 1 Part 2 of 2.mp3",
+    "Heidi/Chapter 2 Part 1 of 1.mp3",
+    "Heidi/Chapter 3 Part 2 of 2.mp3",
+    "card/notes.txt",
+  ]
+
+  with_files(paths.join(" | "), () => {
+    stdout = """
+      Heidi: needs fixing
+        Missing: part 1, before "Chapter 3 Part 2 of 2.mp3"
+        Player by number: plays in order
+        Intended order:
+          1  Chapter 1 Part 1 of 2.mp3
+          2  Chapter 1 Part 2 of 2.mp3
+          3  Chapter 2 Part 1 of 1.mp3
+          4  Chapter 3 Part 2 of 2.mp3
+        Not copied: it may not be whole
+
+
+      """
+    expect run_command("--player number --copy-to card Heidi")
+      == CommandResult { exit_code: 1, stdout }
+  })
+}
+
+test "parts may span several numbers, and a number's parts may span two discs" with scenarios {
+  paths = [
+    "Bambi/01 Part 1 of 2.mp3",
+    "Bambi/02 Part 1 of 2.mp3",
+    "Bambi/03 Part 2 of 2.mp3",
+    "Bambi/04 Part 2 of 2.mp3",
+    "Pooh/CD1/Chapter 1 Part 1 of 2.mp3",
+    "Pooh/CD1/Chapter 1 Part 2 of 2.mp3",
+    "Pooh/CD1/Chapter 2 Part 1 of 2.mp3",
+    "Pooh/CD2/Chapter 2 Part 2 of 2.mp3",
+    "card/notes.txt",
+  ]
+
+  with_files(paths.join(" | "), () => {
+    stdout = """
+      Bambi: ready
+        Player by number: plays in order
+        Intended order:
+          1  01 Part 1 of 2.mp3
+          2  02 Part 1 of 2.mp3
+          3  03 Part 2 of 2.mp3
+          4  04 Part 2 of 2.mp3
+        Copied to "card/Bambi"
+
+      Pooh: ready
+        Player by number: plays in order
+        Intended order:
+          1  CD1/Chapter 1 Part 1 of 2.mp3
+          2  CD1/Chapter 1 Part 2 of 2.mp3
+          3  CD1/Chapter 2 Part 1 of 2.mp3
+          4  CD2/Chapter 2 Part 2 of 2.mp3
+        Copied to "card/Pooh"
+
+
+      """
+    expect run_command("--player number --copy-to card Bambi Pooh") == CommandResult { stdout }
+  })
+}
