@@ -274,3 +274,78 @@ test "just the tapes that stop at side A before their book ends lack side B, if 
   has_side_b = books.any(tapes => tapes.any(tape => tape.b is not none))
   expect gaps_of(paths) == if has_side_b { lost } else { [] }
 }
+
+// Books whose numbers come in parts. A # is the number, an & the part and its total, a % the disc,
+// and a * a title that's different for each track.
+table Serial     | pattern: Str {
+  episodes       | "Episode # &"
+  titled         | "# * &"
+  chapters       | "Chapter # &"
+  tracks         | "Heidi - Track # (&) *"
+  with_a_year    | "Episode # (2024) &"
+  folders        | "Episode # &/1"
+  in_a_part      | "Part 1/Chapter # &"
+  disc_folders   | "CD%/Episode # &"
+  split_chapters | "Heidi %/Chapter # &"
+  disc_first     | "Disc % Track # &"
+  disc_between   | "Chapter # CD% &"
+  disc_last      | "# & (Tape %)"
+}
+
+// Whether each of a number's parts is there.
+type Parts = List<Bool> where it.size <= 4 and it.has(true)
+type Numbers = List<Parts> where 1 <= it.size <= 4
+
+test "each number lacks just the parts that were left out, wherever the discs divide the book" (
+  serial: Serial,
+  drawn: Numbers,
+  split: u8,
+) {
+  // The first and the last number are whole, and show that parts divide numbers on either disc.
+  whole: Parts = [true, true]
+  first_disc_size = 3 + Int(split) % drawn.sum(parts => parts.count(is_there => is_there))
+  var paths = List<Text>(), lost = List<(Int, Unit, Int)>()
+  for index, parts in [whole] + drawn + [whole] {
+    for part, is_there in parts {
+      if not is_there {
+        lost.push((paths.size, :part, part + 1))
+        continue
+      }
+
+      paths.push(
+        serial.pattern
+          .replace("#", "{index + 1}")
+          .replace("&", "Part {part + 1} of {parts.size}")
+          .replace("%", if paths.size < first_disc_size { "1" } else { "2" })
+          .replace("*", "Storm" + "s".repeat(paths.size))
+      )
+    }
+  }
+
+  expect gaps_of(paths).flat_map(gap => {
+    List.filled_by(gap.last - gap.first + 1, at => (Int(gap.position), gap.unit, gap.first + at))
+  }) == lost
+}
+
+test "a number on a new disc doesn't borrow parts from another that has the same number" {
+  one = "Track 1 Part 1 of 2 | CD%/Track 1 Part 2 of 2"
+  (first, second) = ("CD1/{one.replace("%", "1")}", "CD2/{one.replace("%", "2")}")
+  expect gaps_in("CD1/Track 1 Part 1 of 2 | {second}") == "part 2-2 at 1"
+  expect gaps_in(
+    "{first} | CD2/Track 1 Part 2 of 2 | CD2/Track 2 Part 1 of 2 | CD2/Track 2 Part 2 of 2"
+  ) == "part 1-1 at 2"
+  expect gaps_in("{first} | CD1/Track 2 Part 1 of 2 | {second}") == "part 2-2 at 3"
+  expect gaps_in(
+    "Book 1/1 Part 1 of 3 | Book 1/1 Part 2 of 3 | Book 2/1 Part 3 of 4 | Book 2/1 Part 4 of 4"
+  ) == "part 3-3 at 2, part 1-2 at 2"
+}
+
+test "only a number whose parts give a total, in a folder where parts divide one, is held to it" {
+  whole = "1 Part 1 of 2 | 1 Part 2 of 2"
+  expect gaps_in("{whole} | 2 Part 1 of 2 | 3 Part 2") == "part 2-2 at 3"
+  expect gaps_in("{whole} | 2 Part 1 | 3 Part 2 | 4 Part 2") == ""
+  expect gaps_in("{whole} | 2 Part 1 | 3 Part 2 | 3 Part 3 of 3") == "part 1-1 at 3"
+  expect gaps_in("1 Part 1 of 3 | 1 Part 2 of 2") == "part 3-3 at 2"
+  expect gaps_in("CD1/1 Part 1 | CD1/1 Part 2 | CD2/1 Part 1 of 2 | CD2/2 Part 2 of 2") == ""
+  expect gaps_in("CD1/Ch 1 Part 1 of 3 | CD1/Ch 1 Part 2 of 3 | CD2/Ch 1 Part 3 of 3") == ""
+}
