@@ -101,6 +101,13 @@ Missing chapters:
 - If any tape or disc has both side 1 and side 2 (A and B), one that has only side 1 lacks side 2,
   unless it's the last of its book. The gap comes before the next tape's first track. Tapes and
   sides may be named in files or in folders. The last tape of a part isn't the last of its book.
+- In the rule for parts that give a total, the names may be folders, titles don't tell them apart,
+  and both need a part. A number's greatest total counts. The rule also holds where parts are
+  numbered through the book, so "Chapter 1 Part 1 of 3", "Chapter 1 Part 2 of 3", "Chapter 2 Part 3
+  of 3" has gaps, and needs a given order.
+- Under that rule, a number that ends one disc and starts the next is split between them if its part
+  goes up. It's also split if its part stays the same, unless the part or the number is 1. Only
+  tracks with a label may come between.
 - In a boxed set, each book or volume number has its own last tape. So does a folder with a plain
   number, such as "1 Heidi", if the tapes start again after it.
 - A plain number that never changes in its folder, disc or chapter is part of a title. But it counts

@@ -148,6 +148,12 @@ A book, disc or side number may also count first wherever it stands:
   its reading is `discs_first`. If it gives the same order, as for a chapter that's split between
   two discs, it raises no doubt.
 
+Where two names in a folder share a chapter, track or plain number, and are first told apart by a
+later part, every number there whose parts give a total needs each part up to it. So "Episode 1 Part
+1 of 2" lacks part 2 beside both parts of episode 2. A number's parts may be split between discs. In
+any other folder a part may span numbers, as in "01 Part 1 of 2", "02 Part 1 of 2", "03 Part 2 of 2",
+so a lost one may not show.
+
 A label keeps its end of the book though it names a part, so "Epilogue to Part 1" follows "Part 2".
 
 NOTES.md has the finer rules.
@@ -247,7 +253,7 @@ Only tested, mostly on generated books:
 - That chapters, parts and labels which contradict their numbers send a book to review; when discs
   may count first; and that the competing orders are the ones that a person would think of.
 - That a clear book gets its one order, and isn't sent for review.
-- That the survey visits every entry, and keeps listing order; finding gaps, such as a lost side B,
+- That the survey visits every entry, and keeps listing order; finding gaps, such as a lost part or side B,
   and strays, such as a possible track; and a book in a library whose own folder can't be opened.
 - That all the names in a book's folder are found, and that a proposed name avoids them in any case.
 - That a proposed name is UTF-8, and what it keeps of the old path.

@@ -15,9 +15,9 @@ const before_the_discs: Step = (0, 0, 0)
 const after_the_discs: Step = (2, 0, 0)
 
 // A clue without the words before it, so that titles don't tell "01 Storm CD1" from "01 Hut CD1".
-type Mark = label(Label) | disc(Unit, Int) | track(Int) | other(Unit, Int)
+pub type Mark = label(Label) | disc(Unit, Int) | track(Int) | other(Unit, Int)
 
-fn mark_of(clue: Clue) -> Mark {
+pub fn mark_of(clue: Clue) -> Mark {
   match clue {
     :label(label) => :label(label)
     :count(count) if count.unit is :book | :disc | :side => :disc(count.unit, count.value)

@@ -2,6 +2,7 @@
 import ./book { Name }
 import ./clues { Count, Unit }
 import ./outline { Outlined, Place }
+import ./parts
 import ./tapes
 
 // The numbers from `first` to `last` are missing, after `position` tracks have played.
@@ -43,7 +44,8 @@ type Counter {
   total: Int?,
   end: Size,  // the position after the latest track that it counted
   divides: Int?,
-  first_piece: Int,  // its first value since `divides` last changed
+  first_piece: Int,     // its first value since `divides` last changed
+  owner: Size? = none,  // where its latest part's number starts, if that needs all of its parts
 }
 
 // Returns the gaps in the order that a listener would meet them.
@@ -66,7 +68,7 @@ fn lost_sides(order: [Size], tracks: [Outlined], skipped: [Gap]) -> List<Gap> {
 }
 
 fn skipped_numbers(order: [Size], tracks: [Outlined]) -> List<Gap> {
-  usages = usages_of(tracks)
+  (usages, divided) = (usages_of(tracks), parts.divided_numbers(order, tracks))
   var counters = Map<(Unit, Int), Counter>(), found = Set<Gap>()
   for position, track in order {
     // The two numbers of "2-07" have the same unit, and each has a counter of its own.
@@ -76,11 +78,11 @@ fn skipped_numbers(order: [Size], tracks: [Outlined]) -> List<Gap> {
       seen.increment(unit)
       edit counter = counters.get_or_insert((unit, seen[unit]), Counter(mention))
       if counter.is_parked_after(tracks[track], mention.count) { continue }
-      if counter.restarts_at(mention) {
-        if counter.shortfall() is some(gap) { found.add(gap) }
-        counter = Counter(mention)
-      }
 
+      owner = if unit == :part { divided.starts.get((position, seen[unit])) } else { none }
+      is_split =
+        unit == :number and mention.count.value == counter.latest and divided.splits.has(position)
+      if not is_split and counter.turn_to(mention, owner) is some(gap) { found.add(gap) }
       if counter.advance(mention, position) is some(gap) { found.add(gap) }
     }
   }
@@ -106,6 +108,17 @@ fn Counter.new(mention: Mention) -> Counter {
     divides: mention.divides,
     first_piece: mention.count.value,
   }
+}
+
+// Starts again if the numbering does, and returns what the one that ended lacked. A part with an
+// owner starts again just when that changes. The next part may carry on, but the total ends there.
+fn Counter.turn_to(edit self, mention: Mention, owner: Size?) -> Gap? {
+  restarts = if owner is none { @restarts_at(mention) } else { owner != @owner }
+  if not restarts and owner == @owner { return none }
+  lacking = @shortfall()
+  if restarts { self = Counter(mention) }
+  (@owner, @total) = (owner, none)
+  lacking
 }
 
 // Numbers may either carry on or start again on a new disc. If one ends with 5 and the next begins
@@ -134,7 +147,7 @@ fn Counter.advance(edit self, mention: Mention, position: Size) -> Gap? {
   expected = @expected_before(count.value)
   @scope = mention.numbering_scope()
   (@latest, @reached, @end) = (count.value, max(@reached, count.through), position + 1)
-  if count.total is some(total) { @total = total }
+  if count.total is some(total) and (@owner is none or total > (@total else 0)) { @total = total }
   if mention.divides != @divides { (@divides, @first_piece) = (mention.divides, count.value) }
 
   if expected >= count.value { return none }

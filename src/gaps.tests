@@ -335,9 +335,21 @@ test "a number on a new disc doesn't borrow parts from another that has the same
     "{first} | CD2/Track 1 Part 2 of 2 | CD2/Track 2 Part 1 of 2 | CD2/Track 2 Part 2 of 2"
   ) == "part 1-1 at 2"
   expect gaps_in("{first} | CD1/Track 2 Part 1 of 2 | {second}") == "part 2-2 at 3"
+  expect gaps_in("CD1/Track 1 Part 1 of 2 | CD1/Track 2 | {second}") == "part 2-2 at 1"
+  expect gaps_in(
+    "CD1/1 | CD1/2 Part 1 of 2 | CD1/2 Part 2 of 2 | CD1/3"
+      + " | CD2/1 | CD2/2 Part 2 of 2 | CD2/3 Part 1 of 2 | CD2/3 Part 2 of 2"
+  ) == "part 1-1 at 5"
   expect gaps_in(
     "Book 1/1 Part 1 of 3 | Book 1/1 Part 2 of 3 | Book 2/1 Part 3 of 4 | Book 2/1 Part 4 of 4"
   ) == "part 3-3 at 2, part 1-2 at 2"
+}
+
+test "a number carries on past a disc's own labels, and one of its parts may be split too" {
+  first = "CD1/1 | CD1/2 Part 1 of 3 | CD1/2 Part 2 of 3"
+  between = each("", " | CD1/Outro | CD2/Intro")
+  second = each("CD2/2 Part 3 of 3", "CD2/2 Part 2 of 3 | CD2/2 Part 3 of 3")
+  expect gaps_in("{first}{between} | {second} | CD2/3") == ""
 }
 
 test "only a number whose parts give a total, in a folder where parts divide one, is held to it" {
