@@ -1687,3 +1687,68 @@ test "parts may span several numbers, and a number's parts may span two discs" w
     expect run_command("--player number --copy-to card Bambi Pooh") == CommandResult { stdout }
   })
 }
+
+test "a book that only its day-first dates could order is sent for review" with scenarios {
+  paths = [
+    "Bedtime/Bedtime 01.01.2024.mp3",
+    "Bedtime/Bedtime 01.02.2024.mp3",
+    "Bedtime/Bedtime 02.01.2024.mp3",
+    "Bedtime/Bedtime 02.02.2024.mp3",
+    "card/notes.txt",
+  ]
+
+  with_files(paths.join(" | "), () => {
+    stdout = """
+      Bedtime: needs review
+        The names allow more than one order. A * marks where one differs from the first.
+        Order 1, the likeliest reading of the names:
+          1  Bedtime 01.01.2024.mp3
+          2  Bedtime 01.02.2024.mp3
+          3  Bedtime 02.01.2024.mp3
+          4  Bedtime 02.02.2024.mp3
+        Order 2, if names with the same number, or with none, go the other way round:
+          1  Bedtime 02.02.2024.mp3  *
+          2  Bedtime 02.01.2024.mp3  *
+          3  Bedtime 01.02.2024.mp3  *
+          4  Bedtime 01.01.2024.mp3  *
+        Not copied: it needs review
+
+
+      """
+    expect run_command("--player number --copy-to card Bedtime")
+      == CommandResult { exit_code: 3, stdout }
+  })
+}
+
+test "a date leaves no gap, and one that starts with its year gives an order" with scenarios {
+  paths = [
+    "Weekly/Story Time 2024-12-30.mp3",
+    "Weekly/Story Time 2025-01-06.mp3",
+    "Weekly/Story Time 2025-01-13.mp3",
+    "Nightly/01 Bedtime 30-11-2026.mp3",
+    "Nightly/02 Bedtime 01-12-2026.mp3",
+    "card/notes.txt",
+  ]
+
+  with_files(paths.join(" | "), () => {
+    stdout = """
+      Weekly: ready
+        Player by number: plays in order
+        Intended order:
+          1  Story Time 2024-12-30.mp3
+          2  Story Time 2025-01-06.mp3
+          3  Story Time 2025-01-13.mp3
+        Copied to "card/Weekly"
+
+      Nightly: ready
+        Player by number: plays in order
+        Intended order:
+          1  01 Bedtime 30-11-2026.mp3
+          2  02 Bedtime 01-12-2026.mp3
+        Copied to "card/Nightly"
+
+
+      """
+    expect run_command("--player number --copy-to card Weekly Nightly") == CommandResult { stdout }
+  })
+}
