@@ -51,6 +51,45 @@ test shown {
   "9780141354828_004"            => "(9780141354828) number 4"
 }
 
+test "a date is one word or one number" {
+  expect shown("1-01-02-2024 CD2") == "number 1, (01-02-2024) disc 2"
+  expect shown("Bedtime31.31.1900b") == ""
+  expect shown("07_2099_12_31") == "number 7, number 20991231"
+  expect shown("2024-3-4-1930") == "number 20240304, number 1930"
+  expect shown("1.2.2024-3.4.2024") == ""
+  expect shown("２０２４-０３-０４") == "number 20240304"
+  expect shown("mp3-01-2024") == "(mp3) number 1, number 2024"
+}
+
+test "three numbers that only look like a date stay three" {
+  name = each(
+    "01.02.1899",
+    "01.02.2100",
+    "01.02.24",
+    "01.02.02024",
+    "001.02.2024",
+    "01.002.2024",
+    "00.02.2024",
+    "01.32.2024",
+    "32.01.2024",
+    "01.02-2024",
+    "01 02 2024",
+    "01--02--2024",
+    "01 - 02 - 2024",
+    "1899-01-02",
+    "2100-01-02",
+    "12024-01-02",
+    "2024-00-02",
+    "2024-13-02",
+    "2024-01-00",
+    "2024-01-32",
+    "2024-01-002",
+    "2024_01-02",
+  )
+
+  expect read(name).size == 3
+}
+
 test "labels are found" {
   expect shown("Heidi - Prologue") == "prologue"
   expect shown("Prologue The Storm") == "prologue"

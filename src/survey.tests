@@ -402,3 +402,97 @@ test "a name gets the same place and gaps whether it gives its side or its tape 
   expect orders_in(survey_of(mixed)) == orders_in(survey_of(usual))
   expect survey_of(mixed).missing == survey_of(usual).missing
 }
+
+// Where a word stands in a name, which is a #. The word is a %.
+table Spot     | pattern: Str {
+  nowhere      | "#"
+  alone        | "%"
+  own_folder   | "%/#"
+  leading      | "% #"
+  trailing     | "# %"
+  after_a_dash | "# - %"
+  in_brackets  | "# (%) Part 1"
+  as_a_chapter | "Chapter % #"
+  as_a_total   | "# of %"
+  underscores  | "Heidi_%_Storm #"
+}
+
+data Spotted { stem: helpers.Pieces, spot: Spot, word: u8 }
+
+// Expects the same orders and gaps whether the names have the first word of each pair or the
+// second.
+fn expect_the_same_say(tracks: [Spotted], pairs: [(Text, Text)]) {
+  var firsts = List<Location>(), seconds = List<Location>()
+  for track in tracks.first_items(6) {
+    stem = track.stem.map(piece => piece.text).join(" ")
+    path = track.spot.pattern.replace("#", stem) + ".mp3"
+    pair = pairs[Int(track.word) % pairs.size]
+    first = helpers.location(path.replace("%", pair.0))
+    if firsts.has(first) { continue }
+    firsts.push(first)
+    seconds.push(helpers.location(path.replace("%", pair.1)))
+  }
+
+  (a, b) = (survey_of(firsts), survey_of(seconds))
+  expect (a.outcome is :review(_)) == (b.outcome is :review(_))
+
+  // Under review, what ties goes by its spelling, which differs.
+  if a.outcome is :played(_) {
+    expect orders_in(a) == orders_in(b)
+    expect a.missing == b.missing
+  }
+}
+
+type Year = Int where 1900 <= it <= 2099
+type Month = Int where 1 <= it <= 12
+type Day = Int where 1 <= it <= 31
+type Dates<T> = List<T> where 1 <= it.size <= 3
+
+fn joined(numbers: [Int], joiner: Str, width: Size) -> Text {
+  numbers.map(number => number.zero_pad(width)).join(joiner)
+}
+
+test "a date that ends in its year has no more say than a plain word" (
+  tracks: List<Spotted>,
+  dates: Dates<(Day, Day, Year)>,
+) {
+  (joiner, width) = (each("-", ".", "_"), each(1, 2))
+  expect_the_same_say(tracks, dates.map(((first, second, year)) => {
+    word = "Word" + "s".repeat(dates.find((first, second, year)) else panic("it's one of them"))
+    (joined([first, second, year], joiner, width), word)
+  }))
+}
+
+test "a date that starts with its year has the say of its eight digits" (
+  tracks: List<Spotted>,
+  dates: Dates<(Year, Month, Day)>,
+) {
+  (joiner, width) = (each("-", ".", "_"), each(1, 2))
+  expect_the_same_say(tracks, dates.map(((year, month, day)) => {
+    (joined([year, month, day], joiner, width), joined([year, month, day], "", 2))
+  }))
+}
+
+test "stories named by dates play in the order of the calendar or go to review, and none is missing" (
+  drawn: Set<(Year, Month, Day)>,
+) {
+  dates = drawn.keys().first_items(8).sorted()
+  (joiner, width, style) = (each("-", ".", "_"), each(1, 2), each("ymd", "dmy", "mdy"))
+  tracks = dates.map(((year, month, day)) => {
+    numbers = style.bytes.map(letter => match letter {
+      'y' => Int(year)
+      'm' => month
+      else => day
+    })
+
+    helpers.location("Bedtime {joined(numbers, joiner, width)}.mp3")
+  })
+
+  survey = survey_of(tracks)
+  expect survey.missing.is_empty()
+  if style == "ymd" or tracks.size < 2 {
+    expect in_order(tracks, playback_of(survey).order) == tracks
+  } else {
+    expect survey.verdict() == :needs_review
+  }
+}
