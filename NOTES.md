@@ -30,6 +30,7 @@
 15. Without `--keep-names`, a copy has the proposed names, and no report says if names were kept.
 16. A copy only gets its name if it holds each track once, whole and as it was surveyed. README.md
     gives this rule's limit, under "Changes during a copy".
+17. A date that ends in its year never decides an order or makes a chapter seem missing.
 
 ## Other rules
 Tracks and strays:
@@ -52,6 +53,8 @@ Tracks and strays:
 
 Order:
 - Words are read in English only, up to 999. A run of digits worth a billion or more isn't a number.
+- A date's year has four digits, and of two dates that overlap, the first counts. One that starts with
+  its year is a number like any other, so "Chapter 2024-03-04" lacks the chapters before it.
 - A number word or a Roman numeral counts after a word such as "Chapter", or at the end of a phrase.
   So "Three - The Storm" is third, and "Three Little Pigs" has no number.
 - "Book" is a title's last word if a dash or a colon follows it, so "The Jungle Book - 01" has a

@@ -130,6 +130,17 @@ tracks, change the file too. A copy on the card gets its own, with the names tha
 The name of a track format, such as `mp3` or `M4A`, is an ordinary word wherever no letter or digit
 touches it. It gives no number and no letter, though "Camp3" still has its 3.
 
+A date is three runs of digits, joined twice by the same one of `-`, `.` and `_`, with no other digit
+touching it. Its year is from 1900 to 2099, and its other two have one or two digits.
+- If the year is last, and the others are from 1 to 31, nothing says which is the day. That date is
+  an ordinary word, and gives no number. So "Bedtime 01.02.2024", "Bedtime 02.01.2024" goes to review.
+- If the year is first, followed by a month from 1 to 12 and a day from 1 to 31, it's one plain
+  number. "2024-03-04" is read as "20240304" is, so a book that's named by such dates has no gap, and
+  a lost story doesn't show.
+
+Anything else is read as separate numbers, as "01.02.24", "01 02 2024" and "1 Feb 2024" are. A book
+that's named so can be called ready in the wrong order, so give its order.
+
 Clues count from left to right, so a part number after a chapter, as in "Chapter 2 Part 1", is taken
 to divide that chapter. But a side is part of its tape. If a name's first side number stands before
 its first disc number, the two count as if they had changed places, for the order and for gaps. So
@@ -248,7 +259,8 @@ Of copies:
   only tested.
 
 Only tested, mostly on generated books:
-- Reading the clues in a name, which words name a series, and that a format's name is a plain word.
+- Reading the clues in a name, which words name a series, what a date is, and that a format's name or
+  a date that ends in its year is a plain word.
 - That a name gets the same place and gaps whether it gives its side or its tape first.
 - That chapters, parts and labels which contradict their numbers send a book to review; when discs
   may count first; and that the competing orders are the ones that a person would think of.

@@ -12,13 +12,14 @@ pub type Gap =
 
 pub fn Gap.is_pause(self) -> Bool { self is :dash | :mark }
 
-// The text is in lower case. It's all ASCII digits or has none, except in a format such as "mp3".
+// The text is in lower case. It's all ASCII digits or has none, except in a format such as "mp3" or
+// a date such as "01.02.2024".
 pub data Word { text: Text, gap: Gap }
 
 type Kind = digit | capital | letter
 
 pub fn split(name: [u8]) -> List<Word> {
-  var words = List<Word>(), separator = "", previous: Kind? = none
+  var words = List<Word>(), separators = List<Text>(), separator = "", previous: Kind? = none
   var text = unicode.nfkc(system.decode_file_name(name)).char_list()
   text.retain(char => not unicode.is_default_ignorable(char))
   kinds = kinds_in(text)
@@ -31,7 +32,7 @@ pub fn split(name: [u8]) -> List<Word> {
 
     if not separator.is_empty() or starts_word(previous, kind) {
       words.push(Word { text: "", gap: gap_of(separator) })
-      separator.clear()
+      separators.push(replace(edit separator, ""))
     }
 
     edit word = words[words.size - 1]
@@ -44,7 +45,48 @@ pub fn split(name: [u8]) -> List<Word> {
     previous = kind
   }
 
-  words
+  with_dates_joined(words, separators)
+}
+
+// Each word has the separator that came before it. Of two dates that overlap, the first counts.
+fn with_dates_joined(words: [Word], separators: [Text]) -> List<Word> {
+  var joined = List<Word>(), at = 0
+  while at < words.size {
+    if words[at..] is [first, second, third, ..]
+        and separators[at + 1] == separators[at + 2]
+        and date_of(first.text, second.text, third.text, separators[at + 1]) is some(text) {
+      joined.push(Word { text, gap: first.gap })
+      at += 3
+    } else {
+      joined.push(words[at])
+      at += 1
+    }
+  }
+
+  joined
+}
+
+// Returns the one word that a date is. That's a number if its year is first. If its year is last,
+// nothing says which of the others is the day, so it keeps its joiners, and is no number.
+fn date_of(first: Str, second: Str, third: Str, joiner: Str) -> Text? {
+  if joiner is not ("-" | "." | "_") { return none }
+  if is_up_to(31, first) and is_up_to(31, second) and is_year(third) {
+    return [first, second, third].join(joiner)
+  }
+
+  if is_year(first) and is_up_to(12, second) and is_up_to(31, third) {
+    return first + second.pad_start(2, '0') + third.pad_start(2, '0')
+  }
+
+  none
+}
+
+fn is_year(text: Str) -> Bool {
+  text.size == 4 and text.parse_digits(10) is some(1900..=2099)
+}
+
+fn is_up_to(greatest: Int, text: Str) -> Bool {
+  text.size <= 2 and text.parse_digits(10) is some(value) and 1 <= value <= greatest
 }
 
 // All of a format's name takes the kind of its first letter, so that it stays one word. It's only
