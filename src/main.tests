@@ -1752,3 +1752,93 @@ test "a date leaves no gap, and one that starts with its year gives an order" wi
     expect run_command("--player number --copy-to card Weekly Nightly") == CommandResult { stdout }
   })
 }
+
+test "a half chapter ties with its chapter" with scenarios {
+  paths = [
+    "Toad/Chapter 1.mp3",
+    "Toad/Chapter 1½.mp3",
+    "Toad/Chapter 2.mp3",
+    "Toad/Chapter 3.mp3",
+    "Toad/Chapter 4.mp3",
+    "Toad/Chapter 5.mp3",
+    "Toad/Chapter 6.mp3",
+    "Toad/Chapter 7.mp3",
+    "Toad/Chapter 8.mp3",
+    "Toad/Chapter 9.mp3",
+    "Toad/Chapter 10.mp3",
+    "card/notes.txt",
+  ]
+
+  with_files(paths.join(" | "), () => {
+    stdout = """
+      Toad: needs review
+        The names allow more than one order. A * marks where one differs from the first.
+        Order 1, the likeliest reading of the names:
+           1  Chapter 1.mp3
+           2  Chapter 1½.mp3
+           3  Chapter 2.mp3
+           4  Chapter 3.mp3
+           5  Chapter 4.mp3
+           6  Chapter 5.mp3
+           7  Chapter 6.mp3
+           8  Chapter 7.mp3
+           9  Chapter 8.mp3
+          10  Chapter 9.mp3
+          11  Chapter 10.mp3
+        Order 2, if names with the same number, or with none, go the other way round:
+           1  Chapter 1½.mp3  *
+           2  Chapter 1.mp3  *
+           3  Chapter 2.mp3
+           4  Chapter 3.mp3
+           5  Chapter 4.mp3
+           6  Chapter 5.mp3
+           7  Chapter 6.mp3
+           8  Chapter 7.mp3
+           9  Chapter 8.mp3
+          10  Chapter 9.mp3
+          11  Chapter 10.mp3
+        Not copied: it needs review
+
+
+      """
+    expect run_command("--player number --copy-to card Toad")
+      == CommandResult { exit_code: 3, stdout }
+  })
+}
+
+test "a fraction sign in a title hides no gap, and makes none" with scenarios {
+  paths = [
+    "School/01 The Letter.mp3",
+    "School/02 Platform 9¾.mp3",
+    "School/03 The Hat.mp3",
+    "Bear/13½ Lives 1.mp3",
+    "Bear/13½ Lives 2.mp3",
+    "Bear/13½ Lives 4.mp3",
+    "card/notes.txt",
+  ]
+
+  with_files(paths.join(" | "), () => {
+    stdout = """
+      School: ready
+        Player by number: plays in order
+        Intended order:
+          1  01 The Letter.mp3
+          2  02 Platform 9¾.mp3
+          3  03 The Hat.mp3
+        Copied to "card/School"
+
+      Bear: needs fixing
+        Missing: number 3, before "13½ Lives 4.mp3"
+        Player by number: plays in order
+        Intended order:
+          1  13½ Lives 1.mp3
+          2  13½ Lives 2.mp3
+          3  13½ Lives 4.mp3
+        Not copied: it may not be whole
+
+
+      """
+    expect run_command("--player number --copy-to card School Bear")
+      == CommandResult { exit_code: 1, stdout }
+  })
+}
