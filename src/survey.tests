@@ -496,3 +496,29 @@ test "stories named by dates play in the order of the calendar or go to review, 
     expect survey.verdict() == :needs_review
   }
 }
+
+const fraction_signs = "¼½¾⅐⅑⅒⅓⅔⅕⅖⅗⅘⅙⅚⅛⅜⅝⅞⅟↉"
+
+test "a fraction sign has no more say than a plain word" (tracks: List<Spotted>) {
+  signs = fraction_signs.char_list()
+  expect_the_same_say(
+    tracks,
+    List.filled_by(signs.size, at => ("{signs[at]}", "Word" + "s".repeat(at))),
+  )
+}
+
+test "a chapter with a fraction ties with the whole one, and none is missing" (
+  count: Small,
+  at: u8,
+  sign: u8,
+) {
+  signs = fraction_signs.char_list()
+  pattern = each("#.mp3", "Chapter #.mp3", "#_The Storm.mp3", "CD#/1.mp3")
+  halved = Int(at) % count + 1
+  var numbers = List.filled_by(count, index => "{index + 1}")
+  numbers.push("{halved}{each("", " ")}{signs[Int(sign) % signs.size]}")
+  survey = survey_of(numbers.map(number => helpers.location(pattern.replace("#", number))))
+  expect survey.verdict() == :needs_review and survey.missing.is_empty()
+  expect orders_in(survey)
+    .all(order => order.find(count) is some(place) and halved - 1 <= place <= halved)
+}

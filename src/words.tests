@@ -32,4 +32,9 @@ test shown {
   "Cafe\u{301} 1"            => "café 1"
 }
 
+test "a fraction sign is a word of its own, whatever touches it" {
+  expect shown("１½2 IV¾th ½¼") == "1+½+2 iv+¾+th ½+¼"
+  expect shown("mp3½ ½M4A") == "mp3+½ ½+m4a"
+}
+
 expect split(['t', 'e', 'n', 0xe9]).size == 1
