@@ -30,7 +30,8 @@
 15. Without `--keep-names`, a copy has the proposed names, and no report says if names were kept.
 16. A copy only gets its name if it holds each track once, whole and as it was surveyed. README.md
     gives this rule's limit, under "Changes during a copy".
-17. A date that ends in its year never decides an order or makes a chapter seem missing.
+17. A fraction sign, or a date that ends in its year, never decides an order or makes a chapter seem
+    missing.
 
 ## Other rules
 Tracks and strays:

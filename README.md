@@ -130,6 +130,10 @@ tracks, change the file too. A copy on the card gets its own, with the names tha
 The name of a track format, such as `mp3` or `M4A`, is an ordinary word wherever no letter or digit
 touches it. It gives no number and no letter, though "Camp3" still has its 3.
 
+A fraction sign, such as ½ or ¾, is an ordinary word too, and gives no digit. So "Chapter 1½" ties
+with "Chapter 1", and the book goes to review. That's only so of a single sign. Raised and lowered
+digits are digits, so "Chapter 1¹⁄₂" is taken for chapter 11.
+
 A date is three runs of digits, joined twice by the same one of `-`, `.` and `_`, with no other digit
 touching it. Its year is from 1900 to 2099, and its other two have one or two digits.
 - If the year is last, and the others are from 1 to 31, nothing says which is the day. That date is
@@ -259,8 +263,8 @@ Of copies:
   only tested.
 
 Only tested, mostly on generated books:
-- Reading the clues in a name, which words name a series, what a date is, and that a format's name or
-  a date that ends in its year is a plain word.
+- Reading the clues in a name, which words name a series, what a date is, and that a format's name,
+  a fraction sign or a date that ends in its year is a plain word.
 - That a name gets the same place and gaps whether it gives its side or its tape first.
 - That chapters, parts and labels which contradict their numbers send a book to review; when discs
   may count first; and that the competing orders are the ones that a person would think of.

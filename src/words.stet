@@ -16,11 +16,11 @@ pub fn Gap.is_pause(self) -> Bool { self is :dash | :mark }
 // a date such as "01.02.2024".
 pub data Word { text: Text, gap: Gap }
 
-type Kind = digit | capital | letter
+type Kind = digit | capital | letter | fraction
 
 pub fn split(name: [u8]) -> List<Word> {
   var words = List<Word>(), separators = List<Text>(), separator = "", previous: Kind? = none
-  var text = unicode.nfkc(system.decode_file_name(name)).char_list()
+  var text = normalized(system.decode_file_name(name)).char_list()
   text.retain(char => not unicode.is_default_ignorable(char))
   kinds = kinds_in(text)
   for position, char in text {
@@ -47,6 +47,22 @@ pub fn split(name: [u8]) -> List<Word> {
 
   with_dates_joined(words, separators)
 }
+
+// Turns "１２" into "12" and "Ⅳ" into "IV". A fraction sign is kept, since ½ would turn into
+// digits.
+fn normalized(name: Str) -> Text {
+  var text = "", rest = name
+  while not rest.is_empty() {
+    (others, from_signs) = unicode.split_prefix_where(rest, char => not is_fraction(char))
+    (signs, after) = unicode.split_prefix_where(from_signs, char => is_fraction(char))
+    text.add(unicode.nfkc(others) + signs)
+    rest = after
+  }
+
+  text
+}
+
+fn is_fraction(char: Char) -> Bool { char is '¼'..='¾' | '⅐'..='⅟' | '↉' }
 
 // Each word has the separator that came before it. Of two dates that overlap, the first counts.
 fn with_dates_joined(words: [Word], separators: [Text]) -> List<Word> {
@@ -94,7 +110,7 @@ fn is_up_to(greatest: Int, text: Str) -> Bool {
 fn kinds_in(text: [Char]) -> List<Kind?> {
   var kinds = text.map(char => kind_of(char)), run = ""
   for end in 0..=text.size {
-    if end < text.size and kinds[end] is not none {
+    if end < text.size and kinds[end] is not (none | some(:fraction)) {
       run.push_char(text[end])
       continue
     }
@@ -114,6 +130,7 @@ fn kinds_in(text: [Char]) -> List<Kind?> {
 // as letters, since they're usually accented ones in an older encoding.
 fn kind_of(char: Char) -> Kind? {
   if unicode.digit_value(char) is not none { return :digit }
+  if is_fraction(char) { return :fraction }
   if unicode.is_upper(char) { return :capital }
   if unicode.is_letter(char) { return :letter }
   if unicode.category(char) is :nonspacing_mark | :spacing_mark | :private_use { return :letter }
@@ -122,6 +139,7 @@ fn kind_of(char: Char) -> Kind? {
 
 fn starts_word(previous: Kind?, kind: Kind) -> Bool {
   last = previous else return true
+  if last == :fraction or kind == :fraction { return true }
   (last == :digit) != (kind == :digit) or (last == :letter and kind == :capital)
 }
 
