@@ -522,3 +522,12 @@ test "a chapter with a fraction ties with the whole one, and none is missing" (
   expect orders_in(survey)
     .all(order => order.find(count) is some(place) and halved - 1 <= place <= halved)
 }
+
+test "side C before a date or a fraction isn't put last" {
+  survey = survey_of(
+    helpers.locations("Side A.mp3 | Side B.mp3 | Side C{each(" 01.02.2024", "½")}.mp3 | Side D.mp3")
+  )
+
+  expect survey.verdict() == :needs_review
+  expect survey.missing.all(gap => gap.last <= 4)
+}
