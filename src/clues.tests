@@ -51,6 +51,14 @@ test shown {
   "9780141354828_004"            => "(9780141354828) number 4"
 }
 
+test "a letter after a marker is its place in the alphabet, or before a plain word is no clue" {
+  marker = each("Book", "Part", "Disc", "Side", "Track")
+  place = each(1..=8)
+  name = "{marker} {Unit.letter.spell(place).upper_ascii()}"
+  expect shown(name + each("", " - Storm")) == "{marker.lower_ascii()} {place}"
+  expect shown(name + each(" Storm", " mp3", " 01.02.2024", "½")) == ""
+}
+
 test "a date is one word or one number" {
   expect shown("1-01-02-2024 CD2") == "number 1, (01-02-2024) disc 2"
   expect shown("Bedtime31.31.1900b") == ""
