@@ -181,12 +181,10 @@ fn marker_at(name: [Word], at: Size) -> Unit? {
 
 fn number_after_marker(name: [Word], at: Size, unit: Unit) -> Number? {
   // "Chapter C" is the hundredth, but "Disc C" is the third.
-  if unit != :chapter
-      and letter_at(name, at, 'h') is some(letter)
-      and (ends_phrase(name, letter.end)
-        or count_follows(name, letter.end)
-        or is_paired(name, at, unit)) {
-    return letter
+  if unit != :chapter and letter_at(name, at, 'h') is some(letter) {
+    counts =
+      ends_phrase(name, letter.end) or count_follows(name, letter.end) or is_paired(name, at, unit)
+    return if counts { letter } else { none }
   }
 
   number = try numbers.read_at(name, at)
