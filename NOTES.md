@@ -1,11 +1,10 @@
 # Notes
 
 ## Open questions about the spec
-- **Should `--keep-names` keep names that only the chosen `--player` sorts in order?** Rule 13 says
-  no. So "Chapter 1" to "Chapter 10" get their proposed names, even with `--player number`.
-- **Should a copy get a "playorder.txt" if its kept names don't tell their order?** It only gets one
-  if its book has one. So "CD1/Ant.mp3" and "CD2/Bee.mp3" keep their names and play in order, but a
-  survey of that copy, which has no folders to go by, sends it for review.
+- **Should a clue before a date or a fraction sign count as if the name ended there?** Those are
+  ordinary words, and rule 17 is taken to mean that they have no more say than any other. But a word
+  stops some clues from counting. So "Side A", "Side B 01.02.2024", "Side C" goes to review and is
+  said to lack side 2, as it is with "Side B Storm". "Intro 01.02.2024" has no label.
 
 ## Rules that must always hold
 1. If I use the proposed names, the book plays in order on every player that sorts by name.
@@ -116,6 +115,7 @@ Missing chapters:
   number, such as "1 Heidi", if the tapes start again after it.
 - A plain number that never changes in its folder, disc or chapter is part of a title. But it counts
   if one name has it, and it leads that name or stands where most tracks have their numbers.
+- A book whose only track has just a plain number, as "2.mp3" has, shows no gap.
 - A missing last chapter only shows if a name has a total, such as "3 of 12".
 - Plain numbers that start above 100 are a disc and a track (101, 102, 201), and those that start at
   1000 or above are dates. A closing label may be numbered 99 or 999. None of those leaves a gap.
@@ -139,6 +139,8 @@ Copying:
 - With `--keep-names`, names are judged as the copy would have them, with their `_`. They're kept
   just if all three name sorts put them in the intended order, no two are the same in any case, and
   each fits in 255 bytes. The listing player has no say.
+- A copy only gets a "playorder.txt" if its book has one. So "CD1/Ant.mp3" and "CD2/Bee.mp3" keep
+  their names and play in order, but a survey of that copy sends it for review.
 - If a copy's first name starts with a byte order mark, its "playorder.txt" has one more before it.
 - A hidden folder that couldn't be searched is a hidden stray, and doesn't stop a copy.
 - A copy is only already there if it's a folder of regular files, with no link and nothing extra. If

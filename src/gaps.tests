@@ -65,6 +65,7 @@ test "a track that's there isn't missing" {
 test "complete books have no gaps" {
   paths = each(
     "39 Steps",
+    "2.mp3",
     "0 | 1 | 2",
     "Chapter 1 | 02 Storm | Three",
     "CD1/1 | CD1/2 | CD2/1 | CD2/2",
