@@ -44,8 +44,8 @@ type Counter {
   total: Int?,
   end: Size,  // the position after the latest track that it counted
   divides: Int?,
-  first_piece: Int,     // its first value since `divides` last changed
-  owner: Size? = none,  // where its latest part's number starts, if that needs all of its parts
+  first_piece: Int,            // its first value since `divides` last changed
+  has_standing: Bool = false,  // whether its latest was a part of a number that needs them all
 }
 
 // Returns the gaps in the order that a listener would meet them.
@@ -79,10 +79,10 @@ fn skipped_numbers(order: [Size], tracks: [Outlined]) -> List<Gap> {
       edit counter = counters.get_or_insert((unit, seen[unit]), Counter(mention))
       if counter.is_parked_after(tracks[track], mention.count) { continue }
 
-      owner = if unit == :part { divided.starts.get((position, seen[unit])) } else { none }
+      standing = if unit == :part { divided.standings.get((position, seen[unit])) } else { none }
       is_split =
         unit == :number and mention.count.value == counter.latest and divided.splits.has(position)
-      if not is_split and counter.turn_to(mention, owner) is some(gap) { found.add(gap) }
+      if not is_split and counter.turn_to(mention, standing) is some(gap) { found.add(gap) }
       if counter.advance(mention, position) is some(gap) { found.add(gap) }
     }
   }
@@ -110,14 +110,15 @@ fn Counter.new(mention: Mention) -> Counter {
   }
 }
 
-// Starts again if the numbering does, and returns what the one that ended lacked. A part with an
-// owner starts again just when that changes. The next part may carry on, but the total ends there.
-fn Counter.turn_to(edit self, mention: Mention, owner: Size?) -> Gap? {
-  restarts = if owner is none { @restarts_at(mention) } else { owner != @owner }
-  if not restarts and owner == @owner { return none }
+// Starts again if the numbering does, and returns what the one that ended lacked. A part that has a
+// standing goes by that alone. The next part may carry on from it, but its total ends there.
+fn Counter.turn_to(edit self, mention: Mention, standing: parts.Standing?) -> Gap? {
+  restarts = standing is not none or @restarts_at(mention)
+  if not restarts and not @has_standing { return none }
   lacking = @shortfall()
   if restarts { self = Counter(mention) }
-  (@owner, @total) = (owner, none)
+  (@has_standing, @total) = (standing is not none, standing?.total)
+  if standing is some(own) { @reached = own.follows }
   lacking
 }
 
@@ -147,7 +148,7 @@ fn Counter.advance(edit self, mention: Mention, position: Size) -> Gap? {
   expected = @expected_before(count.value)
   @scope = mention.numbering_scope()
   (@latest, @reached, @end) = (count.value, max(@reached, count.through), position + 1)
-  if count.total is some(total) and (@owner is none or total > (@total else 0)) { @total = total }
+  if count.total is some(total) and not @has_standing { @total = total }
   if mention.divides != @divides { (@divides, @first_piece) = (mention.divides, count.value) }
 
   if expected >= count.value { return none }

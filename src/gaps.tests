@@ -1,3 +1,4 @@
+import random
 import ./helpers
 
 // The paths are in their intended order. Each gap is shown with its position.
@@ -326,6 +327,14 @@ test "each number lacks just the parts that were left out, wherever the discs di
   expect gaps_of(paths).flat_map(gap => {
     List.filled_by(gap.last - gap.first + 1, at => (Int(gap.position), gap.unit, gap.first + at))
   }) == lost
+}
+
+test "a number lacks the same parts in any order that a review could offer" (seed: u16) {
+  paths = "1 Part 1 of 3 | 1 Part 3 of 3 | 2 Part 1 of 2 | 2 Part 2 of 2 | 3 Part 2 of 4"
+  var order: List<Size> = [0, 1, 2, 3, 4], rng = random.new(Int(seed))
+  rng.shuffle(edit order)
+  lacking = find(order, outline.of(helpers.locations(paths))).filter(gap => gap.unit == :part)
+  expect lacking.map(gap => (gap.first, gap.last)).sorted() == [(1, 1), (2, 2), (3, 4)]
 }
 
 test "a number on a new disc doesn't borrow parts from another that has the same number" {

@@ -7,9 +7,14 @@ import ./discs { Mark }
 import ./outline { Outlined }
 
 pub data Divided {
-  // For the nth part in the path at a position, the position where its number starts.
-  starts: Map<(Size, Int), Size> = Map(),
+  standings: Map<(Size, Int), Standing> = Map(),  // for the nth part in the path at a position
   splits: Set<Size> = Set(),  // the positions where such a number carries on from another disc
+}
+
+// Where a track stands among all that its number has, wherever the order puts them.
+pub data Standing {
+  follows: Int,  // the part of the track before it, or 0 for the first
+  total: Int?,   // the number's total, if this track is its last
 }
 
 // A part that follows a chapter, track or plain number in its name.
@@ -39,12 +44,15 @@ pub fn divided_numbers(order: [Size], tracks: [Outlined]) -> Divided {
   var divided = Divided {}
   for nth, pieces in by_nth {
     for own in by_number(pieces, order, tracks) {
-      if own.any(piece => piece.part.total is not none)
-          and own.any(piece => dividing.has(piece.prefix.folders)) {
-        for at, piece in own {
-          divided.starts[(piece.position, nth)] = own[0].position
-          if at > 0 and piece.prefix != own[at - 1].prefix { divided.splits.add(piece.position) }
+      total = own.filter_map(piece => piece.part.total).max() else continue
+      if not own.any(piece => dividing.has(piece.prefix.folders)) { continue }
+      for at, piece in own {
+        divided.standings[(piece.position, nth)] = Standing {
+          follows: if at > 0 { own[at - 1].part.value } else { 0 },
+          total: if at == own.size - 1 { total } else { none },
         }
+
+        if at > 0 and own[at - 1].prefix != piece.prefix { divided.splits.add(piece.position) }
       }
     }
   }
@@ -52,20 +60,22 @@ pub fn divided_numbers(order: [Size], tracks: [Outlined]) -> Divided {
   divided
 }
 
-fn by_number(pieces: [Piece], order: [Size], tracks: [Outlined]) -> List<[Piece]> {
-  var numbers = List<[Piece]>(), start = 0
-  for end in 1..=pieces.size {
-    if pieces.get(end) is some(next) {
-      last = pieces[end - 1]
-      is_next = order[last.position + 1..next.position].all(track => has_label(tracks[track]))
-      if next.prefix == last.prefix or (is_next and next.carries_on(last)) { continue }
+// Returns each number's pieces, sorted by part. In an order that's under review, they needn't be
+// neighbors.
+fn by_number(pieces: [Piece], order: [Size], tracks: [Outlined]) -> List<List<Piece>> {
+  var starts = Map<Prefix, Size>()
+  for at, piece in pieces {
+    if starts.has(piece.prefix) { continue }
+    starts[piece.prefix] = if pieces.get(at - 1) is some(last)
+        and piece.carries_on(last)
+        and order[last.position + 1..piece.position].all(track => has_label(tracks[track])) {
+      starts[last.prefix]
+    } else {
+      at
     }
-
-    numbers.push(pieces[start..end])
-    start = end
   }
 
-  numbers
+  pieces.sorted_by(piece => piece.part.value).group_by(piece => starts[piece.prefix]).values()
 }
 
 // A disc's own introduction or closing credits may come between the parts of a number.
