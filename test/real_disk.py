@@ -1,5 +1,6 @@
 #!/usr/bin/env python3
 """Runs the built program, $PROGRAM, on real folders. It starts in an empty one."""
+import datetime
 import json
 import os
 import resource
@@ -137,6 +138,24 @@ def test_a_large_book_on_tapes_that_lack_sides():
         {"position": position, "unit": "side", "first": 2, "last": 2}
         for position in range(3, len(intended), 3)
     ]
+
+
+def test_large_books_in_parts_and_by_date():
+    parts = [(n, part) for n in range(1, 5001) for part in (1, 2) if part == 1 or n % 2]
+    intended = [f"Chapter {n} Part {part} of 2.mp3" for n, part in parts]
+    make("serial", intended)
+    found = survey("serial", exit_code=1)
+    assert found["order"] == intended
+    assert found["missing"] == [
+        {"position": position, "unit": "part", "first": 2, "last": 2}
+        for position in range(3, len(intended) + 1, 3)
+    ]
+
+    days = [datetime.date(1900, 1, 1) + datetime.timedelta(weeks=n) for n in range(10_000)]
+    intended = [f"Platform 9¾ {day.year}.{day.month}.{day.day}.mp3" for day in days]
+    make("weekly", intended)
+    found = survey("-p", "number", "weekly", exit_code=0)
+    assert found["order"] == intended
 
 
 def files_in(folder):
@@ -335,6 +354,7 @@ test_a_lost_report_is_an_error()
 test_a_large_book_and_a_large_library()
 test_a_large_book_with_its_discs_named_last()
 test_a_large_book_on_tapes_that_lack_sides()
+test_large_books_in_parts_and_by_date()
 test_a_copy_is_judged_by_the_kernels_listing()
 test_odd_names_are_given_an_order_and_copied()
 test_odd_names_are_kept_and_the_card_agrees()
