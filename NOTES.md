@@ -53,8 +53,8 @@ Tracks and strays:
 
 Order:
 - Words are read in English only, up to 999. A run of digits worth a billion or more isn't a number.
-- A date's year has four digits, and of two dates that overlap, the first counts. One that starts with
-  its year is a number like any other, so "Chapter 2024-03-04" lacks the chapters before it.
+- A date's year has four digits, and of two dates that overlap, the first counts. One that starts
+  with its year is a number like any other, so "Chapter 2024-03-04" lacks the chapters before it.
 - A number word or a Roman numeral counts after a word such as "Chapter", or at the end of a phrase.
   So "Three - The Storm" is third, and "Three Little Pigs" has no number.
 - "Book" is a title's last word if a dash or a colon follows it, so "The Jungle Book - 01" has a

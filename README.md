@@ -131,16 +131,17 @@ The name of a track format, such as `mp3` or `M4A`, is an ordinary word wherever
 touches it. It gives no number and no letter, though "Camp3" still has its 3.
 
 A fraction sign, such as ½ or ¾, is an ordinary word too, and gives no digit. So "Chapter 1½" ties
-with "Chapter 1", and the book goes to review. That's only so of a single sign. Raised and lowered
-digits are digits, so "Chapter 1¹⁄₂" is taken for chapter 11.
+with "Chapter 1", and the book goes to review. That takes a single sign. Raised and lowered digits
+are digits, so "Chapter 1¹⁄₂" is taken for chapter 11.
 
-A date is three runs of digits, joined twice by the same one of `-`, `.` and `_`, with no other digit
-touching it. Its year is from 1900 to 2099, and its other two have one or two digits.
+A date is three runs of digits, joined twice by the same one of `-`, `.` and `_`, with no other
+digit touching it. Its year is from 1900 to 2099, and its other two have one or two digits.
 - If the year is last, and the others are from 1 to 31, nothing says which is the day. That date is
-  an ordinary word, and gives no number. So "Bedtime 01.02.2024", "Bedtime 02.01.2024" goes to review.
+  an ordinary word, and gives no number. So "Bedtime 01.02.2024", "Bedtime 02.01.2024" goes to
+  review.
 - If the year is first, followed by a month from 1 to 12 and a day from 1 to 31, it's one plain
-  number. "2024-03-04" is read as "20240304" is, so a book that's named by such dates has no gap, and
-  a lost story doesn't show.
+  number. "2024-03-04" is read as "20240304" is, so a book that's named by such dates has no gap,
+  and a lost story doesn't show.
 
 Anything else is read as separate numbers, as "01.02.24", "01 02 2024" and "1 Feb 2024" are. A book
 that's named so can be called ready in the wrong order, so give its order.
@@ -166,8 +167,8 @@ A book, disc or side number may also count first wherever it stands:
 Where two names in a folder share a chapter, track or plain number, and are first told apart by a
 later part, every number there whose parts give a total needs each part up to it. So "Episode 1 Part
 1 of 2" lacks part 2 beside both parts of episode 2. A number's parts may be split between discs. In
-any other folder a part may span numbers, as in "01 Part 1 of 2", "02 Part 1 of 2", "03 Part 2 of 2",
-so a lost one may not show.
+any other folder a part may span numbers, as in "01 Part 1 of 2", "02 Part 1 of 2", "03 Part 2 of
+2", so a lost one may not show.
 
 A label keeps its end of the book though it names a part, so "Epilogue to Part 1" follows "Part 2".
 
@@ -253,9 +254,9 @@ Of copies:
 - A copy only gets its name once as many files were created and flushed as it should hold, no write
   has failed, and a folder has been flushed. Writing it creates a file by each planned name. That
   the files are created in order, and that each has its own track's bytes, are only tested.
-- A copy only gets its name once, for each track, an open file was seen to have the inode number,
-  size and time that the plan has from the survey. That it's the file which is copied, and that it's
-  looked at again afterward, are only tested.
+- Before a copy gets its name, an open file was seen for each track with the inode number, size and
+  time that the survey noted. That the survey notes the right ones, that this is the file which is
+  copied, and that it's looked at again afterward are only tested.
 - After its folder is flushed, the unfinished copy is listed again before it's named. That a lost or
   damaged file then fails the book is only tested.
 - A copy only counts as playing in order by listing if a listing was read that has just the planned
@@ -269,13 +270,15 @@ Only tested, mostly on generated books:
 - That chapters, parts and labels which contradict their numbers send a book to review; when discs
   may count first; and that the competing orders are the ones that a person would think of.
 - That a clear book gets its one order, and isn't sent for review.
-- That the survey visits every entry, and keeps listing order; finding gaps, such as a lost part or side B,
-  and strays, such as a possible track; and a book in a library whose own folder can't be opened.
+- That the survey visits every entry, and keeps listing order; finding gaps, such as a lost part or
+  side B, and strays, such as a possible track; and a book in a library whose own folder can't be
+  opened.
 - That all the names in a book's folder are found, and that a proposed name avoids them in any case.
 - That a proposed name is UTF-8, and what it keeps of the old path.
 - That a copy is whole or absent through a kill, a power cut, a full or failing disk, or a second
   run; that what's left is removed; and that a folder that someone makes meanwhile is left alone.
-- That it's also whole and as surveyed, or absent, if a track or the unfinished copy is meddled with.
+- That it's also whole and as surveyed, or absent, if a track or the unfinished copy is meddled
+  with.
 - That `Copied to`, `Already in`, `is taken` and `Names kept` are true of what's on the card.
 - A copy's name, its own `playorder.txt`, and refusing a card that's inside a surveyed folder. No
   folder that's mounted twice was tried.
