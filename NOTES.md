@@ -1,36 +1,29 @@
 # Notes
 
 ## Open questions about the spec
-- **Should a clue before a date or a fraction sign count as if the name ended there?** Those are
-  ordinary words, and rule 17 is taken to mean that they have no more say than any other. But a word
-  stops some clues from counting. So "Side A", "Side B 01.02.2024", "Side C" goes to review and is
-  said to lack side 2, as it is with "Side B Storm". "Intro 01.02.2024" has no label.
+None.
 
 ## Rules that must always hold
-1. If I use the proposed names, the book plays in order on every player that sorts by name.
+1. A book under its proposed names, and any copy on the card, plays in the intended order on every
+   player that sorts by name.
 2. I'm never told that renaming will fix a player that follows listing order.
 3. A book whose order is in doubt is never guessed at. I get the competing orders, and no names.
-   An order that I give in "playorder.txt" isn't in doubt, here or in rule 8.
+   That includes one whose names allow both disc by disc and track by track. An order that I give
+   in "playorder.txt" isn't in doubt. README.md gives this rule's limits.
 4. No track is lost or doubled in an order, and no proposed name would overwrite a file.
 5. A player is only said to play in order if it does, and the jump that I'm shown is its first
-   wrong one.
-6. A book that couldn't be read in full is never called ready.
+   wrong one. For a copy by listing, that goes by how the card really lists it.
+6. A book is never called ready if it couldn't be read in full, or has a possible track or a track
+   that I can't open.
 7. Nothing is written except in the CARD of `--copy-to`, and no file of mine is changed or removed.
-8. A book whose names allow both orders, disc by disc and track by track, is never called ready and
-   gets no proposed names. I'm shown both orders. README.md gives this rule's limit, under "What
-   names can't settle".
-9. A format's name never decides an order or makes a chapter seem missing.
-10. A book with a possible track, or a track that I can't open, is never called ready.
-11. A name gets the same place and gaps whether it gives its side or its tape first.
-12. A book's folder on the card is whole or absent, even if a run is killed or two run at once.
-13. A copy plays in the intended order on every player that sorts by name. I'm only told that it
-    does by listing if the card really lists it so.
-14. I'm told that a book's names were kept only if every track of its copy has its own.
-15. Without `--keep-names`, a copy has the proposed names, and no report says if names were kept.
-16. A copy only gets its name if it holds each track once, whole and as it was surveyed. README.md
-    gives this rule's limit, under "Changes during a copy".
-17. A fraction sign, or a date that ends in its year, never decides an order or makes a chapter seem
-    missing.
+   README.md gives this rule's limit, which is the card's ".playorder-unfinished".
+8. A format's name, a fraction sign and a date that ends in its year have just the say of any
+   ordinary word, even where a word stops a clue from counting.
+9. A name gets the same place and gaps whether it gives its side or its tape first.
+10. A book's folder on the card is absent, or holds each track once, whole and as it was surveyed,
+    even if a run is killed or two run at once. README.md gives this rule's limits.
+11. A copy has the proposed names unless I give `--keep-names`. Only then does a report say if names
+    were kept, and it only says that they were if every track of the copy has its own.
 
 ## Other rules
 Tracks and strays:
