@@ -1,38 +1,13 @@
 // Finds the chapters, discs and tracks that a book's numbering skips.
-import ./book { Name }
 import ./clues { Count, Unit }
-import ./outline { Outlined, Place }
+import ./mentions { Mention, Scope }
+import ./outline { Outlined }
 import ./parts
 import ./tapes
+import ./titles
 
 // The numbers from `first` to `last` are missing, after `position` tracks have played.
 pub data Gap { position: Size, unit: Unit, first: Int, last: Int } where first <= last
-
-// A count in a track's path, and all that comes before it there.
-type Mention {
-  count: Count,
-  scope: Scope,
-  leads_file_name: Bool,
-  divides: Int?,  // the number of the tape for a side, of the chapter for a part, or the 3 of "3b"
-}
-
-type Scope { folders: List<Name>, places: List<Place> }
-
-// The values of one series in one scope.
-type Usage { first: Int, first_name: Name, varies: Bool = false, is_shared: Bool = false }
-
-// The counts that stand at one place in the paths, whatever their scope.
-type Column {
-  tracks: Int = 0,
-  greatest: Int = 0,            // of those that vary in their scope
-  wordings: Set<Text> = Set(),  // the words before those
-}
-
-type Usages {
-  series: Map<(Scope, Unit, Text), Usage> = Map(),
-  columns: Map<(Size, Size, Unit), Column> = Map(),
-  book_size: Size,
-}
 
 // Follows one numbering through the book.
 type Counter {
@@ -68,12 +43,12 @@ fn lost_sides(order: [Size], tracks: [Outlined], skipped: [Gap]) -> List<Gap> {
 }
 
 fn skipped_numbers(order: [Size], tracks: [Outlined]) -> List<Gap> {
-  (usages, divided) = (usages_of(tracks), parts.divided_numbers(order, tracks))
+  (usages, divided) = (titles.usages_of(tracks), parts.divided_numbers(order, tracks))
   var counters = Map<(Unit, Int), Counter>(), found = Set<Gap>()
   for position, track in order {
     // The two numbers of "2-07" have the same unit, and each has a counter of its own.
     var seen = Map<Unit, Int>()
-    for mention in counted(tracks[track], usages) {
+    for mention in usages.counted(tracks[track]) {
       unit = if is_track_number(mention.count.unit) { Unit.number } else { mention.count.unit }
       seen.increment(unit)
       edit counter = counters.get_or_insert((unit, seen[unit]), Counter(mention))
@@ -99,7 +74,7 @@ fn is_track_number(unit: Unit) -> Bool { unit is :track | :number }
 fn Counter.new(mention: Mention) -> Counter {
   Counter {
     unit: mention.count.unit,
-    scope: mention.numbering_scope(),
+    scope: numbering_scope(mention),
     start: mention.count.value,
     latest: -1,
     reached: 0,
@@ -129,7 +104,7 @@ fn Counter.restarts_at(self, mention: Mention) -> Bool {
   value = mention.count.value
   if value != @latest { return value < @latest }
   if mention.divides != @divides and @first_piece < @latest { return true }
-  mention.numbering_scope() != @scope and (value == 1 or is_track_number(@unit))
+  numbering_scope(mention) != @scope and (value == 1 or is_track_number(@unit))
 }
 
 // "99 Closing Credits" is numbered to come last, and not because there are 98 tracks before it,
@@ -146,7 +121,7 @@ fn Counter.is_parked_after(self, track: Outlined, count: Count) -> Bool {
 fn Counter.advance(edit self, mention: Mention, position: Size) -> Gap? {
   count = mention.count
   expected = @expected_before(count.value)
-  @scope = mention.numbering_scope()
+  @scope = numbering_scope(mention)
   (@latest, @reached, @end) = (count.value, max(@reached, count.through), position + 1)
   if count.total is some(total) and not @has_standing { @total = total }
   if mention.divides != @divides { (@divides, @first_piece) = (mention.divides, count.value) }
@@ -176,120 +151,10 @@ fn Counter.shortfall(self) -> Gap? {
 }
 
 // Leaves out the track's own number, so that "01 Disc 1" and "02 Disc 1" are the same disc.
-fn Mention.numbering_scope(self) -> Scope {
-  if @count.unit == :number { return @scope }
-  places =
-    @scope.places.filter(place => not (place is :count(unit, _, _) and is_track_number(unit)))
-  Scope { folders: @scope.folders, places }
-}
-
-fn mentions_in(track: Outlined) -> List<Mention> {
-  var mentions = List<Mention>()
-  for depth, name in track.clues {
-    var scope = Scope { folders: track.location.folders[..depth], places: [] }
-    for level, clue in name {
-      if clue is :count(count) {
-        leads_file_name =
-          depth == track.location.folders.size and level == 0 and count.lead_in.is_empty()
-        divides = mentions
-          .last_where(outer => is_divided_by(outer.count.unit, count.unit))
-          .map(outer => Int(outer.count.value))
-        mentions.push(Mention { count, scope, leads_file_name, divides })
-      }
-
-      scope.places.push(outline.place_of(clue))
-    }
-  }
-
-  mentions
-}
-
-table is_divided_by(outer: Unit, inner: Unit) -> Bool {
-  :disc    | :side   => true
-  :chapter | :part   => true
-  _        | :letter => true
-  _        | _       => false
-}
-
-fn Mention.series(self) -> (Scope, Unit, Text) { (@scope, @count.unit, @count.lead_in) }
-
-fn Mention.column(self) -> (Size, Size, Unit) {
-  (@scope.folders.size, @scope.places.size, @count.unit)
-}
-
-fn usages_of(tracks: [Outlined]) -> Usages {
-  var usages = Usages { book_size: tracks.size }
-  for track in tracks {
-    for mention in mentions_in(track) {
-      value = mention.count.value
-      name = track.location.name_at(mention.scope.folders.size)
-      edit usage = usages.series.get_or_insert_by(mention.series(), () => Usage {
-        first: value,
-        first_name: name,
-      })
-
-      if name != usage.first_name { usage.is_shared = true }
-      if value != usage.first { usage.varies = true }
-    }
-  }
-
-  // Only now is it known which series vary.
-  for track in tracks {
-    for mention in mentions_in(track) {
-      edit column = usages.columns.get_or_insert(mention.column(), Column {})
-      column.tracks += 1
-      if usages.series[mention.series()].varies {
-        column.greatest = max(column.greatest, mention.count.value)
-        column.wordings.add(mention.count.wording)
-      }
-    }
-  }
-
-  usages
-}
-
-// Returns the counts in a track's path that are part of a numbering.
-fn counted(track: Outlined, usages: Usages) -> List<Mention> {
-  mentions = mentions_in(track)
-
-  // A path has one chapter number, and "Chapters 1-5/Chapter 2" has it in the inner name.
-  chapters = mentions.filter(mention => mention.count.unit == :chapter)
-  chapter = chapters.min_by(mention => -mention.scope.folders.size)
-
-  var kept = List<Mention>(), previous_counts = false
-  for mention in mentions {
-    varies = usages.series[mention.series()].varies
-    has_total = mention.count.total is not none
-    counts = match mention.count.unit {
-      :part | :disc | :side | :track => true
-      :chapter => has_total or mention.scope == chapter?.scope
-      :book => varies
-      :letter => varies or (previous_counts and usages.is_lone_letter(mention))
-      :number => has_total or varies or usages.is_lone_number(mention)
-    }
-
-    if counts { kept.push(mention) }
-    previous_counts = counts
-  }
-
-  kept
-}
-
-// A number that never changes is in the title, as in "39 Steps - 01", unless it looks like that of
-// the only track of a disc or a chapter. Then it leads the name, or stands where most tracks have
-// their numbers, after the same words.
-fn Usages.is_lone_number(self, mention: Mention) -> Bool {
-  if @series[mention.series()].is_shared or @book_size == 1 { return false }
-  (value, column) = (mention.count.value, @columns[mention.column()])
-  if column.wordings.has(mention.count.wording) and column.tracks * 2 > @book_size {
-    return value < 100 or value <= column.greatest
-  }
-
-  mention.leads_file_name and value < 100
-}
-
-// The b of "Chapter 2b" has had an a, but the r of "Chapter 2r" is only a suffix, unless other
-// letters go that far.
-fn Usages.is_lone_letter(self, mention: Mention) -> Bool {
-  mention.count.value <= max(2, @columns[mention.column()].greatest)
+fn numbering_scope(mention: Mention) -> Scope {
+  if mention.count.unit == :number { return mention.scope }
+  places = mention.scope.places.filter(
+    place => not (place is :count(unit, _, _) and is_track_number(unit))
+  )
+  Scope { folders: mention.scope.folders, places }
 }
