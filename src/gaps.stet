@@ -2,7 +2,7 @@
 import ./clues { Count, Unit }
 import ./mentions { Mention, Scope }
 import ./outline { Outlined }
-import ./parts
+import ./parts { Standing }
 import ./tapes
 import ./titles
 
@@ -11,17 +11,33 @@ pub data Gap { position: Size, unit: Unit, first: Int, last: Int } where first <
 
 // Follows one numbering through the book.
 type Counter {
-  unit: Unit,
-  scope: Scope,
-  start: Int,
-  latest: Int,
-  reached: Int,  // differs from `latest` after a range such as "Chapters 1-3"
-  total: Int?,
-  end: Size,  // the position after the latest track that it counted
-  divides: Int?,
-  first_piece: Int,            // its first value since `divides` last changed
-  has_standing: Bool = false,  // whether its latest was a part of a number that needs them all
+  latest: Latest,
+  stretch: Stretch,
+
+  // What a divided number lacks after its last part, if that's the latest. Like a stretch's
+  // shortfall, it's listed when the next number comes, which fixes its turn among the gaps there.
+  lost_parts: Gap? = none,
 }
+
+// The number before this one, which shows whether the numbering starts again.
+type Latest {
+  value: Int,  // -1 until there is one
+  scope: Scope,
+  divides: Int?,
+  first_piece: Int,  // the first value since `divides` last changed
+}
+
+// The numbers since the numbering last started.
+type Stretch {
+  unit: Unit,
+  start: Int,
+  reached: Int = 0,  // the greatest so far, which is 3 after "Chapters 1-3"
+  total: Int? = none,
+  end: Size = 0,  // the position after its latest track
+}
+
+// What counting a number shows: what the numbers before it lacked at their end, and what it skips.
+type Findings = [Gap?; 2]
 
 // Returns the gaps in the order that a listener would meet them.
 pub fn find(order: [Size], tracks: [Outlined]) -> List<Gap> {
@@ -52,13 +68,16 @@ fn skipped_numbers(order: [Size], tracks: [Outlined]) -> List<Gap> {
       unit = if is_track_number(mention.count.unit) { Unit.number } else { mention.count.unit }
       seen.increment(unit)
       edit counter = counters.get_or_insert((unit, seen[unit]), Counter(mention))
-      if counter.is_parked_after(tracks[track], mention.count) { continue }
+      if counter.stretch.is_parked_after(tracks[track], mention.count) { continue }
 
-      standing = if unit == :part { divided.standings.get((position, seen[unit])) } else { none }
-      is_split =
-        unit == :number and mention.count.value == counter.latest and divided.splits.has(position)
-      if not is_split and counter.turn_to(mention, standing) is some(gap) { found.add(gap) }
-      if counter.advance(mention, position) is some(gap) { found.add(gap) }
+      findings = match divided.standings.get((position, mention.spot)) {
+        some(standing) => counter.count_divided(mention, position, standing)
+        none => counter.count(mention, position, is_split: divided.splits.has(position))
+      }
+
+      for finding in findings {
+        if finding is some(gap) { found.add(gap) }
+      }
     }
   }
 
@@ -71,45 +90,81 @@ fn skipped_numbers(order: [Size], tracks: [Outlined]) -> List<Gap> {
 
 fn is_track_number(unit: Unit) -> Bool { unit is :track | :number }
 
+// Returns none if there are no numbers from `first` to `last`.
+fn gap_of(position: Size, unit: Unit, first: Int, last: Int) -> Gap? {
+  if first <= last { Gap { position, unit, first, last } } else { none }
+}
+
+// Makes a counter that's about to count this number.
 fn Counter.new(mention: Mention) -> Counter {
   Counter {
-    unit: mention.count.unit,
+    latest: Latest.at(mention, value: -1),
+    stretch: Stretch { unit: mention.count.unit, start: mention.count.value },
+  }
+}
+
+// Holds a number to the ones before it. `is_split` says that its track carries on a divided number
+// from the disc before.
+fn Counter.count(edit self, mention: Mention, position: Size, is_split: Bool) -> Findings {
+  ended = if @latest.restarts_at(mention, is_split) {
+    replace(edit self, Counter(mention)).shortfall()
+  } else {
+    @lost_parts.take()
+  }
+
+  @latest.move_to(mention)
+  [ended, @stretch.advance(mention.count, position)]
+}
+
+// Holds a part of a divided number to that number's other parts alone. It ends the stretch before
+// it. A later part may carry on from it, but isn't held to its total.
+fn Counter.count_divided(edit self, part: Mention, position: Size, standing: Standing) -> Findings {
+  (value, ended) = (part.count.value, @shortfall())
+  self = Counter {
+    latest: Latest.at(part, value),
+    stretch: Stretch { unit: :part, start: value, reached: value },
+    lost_parts: if standing.total is some(total) {
+      gap_of(position + 1, :part, value + 1, total)
+    } else {
+      none
+    },
+  }
+
+  [ended, gap_of(position, :part, standing.follows + 1, value - 1)]
+}
+
+// What's missing from the end, which only a total such as "3 of 12" can show.
+fn Counter.shortfall(self) -> Gap? { @lost_parts else @stretch.shortfall() }
+
+fn Latest.at(mention: Mention, value: Int) -> Latest {
+  Latest {
+    value,
     scope: numbering_scope(mention),
-    start: mention.count.value,
-    latest: -1,
-    reached: 0,
-    total: none,
-    end: 0,
     divides: mention.divides,
     first_piece: mention.count.value,
   }
 }
 
-// Starts again if the numbering does, and returns what the one that ended lacked. A part that has a
-// standing goes by that alone. The next part may carry on from it, but its total ends there.
-fn Counter.turn_to(edit self, mention: Mention, standing: parts.Standing?) -> Gap? {
-  restarts = standing is not none or @restarts_at(mention)
-  if not restarts and not @has_standing { return none }
-  lacking = @shortfall()
-  if restarts { self = Counter(mention) }
-  (@has_standing, @total) = (standing is not none, standing?.total)
-  if standing is some(own) { @reached = own.follows }
-  lacking
+fn Latest.move_to(edit self, mention: Mention) {
+  (@value, @scope) = (mention.count.value, numbering_scope(mention))
+  if mention.divides != @divides { (@divides, @first_piece) = (mention.divides, @value) }
 }
 
 // Numbers may either carry on or start again on a new disc. If one ends with 5 and the next begins
-// with 5, that's a chapter that was split between them, but tracks aren't split. Nor is a side
-// split between two tapes, or a part between two chapters, once one of those has had several.
-fn Counter.restarts_at(self, mention: Mention) -> Bool {
-  value = mention.count.value
-  if value != @latest { return value < @latest }
-  if mention.divides != @divides and @first_piece < @latest { return true }
-  numbering_scope(mention) != @scope and (value == 1 or is_track_number(@unit))
+// with 5, that's a chapter that was split between them, but a track is only split if its parts show
+// it. Nor is a side split between two tapes, or a part between two chapters, once one of those has
+// had several.
+fn Latest.restarts_at(self, mention: Mention, is_split: Bool) -> Bool {
+  (value, is_track) = (mention.count.value, is_track_number(mention.count.unit))
+  if value != @value { return value < @value }
+  if is_track and is_split { return false }
+  if mention.divides != @divides and @first_piece < @value { return true }
+  numbering_scope(mention) != @scope and (value == 1 or is_track)
 }
 
 // "99 Closing Credits" is numbered to come last, and not because there are 98 tracks before it,
 // unless there are.
-fn Counter.is_parked_after(self, track: Outlined, count: Count) -> Bool {
+fn Stretch.is_parked_after(self, track: Outlined, count: Count) -> Bool {
   count.value is 99 | 999
     and not (@reached <= count.value <= @reached + 1)
     and track.clues[track.location.folders.size].any(clue => {
@@ -118,20 +173,15 @@ fn Counter.is_parked_after(self, track: Outlined, count: Count) -> Bool {
 }
 
 // Counts the track at this position, and returns what was skipped on the way to it.
-fn Counter.advance(edit self, mention: Mention, position: Size) -> Gap? {
-  count = mention.count
+fn Stretch.advance(edit self, count: Count, position: Size) -> Gap? {
   expected = @expected_before(count.value)
-  @scope = numbering_scope(mention)
-  (@latest, @reached, @end) = (count.value, max(@reached, count.through), position + 1)
-  if count.total is some(total) and not @has_standing { @total = total }
-  if mention.divides != @divides { (@divides, @first_piece) = (mention.divides, count.value) }
-
-  if expected >= count.value { return none }
-  Gap { position, unit: count.unit, first: expected, last: count.value - 1 }
+  (@reached, @end) = (max(@reached, count.through), position + 1)
+  if count.total is some(total) { @total = total }
+  gap_of(position, count.unit, expected, count.value - 1)
 }
 
 // The number that should have come next, given the one that did.
-fn Counter.expected_before(self, value: Int) -> Int {
+fn Stretch.expected_before(self, value: Int) -> Int {
   if @unit == :number {
     // Plain numbers that start in the thousands are years or dates.
     if @start >= 1000 { return value }
@@ -143,12 +193,7 @@ fn Counter.expected_before(self, value: Int) -> Int {
   @reached + 1
 }
 
-// What's missing from the end, which only a total such as "3 of 12" can show.
-fn Counter.shortfall(self) -> Gap? {
-  total = try @total
-  if total <= @reached { return none }
-  Gap { position: @end, unit: @unit, first: @reached + 1, last: total }
-}
+fn Stretch.shortfall(self) -> Gap? { gap_of(@end, @unit, @reached + 1, try @total) }
 
 // Leaves out the track's own number, so that "01 Disc 1" and "02 Disc 1" are the same disc.
 fn numbering_scope(mention: Mention) -> Scope {

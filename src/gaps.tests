@@ -371,3 +371,8 @@ test "only a number whose parts give a total, in a folder where parts divide one
   expect gaps_in("CD1/1 Part 1 | CD1/1 Part 2 | CD2/1 Part 1 of 2 | CD2/2 Part 2 of 2") == ""
   expect gaps_in("CD1/Ch 1 Part 1 of 3 | CD1/Ch 1 Part 2 of 3 | CD2/Ch 1 Part 3 of 3") == ""
 }
+
+test "a number's lost last part comes after a skipped chapter, and before the next number's parts" {
+  expect gaps_in("Ch 1 Part 1 of 3 | Ch 1 Part 2 of 3 | Ch 3 Part 2 of 2")
+    == "chapter 2-2 at 2, part 3-3 at 2, part 1-1 at 2"
+}

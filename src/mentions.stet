@@ -1,11 +1,12 @@
 // Lists the numbers in a track's path, each with what stands before it.
 import ./book { Name }
 import ./clues { Count, Unit }
-import ./outline { Outlined, Place }
+import ./outline { Outlined, Place, Spot }
 
 // A count in a track's path, and all that comes before it there.
 pub data Mention {
   count: Count,
+  spot: Spot,
   scope: Scope,
   leads_file_name: Bool,
   divides: Int?,  // the number of the tape for a side, of the chapter for a part, or the 3 of "3b"
@@ -24,7 +25,7 @@ pub fn in_path(track: Outlined) -> List<Mention> {
         divides = mentions
           .last_where(outer => is_divided_by(outer.count.unit, count.unit))
           .map(outer => Int(outer.count.value))
-        mentions.push(Mention { count, scope, leads_file_name, divides })
+        mentions.push(Mention { count, spot: (depth, level), scope, leads_file_name, divides })
       }
 
       scope.places.push(outline.place_of(clue))

@@ -10,6 +10,9 @@ pub data Outlined {
   rereadings: Map<Size, Rereading>,  // by depth, for each folder whose discs may count first
 } where clues.size == location.folders.size + 1
 
+// Where a clue is: the depth of its name in the path, and its position in that name.
+pub type Spot = (Size, Size)
+
 pub spec fn Outlined.name_in_path(self, depth: Int) -> [u8] {
   @location.folders.get(depth) else @location.name
 }

@@ -4,10 +4,10 @@
 import ./book { Name }
 import ./clues { Count }
 import ./discs { Mark }
-import ./outline { Outlined }
+import ./outline { Outlined, Spot }
 
 pub data Divided {
-  standings: Map<(Size, Int), Standing> = Map(),  // for the nth part in the path at a position
+  standings: Map<(Size, Spot), Standing> = Map(),  // by a track's position, and the part's spot
   splits: Set<Size> = Set(),  // the positions where such a number carries on from another disc
 }
 
@@ -20,6 +20,7 @@ pub data Standing {
 // A part that follows a chapter, track or plain number in its name.
 type Piece {
   position: Size,
+  spot: Spot,
   part: Count,
   prefix: Prefix,
   number: List<Mark>,  // what it's a part of, on whichever disc
@@ -29,6 +30,7 @@ type Piece {
 type Prefix { folders: List<Name>, marks: List<Mark> }
 
 pub fn divided_numbers(order: [Size], tracks: [Outlined]) -> Divided {
+  // Both parts of "1 Part 1/1 Part 2" are pieces, so a path's nth part only goes with other nths.
   var by_nth = Map<Int, List<Piece>>()
   var first_parts = Map<Prefix, Int>(), dividing = Set<List<Name>>()
   for position, track in order {
@@ -42,12 +44,12 @@ pub fn divided_numbers(order: [Size], tracks: [Outlined]) -> Divided {
   }
 
   var divided = Divided {}
-  for nth, pieces in by_nth {
+  for _, pieces in by_nth {
     for own in by_number(pieces, order, tracks) {
       total = own.filter_map(piece => piece.part.total).max() else continue
       if not own.any(piece => dividing.has(piece.prefix.folders)) { continue }
       for at, piece in own {
-        divided.standings[(piece.position, nth)] = Standing {
+        divided.standings[(piece.position, piece.spot)] = Standing {
           follows: if at > 0 { own[at - 1].part.value } else { 0 },
           total: if at == own.size - 1 { total } else { none },
         }
@@ -102,9 +104,8 @@ fn pieces_in(track: Outlined, position: Size) -> List<(Int, Piece)> {
       marks = name[..level].map(earlier => discs.mark_of(earlier))
       if marks.any(mark => mark is :track(_)) {
         prefix = Prefix { folders: track.location.folders[..depth], marks }
-        pieces.push(
-          (nth, Piece { position, part, prefix, number: number_before(track, depth, level) })
-        )
+        number = number_before(track, depth, level)
+        pieces.push((nth, Piece { position, spot: (depth, level), part, prefix, number }))
       }
     }
   }

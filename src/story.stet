@@ -2,10 +2,7 @@
 // one can contradict that, as in "01 Chapter 2" and "02 Chapter 1".
 import ./book { Name, Order }
 import ./clues { Clue, Label, Unit }
-import ./outline { Outlined, Place }
-
-// Where a clue is: the depth of its name in the path, and its position in that name.
-type Spot = (Size, Size)
+import ./outline { Outlined, Place, Spot }
 
 // A track whose chapter, part or label gives it a place in the story.
 type Landmark {

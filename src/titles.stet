@@ -3,7 +3,7 @@
 import ./book { Name }
 import ./clues { Unit }
 import ./mentions { Mention, Scope }
-import ./outline { Outlined }
+import ./outline { Outlined, Spot }
 
 // The values of one series in one scope.
 type Usage { first: Int, first_name: Name, varies: Bool = false, is_shared: Bool = false }
@@ -17,7 +17,7 @@ type Column {
 
 pub type Usages {
   series: Map<(Scope, Unit, Text), Usage> = Map(),
-  columns: Map<(Size, Size, Unit), Column> = Map(),
+  columns: Map<(Spot, Unit), Column> = Map(),
   book_size: Size,
 }
 
@@ -25,9 +25,7 @@ fn series_of(mention: Mention) -> (Scope, Unit, Text) {
   (mention.scope, mention.count.unit, mention.count.lead_in)
 }
 
-fn column_of(mention: Mention) -> (Size, Size, Unit) {
-  (mention.scope.folders.size, mention.scope.places.size, mention.count.unit)
-}
+fn column_of(mention: Mention) -> (Spot, Unit) { (mention.spot, mention.count.unit) }
 
 pub fn usages_of(tracks: [Outlined]) -> Usages {
   var usages = Usages { book_size: tracks.size }
