@@ -4,9 +4,8 @@ import system
 import unix { FileInfo }
 import ./book { Location }
 import ./contents
-import ./copies { Listing, Outcome, Placed, Placement, Plan }
+import ./copies { Listing, Outcome, Placed, Placement, Plan, PlannedFile, Source }
 import ./folders
-import ./given_order
 import ./renames
 import ./survey { Survey }
 
@@ -17,6 +16,12 @@ const unfinished = ".playorder-unfinished"
 const chunk_bytes = 1 << 16
 
 pub type Card { folder: io.Folder }
+
+// Writes and checks one book's copy. `book` is the folder that its tracks are read from.
+type Copier { book: read io.Folder, plan: read Plan }
+
+// A planned file's source, once it's ready to be read.
+type Opened = track(io.File) | text(List<u8>)
 
 // Whether the card is this folder or lies inside it, by whatever path. What can't be read of the
 // folder is left for its survey to report.
@@ -57,7 +62,7 @@ pub fn Card.offer(
       and placed.listing is some(listing)
       and listing.jump is none {
     any copies.plan(_, _, _) returned plan {
-      last folders.listed_audio returned listed and listed == plan.names
+      last folders.listed_audio returned listed and listed == plan.track_names()
     }
   }
 
@@ -68,15 +73,16 @@ pub fn Card.offer(
 
   // They're only said to be kept if what was put on the card had every track's own.
   claim if succeeds and result is :placed(placed) and placed.names_kept == true {
-    any Card.put(_, _, _, plan) returned placement {
-      placement != :name_taken and renames.own_names(plan.tracks) == plan.names
+    any Card.put(_, _, copier) returned placement {
+      placement != :name_taken
+        and renames.own_names(copier.plan.tracks()) == copier.plan.track_names()
     }
   }
 
   plan = copies.plan(surveyed, is_loose, keep_names) catch refusal { return :refused(refusal) }
   name = system.decode_file_name(renames.folder_name(own_name(book)))
   path = system.raw_name_bytes("{@folder.name.trim_suffix("/")}/{name}")
-  placement = @put(name, book, plan)
+  placement = @put(name, Copier { book, plan })
   if placement == :name_taken { return :placed(Placed { path, placement }) }
 
   listing = if surveyed.has_tried(:listing) { @read_listing(name, plan) } else { none }
@@ -86,7 +92,7 @@ pub fn Card.offer(
 // Creating files in order doesn't make every file system list them so, and so this asks the card.
 fn Card.read_listing(self, name: Str, plan: Plan) -> Listing {
   listed = folders.listed_audio(@folder.subfolder(name))
-  copies.listing_of(plan.names, listed) else fail @folder.error(name, :changed)
+  copies.listing_of(plan.track_names(), listed) else fail @folder.error(name, :changed)
 }
 
 // The path that was given for a folder needn't end in its name, as "." doesn't.
@@ -97,15 +103,15 @@ fn own_name(folder: io.Folder) -> List<u8> {
   }
 }
 
-fn Card.put(self, name: Str, book: io.Folder, plan: Plan) -> Placement {
+fn Card.put(self, name: Str, copier: Copier) -> Placement {
   _turn = @folder.lock()
   @remove_unfinished()
-  if @holds(name, book, plan) {
+  if @holds(name, copier) {
     @folder.sync()  // The run that named it may have been killed before it flushed that name.
     return :already_there
   }
 
-  if @is_taken(name) { :name_taken } else { @add(name, book, plan) }
+  if @is_taken(name) { :name_taken } else { @add(name, copier) }
 }
 
 fn Card.remove_unfinished(self) {
@@ -113,74 +119,32 @@ fn Card.remove_unfinished(self) {
 }
 
 // Whether this is a folder with just what a copy would have, byte for byte.
-fn Card.holds(self, name: Str, book: io.Folder, plan: Plan) -> Bool {
+fn Card.holds(self, name: Str, copier: Copier) -> Bool {
   if @folder.stat(name)?.kind != :folder { return false }
   folder = @folder.subfolder(name)
-  names = file_names(plan)
   entries = folder.list()
   if entries.any(entry => entry.stat.kind != :file) { return false }
+  names = copier.plan.files.map(planned => name_of(planned))
   if Set.of(entries.map(entry => entry.name)) != Set.of(names) { return false }
 
-  for position, file_name in names {
-    if not has_planned_bytes(folder.open(file_name), position, book, plan) { return false }
+  for planned in copier.plan.files {
+    if not copier.has_bytes_of(planned.source, folder.open(name_of(planned))) { return false }
   }
 
   true
 }
 
-// A copy's files are its tracks, and then its order file if it has one.
-fn file_names(plan: Plan) -> List<Text> {
-  var names = plan.names.map(bytes => system.decode_file_name(bytes))
-  if plan.order_file is not none { names.push(given_order.file_name) }
-  names
-}
-
-// Whether this has just what the copy's file at this position should.
-fn has_planned_bytes(file: io.File, position: Size, book: io.Folder, plan: Plan) -> Bool {
-  if position == plan.tracks.size and plan.order_file is some(text) {
-    return file.size() == text.size and file.read_all() == text
-  }
-
-  source = open_as_surveyed(book, plan.tracks[position], plan)
-  is_same = have_same_bytes(source, file)
-  fail_unless_as_surveyed(source, plan.tracks[position], plan)
-  is_same
-}
-
-fn open_as_surveyed(book: io.Folder, track: Location, plan: Plan) -> io.File {
-  source = book.open(system.decode_file_name(track.path()))
-  fail_unless_as_surveyed(source, track, plan)
-  source
-}
-
-// A track's name may lead to another file by now, or to other bytes. Playing it leaves its Stat as
-// it was, though that may change its access time or its attributes.
-fn fail_unless_as_surveyed(source: io.File, track: Location, plan: Plan) {
-  if source.stat() != plan.stats[track] { fail source.error(:changed) }
-}
-
-fn have_same_bytes(a: io.File, b: io.File) -> Bool {
-  size = a.size()
-  if b.size() != size { return false }
-  for at in 0..size by chunk_bytes {
-    length = min(chunk_bytes, size - at)
-    chunk = a.read_exact(at, length) else fail a.error(:changed)
-    if b.read_exact(at, length) != chunk { return false }
-  }
-
-  true
-}
+fn name_of(planned: PlannedFile) -> Text { system.decode_file_name(planned.name) }
 
 fn Card.is_taken(self, name: Str) -> Bool {
   wanted = renames.caseless(name)
   wanted == unfinished or @folder.list_names().any(other => renames.caseless(other) == wanted)
 }
 
-fn Card.add(self, name: Str, book: io.Folder, plan: Plan) -> Placement {
+fn Card.add(self, name: Str, copier: Copier) -> Placement {
   // A copy is only named once each of its files has been written and flushed, and then its folder.
   claim before io.Folder.rename_new(_, _, _, _, _) {
-    io.Folder.create_new.calls.size
-        == plan.tracks.size + if plan.order_file is none { 0 } else { 1 }
+    io.Folder.create_new.calls.size == copier.plan.files.size
       and io.File.sync.calls.size == io.Folder.create_new.calls.size
       and io.Folder.sync returned _
       and io.File.add never failed
@@ -190,8 +154,10 @@ fn Card.add(self, name: Str, book: io.Folder, plan: Plan) -> Placement {
 
   // Each track's file was seen to be the one that was surveyed, with the same size and time.
   claim before io.Folder.rename_new(_, _, _, _, _) {
-    every track in plan.tracks {
-      any io.File.stat(_) returned seen { plan.stats.get(track) == seen }
+    every file in copier.plan.files {
+      if file.source is :track(_, surveyed) {
+        any io.File.stat(_) returned seen { seen == surveyed }
+      }
     }
   }
 
@@ -203,8 +169,8 @@ fn Card.add(self, name: Str, book: io.Folder, plan: Plan) -> Placement {
   claim if succeeds and result == :copied { io.Folder.rename_new(to: name) returned _ }
 
   written = {
-    (folder, stats) = @write_unfinished(book, plan)
-    @check_unfinished(stats, book, plan)
+    (folder, stats) = @write_unfinished(copier)
+    @check_unfinished(stats, copier)
     folder
   } catch e {
     @remove_unfinished() catch _ {}  // The first failure is the one to report.
@@ -228,56 +194,100 @@ fn Card.add(self, name: Str, book: io.Folder, plan: Plan) -> Placement {
 // Returns the folder once all of it has been flushed, and each file's Stat as it was read back. A
 // FAT card lists files as they were created, so each is created in its turn and under its own name,
 // and not saved under a temporary one.
-fn Card.write_unfinished(self, book: io.Folder, plan: Plan) -> (io.Folder, List<system.Stat>) {
+fn Card.write_unfinished(self, copier: Copier) -> (io.Folder, List<system.Stat>) {
   claim if succeeds {
-    every name in plan.names {
-      any io.Folder.create_new(_, path, _) returned _ { path.bytes == system.escaped_name(name) }
+    every file in copier.plan.files {
+      any io.Folder.create_new(_, path, _) returned _ {
+        path.bytes == system.escaped_name(file.name)
+      }
     }
   }
 
   @folder.make_folders(unfinished, durable: false)
   folder = @folder.subfolder(unfinished)
   var stats = List<system.Stat>()
-  for position, track in plan.tracks {
-    source = open_as_surveyed(book, track, plan)
-    name = system.decode_file_name(plan.names[position])
+  for planned in copier.plan.files {
+    (name, opened) = (name_of(planned), copier.open(planned.source))
     file = folder.create_new(name, replacing: none)
-    source.read_with(chunk => file.add(chunk))
-    file.sync()
-    stats.push(read_back(folder.open(name), position, book, plan))
-  }
+    match opened {
+      :track(track) => track.read_with(chunk => file.add(chunk))
+      :text(text) => file.add(text)
+    }
 
-  if plan.order_file is some(text) {
-    file = folder.create_new(given_order.file_name, replacing: none)
-    file.add(text)
     file.sync()
-    stats.push(read_back(folder.open(given_order.file_name), plan.tracks.size, book, plan))
+    stats.push(copier.read_back(planned.source, folder.open(name)))
   }
 
   folder.sync()
   (folder, stats)
 }
 
-// Returns the Stat of a file of the copy, or fails if its bytes are wrong. Its size wouldn't show
-// that, since a file that's cut short just before a write gets a hole in place of what it lost.
-fn read_back(file: io.File, position: Size, book: io.Folder, plan: Plan) -> system.Stat {
-  stat = file.stat()
-  if not has_planned_bytes(file, position, book, plan) { fail file.error(:changed) }
-  stat
-}
-
 // Fails unless the folder that's about to be named has each file as it was read back, and no other
 // track. Other programs ignore the lock, and a long copy gives them time.
-fn Card.check_unfinished(self, stats: [system.Stat], book: io.Folder, plan: Plan) {
+fn Card.check_unfinished(self, stats: [system.Stat], copier: Copier) {
   var found = Map.of(@folder.list(unfinished), entry => (entry.name, entry.stat))
-  for position, name in file_names(plan) {
+  for position, planned in copier.plan.files {
+    name = name_of(planned)
+
     // FAT may renumber a file that nobody has touched, so its bytes have the last word.
     if found.swap_remove(name) != stats[position] {
-      _ = read_back(@folder.open("{unfinished}/{name}"), position, book, plan)
+      _ = copier.read_back(planned.source, @folder.open("{unfinished}/{name}"))
     }
   }
 
   for name, _ in found {
     if contents.is_audio(name) { fail @folder.error("{unfinished}/{name}", :changed) }
   }
+}
+
+// Returns the Stat of a file of the copy, or fails if its bytes are wrong. Its size wouldn't show
+// that, since a file that's cut short just before a write gets a hole in place of what it lost.
+fn Copier.read_back(self, source: Source, file: io.File) -> system.Stat {
+  stat = file.stat()
+  if not @has_bytes_of(source, file) { fail file.error(:changed) }
+  stat
+}
+
+// Whether a file on the card has just the bytes of this source.
+fn Copier.has_bytes_of(self, source: Source, file: io.File) -> Bool {
+  match source {
+    :text(text) => file.size() == text.size and file.read_all() == text
+    :track(location, surveyed) => {
+      track = @open_as_surveyed(location, surveyed)
+      is_same = have_same_bytes(track, file)
+      fail_unless_as_surveyed(track, surveyed)
+      is_same
+    }
+  }
+}
+
+fn Copier.open(self, source: Source) -> Opened {
+  match source {
+    :track(location, surveyed) => :track(@open_as_surveyed(location, surveyed))
+    :text(text) => :text(text)
+  }
+}
+
+fn Copier.open_as_surveyed(self, location: Location, surveyed: system.Stat) -> io.File {
+  track = @book.open(system.decode_file_name(location.path()))
+  fail_unless_as_surveyed(track, surveyed)
+  track
+}
+
+// A track's name may lead to another file by now, or to other bytes. Playing it leaves its Stat as
+// it was, though that may change its access time or its attributes.
+fn fail_unless_as_surveyed(track: io.File, surveyed: system.Stat) {
+  if track.stat() != surveyed { fail track.error(:changed) }
+}
+
+fn have_same_bytes(a: io.File, b: io.File) -> Bool {
+  size = a.size()
+  if b.size() != size { return false }
+  for at in 0..size by chunk_bytes {
+    length = min(chunk_bytes, size - at)
+    chunk = a.read_exact(at, length) else fail a.error(:changed)
+    if b.read_exact(at, length) != chunk { return false }
+  }
+
+  true
 }

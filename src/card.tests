@@ -15,17 +15,16 @@ fn disk_with_book() -> FakeDisk {
 
 fn planned() -> Plan {
   book = io.Folder.open_to_read("book")
-  tracks = helpers.locations("CD1/1.mp3 | Epilogue.mp3")
-  Plan {
-    tracks,
-    stats: Map.of(tracks, track => (track, book.open(helpers.path_of(track)).stat())),
-    names: [copy "01.mp3".bytes, copy "02.mp3".bytes],
-    order_file: copy "order".bytes,
-  }
+  tracks = [("01.mp3", "CD1/1.mp3"), ("02.mp3", "Epilogue.mp3")].map(((name, path)) => {
+    PlannedFile { name: name.bytes, source: :track(helpers.location(path), book.open(path).stat()) }
+  })
+
+  order_file = PlannedFile { name: "playorder.txt".bytes, source: :text("order".bytes) }
+  Plan { files: tracks + [order_file] }
 }
 
 fn put(name: Str = "Heidi") -> Placement {
-  open("card").put(name, io.Folder.open_to_read("book"), planned())
+  open("card").put(name, Copier { book: io.Folder.open_to_read("book"), plan: planned() })
 }
 
 // All that's on the card, with what each file holds.
@@ -182,15 +181,16 @@ test "a track that's been played since its survey is copied" {
 
 test "the last look at a copy goes by its bytes, and covers its order file" {
   (card, book, plan) = (open("card"), io.Folder.open_to_read("book"), planned())
-  (folder, stats) = card.write_unfinished(book, plan)
+  copier = Copier { book, plan }
+  (folder, stats) = card.write_unfinished(copier)
   name = each("01.mp3", "02.mp3", "playorder.txt")
   bytes = folder.read(name)
   folder.save(name, bytes)  // It's another file now, as a renumbered one seems to be.
   folder.save("Thumbs.db", "no track")
-  card.check_unfinished(stats, book, plan)
+  card.check_unfinished(stats, copier)
 
   if each(true, false) { folder.remove(name) } else { folder.open_to_write(name).resize(2) }
-  expect card.check_unfinished(stats, book, plan) fails io.Error { reason: :missing | :changed, .. }
+  expect card.check_unfinished(stats, copier) fails io.Error { reason: :missing | :changed, .. }
 }
 
 fn lies(card: Str, folder: Str) -> Bool {

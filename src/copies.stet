@@ -1,6 +1,6 @@
 // Decides whether a book may go on the card, and what its copy holds.
+import system
 import ./book { Location, Name }
-import ./contents { Stats }
 import ./given_order
 import ./name_sorts { NameSort }
 import ./players { Jump }
@@ -29,12 +29,25 @@ pub data Placed {
 pub data Listing { names: List<Name>, jump: Jump? }
 
 pub data Plan {
-  tracks: List<Location>,    // in the intended order
-  stats: Stats,              // what the survey saw of them
-  names: List<Name>,         // what each of those is called in the copy
-  order_file: List<u8>?,     // what the copy's own playorder.txt holds, if it gets one
-  names_kept: Bool? = none,  // whether the names are the tracks' own, if that was asked for
-} where names.size == tracks.size
+  files: List<PlannedFile>,  // the tracks in the intended order, and then any playorder.txt
+  names_kept: Bool? = none,  // whether the tracks' names are their own, if that was asked for
+}
+
+// A file of the copy.
+pub data PlannedFile { name: Name, source: Source }
+
+pub type Source =
+  | track(Location, system.Stat)  // the bytes of this track, as the survey saw it
+  | text(List<u8>)
+
+pub fn Plan.tracks(self) -> List<Location> {
+  @files.filter_map(file => if file.source is :track(track, _) { track } else { none })
+}
+
+// What each of the tracks is called in the copy.
+pub fn Plan.track_names(self) -> List<Name> {
+  @files.filter_map(file => if file.source is :track(_, _) { file.name } else { none })
+}
 
 // Fails with the first Refusal that applies. `is_loose` is true of what a library holds outside its
 // books.
@@ -46,31 +59,38 @@ pub fn plan(surveyed: Survey, is_loose: Bool, keep_names: Bool = false) -> Plan 
   claim succeeds == (surveyed.outcome is :played(_) and not is_loose and is_whole)
 
   claim if succeeds and surveyed.outcome is :played(playback) {
-    result.tracks == survey.in_order(contents.tracks, playback.order)
-      and result.stats == contents.stats
+    result.tracks() == survey.in_order(contents.tracks, playback.order)
+      and every file in result.files {
+        if file.source is :track(track, stat) { contents.stats.get(track) == stat }
+      }
+  }
+
+  // Its only other file is a playorder.txt, if the book has one.
+  claim if succeeds {
+    result.files.size == result.tracks().size + if surveyed.is_order_given { 1 } else { 0 }
   }
 
   // The copy has all of its own names, or else the ones that the report proposes for it.
   claim if succeeds {
     result.names_kept
-      == if keep_names { some(renames.own_names(result.tracks) is not none) } else { none }
+      == if keep_names { some(renames.own_names(result.tracks()) is not none) } else { none }
   }
 
   claim if succeeds {
     if result.names_kept == true {
-      renames.own_names(result.tracks) == result.names
+      renames.own_names(result.tracks()) == result.track_names()
     } else {
-      result.names == renames.propose(result.tracks, surveyed.missing, contents.top_names)
+      result.track_names() == renames.propose(result.tracks(), surveyed.missing, contents.top_names)
     }
   }
 
   // No player that sorts by name plays a later track of the copy before an earlier one.
   claim if succeeds {
     every sort: NameSort {
-      every j in 0..result.names.size {
+      every j in 0..result.track_names().size {
         every i in 0..j {
-          not sort.is_before(result.names[j], result.names[i])
-            and sort.is_before(result.names[i], result.names[j])
+          not sort.is_before(result.track_names()[j], result.track_names()[i])
+            and sort.is_before(result.track_names()[i], result.track_names()[j])
         }
       }
     }
@@ -90,8 +110,16 @@ pub fn plan(surveyed: Survey, is_loose: Bool, keep_names: Bool = false) -> Plan 
   kept = if keep_names { renames.own_names(tracks) } else { none }
   names_kept = if keep_names { kept is not none } else { none }
   names = kept else renames.propose(tracks, surveyed.missing, found.top_names)
-  order_file = if surveyed.is_order_given { given_order.text_for(names) } else { none }
-  Plan { tracks, stats: found.stats, names, order_file, names_kept }
+  var files = List.filled_by(tracks.size, at => {
+    PlannedFile { name: names[at], source: :track(tracks[at], found.stats[tracks[at]]) }
+  })
+
+  if surveyed.is_order_given {
+    text = given_order.text_for(names)
+    files.push(PlannedFile { name: given_order.file_name.bytes, source: :text(text) })
+  }
+
+  Plan { files, names_kept }
 }
 
 // `listed` has the tracks in a copy's folder, as the card lists them. Returns none if they aren't

@@ -3,12 +3,27 @@ import ./helpers
 import ./players { Player }
 
 fn found_in(tracks: [Location]) -> Contents {
-  Contents { tracks, top_names: tracks.map(track => copy track.name_at(0)) }
+  // Each track is a file of its own.
+  var stats = Map<Location, system.Stat>()
+  for inode, track in tracks {
+    modified = system.FileTime.from_seconds(0)
+    stats[track] = system.Stat { kind: :file, size: 1, modified, device: 1, inode }
+  }
+
+  Contents { tracks, stats, top_names: tracks.map(track => copy track.name_at(0)) }
+}
+
+// What the copy's own playorder.txt holds, which is its last file.
+fn Plan.order_file(self) -> [u8] {
+  last = @files[@files.size - 1]
+  expect last.name == "playorder.txt".bytes and @files.size == @tracks().size + 1
+  :text(text) = last.source else panic("an order file isn't a track")
+  text
 }
 
 fn planned(paths: Str, is_loose: Bool) -> Text {
   surveyed = survey.of(found_in(helpers.locations(paths)), [:number])
-  names = plan(surveyed, is_loose).names catch refusal { return refusal.name }
+  names = plan(surveyed, is_loose).track_names() catch refusal { return refusal.name }
   names.map(name => name.utf8_lossy()).join(" | ")
 }
 
@@ -25,9 +40,9 @@ expect plan(survey.of(Contents {}, Player.all), false) fails :not_whole
 test "only a hidden stray lets a book be copied" {
   kind = each(StrayKind.all)
   strays: List<Stray> = [Stray { kind, location: helpers.location("2.mp3") }]
-  surveyed = survey.of(Contents { tracks: helpers.locations("1.mp3"), strays }, Player.all)
+  surveyed = survey.of(Contents { ..found_in(helpers.locations("1.mp3")), strays }, Player.all)
   if kind.title.starts_with("Hidden") {
-    expect plan(surveyed, false).tracks == surveyed.contents.tracks
+    expect plan(surveyed, false).tracks() == surveyed.contents.tracks
   } else {
     expect plan(surveyed, false) fails :not_whole
   }
@@ -39,19 +54,19 @@ test "a copy has the report's names, and its own order file agrees" (jumble: hel
   backward: List<Size> = List.filled_by(tracks.size, at => tracks.size - 1 - at)
   surveyed = survey.in_given_order(found_in(tracks), backward, Player.all)
   copied = plan(surveyed, false)
-  expect copied.tracks == tracks.reversed()
+  expect copied.tracks() == tracks.reversed()
   if surveyed.outcome is :played(playback) and playback.names is some(names) {
-    expect copied.names == names
+    expect copied.track_names() == names
   }
 
-  on_card = copied.names.reversed().map(name => Location { name })
-  expect given_order.parse(copied.order_file else [], on_card) == backward
+  on_card = copied.track_names().reversed().map(name => Location { name })
+  expect given_order.parse(copied.order_file(), on_card) == backward
   expect each(Player.spelling, :caseless_spelling, :number).play(on_card) == backward
 }
 
 fn planned_keeping_names(paths: Str) -> (Text, Bool?) {
   copied = plan(survey.of(found_in(helpers.locations(paths)), [:number]), false, keep_names: true)
-  (copied.names.map(name => name.utf8_lossy()).join(" | "), copied.names_kept)
+  (copied.track_names().map(name => name.utf8_lossy()).join(" | "), copied.names_kept)
 }
 
 test planned_keeping_names {
@@ -68,14 +83,14 @@ test "a copy has all of its own names, or is as it would be without them" (jumbl
   surveyed = survey.in_given_order(found_in(tracks), order, [:listing])
   (usual, copied) = (plan(surveyed, false), plan(surveyed, false, keep_names: true))
   expect usual.names_kept is none
-  if copied.names == tracks.map(track => track.name) {
-    expect copied.names_kept == true and copied.tracks == tracks
+  if copied.track_names() == tracks.map(track => track.name) {
+    expect copied.names_kept == true and copied.tracks() == tracks
   } else {
     expect copied == Plan { ..usual, names_kept: false }
   }
 
-  on_card = copied.names.reversed().map(name => Location { name })
-  expect given_order.parse(copied.order_file else [], on_card) == order.reversed()
+  on_card = copied.track_names().reversed().map(name => Location { name })
+  expect given_order.parse(copied.order_file(), on_card) == order.reversed()
   expect each(Player.spelling, :caseless_spelling, :number).play(on_card) == order.reversed()
 }
 
@@ -84,7 +99,7 @@ test "a kept name that starts with a byte order mark is read back from the order
   surveyed = survey.in_given_order(found_in(tracks), [0, 1], Player.all)
   copied = plan(surveyed, false, keep_names: true)
   expect copied.names_kept == true
-  expect given_order.parse(copied.order_file else [], tracks) == [0, 1]
+  expect given_order.parse(copied.order_file(), tracks) == [0, 1]
 }
 
 test "a listing that has lost or gained a track isn't the copy's" {
