@@ -2,8 +2,9 @@
 // may divide the track or may count before it. This finds the folders where that's open, and gives
 // their names the second reading. Here each of the three numbers is called a disc.
 import ./book { Name }
-import ./clues { Clue, Label, Unit }
+import ./clues { Clue }
 import ./outline { Siblings }
+import ./places { Place }
 
 // A name as it's read when discs count first. It sorts by `discs`, and then by its other clues.
 pub data Rereading { discs: List<Step>, rest: List<Clue> }
@@ -14,19 +15,14 @@ type Step = (Int, Int, Int)
 const before_the_discs: Step = (0, 0, 0)
 const after_the_discs: Step = (2, 0, 0)
 
-// A clue without the words before it, so that titles don't tell "01 Storm CD1" from "01 Hut CD1".
-pub type Mark = label(Label) | disc(Unit, Int) | track(Int) | other(Unit, Int)
-
-pub fn mark_of(clue: Clue) -> Mark {
-  match clue {
-    :label(label) => :label(label)
-    :count(count) if count.unit is :book | :disc | :side => :disc(count.unit, count.value)
-    :count(count) if count.unit.counts_tracks() => :track(count.value)
-    :count(count) => :other(count.unit, count.value)
-  }
+fn is_disc(clue: Clue) -> Bool {
+  clue is :count(count) and count.unit is :book | :disc | :side
 }
 
-fn is_disc(clue: Clue) -> Bool { mark_of(clue) is :disc(_, _) }
+// Titles don't tell "01 Storm CD1" from "01 Hut CD1".
+fn places_in(name: [Clue]) -> List<Place> {
+  name.map(clue => places.of(clue, :titles_and_track_words))
+}
 
 pub fn may_count_first(siblings: Siblings) -> Bool {
   siblings.any((_, name) => name is [:label(_), next, ..] and is_disc(next))
@@ -37,20 +33,21 @@ pub fn may_count_first(siblings: Siblings) -> Bool {
 // by a later disc, which one or both of them have.
 fn disc_divides_a_track(siblings: Siblings) -> Bool {
   // For each start of a name that has such a number and then goes on with a disc, one such disc.
-  var disc_after = Map<List<Mark>, Mark>()
+  var disc_after = Map<List<Place>, Place>()
   for _, name in siblings {
-    track = name.find_where(clue => mark_of(clue) is :track(_)) else continue
+    track =
+      name.find_where(clue => clue is :count(count) and count.unit.counts_tracks()) else continue
     for level in track..name.size {
       if is_disc(name[level]) {
-        disc_after[name[..level].map(clue => mark_of(clue))] = mark_of(name[level])
+        disc_after[places_in(name[..level])] = places.of(name[level], :titles_and_track_words)
       }
     }
   }
 
   not disc_after.is_empty() and siblings.any((_, name) => {
-    marks = name.map(clue => mark_of(clue))
-    any level in 0..=marks.size {
-      disc_after.get(marks[..level]) is some(disc) and marks.get(level) != disc
+    own = places_in(name)
+    any level in 0..=own.size {
+      disc_after.get(own[..level]) is some(disc) and own.get(level) != disc
     }
   })
 }
@@ -77,7 +74,7 @@ pub fn reread(siblings: Siblings) -> Map<Name, Rereading> {
 fn steps_of(name: [Clue], most_discs: Size) -> List<Step> {
   var steps = List<Step>()
   for clue in name {
-    if mark_of(clue) is :disc(unit, value) { steps.push((1, Int(unit), value)) }
+    if is_disc(clue) and clue is :count(count) { steps.push((1, Int(count.unit), count.value)) }
   }
 
   if steps.size < most_discs {

@@ -1,8 +1,9 @@
 // Finds the chapters, discs and tracks that a book's numbering skips.
 import ./clues { Count, Unit }
-import ./mentions { Mention, Scope }
+import ./mentions { Mention }
 import ./outline { Outlined }
 import ./parts { Standing }
+import ./places { Prefix }
 import ./tapes
 import ./titles
 
@@ -22,7 +23,7 @@ type Counter {
 // The number before this one, which shows whether the numbering starts again.
 type Latest {
   value: Int,  // -1 until there is one
-  scope: Scope,
+  prefix: Prefix,
   divides: Int?,
   first_piece: Int,  // the first value since `divides` last changed
 }
@@ -139,14 +140,14 @@ fn Counter.shortfall(self) -> Gap? { @lost_parts else @stretch.shortfall() }
 fn Latest.at(mention: Mention, value: Int) -> Latest {
   Latest {
     value,
-    scope: numbering_scope(mention),
+    prefix: numbering_prefix(mention),
     divides: mention.divides,
     first_piece: mention.count.value,
   }
 }
 
 fn Latest.move_to(edit self, mention: Mention) {
-  (@value, @scope) = (mention.count.value, numbering_scope(mention))
+  (@value, @prefix) = (mention.count.value, numbering_prefix(mention))
   if mention.divides != @divides { (@divides, @first_piece) = (mention.divides, @value) }
 }
 
@@ -159,7 +160,7 @@ fn Latest.restarts_at(self, mention: Mention, is_split: Bool) -> Bool {
   if value != @value { return value < @value }
   if is_track and is_split { return false }
   if mention.divides != @divides and @first_piece < @value { return true }
-  numbering_scope(mention) != @scope and (value == 1 or is_track)
+  numbering_prefix(mention) != @prefix and (value == 1 or is_track)
 }
 
 // "99 Closing Credits" is numbered to come last, and not because there are 98 tracks before it,
@@ -196,10 +197,10 @@ fn Stretch.expected_before(self, value: Int) -> Int {
 fn Stretch.shortfall(self) -> Gap? { gap_of(@end, @unit, @reached + 1, try @total) }
 
 // Leaves out the track's own number, so that "01 Disc 1" and "02 Disc 1" are the same disc.
-fn numbering_scope(mention: Mention) -> Scope {
-  if mention.count.unit == :number { return mention.scope }
-  places = mention.scope.places.filter(
+fn numbering_prefix(mention: Mention) -> Prefix {
+  if mention.count.unit == :number { return mention.prefix }
+  kept = mention.prefix.places.filter(
     place => not (place is :count(unit, _, _) and is_track_number(unit))
   )
-  Scope { folders: mention.scope.folders, places }
+  Prefix { folders: mention.prefix.folders, places: kept }
 }

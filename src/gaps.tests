@@ -376,3 +376,9 @@ test "a number's lost last part comes after a skipped chapter, and before the ne
   expect gaps_in("Ch 1 Part 1 of 3 | Ch 1 Part 2 of 3 | Ch 3 Part 2 of 2")
     == "chapter 2-2 at 2, part 3-3 at 2, part 1-1 at 2"
 }
+
+test "another story's disc starts its tracks again, but another word for a track doesn't" {
+  expect gaps_in("Heidi CD1 - 1 | Heidi CD1 - 2 | Bambi CD1 - 2") == "number 1-1 at 2"
+  expect gaps_in("CD1/1 | CD1/Track 2 Part 1 of 3 | CD1/Track 2 Part 2 of 3 | CD2/2 Part 3 of 3")
+    == ""
+}

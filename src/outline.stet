@@ -2,6 +2,7 @@
 import ./book { Location, Name }
 import ./clues { Clue, Count, Unit }
 import ./discs { Rereading }
+import ./places { Place }
 
 // A track, and the clues of each name in its path. The last are those of the file's own name.
 pub data Outlined {
@@ -140,7 +141,7 @@ pub fn align(edit siblings: Siblings, names: [Name], level: Size) {
       if are_titles { count.lead_in.clear() }
     }
 
-    groups.get_or_insert(place_of(clue), []).push(name)
+    groups.get_or_insert(places.of(clue, :nothing), []).push(name)
   }
 
   for _, group in groups { align(edit siblings, group, level + 1) }
@@ -167,13 +168,3 @@ fn lead_ins_are_titles(counts: [Count]) -> Bool {
 
 // Only counts in the same series can be compared.
 pub fn series_of(count: Count) -> (Int, Str) { (Int(count.unit), count.lead_in) }
-
-// The part of a clue that decides its order.
-pub type Place = label(clues.Label) | count(unit: Unit, lead_in: Text, value: Int)
-
-pub fn place_of(clue: Clue) -> Place {
-  match clue {
-    :label(label) => :label(label)
-    :count(count) => :count(count.unit, count.lead_in, count.value)
-  }
-}

@@ -3,8 +3,11 @@
 // folder where two names are first told apart by a part to show which is meant.
 import ./book { Name }
 import ./clues { Count }
-import ./discs { Mark }
 import ./outline { Outlined, Spot }
+import ./places { Ignoring, Place, Prefix }
+
+// "CD1/Chapter 2 Storm Part 1" and "CD2/02 Home Part 2" may be parts of one number.
+const ignored: Ignoring = :titles_and_track_words
 
 pub data Divided {
   standings: Map<(Size, Spot), Standing> = Map(),  // by a track's position, and the part's spot
@@ -23,11 +26,8 @@ type Piece {
   spot: Spot,
   part: Count,
   prefix: Prefix,
-  number: List<Mark>,  // what it's a part of, on whichever disc
+  number: List<Place>,  // what it's a part of, on whichever disc
 }
-
-// A name's folder, and its clues before a part. Titles don't tell two of these apart.
-type Prefix { folders: List<Name>, marks: List<Mark> }
 
 pub fn divided_numbers(order: [Size], tracks: [Outlined]) -> Divided {
   // Both parts of "1 Part 1/1 Part 2" are pieces, so a path's nth part only goes with other nths.
@@ -90,7 +90,7 @@ fn has_label(track: Outlined) -> Bool {
 fn Piece.carries_on(self, earlier: Piece) -> Bool {
   if @number != earlier.number { return false }
   if @part.value != earlier.part.value { return @part.value > earlier.part.value }
-  @part.value != 1 and @number.last() != :track(1)
+  @part.value != 1 and @number.last() != :count(:number, "", 1)
 }
 
 // Each comes with its place among all the parts in the path, from 1.
@@ -101,9 +101,8 @@ fn pieces_in(track: Outlined, position: Size) -> List<(Int, Piece)> {
       :count(part) = clue else continue
       if part.unit != :part { continue }
       nth += 1
-      marks = name[..level].map(earlier => discs.mark_of(earlier))
-      if marks.any(mark => mark is :track(_)) {
-        prefix = Prefix { folders: track.location.folders[..depth], marks }
+      if name[..level].any(earlier => earlier is :count(own) and own.unit.counts_tracks()) {
+        prefix = places.prefix_of(track, (depth, level), ignored)
         number = number_before(track, depth, level)
         pieces.push((nth, Piece { position, spot: (depth, level), part, prefix, number }))
       }
@@ -115,12 +114,12 @@ fn pieces_in(track: Outlined, position: Size) -> List<(Int, Piece)> {
 
 // The book, the last chapter, and the numbers after it in the part's own name, each with its
 // letter. Any other may be a disc's, as in "Heidi 2/Chapter 7" or "2-01 Chapter 7".
-fn number_before(track: Outlined, own_depth: Size, own_level: Size) -> List<Mark> {
-  var books = List<Mark>(), numbers = List<Mark>(), was_kept = false
+fn number_before(track: Outlined, own_depth: Size, own_level: Size) -> List<Place> {
+  var books = List<Place>(), numbers = List<Place>(), was_kept = false
   for depth, name in track.clues[..own_depth + 1] {
     for clue in name.first_items(if depth == own_depth { own_level } else { name.size }) {
       :count(count) = clue else continue
-      if count.unit == :book { books.push(discs.mark_of(clue)) }
+      if count.unit == :book { books.push(places.of(clue, ignored)) }
       if count.unit == :chapter { numbers.clear() }
       was_kept = match count.unit {
         :chapter => true
@@ -129,7 +128,7 @@ fn number_before(track: Outlined, own_depth: Size, own_level: Size) -> List<Mark
         :book | :part | :disc | :side => false
       }
 
-      if was_kept { numbers.push(discs.mark_of(clue)) }
+      if was_kept { numbers.push(places.of(clue, ignored)) }
     }
   }
 

@@ -98,6 +98,14 @@ test "a chapter's title doesn't start a section, and a label doesn't end one" {
   ])
 }
 
+test "titles don't tell two sections apart, but the word for a number does" {
+  expect_orders([
+    "1 Storm Track 1 Part 2 | 2 Home Track 1 Part 1 | 3 Storm Track 1 Part 2",
+    "2 Home Track 1 Part 1 | 1 Storm Track 1 Part 2 | 3 Storm Track 1 Part 2",
+  ])
+  expect_orders(["1 Track 1 Part 1 | 1 Track 1 Part 2 | 2-1 Part 1"])
+}
+
 test "parts and letters that go with chapters compete with the numbers too" {
   expect_orders(["1 Ch 1 Part 2 | 2 Ch 1 Part 1", "2 Ch 1 Part 1 | 1 Ch 1 Part 2"])
   expect_orders(["1 Part 2 Ch 1 | 2 Part 1 Ch 1", "2 Part 1 Ch 1 | 1 Part 2 Ch 1"])

@@ -1,23 +1,21 @@
 // Second opinions on an order. It comes from the first clue that tells two names apart, and a later
 // one can contradict that, as in "01 Chapter 2" and "02 Chapter 1".
-import ./book { Name, Order }
+import ./book { Order }
 import ./clues { Clue, Label, Unit }
-import ./outline { Outlined, Place, Spot }
+import ./outline { Outlined, Spot }
+import ./places { Place, Prefix }
 
 // A track whose chapter, part or label gives it a place in the story.
 type Landmark {
   position: Size,  // in the order that's being checked
   stage: Stage,
-  divides: Int?,  // the chapter, for the part of "Chapter 2 Part 1" or the letter of "Chapter 2a"
-  section: Section,
+  divides: Int?,   // the chapter, for the part of "Chapter 2 Part 1" or the letter of "Chapter 2a"
+  prefix: Prefix,  // its section of the story, in which chapters may start again
   lead_in: Text?,  // the other words before its number, or none for a label
 }
 
 // Sorts as the story goes: opening labels, then chapters, then closing labels.
 type Stage = (Int, Int)
-
-// The folders, numbers and labels above a landmark. Chapters may start again where these change.
-type Section { folders: List<Name>, places: List<Place> }
 
 // Returns the order with its chapters and labels put in story order. Other tracks stay put.
 pub fn by_chapters(order: [Size], tracks: [Outlined]) -> Order {
@@ -88,7 +86,7 @@ fn by_landmarks(order: [Size], tracks: [Outlined], find_clue: fn(Outlined) -> Sp
 fn runs_of(landmarks: [Landmark]) -> List<[Landmark]> {
   if not repeats_a_stage(landmarks) { return [landmarks] }
 
-  alike = landmarks.chunks_by(landmark => landmark.section)
+  alike = landmarks.chunks_by(landmark => landmark.prefix)
   var runs = List<[Landmark]>(), start = 0, end = 0
   for index, group in alike {
     end += group.size
@@ -102,9 +100,9 @@ fn runs_of(landmarks: [Landmark]) -> List<[Landmark]> {
 
 // A track's own number is different for each, so it doesn't mark a section. It may lead the name,
 // or stand later, as in "1-01 Chapter 1". But the 1 of "CD2 Track 1 Part 1" and "CD2 Track 1 Part
-// 2" isn't one track's own. Each group has one section.
+// 2" isn't one track's own. Each group has one prefix.
 fn differ_by_own_number(group: [Landmark], next: [Landmark]) -> Bool {
-  (a, b) = (group[0].section, next[0].section)
+  (a, b) = (group[0].prefix, next[0].prefix)
   var level = 0
   while level < a.places.size and b.places.get(level) == a.places[level] { level += 1 }
   a.folders == b.folders
@@ -114,12 +112,8 @@ fn differ_by_own_number(group: [Landmark], next: [Landmark]) -> Bool {
 
 fn has_one_stage(group: [Landmark]) -> Bool { group.all(each => each.stage == group[0].stage) }
 
-fn after_own_number(places: [Place]) -> [Place] {
-  if places.first() is some(:count(unit, _, _)) and unit.counts_tracks() {
-    places[1..]
-  } else {
-    places
-  }
+fn after_own_number(rest: [Place]) -> [Place] {
+  if rest.first() is some(:count(unit, _, _)) and unit.counts_tracks() { rest[1..] } else { rest }
 }
 
 // One section may hold several stories, as "Heidi Chapter 1" and "Bambi Chapter 1" are. Words only
@@ -171,8 +165,7 @@ fn landmark_at(track: Outlined, spot: Spot, position: Size) -> Landmark {
     :label(label) => ((if label.is_opening { 0 } else { 2 }, Int(label)), none)
   }
 
-  places = name[..level].map(clue => place_without_words(clue))
-  section = Section { folders: track.location.folders[..depth], places }
+  prefix = places.prefix_of(track, spot, :titles)
   chapter = last_count(track, :chapter)
   divides = if chapter is some(earlier) and earlier < spot {
     number_at(track, earlier)
@@ -180,7 +173,7 @@ fn landmark_at(track: Outlined, spot: Spot, position: Size) -> Landmark {
     none
   }
 
-  Landmark { position, stage, divides, section, lead_in }
+  Landmark { position, stage, divides, prefix, lead_in }
 }
 
 fn words_in(name: [Clue]) -> Text {
@@ -190,13 +183,6 @@ fn words_in(name: [Clue]) -> Text {
   }
 
   words
-}
-
-fn place_without_words(clue: Clue) -> Place {
-  match clue {
-    :label(label) => :label(label)
-    :count(count) => :count(count.unit, "", count.value)
-  }
 }
 
 fn last_count(track: Outlined, unit: Unit) -> Spot? {

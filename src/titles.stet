@@ -2,27 +2,28 @@
 // no gap. One name can't show it, so this goes by how the whole book uses each number.
 import ./book { Name }
 import ./clues { Unit }
-import ./mentions { Mention, Scope }
+import ./mentions { Mention }
 import ./outline { Outlined, Spot }
+import ./places { Prefix }
 
-// The values of one series in one scope.
+// The values of one series after one prefix.
 type Usage { first: Int, first_name: Name, varies: Bool = false, is_shared: Bool = false }
 
-// The counts that stand at one place in the paths, whatever their scope.
+// The counts that stand at one spot in the paths, whatever their prefix.
 type Column {
   tracks: Int = 0,
-  greatest: Int = 0,            // of those that vary in their scope
+  greatest: Int = 0,            // of those that vary after their prefix
   wordings: Set<Text> = Set(),  // the words before those
 }
 
 pub type Usages {
-  series: Map<(Scope, Unit, Text), Usage> = Map(),
+  series: Map<(Prefix, Unit, Text), Usage> = Map(),
   columns: Map<(Spot, Unit), Column> = Map(),
   book_size: Size,
 }
 
-fn series_of(mention: Mention) -> (Scope, Unit, Text) {
-  (mention.scope, mention.count.unit, mention.count.lead_in)
+fn series_of(mention: Mention) -> (Prefix, Unit, Text) {
+  (mention.prefix, mention.count.unit, mention.count.lead_in)
 }
 
 fn column_of(mention: Mention) -> (Spot, Unit) { (mention.spot, mention.count.unit) }
@@ -32,7 +33,7 @@ pub fn usages_of(tracks: [Outlined]) -> Usages {
   for track in tracks {
     for mention in mentions.in_path(track) {
       value = mention.count.value
-      name = track.location.name_at(mention.scope.folders.size)
+      name = track.location.name_at(mention.prefix.folders.size)
       edit usage = usages.series.get_or_insert_by(series_of(mention), () => Usage {
         first: value,
         first_name: name,
@@ -64,7 +65,7 @@ pub fn Usages.counted(self, track: Outlined) -> List<Mention> {
 
   // A path has one chapter number, and "Chapters 1-5/Chapter 2" has it in the inner name.
   chapters = found.filter(mention => mention.count.unit == :chapter)
-  chapter = chapters.min_by(mention => -mention.scope.folders.size)
+  chapter = chapters.min_by(mention => -mention.prefix.folders.size)
 
   var kept = List<Mention>(), previous_counts = false
   for mention in found {
@@ -72,7 +73,7 @@ pub fn Usages.counted(self, track: Outlined) -> List<Mention> {
     has_total = mention.count.total is not none
     counts = match mention.count.unit {
       :part | :disc | :side | :track => true
-      :chapter => has_total or mention.scope == chapter?.scope
+      :chapter => has_total or mention.prefix == chapter?.prefix
       :book => varies
       :letter => varies or (previous_counts and @is_lone_letter(mention))
       :number => has_total or varies or @is_lone_number(mention)
