@@ -4,7 +4,7 @@ import system
 import unix { FileInfo }
 import ./book { Location }
 import ./contents
-import ./copies { Listing, Outcome, Placed, Placement, Plan, PlannedFile, Source }
+import ./copies { Listing, CopyResult, Placed, Placement, Plan, PlannedFile, Source }
 import ./folders
 import ./renames
 import ./survey { Survey }
@@ -55,7 +55,7 @@ pub fn Card.offer(
   surveyed: Survey,
   is_loose: Bool,
   keep_names: Bool,
-) -> Outcome {
+) -> CopyResult {
   // A copy only plays by listing if the card, when it was asked, listed just the planned order.
   claim if succeeds
       and result is :placed(placed)

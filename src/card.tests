@@ -151,7 +151,7 @@ test "every byte of a long track is copied and compared" {
   expect put() == :name_taken
 }
 
-fn offer(surveyed: Survey) -> Outcome {
+fn offer(surveyed: Survey) -> CopyResult {
   open("card").offer(io.Folder.open_to_read("book"), surveyed, is_loose: false, keep_names: false)
 }
 

@@ -42,9 +42,16 @@ pub data Count {
 
 pub type Clue = count(Count) | label(Label)
 
-// Whether a number in this unit can be a track's own, which "Chapter 1", "Track 2" and "03" all
-// are.
-pub fn Unit.counts_tracks(self) -> Bool { self is :chapter | :track | :number }
+// Whether this only numbers files, as "Track 2" and "03" do. Gaps count those as one numbering. A
+// chapter has its own, since it may span several files or be split between discs.
+pub fn Unit.is_track_or_plain(self) -> Bool { self is :track | :number }
+
+// Whether this can be the number that gives a file its place, as "Chapter 1" can too.
+pub fn Unit.is_chapter_track_or_plain(self) -> Bool { self is :chapter | :track | :number }
+
+pub fn Clue.is_chapter_track_or_plain(self) -> Bool {
+  self is :count(count) and count.unit.is_chapter_track_or_plain()
+}
 
 // Writes a number in this unit as a person would. A letter's value is from 1 to 26.
 pub fn Unit.spell(self, value: Int) -> Text {
@@ -149,12 +156,12 @@ fn end_of_phrase(name: [Word], at: Size, phrase: Str) -> Size? {
 fn ends_title(name: [Word], at: Size, lead_in: [Str], earlier: [Clue]) -> Bool {
   name[at].text == "book"
     and not lead_in.is_empty()
-    and not name[at].gap.is_pause()
+    and not name[at].spacing.is_pause()
     and dash_follows(name, at)
-    and not earlier.any(clue => clue is :count(count) and count.unit.counts_tracks())
+    and not earlier.any(clue => clue.is_chapter_track_or_plain())
 }
 
-fn dash_follows(name: [Word], at: Size) -> Bool { name.get(at + 1)?.gap == :dash }
+fn dash_follows(name: [Word], at: Size) -> Bool { name.get(at + 1)?.spacing == :dash }
 
 fn count_at(name: [Word], at: Size) -> (Unit, Number)? {
   if marker_at(name, at) is some(unit) {
@@ -188,7 +195,7 @@ fn number_after_marker(name: [Word], at: Size, unit: Unit) -> Number? {
   }
 
   number = try numbers.read_at(name, at)
-  if not name[at].gap.is_pause() or stands_alone(name, number) { number } else { none }
+  if not name[at].spacing.is_pause() or stands_alone(name, number) { number } else { none }
 }
 
 fn count_follows(name: [Word], at: Size) -> Bool {
@@ -200,7 +207,7 @@ fn count_follows(name: [Word], at: Size) -> Bool {
 fn is_paired(name: [Word], at: Size, unit: Unit) -> Bool {
   other: Unit = if unit == :side { :disc } else { :side }
   unit is :side | :disc
-    and not name[at].gap.is_pause()
+    and not name[at].spacing.is_pause()
     and any index in 0..name.size { marker_at(name, index) == other }
 }
 
@@ -223,10 +230,10 @@ fn letter_at(name: [Word], at: Size, last: u8) -> Number? {
 fn is_letter_suffix(name: [Word], at: Size) -> Bool {
   at > 0
     and name.get(at) is some(word)
-    and word.gap == :nothing
+    and word.spacing == :nothing
     and word.text.size == 1
     and name[at - 1].text.parse_digits(10) is not none
-    and name.get(at + 1)?.gap != :nothing
+    and name.get(at + 1)?.spacing != :nothing
 }
 
 // Reads the rest of "Chapters 1-3" or "Chapters 1 to 3". Returns its last number, and its end.

@@ -16,7 +16,7 @@ pub table Refusal | reason: Str {
 pub type Placement = already_there | name_taken | copied
 
 // What came of a book. `path` is where its copy belongs.
-pub type Outcome = refused(Refusal) | placed(Placed)
+pub type CopyResult = refused(Refusal) | placed(Placed)
 
 pub data Placed {
   path: List<u8>,

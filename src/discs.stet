@@ -35,8 +35,7 @@ fn disc_divides_a_track(siblings: Siblings) -> Bool {
   // For each start of a name that has such a number and then goes on with a disc, one such disc.
   var disc_after = Map<List<Place>, Place>()
   for _, name in siblings {
-    track =
-      name.find_where(clue => clue is :count(count) and count.unit.counts_tracks()) else continue
+    track = name.find_where(clue => clue.is_chapter_track_or_plain()) else continue
     for level in track..name.size {
       if is_disc(name[level]) {
         disc_after[places_in(name[..level])] = places.of(name[level], :titles_and_track_words)

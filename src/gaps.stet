@@ -66,7 +66,7 @@ fn skipped_numbers(order: [Size], tracks: [Outlined]) -> List<Gap> {
     // The two numbers of "2-07" have the same unit, and each has a counter of its own.
     var seen = Map<Unit, Int>()
     for mention in usages.counted(tracks[track]) {
-      unit = if is_track_number(mention.count.unit) { Unit.number } else { mention.count.unit }
+      unit = if mention.count.unit.is_track_or_plain() { Unit.number } else { mention.count.unit }
       seen.increment(unit)
       edit counter = counters.get_or_insert((unit, seen[unit]), Counter(mention))
       if counter.stretch.is_parked_after(tracks[track], mention.count) { continue }
@@ -88,8 +88,6 @@ fn skipped_numbers(order: [Size], tracks: [Outlined]) -> List<Gap> {
 
   found.keys()
 }
-
-fn is_track_number(unit: Unit) -> Bool { unit is :track | :number }
 
 // Returns none if there are no numbers from `first` to `last`.
 fn gap_of(position: Size, unit: Unit, first: Int, last: Int) -> Gap? {
@@ -156,7 +154,7 @@ fn Latest.move_to(edit self, mention: Mention) {
 // it. Nor is a side split between two tapes, or a part between two chapters, once one of those has
 // had several.
 fn Latest.restarts_at(self, mention: Mention, is_split: Bool) -> Bool {
-  (value, is_track) = (mention.count.value, is_track_number(mention.count.unit))
+  (value, is_track) = (mention.count.value, mention.count.unit.is_track_or_plain())
   if value != @value { return value < @value }
   if is_track and is_split { return false }
   if mention.divides != @divides and @first_piece < @value { return true }
@@ -200,7 +198,7 @@ fn Stretch.shortfall(self) -> Gap? { gap_of(@end, @unit, @reached + 1, try @tota
 fn numbering_prefix(mention: Mention) -> Prefix {
   if mention.count.unit == :number { return mention.prefix }
   kept = mention.prefix.places.filter(
-    place => not (place is :count(unit, _, _) and is_track_number(unit))
+    place => not (place is :count(unit, _, _) and unit.is_track_or_plain())
   )
   Prefix { folders: mention.prefix.folders, places: kept }
 }

@@ -33,7 +33,7 @@ data JumpJson { position: Size, plays: Text, instead_of: Text }
 data RenameJson { from: Text, to: Text }
 data CandidateJson { reading: Reading, order: List<Text> }
 
-pub fn line(title: Str, surveyed: Survey, copying: copies.Outcome?) -> Text {
+pub fn line(title: Str, surveyed: Survey, copying: copies.CopyResult?) -> Text {
   var output = book_json(title, surveyed)
   match copying {
     none => {}

@@ -72,8 +72,8 @@ table status_of(verdict: Verdict) -> Status {
   :needs_review => :needs_review
 }
 
-fn status_after(outcome: copies.Outcome) -> Status {
-  match outcome {
+fn status_after(copying: copies.CopyResult) -> Status {
+  match copying {
     :refused(:needs_review) => :needs_review
     :refused(:loose | :not_whole) => :needs_fixing
     :placed(placed) => {
@@ -150,7 +150,7 @@ fn Run.survey_book(
 
   io.write_stdout("{output}\n") catch cause { fail OutputLost { cause } }
   @note(
-    if copying is some(outcome) { status_after(outcome) } else { status_of(surveyed.verdict()) }
+    if copying is some(offered) { status_after(offered) } else { status_of(surveyed.verdict()) }
   )
 }
 

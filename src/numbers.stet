@@ -52,7 +52,7 @@ pub fn read_at(name: [Word], at: Size) -> Number? {
 fn in_digits(name: [Word], at: Size) -> Number? {
   value = try Value.of(try name[at].text.parse_digits(10))
   if name.get(at + 1) is some(next)
-      and next.gap == :nothing
+      and next.spacing == :nothing
       and next.text is "st" | "nd" | "rd" | "th" {
     return Number { value, notation: :ordinal, end: at + 2 }
   }

@@ -137,7 +137,7 @@ pub fn align(edit siblings: Siblings, names: [Name], level: Size) {
   for name in names {
     edit clue = siblings[name].get(level) else continue
     if edit clue is :count(count) {
-      if count.unit.counts_tracks() { count.unit = unit }
+      if count.unit.is_chapter_track_or_plain() { count.unit = unit }
       if are_titles { count.lead_in.clear() }
     }
 

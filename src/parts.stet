@@ -70,7 +70,7 @@ fn by_number(pieces: [Piece], order: [Size], tracks: [Outlined]) -> List<List<Pi
     if starts.has(piece.prefix) { continue }
     starts[piece.prefix] = if pieces.get(at - 1) is some(last)
         and piece.carries_on(last)
-        and order[last.position + 1..piece.position].all(track => has_label(tracks[track])) {
+        and order[last.position + 1..piece.position].all(track => has_any_label(tracks[track])) {
       starts[last.prefix]
     } else {
       at
@@ -81,7 +81,7 @@ fn by_number(pieces: [Piece], order: [Size], tracks: [Outlined]) -> List<List<Pi
 }
 
 // A disc's own introduction or closing credits may come between the parts of a number.
-fn has_label(track: Outlined) -> Bool {
+fn has_any_label(track: Outlined) -> Bool {
   track.clues.any(name => name.any(clue => clue is :label(_)))
 }
 
@@ -101,7 +101,7 @@ fn pieces_in(track: Outlined, position: Size) -> List<(Int, Piece)> {
       :count(part) = clue else continue
       if part.unit != :part { continue }
       nth += 1
-      if name[..level].any(earlier => earlier is :count(own) and own.unit.counts_tracks()) {
+      if name[..level].any(earlier => earlier.is_chapter_track_or_plain()) {
         prefix = places.prefix_of(track, (depth, level), ignored)
         number = number_before(track, depth, level)
         pieces.push((nth, Piece { position, spot: (depth, level), part, prefix, number }))

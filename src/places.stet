@@ -26,7 +26,8 @@ pub fn of(clue: Clue, ignoring: Ignoring) -> Place {
     :label(label) => :label(label)
     :count(count) => match ignoring {
       :nothing => :count(count.unit, count.lead_in, count.value)
-      :titles_and_track_words if count.unit.counts_tracks() => :count(:number, "", count.value)
+      :titles_and_track_words if count.unit.is_chapter_track_or_plain() =>
+        :count(:number, "", count.value)
       :titles | :titles_and_track_words => :count(count.unit, "", count.value)
     }
   }

@@ -10,9 +10,9 @@ import ./renames
 import ./sequence { Candidate }
 import ./survey { Playback, Remedy, Survey }
 
-pub fn text(title: [u8], surveyed: Survey, copying: copies.Outcome? = none) -> Text {
+pub fn text(title: [u8], surveyed: Survey, copying: copies.CopyResult? = none) -> Text {
   var lines = lines_of(title, surveyed)
-  if copying is some(outcome) { lines.append(describe_copy(outcome)) }
+  if copying is some(offered) { lines.append(describe_copy(offered)) }
   lines.join("\n") + "\n"
 }
 
@@ -185,8 +185,8 @@ fn numbered_line(number: Int, count: Int, row: Str) -> Text {
   "    {"{number}".pad_start("{count}".size)}  {row}"
 }
 
-fn describe_copy(outcome: copies.Outcome) -> List<Text> {
-  match outcome {
+fn describe_copy(copying: copies.CopyResult) -> List<Text> {
+  match copying {
     :refused(refusal) => ["  Not copied: {refusal.reason}"]
     :placed(placed) => {
       var lines: List<Text> = ["  {describe_placement(placed.placement, shown(placed.path))}"]

@@ -113,7 +113,11 @@ fn differ_by_own_number(group: [Landmark], next: [Landmark]) -> Bool {
 fn has_one_stage(group: [Landmark]) -> Bool { group.all(each => each.stage == group[0].stage) }
 
 fn after_own_number(rest: [Place]) -> [Place] {
-  if rest.first() is some(:count(unit, _, _)) and unit.counts_tracks() { rest[1..] } else { rest }
+  if rest.first() is some(:count(unit, _, _)) and unit.is_chapter_track_or_plain() {
+    rest[1..]
+  } else {
+    rest
+  }
 }
 
 // One section may hold several stories, as "Heidi Chapter 1" and "Bambi Chapter 1" are. Words only

@@ -164,6 +164,11 @@ pub fn Survey.verdict(self) -> Verdict {
   }
 
   :played(playback) = @outcome else return :needs_review
-  is_whole = not @contents.tracks.is_empty() and @contents.strays.is_empty() and @missing.is_empty()
-  if is_whole and playback.plays.all(each => each.fault is none) { :ready } else { :needs_fixing }
+  is_flawless =
+    not @contents.tracks.is_empty() and @contents.strays.is_empty() and @missing.is_empty()
+  if is_flawless and playback.plays.all(each => each.fault is none) {
+    :ready
+  } else {
+    :needs_fixing
+  }
 }

@@ -7,7 +7,7 @@ import ./outline { Outlined }
 type Tape { start: Size, sides: Set<Int> = Set() }
 
 // A count, and the depth of its name in the path.
-type Number { depth: Size, unit: Unit, value: Int }
+type PathCount { depth: Size, unit: Unit, value: Int }
 
 // What a track's path says about the tape that it's on.
 type Recording {
@@ -65,11 +65,11 @@ fn Recording.goes_back_from(self, earlier: Recording) -> Bool {
 
 // A track's tape is the last one before its side, or else the first in its path.
 fn recording_of(track: Outlined) -> Recording? {
-  var counts = List<Number>()
+  var counts = List<PathCount>()
   for depth, name in track.clues {
     for clue in name {
       if clue is :count(count) {
-        counts.push(Number { depth, unit: count.unit, value: count.value })
+        counts.push(PathCount { depth, unit: count.unit, value: count.value })
       }
     }
   }
@@ -87,6 +87,6 @@ fn recording_of(track: Outlined) -> Recording? {
   }
 }
 
-fn values_of(unit: Unit, counts: [Number]) -> List<Int> {
+fn values_of(unit: Unit, counts: [PathCount]) -> List<Int> {
   counts.filter(count => count.unit == unit).map(count => count.value)
 }

@@ -4,17 +4,17 @@ import unicode
 import ./contents
 
 // What separates a word from the one before it.
-pub type Gap =
+pub type Spacing =
   | nothing  // as in "3a" or "ChapterOne"
   | space    // spaces and underscores, or a lone hyphen or dot, as in "twenty-one"
   | dash     // any other dash, or a colon, as in "One - The Storm" or "One: The Storm"
   | mark     // any other punctuation, as in "One (The Storm)" or "Book #1"
 
-pub fn Gap.is_pause(self) -> Bool { self is :dash | :mark }
+pub fn Spacing.is_pause(self) -> Bool { self is :dash | :mark }
 
 // The text is in lower case. It's all ASCII digits or has none, except in a format such as "mp3" or
 // a date such as "01.02.2024".
-pub data Word { text: Text, gap: Gap }
+pub data Word { text: Text, spacing: Spacing }
 
 type Kind = digit | capital | letter | fraction
 
@@ -31,7 +31,7 @@ pub fn split(name: [u8]) -> List<Word> {
     }
 
     if not separator.is_empty() or starts_word(previous, kind) {
-      words.push(Word { text: "", gap: gap_of(separator) })
+      words.push(Word { text: "", spacing: spacing_of(separator) })
       separators.push(replace(edit separator, ""))
     }
 
@@ -71,7 +71,7 @@ fn with_dates_joined(words: [Word], separators: [Text]) -> List<Word> {
     if words[at..] is [first, second, third, ..]
         and separators[at + 1] == separators[at + 2]
         and date_of(first.text, second.text, third.text, separators[at + 1]) is some(text) {
-      joined.push(Word { text, gap: first.gap })
+      joined.push(Word { text, spacing: first.spacing })
       at += 3
     } else {
       joined.push(words[at])
@@ -143,7 +143,7 @@ fn starts_word(previous: Kind?, kind: Kind) -> Bool {
   (last == :digit) != (kind == :digit) or (last == :letter and kind == :capital)
 }
 
-fn gap_of(separator: Str) -> Gap {
+fn spacing_of(separator: Str) -> Spacing {
   if separator.is_empty() { return :nothing }
   is_blank = separator.bytes.all(byte => byte is ' ' | '_')
   if is_blank or separator is "-" | "." { return :space }
@@ -153,5 +153,5 @@ fn gap_of(separator: Str) -> Gap {
 // Returns the word at this position, unless the name has ended or a pause comes before it.
 pub fn continuing(words: [Word], at: Int) -> Str? {
   word = try words.get(at)
-  if word.gap.is_pause() { none } else { word.text }
+  if word.spacing.is_pause() { none } else { word.text }
 }

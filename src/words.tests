@@ -1,9 +1,9 @@
-// Shows each gap as "+" for nothing, " " for a space, " - " for a dash and " / " for a mark.
+// Shows each spacing as "+" for nothing, " " for a space, " - " for a dash and " / " for a mark.
 fn shown(name: [u8]) -> Text {
   var text = ""
   for position, word in split(name) {
     if position > 0 {
-      text.add(match word.gap {
+      text.add(match word.spacing {
         :nothing => "+"
         :space => " "
         :dash => " - "
