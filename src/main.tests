@@ -1,18 +1,12 @@
-// These tests run the real main on a simulated machine.
+// These tests run the real main on a simulated machine. They cover the reports, libraries and exit
+// codes, and scenes/ has a file for each other subject.
 import file_details
 import json
 import random
 import sim
 import tasks
 import server/scenarios { CommandResult, run_command, write_file }
-
-// Runs a scene on a disk that lists these files in this order. It lists the newest first.
-fn with_files(paths: Str, scene: fn()) {
-  scenarios.run(main, autostart: false, () => {
-    for path in reverse paths.split_text(" | ").list() { write_file(path, "sound") }
-    scene()
-  })
-}
+import ./scenes/stage { copy_lines, files_in, verdicts, with_contents, with_files }
 
 test "a book that plays in order everywhere is ready" with scenarios {
   with_files("Heidi/01.mp3 | Heidi/02.mp3 | Heidi/cover.jpg", () => {
@@ -58,26 +52,6 @@ test "a scrambled book gets its jumps, gaps, strays and names" with scenarios {
   })
 }
 
-test "an ambiguous book is sent for review" with scenarios {
-  with_files("Heidi/1.mp3 | Heidi/2.mp3 | Heidi/Two.mp3", () => {
-    stdout = """
-      Heidi: needs review
-        The names allow more than one order. A * marks where one differs from the first.
-        Order 1, the likeliest reading of the names:
-          1  1.mp3
-          2  2.mp3
-          3  Two.mp3
-        Order 2, if names with the same number, or with none, go the other way round:
-          1  1.mp3
-          2  Two.mp3  *
-          3  2.mp3  *
-
-
-      """
-    expect run_command("Heidi") == CommandResult { exit_code: 3, stdout }
-  })
-}
-
 test "a book that can't be read doesn't stop the others" with scenarios {
   with_files("Heidi/a.mp3 | Heidi/b.mp3", () => {
     result = run_command("Lost Heidi")
@@ -87,11 +61,6 @@ test "a book that can't be read doesn't stop the others" with scenarios {
     expect run_command("Heidi/a.mp3").exit_code == 2
     expect run_command("").exit_code == 2
   })
-}
-
-// The first line of each book's report.
-fn verdicts(result: CommandResult) -> List<Text> {
-  result.stdout.lines().filter(line => not line.is_empty() and line[0] != ' ').map(line => "{line}")
 }
 
 test "a library's books are surveyed one by one, and then what's outside them" with scenarios {
@@ -166,231 +135,6 @@ test "a reader that goes away ends the run with 141" with scenarios {
     process = scenarios.start_command("Heidi")
     process.close_output()
     expect process.wait_for_exit(1m) == 141
-  })
-}
-
-test "a book whose discs are named after their tracks is sent for review" with scenarios {
-  paths = [
-    "Heidi/Track 1 Disc 1.mp3",
-    "Heidi/Track 2 Disc 1.mp3",
-    "Heidi/Track 1 Disc 2.mp3",
-    "Heidi/Track 2 Disc 2.mp3",
-  ]
-
-  with_files(paths.join(" | "), () => {
-    stdout = """
-      Heidi: needs review
-        The names allow more than one order. A * marks where one differs from the first.
-        Order 1, the likeliest reading of the names:
-          1  Track 1 Disc 1.mp3
-          2  Track 1 Disc 2.mp3
-          3  Track 2 Disc 1.mp3
-          4  Track 2 Disc 2.mp3
-        Order 2, if the book, disc or side number counts first, wherever it stands in the name:
-          1  Track 1 Disc 1.mp3
-          2  Track 2 Disc 1.mp3  *
-          3  Track 1 Disc 2.mp3  *
-          4  Track 2 Disc 2.mp3
-
-
-      """
-    expect run_command("Heidi") == CommandResult { exit_code: 3, stdout }
-  })
-}
-
-test "titles don't hide a late disc, and a prologue and an epilogue keep their ends"
-    with scenarios {
-  paths = [
-    "Heidi/Prologue.mp3",
-    "Heidi/01 The Storm (CD1).mp3",
-    "Heidi/02 The Hut (CD1).mp3",
-    "Heidi/03 Goats (CD1).mp3",
-    "Heidi/01 Away (CD2).mp3",
-    "Heidi/02 Home (CD2).mp3",
-    "Heidi/Epilogue.mp3",
-  ]
-
-  with_files(paths.join(" | "), () => {
-    stdout = """
-      Heidi: needs review
-        The names allow more than one order. A * marks where one differs from the first.
-        Order 1, the likeliest reading of the names:
-          1  Prologue.mp3
-          2  01 The Storm (CD1).mp3
-          3  01 Away (CD2).mp3
-          4  02 The Hut (CD1).mp3
-          5  02 Home (CD2).mp3
-          6  03 Goats (CD1).mp3
-          7  Epilogue.mp3
-        Order 2, if the book, disc or side number counts first, wherever it stands in the name:
-          1  Prologue.mp3
-          2  01 The Storm (CD1).mp3
-          3  02 The Hut (CD1).mp3  *
-          4  03 Goats (CD1).mp3  *
-          5  01 Away (CD2).mp3  *
-          6  02 Home (CD2).mp3  *
-          7  Epilogue.mp3
-
-
-      """
-    expect run_command("Heidi") == CommandResult { exit_code: 3, stdout }
-  })
-}
-
-test "tapes and sides count first in the order that they stand" with scenarios {
-  paths = [
-    "Bambi/01 - Tape 1 Side A.mp3",
-    "Bambi/02 - Tape 1 Side A.mp3",
-    "Bambi/01 - Tape 1 Side B.mp3",
-    "Bambi/02 - Tape 1 Side B.mp3",
-    "Bambi/01 - Tape 2 Side A.mp3",
-  ]
-
-  with_files(paths.join(" | "), () => {
-    stdout = """
-      Bambi: needs review
-        The names allow more than one order. A * marks where one differs from the first.
-        Order 1, the likeliest reading of the names:
-          1  01 - Tape 1 Side A.mp3
-          2  01 - Tape 1 Side B.mp3
-          3  01 - Tape 2 Side A.mp3
-          4  02 - Tape 1 Side A.mp3
-          5  02 - Tape 1 Side B.mp3
-        Order 2, if the book, disc or side number counts first, wherever it stands in the name:
-          1  01 - Tape 1 Side A.mp3
-          2  02 - Tape 1 Side A.mp3  *
-          3  01 - Tape 1 Side B.mp3  *
-          4  02 - Tape 1 Side B.mp3  *
-          5  01 - Tape 2 Side A.mp3  *
-
-
-      """
-    expect run_command("Bambi") == CommandResult { exit_code: 3, stdout }
-  })
-}
-
-test "a late book number in the names of folders is doubted too" with scenarios {
-  paths = [
-    "Narnia/Chapter 1 of Book 1/1.mp3",
-    "Narnia/Chapter 1 of Book 1/2.mp3",
-    "Narnia/Chapter 2 of Book 1/1.mp3",
-    "Narnia/Chapter 1 of Book 2/1.mp3",
-  ]
-
-  with_files(paths.join(" | "), () => {
-    stdout = """
-      Narnia: needs review
-        The names allow more than one order. A * marks where one differs from the first.
-        Order 1, the likeliest reading of the names:
-          1  Chapter 1 of Book 1/1.mp3
-          2  Chapter 1 of Book 1/2.mp3
-          3  Chapter 1 of Book 2/1.mp3
-          4  Chapter 2 of Book 1/1.mp3
-        Order 2, if the book, disc or side number counts first, wherever it stands in the name:
-          1  Chapter 1 of Book 1/1.mp3
-          2  Chapter 1 of Book 1/2.mp3
-          3  Chapter 2 of Book 1/1.mp3  *
-          4  Chapter 1 of Book 2/1.mp3  *
-
-
-      """
-    expect run_command("Narnia") == CommandResult { exit_code: 3, stdout }
-  })
-}
-
-test "a chapter that's split between two discs is ready" with scenarios {
-  paths = [
-    "Split/Chapter 1 Disc 1.mp3",
-    "Split/Chapter 2 Disc 1.mp3",
-    "Split/Chapter 2 Disc 2.mp3",
-    "Split/Chapter 3 Disc 2.mp3",
-  ]
-
-  with_files(paths.join(" | "), () => {
-    stdout = """
-      Split: ready
-        Player by number: plays in order
-        Intended order:
-          1  Chapter 1 Disc 1.mp3
-          2  Chapter 2 Disc 1.mp3
-          3  Chapter 2 Disc 2.mp3
-          4  Chapter 3 Disc 2.mp3
-
-
-      """
-    expect run_command("--player number Split") == CommandResult { stdout }
-  })
-}
-
-test "a book with running numbers is ready, whatever its sides" with scenarios {
-  paths = [
-    "Tapes/01 Side A.mp3",
-    "Tapes/02 Side B.mp3",
-    "Tapes/03 Side A.mp3",
-    "Tapes/04 Side B.mp3",
-  ]
-
-  with_files(paths.join(" | "), () => {
-    stdout = """
-      Tapes: ready
-        Player by number: plays in order
-        Intended order:
-          1  01 Side A.mp3
-          2  02 Side B.mp3
-          3  03 Side A.mp3
-          4  04 Side B.mp3
-
-
-      """
-    expect run_command("--player number Tapes") == CommandResult { stdout }
-  })
-}
-
-test "JSON names the reading in which discs count first" with scenarios {
-  with_files("A/1 CD1.mp3 | A/2 CD1.mp3 | A/1 CD2.mp3", () => {
-    stdout = `{"book":"A","verdict":"needs_review","missing":[],"strays":[],"players":[],`
-      + `"renames":[],"competing_orders":[`
-      + `{"reading":"likeliest","order":["1 CD1.mp3","1 CD2.mp3","2 CD1.mp3"]},`
-      + `{"reading":"discs_first","order":["1 CD1.mp3","2 CD1.mp3","1 CD2.mp3"]}]}`
-    expect run_command("--json A") == CommandResult { exit_code: 3, stdout: "{stdout}\n" }
-  })
-}
-
-test "the same book in two formats is sent for review, and nothing is missing" with scenarios {
-  with_files("Heidi/mp3/01.mp3 | Heidi/mp3/02.mp3 | Heidi/m4a/01.m4a | Heidi/m4a/02.m4a", () => {
-    stdout = """
-      Heidi: needs review
-        The names allow more than one order. A * marks where one differs from the first.
-        Order 1, the likeliest reading of the names:
-          1  m4a/01.m4a
-          2  m4a/02.m4a
-          3  mp3/01.mp3
-          4  mp3/02.mp3
-        Order 2, if names with the same number, or with none, go the other way round:
-          1  mp3/01.mp3  *
-          2  mp3/02.mp3  *
-          3  m4a/01.m4a  *
-          4  m4a/02.m4a  *
-
-
-      """
-    expect run_command("Heidi") == CommandResult { exit_code: 3, stdout }
-  })
-}
-
-test "a word that only ends in a format's name keeps its number" with scenarios {
-  with_files("Camp/Camp1.mp3 | Camp/Camp2.mp3 | Camp/Camp3.mp3", () => {
-    stdout = """
-      Camp: ready
-        Player by number: plays in order
-        Intended order:
-          1  Camp1.mp3
-          2  Camp2.mp3
-          3  Camp3.mp3
-
-
-      """
-    expect run_command("--player number Camp") == CommandResult { stdout }
   })
 }
 
@@ -595,31 +339,6 @@ test "a book's last tape needs no side B, and nor does any tape if none has one"
   })
 }
 
-test "a side that's named before its tape is still part of that tape" with scenarios {
-  paths = [
-    "Bambi/Side A Tape 1.mp3",
-    "Bambi/Side B Tape 1.mp3",
-    "Bambi/Side A Tape 2.mp3",
-    "Bambi/Side B Tape 2.mp3",
-  ]
-
-  with_files(paths.join(" | "), () => {
-    stdout = """
-      Bambi: needs fixing
-        Player by number: jumps from "Side A Tape 1.mp3" to "Side A Tape 2.mp3" instead of "Side B Tape 1.mp3"
-          The proposed names fix this.
-        Intended order, and proposed names for players that sort (all in the book's own folder):
-          1  Side A Tape 1.mp3  ->  01 - Side A Tape 1.mp3
-          2  Side B Tape 1.mp3  ->  02 - Side B Tape 1.mp3
-          3  Side A Tape 2.mp3  ->  03 - Side A Tape 2.mp3
-          4  Side B Tape 2.mp3  ->  04 - Side B Tape 2.mp3
-
-
-      """
-    expect run_command("--player number Bambi") == CommandResult { exit_code: 1, stdout }
-  })
-}
-
 test "a lost side B is found when sides are named before their tapes" with scenarios {
   paths = [
     "Bambi/Side A Tape 1.mp3",
@@ -643,63 +362,6 @@ test "a lost side B is found when sides are named before their tapes" with scena
 
       """
     expect run_command("--player number Bambi") == CommandResult { exit_code: 1, stdout }
-  })
-}
-
-test "a book whose discs each have an introduction is sent for review" with scenarios {
-  paths = [
-    "Heidi/Intro CD1.mp3",
-    "Heidi/01 CD1.mp3",
-    "Heidi/02 CD1.mp3",
-    "Heidi/Intro CD2.mp3",
-    "Heidi/03 CD2.mp3",
-  ]
-
-  with_files(paths.join(" | "), () => {
-    stdout = """
-      Heidi: needs review
-        The names allow more than one order. A * marks where one differs from the first.
-        Order 1, the likeliest reading of the names:
-          1  Intro CD1.mp3
-          2  Intro CD2.mp3
-          3  01 CD1.mp3
-          4  02 CD1.mp3
-          5  03 CD2.mp3
-        Order 2, if the book, disc or side number counts first, wherever it stands in the name:
-          1  Intro CD1.mp3
-          2  01 CD1.mp3  *
-          3  02 CD1.mp3  *
-          4  Intro CD2.mp3  *
-          5  03 CD2.mp3
-
-
-      """
-    expect run_command("Heidi") == CommandResult { exit_code: 3, stdout }
-  })
-}
-
-test "labels that name their discs raise no doubt if the order is the same" with scenarios {
-  paths = [
-    "Heidi/Prologue CD1.mp3",
-    "Heidi/01 CD1.mp3",
-    "Heidi/02 CD2.mp3",
-    "Heidi/Epilogue CD2.mp3",
-  ]
-
-  with_files(paths.join(" | "), () => {
-    stdout = """
-      Heidi: needs fixing
-        Player by number: starts with "01 CD1.mp3" instead of "Prologue CD1.mp3"
-          The proposed names fix this.
-        Intended order, and proposed names for players that sort (all in the book's own folder):
-          1  Prologue CD1.mp3  ->  01 - Prologue CD1.mp3
-          2  01 CD1.mp3        ->  02 - 01 CD1.mp3
-          3  02 CD2.mp3        ->  03 - 02 CD2.mp3
-          4  Epilogue CD2.mp3  ->  04 - Epilogue CD2.mp3
-
-
-      """
-    expect run_command("--player number Heidi") == CommandResult { exit_code: 1, stdout }
   })
 }
 
@@ -774,25 +436,6 @@ test "an order in a library's folder is only for the tracks outside its books" w
     expect run_command("--library all").exit_code == 2
     write_file("all/b.mp3", "sound")
     expect verdicts(run_command("-p number --library all")) == ["all/Heidi: ready", "all: ready"]
-  })
-}
-
-// Runs a scene on a disk that has these files, each with what it holds.
-fn with_contents(files: [(Str, Str)], scene: fn()) {
-  scenarios.run(main, autostart: false, () => {
-    for (path, text) in files { write_file(path, text) }
-    scene()
-  })
-}
-
-// Every file below a folder, with what it holds.
-fn files_in(folder: Str) -> Text {
-  scenarios.main_host().run_function(() => {
-    io
-      .walk(system.any_path(folder), _ => true)
-      .filter(entry => entry.stat.kind == :file)
-      .map(entry => "{entry.name}={io.read_text(entry.path)}")
-      .join(" | ")
   })
 }
 
@@ -1012,13 +655,6 @@ test "a card inside a folder to survey, or one that isn't a folder, only gets an
       expect files_in(".") == before
     },
   )
-}
-
-// The lines about copies.
-fn copy_lines(result: CommandResult) -> Text {
-  starts = ["Cop", "Not copied", "Already in", "Names"]
-  lines = result.stdout.lines().map(line => line.trim())
-  lines.filter(line => starts.any(start => line.starts_with(start))).join(" | ")
 }
 
 test "a new copy is only said to play by listing if the card lists it so" with scenarios {
@@ -1685,124 +1321,6 @@ test "parts may span several numbers, and a number's parts may span two discs" w
 
       """
     expect run_command("--player number --copy-to card Bambi Pooh") == CommandResult { stdout }
-  })
-}
-
-test "a book that only its day-first dates could order is sent for review" with scenarios {
-  paths = [
-    "Bedtime/Bedtime 01.01.2024.mp3",
-    "Bedtime/Bedtime 01.02.2024.mp3",
-    "Bedtime/Bedtime 02.01.2024.mp3",
-    "Bedtime/Bedtime 02.02.2024.mp3",
-    "card/notes.txt",
-  ]
-
-  with_files(paths.join(" | "), () => {
-    stdout = """
-      Bedtime: needs review
-        The names allow more than one order. A * marks where one differs from the first.
-        Order 1, the likeliest reading of the names:
-          1  Bedtime 01.01.2024.mp3
-          2  Bedtime 01.02.2024.mp3
-          3  Bedtime 02.01.2024.mp3
-          4  Bedtime 02.02.2024.mp3
-        Order 2, if names with the same number, or with none, go the other way round:
-          1  Bedtime 02.02.2024.mp3  *
-          2  Bedtime 02.01.2024.mp3  *
-          3  Bedtime 01.02.2024.mp3  *
-          4  Bedtime 01.01.2024.mp3  *
-        Not copied: it needs review
-
-
-      """
-    expect run_command("--player number --copy-to card Bedtime")
-      == CommandResult { exit_code: 3, stdout }
-  })
-}
-
-test "a date leaves no gap, and one that starts with its year gives an order" with scenarios {
-  paths = [
-    "Weekly/Story Time 2024-12-30.mp3",
-    "Weekly/Story Time 2025-01-06.mp3",
-    "Weekly/Story Time 2025-01-13.mp3",
-    "Nightly/01 Bedtime 30-11-2026.mp3",
-    "Nightly/02 Bedtime 01-12-2026.mp3",
-    "card/notes.txt",
-  ]
-
-  with_files(paths.join(" | "), () => {
-    stdout = """
-      Weekly: ready
-        Player by number: plays in order
-        Intended order:
-          1  Story Time 2024-12-30.mp3
-          2  Story Time 2025-01-06.mp3
-          3  Story Time 2025-01-13.mp3
-        Copied to "card/Weekly"
-
-      Nightly: ready
-        Player by number: plays in order
-        Intended order:
-          1  01 Bedtime 30-11-2026.mp3
-          2  02 Bedtime 01-12-2026.mp3
-        Copied to "card/Nightly"
-
-
-      """
-    expect run_command("--player number --copy-to card Weekly Nightly") == CommandResult { stdout }
-  })
-}
-
-test "a half chapter ties with its chapter" with scenarios {
-  paths = [
-    "Toad/Chapter 1.mp3",
-    "Toad/Chapter 1½.mp3",
-    "Toad/Chapter 2.mp3",
-    "Toad/Chapter 3.mp3",
-    "Toad/Chapter 4.mp3",
-    "Toad/Chapter 5.mp3",
-    "Toad/Chapter 6.mp3",
-    "Toad/Chapter 7.mp3",
-    "Toad/Chapter 8.mp3",
-    "Toad/Chapter 9.mp3",
-    "Toad/Chapter 10.mp3",
-    "card/notes.txt",
-  ]
-
-  with_files(paths.join(" | "), () => {
-    stdout = """
-      Toad: needs review
-        The names allow more than one order. A * marks where one differs from the first.
-        Order 1, the likeliest reading of the names:
-           1  Chapter 1.mp3
-           2  Chapter 1½.mp3
-           3  Chapter 2.mp3
-           4  Chapter 3.mp3
-           5  Chapter 4.mp3
-           6  Chapter 5.mp3
-           7  Chapter 6.mp3
-           8  Chapter 7.mp3
-           9  Chapter 8.mp3
-          10  Chapter 9.mp3
-          11  Chapter 10.mp3
-        Order 2, if names with the same number, or with none, go the other way round:
-           1  Chapter 1½.mp3  *
-           2  Chapter 1.mp3  *
-           3  Chapter 2.mp3
-           4  Chapter 3.mp3
-           5  Chapter 4.mp3
-           6  Chapter 5.mp3
-           7  Chapter 6.mp3
-           8  Chapter 7.mp3
-           9  Chapter 8.mp3
-          10  Chapter 9.mp3
-          11  Chapter 10.mp3
-        Not copied: it needs review
-
-
-      """
-    expect run_command("--player number --copy-to card Toad")
-      == CommandResult { exit_code: 3, stdout }
   })
 }
 
