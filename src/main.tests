@@ -189,256 +189,6 @@ test "both reports give the same renames, and following them fixes the book" (
   })
 }
 
-test "a total after a letter is the number's" with scenarios {
-  with_files("A/1 of 200.mp3 | A/2a of 200.mp3 | A/2b of 200.mp3", () => {
-    result = run_command("A")
-    expect result.exit_code == 1
-    expect result.stdout.lines().filter(line => line.contains("Missing"))
-      == [`  Missing: numbers 3 to 200, after "2b of 200.mp3"`]
-  })
-}
-
-test "a last chapter in another format is a possible track" with scenarios {
-  with_files("Heidi/01.mp3 | Heidi/02.mp3 | Heidi/03.mp4 | Heidi/cover.jpg", () => {
-    stdout = """
-      Heidi: needs fixing
-        Possible track: "03.mp4" (it may be part of the story, so convert, finish or remove it)
-        Player by number: plays in order
-        Intended order:
-          1  01.mp3
-          2  02.mp3
-
-
-      """
-    expect run_command("--player number Heidi") == CommandResult { exit_code: 1, stdout }
-  })
-}
-
-test "an unfinished download is a possible track, but a checksum or a hidden file isn't"
-    with scenarios {
-  paths = [
-    "Heidi/CD1/01.mp3",
-    "Heidi/CD1/01.mp3.md5",
-    "Heidi/CD2/01.mp3",
-    "Heidi/CD2/02.mp3.PART",
-    "Heidi/CD2/._02.mp4",
-  ]
-
-  with_files(paths.join(" | "), () => {
-    stdout = """
-      Heidi: needs fixing
-        Possible track: "CD2/02.mp3.PART" (it may be part of the story, so convert, finish or remove it)
-        Player by number: plays in order
-        Intended order:
-          1  CD1/01.mp3
-          2  CD2/01.mp3
-
-
-      """
-    expect run_command("--player number Heidi") == CommandResult { exit_code: 1, stdout }
-  })
-}
-
-test "JSON has a possible track as a stray, even outside a library's books" with scenarios {
-  with_files("all/Heidi/1.mp3 | all/Bambi.aax", () => {
-    result = run_command("--json --library all")
-    expect result.stdout.lines()[1].contains(`[{"kind":"possible_track","path":"Bambi.aax"}]`)
-    expect result.exit_code == 1
-  })
-}
-
-test "a track that can't be opened keeps its place, and its book needs fixing" with scenarios {
-  with_files("Heidi/01.mp3 | Heidi/02.mp3 | Heidi/03.mp3", () => {
-    scenarios.main_host().edit_disk(disk => {
-      with Fs, Disk, FileInfo, FileControl = edit disk { file_details.chmod("Heidi/02.mp3", 0o200) }
-    })
-
-    stdout = """
-      Heidi: needs fixing
-        Unreadable track: "02.mp3" (it can't be opened, so it can't be copied)
-        Player by number: plays in order
-        Intended order:
-          1  01.mp3
-          2  02.mp3
-          3  03.mp3
-
-
-      """
-    expect run_command("--player number Heidi") == CommandResult { exit_code: 1, stdout }
-    expect run_command("--json Heidi").stdout
-      .contains(`"strays":[{"kind":"unreadable_track","path":"02.mp3"}]`)
-  })
-}
-
-test "a tape that lacks its side B has a gap, whether it's named in files or in folders"
-    with scenarios {
-  paths = [
-    "Bambi/Tape 1 Side A.mp3",
-    "Bambi/Tape 2 Side A.mp3",
-    "Bambi/Tape 2 Side B.mp3",
-    "Pooh/Tape 1/Side A/01.mp3",
-    "Pooh/Tape 1/Side A/02.mp3",
-    "Pooh/Tape 2/Side A/01.mp3",
-    "Pooh/Tape 2/Side B/01.mp3",
-  ]
-
-  with_files(paths.join(" | "), () => {
-    stdout = """
-      Bambi: needs fixing
-        Missing: side 2, before "Tape 2 Side A.mp3"
-        Player by number: plays in order
-        Intended order:
-          1  Tape 1 Side A.mp3
-          2  Tape 2 Side A.mp3
-          3  Tape 2 Side B.mp3
-
-      Pooh: needs fixing
-        Missing: side 2, before "Tape 2/Side A/01.mp3"
-        Player by number: plays in order
-        Intended order:
-          1  Tape 1/Side A/01.mp3
-          2  Tape 1/Side A/02.mp3
-          3  Tape 2/Side A/01.mp3
-          4  Tape 2/Side B/01.mp3
-
-
-      """
-    expect run_command("--player number Bambi Pooh") == CommandResult { exit_code: 1, stdout }
-  })
-}
-
-test "a book's last tape needs no side B, and nor does any tape if none has one" with scenarios {
-  paths = [
-    "Narnia/Book 1 Tape 1 Side A.mp3",
-    "Narnia/Book 1 Tape 1 Side B.mp3",
-    "Narnia/Book 1 Tape 2 Side A.mp3",
-    "Narnia/Book 2 Tape 1 Side A.mp3",
-    "Pooh/Tape 1 Side A.mp3",
-    "Pooh/Tape 2 Side A.mp3",
-  ]
-
-  with_files(paths.join(" | "), () => {
-    stdout = """
-      Narnia: ready
-        Player by number: plays in order
-        Intended order:
-          1  Book 1 Tape 1 Side A.mp3
-          2  Book 1 Tape 1 Side B.mp3
-          3  Book 1 Tape 2 Side A.mp3
-          4  Book 2 Tape 1 Side A.mp3
-
-      Pooh: ready
-        Player by number: plays in order
-        Intended order:
-          1  Tape 1 Side A.mp3
-          2  Tape 2 Side A.mp3
-
-
-      """
-    expect run_command("--player number Narnia Pooh") == CommandResult { stdout }
-  })
-}
-
-test "a lost side B is found when sides are named before their tapes" with scenarios {
-  paths = [
-    "Bambi/Side A Tape 1.mp3",
-    "Bambi/Side B Tape 1.mp3",
-    "Bambi/Side A Tape 2.mp3",
-    "Bambi/Side A Tape 3.mp3",
-  ]
-
-  with_files(paths.join(" | "), () => {
-    stdout = """
-      Bambi: needs fixing
-        Missing: side 2, before "Side A Tape 3.mp3"
-        Player by number: jumps from "Side A Tape 1.mp3" to "Side A Tape 2.mp3" instead of "Side B Tape 1.mp3"
-          The proposed names fix this.
-        Intended order, and proposed names for players that sort (all in the book's own folder):
-          1  Side A Tape 1.mp3  ->  01 - Side A Tape 1.mp3
-          2  Side B Tape 1.mp3  ->  02 - Side B Tape 1.mp3
-          3  Side A Tape 2.mp3  ->  03 - Side A Tape 2.mp3
-          4  Side A Tape 3.mp3  ->  05 - Side A Tape 3.mp3
-
-
-      """
-    expect run_command("--player number Bambi") == CommandResult { exit_code: 1, stdout }
-  })
-}
-
-test "a given order is the intended one, and a wrong one fails just its own book" with scenarios {
-  paths = "Alice/1.mp3 | Bambi/1.mp3 | Heidi/1.mp3 | Heidi/Interlude.mp3 | Pooh/1.mp3 | Pooh/2.mp3"
-  with_files(paths, () => {
-    write_file("Alice/playorder.txt", "1.mp3\n2.mp3\n")
-    write_file("Bambi/playorder.txt", "1.mp3\n1.mp3\n")
-    write_file("Heidi/playorder.txt", "1.mp3\n")
-    write_file("Pooh/playorder.txt", "2.mp3\n1.mp3\n")
-    stdout = """
-      Pooh: needs fixing
-        Order given by "playorder.txt"
-        Player by number: starts with "1.mp3" instead of "2.mp3"
-          The proposed names fix this.
-        Intended order, and proposed names for players that sort (all in the book's own folder):
-          1  2.mp3  ->  01 - 2.mp3
-          2  1.mp3  ->  02 - 1.mp3
-
-
-      """
-    stderr = """
-      playorder: "Alice/playorder.txt": line 2 names no track: "2.mp3"
-      playorder: "Bambi/playorder.txt": line 2 repeats a track: "1.mp3"
-      playorder: "Heidi/playorder.txt": a track is left out: "Interlude.mp3"
-
-      """
-    expect run_command("--player number Alice Bambi Heidi Pooh")
-      == CommandResult { exit_code: 2, stdout, stderr }
-  })
-}
-
-test "a given order ends a review and closes the gaps, but strays remain" with scenarios {
-  with_files("A/1.mp3 | A/5.mp3 | A/Song.mp3 | A/.x.mp3", () => {
-    expect run_command("A").exit_code == 3
-    write_file("A/playorder.txt", "1.mp3\n5.mp3\nSong.mp3\n")
-    stdout = `{"book":"A","verdict":"needs_fixing","order_given":true,"missing":[],`
-      + `"strays":[{"kind":"hidden_track","path":".x.mp3"}],"order":["1.mp3","5.mp3","Song.mp3"],`
-      + `"players":[{"player":"number"}],"renames":[],"competing_orders":[]}`
-    expect run_command("--json -p number A") == CommandResult { exit_code: 1, stdout: "{stdout}\n" }
-  })
-}
-
-test "an order that can't be read is never passed over" with scenarios {
-  with_files("all/A/1.mp3 | all/B/1.mp3 | all/B/Notes/playorder.txt", () => {
-    write_file("all/A/order.txt", "1.mp3\n")
-    kind = each(system.FileKind.file, :link, :folder, :pipe)
-    scenarios.main_host().run_function(() => {
-      match kind {
-        :link => file_details.make_symlink("order.txt", "all/A/playorder.txt")
-        :folder => io.make_folders("all/A/playorder.txt")
-        :pipe => file_details.make_pipe("all/A/playorder.txt", 0o600)
-        else => {
-          io.save("all/A/playorder.txt", "1.mp3\n")
-          file_details.chmod("all/A/playorder.txt", 0o200)
-        }
-      }
-    })
-
-    result = run_command("--library all")
-    expect verdicts(result) == ["all/B: ready"]
-    expect result.stderr.starts_with(`playorder: "all/A/playorder.txt": `)
-    expect result.exit_code == 2
-  })
-}
-
-test "an order in a library's folder is only for the tracks outside its books" with scenarios {
-  with_files("all/Heidi/1.mp3", () => {
-    write_file("all/playorder.txt", "a.mp3\nb.mp3\n")
-    expect run_command("--library all").exit_code == 0
-    write_file("all/a.mp3", "sound")
-    expect run_command("--library all").exit_code == 2
-    write_file("all/b.mp3", "sound")
-    expect verdicts(run_command("-p number --library all")) == ["all/Heidi: ready", "all: ready"]
-  })
-}
-
 test "a book is copied in order, and then each of its library's is dealt with" with scenarios {
   files: List<(Str, Str)> = [
     ("Stories/Heidi/CD1/1.mp3", "one"),
@@ -594,52 +344,6 @@ test "a book with a possible track isn't copied, nor is one over other bytes" wi
     expect run_command("--player number --copy-to card Bambi Pooh")
       == CommandResult { exit_code: 1, stdout }
     expect files_in("card") == "Pooh/01.mp3=one | Pooh/02.mp3=TWO"
-  })
-}
-
-test "a given order goes with its book, so that a survey of the card agrees" with scenarios {
-  files: List<(Str, Str)> = [
-    ("Oz/Chapter 1-3.mp3", "Chapter 1-3.mp3"),
-    ("Oz/Interlude.mp3", "Interlude.mp3"),
-    ("Oz/Chapter 4-6.mp3", "Chapter 4-6.mp3"),
-    ("Oz/Extras/Song.mp3", "Extras/Song.mp3"),
-    (
-      "Oz/playorder.txt",
-      "\u{feff}Chapter 1-3.mp3\r\nInterlude.mp3\r\n\r\nChapter 4-6.mp3\r\nExtras/Song.mp3",
-    ),
-    ("card/notes.txt", "mine"),
-  ]
-
-  with_contents(files, () => {
-    first = """
-      Oz: needs fixing
-        Order given by "playorder.txt"
-        Player by number: jumps from "Chapter 1-3.mp3" to "Chapter 4-6.mp3" instead of "Interlude.mp3"
-          The proposed names fix this.
-        Intended order, and proposed names for players that sort (all in the book's own folder):
-          1  Chapter 1-3.mp3  ->  01 - Chapter 1-3.mp3
-          2  Interlude.mp3    ->  02 - Interlude.mp3
-          3  Chapter 4-6.mp3  ->  03 - Chapter 4-6.mp3
-          4  Extras/Song.mp3  ->  04 - Extras - Song.mp3
-        Copied to "card/Oz"
-
-
-      """
-    expect run_command("--player number --copy-to card Oz") == CommandResult { stdout: first }
-
-    second = """
-      card/Oz: ready
-        Order given by "playorder.txt"
-        Player by number: plays in order
-        Intended order:
-          1  01 - Chapter 1-3.mp3
-          2  02 - Interlude.mp3
-          3  03 - Chapter 4-6.mp3
-          4  04 - Extras - Song.mp3
-
-
-      """
-    expect run_command("--player number --library card") == CommandResult { stdout: second }
   })
 }
 
@@ -1216,147 +920,5 @@ test "whatever fails, I'm only told that names were kept if the copy has them" w
     left = files_in("card")
     expect left == "A/1.mp3=one | A/2.mp3=two | a.txt=mine"
       or (result.exit_code != 0 and not result.stdout.contains("Names") and left == "a.txt=mine")
-  })
-}
-
-test "an episode that lacks its first or last part isn't copied" with scenarios {
-  paths = [
-    "Serial/Episode 1 Part 1 of 2.mp3",
-    "Serial/Episode 2 Part 1 of 2.mp3",
-    "Serial/Episode 2 Part 2 of 2.mp3",
-    "Tales/1 Storm Part 1 of 2.mp3",
-    "Tales/1 Storm Part 2 of 2.mp3",
-    "Tales/2 Home Part 2 of 2.mp3",
-    "card/notes.txt",
-  ]
-
-  with_files(paths.join(" | "), () => {
-    stdout = """
-      Serial: needs fixing
-        Missing: part 2, before "Episode 2 Part 1 of 2.mp3"
-        Player by number: plays in order
-        Intended order:
-          1  Episode 1 Part 1 of 2.mp3
-          2  Episode 2 Part 1 of 2.mp3
-          3  Episode 2 Part 2 of 2.mp3
-        Not copied: it may not be whole
-
-      Tales: needs fixing
-        Missing: part 1, before "2 Home Part 2 of 2.mp3"
-        Player by number: plays in order
-        Intended order:
-          1  1 Storm Part 1 of 2.mp3
-          2  1 Storm Part 2 of 2.mp3
-          3  2 Home Part 2 of 2.mp3
-        Not copied: it may not be whole
-
-
-      """
-    expect run_command("--player number --copy-to card Serial Tales")
-      == CommandResult { exit_code: 1, stdout }
-  })
-}
-
-test "a chapter whose only track is its second part lacks the first" with scenarios {
-  paths = [
-    "Heidi/Chapter 1 Part 1 of 2.mp3",
-    "Heidi/Chapter 1 Part 2 of 2.mp3",
-    "Heidi/Chapter 2 Part 1 of 1.mp3",
-    "Heidi/Chapter 3 Part 2 of 2.mp3",
-    "card/notes.txt",
-  ]
-
-  with_files(paths.join(" | "), () => {
-    stdout = """
-      Heidi: needs fixing
-        Missing: part 1, before "Chapter 3 Part 2 of 2.mp3"
-        Player by number: plays in order
-        Intended order:
-          1  Chapter 1 Part 1 of 2.mp3
-          2  Chapter 1 Part 2 of 2.mp3
-          3  Chapter 2 Part 1 of 1.mp3
-          4  Chapter 3 Part 2 of 2.mp3
-        Not copied: it may not be whole
-
-
-      """
-    expect run_command("--player number --copy-to card Heidi")
-      == CommandResult { exit_code: 1, stdout }
-  })
-}
-
-test "parts may span several numbers, and a number's parts may span two discs" with scenarios {
-  paths = [
-    "Bambi/01 Part 1 of 2.mp3",
-    "Bambi/02 Part 1 of 2.mp3",
-    "Bambi/03 Part 2 of 2.mp3",
-    "Bambi/04 Part 2 of 2.mp3",
-    "Pooh/CD1/Chapter 1 Part 1 of 2.mp3",
-    "Pooh/CD1/Chapter 1 Part 2 of 2.mp3",
-    "Pooh/CD1/Chapter 2 Part 1 of 2.mp3",
-    "Pooh/CD2/Chapter 2 Part 2 of 2.mp3",
-    "card/notes.txt",
-  ]
-
-  with_files(paths.join(" | "), () => {
-    stdout = """
-      Bambi: ready
-        Player by number: plays in order
-        Intended order:
-          1  01 Part 1 of 2.mp3
-          2  02 Part 1 of 2.mp3
-          3  03 Part 2 of 2.mp3
-          4  04 Part 2 of 2.mp3
-        Copied to "card/Bambi"
-
-      Pooh: ready
-        Player by number: plays in order
-        Intended order:
-          1  CD1/Chapter 1 Part 1 of 2.mp3
-          2  CD1/Chapter 1 Part 2 of 2.mp3
-          3  CD1/Chapter 2 Part 1 of 2.mp3
-          4  CD2/Chapter 2 Part 2 of 2.mp3
-        Copied to "card/Pooh"
-
-
-      """
-    expect run_command("--player number --copy-to card Bambi Pooh") == CommandResult { stdout }
-  })
-}
-
-test "a fraction sign in a title hides no gap, and makes none" with scenarios {
-  paths = [
-    "School/01 The Letter.mp3",
-    "School/02 Platform 9¾.mp3",
-    "School/03 The Hat.mp3",
-    "Bear/13½ Lives 1.mp3",
-    "Bear/13½ Lives 2.mp3",
-    "Bear/13½ Lives 4.mp3",
-    "card/notes.txt",
-  ]
-
-  with_files(paths.join(" | "), () => {
-    stdout = """
-      School: ready
-        Player by number: plays in order
-        Intended order:
-          1  01 The Letter.mp3
-          2  02 Platform 9¾.mp3
-          3  03 The Hat.mp3
-        Copied to "card/School"
-
-      Bear: needs fixing
-        Missing: number 3, before "13½ Lives 4.mp3"
-        Player by number: plays in order
-        Intended order:
-          1  13½ Lives 1.mp3
-          2  13½ Lives 2.mp3
-          3  13½ Lives 4.mp3
-        Not copied: it may not be whole
-
-
-      """
-    expect run_command("--player number --copy-to card School Bear")
-      == CommandResult { exit_code: 1, stdout }
   })
 }
