@@ -2,10 +2,8 @@
 // codes, and scenes/ has a file for each other subject.
 import json
 import random
-import sim
-import tasks
 import server/scenarios { CommandResult, run_command, write_file }
-import ./scenes/stage { copy_lines, files_in, verdicts, with_contents, with_files }
+import ./scenes/stage { verdicts, with_files }
 
 test "a book that plays in order everywhere is ready" with scenarios {
   with_files("Heidi/01.mp3 | Heidi/02.mp3 | Heidi/cover.jpg", () => {

@@ -35,24 +35,32 @@ const three_tracks: [(Str, Str)] = [
 const three_tracks_copied =
   "A/01 - CD1 - 1.mp3=one | A/02 - CD1 - 2.mp3=two" + " | A/03 - CD2 - 1.mp3=six | notes.txt=mine"
 
+// More file operations than any run here makes.
 const most_operations = 200
 
-// Copies A, and pauses before each file operation in turn. If the copy has been begun by then and
-// isn't named yet, `meddle` is given its folder.
-fn copy_and_meddle<T: Owned>(options: Str, meddle: fn(io.Folder) -> T?) -> (CommandResult, T?) {
+// Copies A, and pauses before each file operation in turn to call `meanwhile` on the same machine.
+// Its result is none if the run had ended by then.
+fn copy_and_pause<T: Owned>(options: Str, meanwhile: fn() -> T) -> (CommandResult, T?) {
   operation = each(1..=most_operations)
   (result, paused) = sim.pause_at_file_operation(
     operation,
     1m,
     () => run_command("{options} --copy-to card A"),
-    _ => scenarios.main_host().run_function(() => {
-      _ = tasks.sleep(3s)  // The disk's clock moves on.
-      if not io.exists("card/.playorder-unfinished") { return none }
-      meddle(io.Folder.open_to_edit("card/.playorder-unfinished"))
-    }),
+    _ => scenarios.main_host().run_function(meanwhile),
   )
 
   if operation == most_operations { expect paused is none }  // So no operation was left out.
+  (result, paused)
+}
+
+// If the copy has been begun by the pause and isn't named yet, `meddle` is given its folder.
+fn copy_and_meddle<T: Owned>(options: Str, meddle: fn(io.Folder) -> T?) -> (CommandResult, T?) {
+  (result, paused) = copy_and_pause(options, () => {
+    _ = tasks.sleep(3s)  // The disk's clock moves on.
+    if not io.exists("card/.playorder-unfinished") { return none }
+    meddle(io.Folder.open_to_edit("card/.playorder-unfinished"))
+  })
+
   (result, paused else none)
 }
 
@@ -64,16 +72,8 @@ fn expect_failure_naming(path: Str, result: CommandResult) {
 
 test "a track that's rewritten during a run is never copied as a mixture" with scenarios {
   with_contents([("A/1.mp3", "old"), ("card/notes.txt", "mine")], () => {
-    operation = each(1..=70)
-    (result, rewrite) = sim.pause_at_file_operation(
-      operation,
-      1m,
-      () => run_command("-p number --copy-to card A"),
-      _ => scenarios.main_host()
-        .run_function(() => io.open_to_write("A/1.mp3").write_at(0, "newer")),
-    )
-
-    if operation == 70 { expect rewrite is none }  // So no operation was left out.
+    (result, _) =
+      copy_and_pause("-p number", () => io.open_to_write("A/1.mp3").write_at(0, "newer"))
     if result.exit_code == 0 {
       expect files_in("card") is "A/01.mp3=old | notes.txt=mine" | "A/01.mp3=newer | notes.txt=mine"
     } else {
@@ -172,19 +172,12 @@ test "a copy that gains a track, or whose folder is exchanged, is never named" w
 
 test "a folder that I make during a copy is never replaced" with scenarios {
   with_contents([("A/1.mp3", "one"), ("card/notes.txt", "mine")], () => {
-    operation = each(1..=70)
-    (result, was_made) = sim.pause_at_file_operation(
-      operation,
-      1m,
-      () => run_command("-p number --copy-to card A"),
-      _ => scenarios.main_host().run_function(() => {
-        is_free = not io.exists("card/A")
-        if is_free { io.make_folders("card/A") }
-        is_free
-      }),
-    )
+    (result, was_made) = copy_and_pause("-p number", () => {
+      is_free = not io.exists("card/A")
+      if is_free { io.make_folders("card/A") }
+      is_free
+    })
 
-    if operation == 70 { expect was_made is none }  // So no operation was left out.
     expect (copy_lines(result), files_in("card"))
       == if was_made == true {
         (`Not copied: "card/A" is taken`, "notes.txt=mine")
