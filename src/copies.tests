@@ -1,17 +1,6 @@
 import ./contents { Contents, Stray, StrayKind }
-import ./helpers
+import ./helpers { contents_of }
 import ./players { Player }
-
-fn found_in(tracks: [Location]) -> Contents {
-  // Each track is a file of its own.
-  var stats = Map<Location, system.Stat>()
-  for inode, track in tracks {
-    modified = system.FileTime.from_seconds(0)
-    stats[track] = system.Stat { kind: :file, size: 1, modified, device: 1, inode }
-  }
-
-  Contents { tracks, stats, top_names: tracks.map(track => copy track.name_at(0)) }
-}
 
 // What the copy's own playorder.txt holds, which is its last file.
 fn Plan.order_file(self) -> [u8] {
@@ -22,7 +11,7 @@ fn Plan.order_file(self) -> [u8] {
 }
 
 fn planned(paths: Str, is_loose: Bool) -> Text {
-  surveyed = survey.of(found_in(helpers.locations(paths)), [:number])
+  surveyed = survey.of(contents_of(helpers.locations(paths)), [:number])
   names = plan(surveyed, is_loose).track_names() catch refusal { return refusal.name }
   names.map(name => name.utf8_lossy()).join(" | ")
 }
@@ -40,7 +29,7 @@ expect plan(survey.of(Contents {}, Player.all), false) fails :not_whole
 test "only a hidden stray lets a book be copied" {
   kind = each(StrayKind.all)
   strays: List<Stray> = [Stray { kind, location: helpers.location("2.mp3") }]
-  surveyed = survey.of(Contents { ..found_in(helpers.locations("1.mp3")), strays }, Player.all)
+  surveyed = survey.of(Contents { ..contents_of(helpers.locations("1.mp3")), strays }, Player.all)
   if kind.title.starts_with("Hidden") {
     expect plan(surveyed, false).tracks() == surveyed.contents.tracks
   } else {
@@ -52,7 +41,7 @@ test "a copy has the report's names, and its own order file agrees" (jumble: hel
   tracks = helpers.tracks_of(jumble)
   if tracks.is_empty() { return }
   backward: List<Size> = List.filled_by(tracks.size, at => tracks.size - 1 - at)
-  surveyed = survey.in_given_order(found_in(tracks), backward, Player.all)
+  surveyed = survey.in_given_order(contents_of(tracks), backward, Player.all)
   copied = plan(surveyed, false)
   expect copied.tracks() == tracks.reversed()
   if surveyed.outcome is :played(playback) and playback.names is some(names) {
@@ -65,7 +54,8 @@ test "a copy has the report's names, and its own order file agrees" (jumble: hel
 }
 
 fn planned_keeping_names(paths: Str) -> (Text, Bool?) {
-  copied = plan(survey.of(found_in(helpers.locations(paths)), [:number]), false, keep_names: true)
+  copied =
+    plan(survey.of(contents_of(helpers.locations(paths)), [:number]), false, keep_names: true)
   (copied.track_names().map(name => name.utf8_lossy()).join(" | "), copied.names_kept)
 }
 
@@ -80,7 +70,7 @@ test "a copy has all of its own names, or is as it would be without them" (jumbl
   tracks = helpers.tracks_of(jumble).sorted_by(track => track.name)
   if tracks.is_empty() { return }
   order: List<Size> = List.filled_by(tracks.size, at => at)
-  surveyed = survey.in_given_order(found_in(tracks), order, [:listing])
+  surveyed = survey.in_given_order(contents_of(tracks), order, [:listing])
   (usual, copied) = (plan(surveyed, false), plan(surveyed, false, keep_names: true))
   expect usual.names_kept is none
   if copied.track_names() == tracks.map(track => track.name) {
@@ -96,7 +86,7 @@ test "a copy has all of its own names, or is as it would be without them" (jumbl
 
 test "a kept name that starts with a byte order mark is read back from the order file" {
   tracks = helpers.locations("\u{feff}1.mp3 | \u{feff}2.mp3")
-  surveyed = survey.in_given_order(found_in(tracks), [0, 1], Player.all)
+  surveyed = survey.in_given_order(contents_of(tracks), [0, 1], Player.all)
   copied = plan(surveyed, false, keep_names: true)
   expect copied.names_kept == true
   expect given_order.parse(copied.order_file(), tracks) == [0, 1]

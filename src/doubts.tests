@@ -1,26 +1,15 @@
 // Draws a book that has one clear order, and then gives it one reason for doubt. The orders that a
 // test expects come from how it built the book, and not from the readings.
-import random
-import ./book { Order }
-import ./contents { Contents }
 import ./helpers
-import ./players { Player }
-import ./survey
 
 // A book's paths, in one order.
 type Paths = List<Text>
 
-// Returns the book's one order, or else each of the competing ones.
-fn orders_of(paths: Paths, seed: u16) -> List<Paths> {
-  var listed = copy paths, rng = random.new(Int(seed))
-  rng.shuffle(edit listed)
-  tracks = listed.map(path => helpers.location(path))
-  orders: List<Order> = match survey.of(Contents { tracks }, Player.all).outcome {
-    :played(playback) => [playback.order]
-    :review(candidates) => candidates.map(candidate => candidate.order)
-  }
-
-  orders.map(order => order.map(track => listed[track]))
+// Expects the book to get just these orders, in any sequence, however its tracks are listed.
+fn expect_orders(expected: [Paths], seed: u16) {
+  paths = expected[0]
+  orders = helpers.orders_when_shuffled(paths.map(path => helpers.location(path)), seed)
+  expect orders.map(order => order.map(track => paths[track])).sorted() == expected.sorted()
 }
 
 // A % is the disc, and a # the track. What comes before the | is the same for a whole disc.
@@ -75,13 +64,11 @@ fn Book.with_disc(self, replaced: Size, paths: Paths) -> Paths {
 
 // Expects a review with just these orders for the disc, and the rest of the book left in place.
 fn Book.expect_review(self, disc: Size, orders: [Paths], seed: u16) {
-  expected = orders.map(paths => @with_disc(disc, paths))
-  expect orders_of(expected[0], seed).sorted() == expected.sorted()
+  expect_orders(orders.map(paths => @with_disc(disc, paths)), seed)
 }
 
 test "a book with no reason for doubt has its one order" (drawn: Book, seed: u16) {
-  intended = drawn.with_disc(0, drawn.disc(0))
-  expect orders_of(intended, seed) == [intended]
+  expect_orders([drawn.with_disc(0, drawn.disc(0))], seed)
 }
 
 // The ways in which a second track can have the same number.

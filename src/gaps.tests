@@ -1,10 +1,17 @@
 import random
 import ./helpers
 
-// The paths are in their intended order. Each gap is shown with its position.
+// The paths are in their intended order.
+fn gaps_of(paths: [Text]) -> List<Gap> {
+  find(
+    List.filled_by(paths.size, track => track),
+    outline.of(paths.map(path => helpers.location(path))),
+  )
+}
+
+// The same for paths with " | " between them. Each gap is shown with its position.
 fn gaps_in(paths: Str) -> Text {
-  tracks = outline.of(helpers.locations(paths))
-  find(List.filled_by(tracks.size, track => track), tracks)
+  gaps_of(paths.split_text(" | ").map(path => Text(path)))
     .map(gap => "{gap.unit.name} {gap.first}-{gap.last} at {gap.position}")
     .join(", ")
 }
@@ -109,9 +116,7 @@ type Presence = List<Bool> where 2 <= it.count(is_there => is_there) and it.size
 test "exactly the numbers that were left out are missing" (layout: Layout, present: Presence) {
   numbers = List.filled_by(present.size, index => index + 1)
   kept = numbers.filter(number => present[number - 1])
-  tracks = outline.of(kept.map(number => helpers.location(layout.pattern.replace("#", "{number}"))))
-
-  gaps = find(List.filled_by(tracks.size, track => track), tracks)
+  gaps = gaps_of(kept.map(number => layout.pattern.replace("#", "{number}")))
   expect gaps.flat_map(gap => numbers.filter(number => gap.first <= number <= gap.last))
     == numbers.filter(number => not kept.has(number) and number < kept[kept.size - 1])
   expect gaps.all(gap => kept[gap.position] == gap.last + 1)
@@ -160,13 +165,6 @@ fn Grouped.paths(self) -> List<Text> {
   }
 
   paths
-}
-
-fn gaps_of(paths: [Text]) -> List<Gap> {
-  find(
-    List.filled_by(paths.size, track => track),
-    outline.of(paths.map(path => helpers.location(path))),
-  )
 }
 
 // Where each tape but the last ends, if it has only side A and some tape has a side B.

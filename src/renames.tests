@@ -1,12 +1,12 @@
 import ./helpers
 import ./players { Player }
 
-fn top_names(tracks: [Location]) -> List<Name> { tracks.map(track => copy track.name_at(0)) }
-
 // The paths are in their intended order.
 fn proposed(paths: Str, missing: [Gap] = []) -> Text {
   tracks = helpers.locations(paths)
-  propose(tracks, missing, top_names(tracks)).map(name => name.utf8_lossy()).join(" | ")
+  propose(tracks, missing, helpers.contents_of(tracks).top_names)
+    .map(name => name.utf8_lossy())
+    .join(" | ")
 }
 
 test "numbers that are right are only padded" {
@@ -45,7 +45,7 @@ fn expect_plays_in_order(names: [Name]) {
 
 test "the names play in order, whatever the old ones were" (stems: List<List<u8>>) {
   tracks = stems.map(stem => Location { name: concat([stem, ".mp3"]) })
-  names = propose(tracks, [], top_names(tracks))
+  names = propose(tracks, [], helpers.contents_of(tracks).top_names)
   expect_plays_in_order(names)
   expect names.all(name => name.size <= 255 and name.ends_with(".mp3") and name.utf8() is not none)
 }

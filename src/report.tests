@@ -2,9 +2,7 @@ import ./contents { Contents }
 import ./helpers
 import ./players { Player }
 
-fn report_of(tracks: [Location]) -> Text {
-  text("Heidi", survey.of(Contents { tracks }, Player.all))
-}
+fn report_of(tracks: [Location]) -> Text { text("Heidi", helpers.survey_of(tracks)) }
 
 test shown {
   "Café"             => "Café"
@@ -54,7 +52,7 @@ test "the text has each order and each first wrong jump" (jumble: helpers.Names)
   tracks = helpers.tracks_of(jumble)
   paths = tracks.map(track => helpers.path_of(track))
   report = report_of(tracks)
-  match survey.of(Contents { tracks }, Player.all).outcome {
+  match helpers.survey_of(tracks).outcome {
     :review(candidates) => expect paths_listed(report)
       == candidates.flat_map(each => each.order).map(track => paths[track])
     :played(playback) => if not tracks.is_empty() {

@@ -1,21 +1,17 @@
 import random
 import ./helpers
 
-// Returns the one order, or else each of the competing ones.
-fn orders_of(tracks: [book.Location]) -> List<Text> {
-  match infer(outline.of(tracks)) {
-    :certain(order) => [helpers.paths_in(order, tracks)]
-    :ambiguous(candidates) => candidates.map(candidate => helpers.paths_in(candidate.order, tracks))
-  }
+fn shown_orders(tracks: [book.Location]) -> List<Text> {
+  helpers.orders_in(helpers.survey_of(tracks)).map(order => helpers.paths_in(order, tracks))
 }
 
 // Infers the book that has these paths, listed forwards, backwards and shuffled.
 fn expect_orders(orders: [Str]) {
   var tracks = helpers.locations(orders[0]), rng = random.new(1)
-  expect orders_of(tracks) == orders.map(order => "{order}")
-  expect orders_of(tracks.reversed()) == orders.map(order => "{order}")
+  expect shown_orders(tracks) == orders.map(order => "{order}")
+  expect shown_orders(tracks.reversed()) == orders.map(order => "{order}")
   rng.shuffle(edit tracks)
-  expect orders_of(tracks) == orders.map(order => "{order}")
+  expect shown_orders(tracks) == orders.map(order => "{order}")
 }
 
 test "clear books have one order" {
@@ -166,7 +162,7 @@ test "a chapter keeps its ordinal, though its title starts with a number" {
 
 // Expects a review whose last order is this one.
 fn expect_last_order(paths: Str) {
-  orders = orders_of(helpers.locations(paths).reversed())
+  orders = shown_orders(helpers.locations(paths).reversed())
   expect orders.size > 1 and orders.last() == paths
 }
 
@@ -238,7 +234,7 @@ test "a label that names a part keeps its end of the book" {
 
 test "the listing order has no effect on the inferred order" (names: helpers.Names, seed: u16) {
   var tracks = helpers.tracks_of(names), rng = random.new(Int(seed))
-  before = orders_of(tracks)
+  before = shown_orders(tracks)
   rng.shuffle(edit tracks)
-  expect orders_of(tracks) == before
+  expect shown_orders(tracks) == before
 }

@@ -1,8 +1,6 @@
 // Draws a book whose tracks have numbers of their own, and also say where they are in the story.
 // Then it puts some in the wrong place, so that the two disagree.
-import random
 import ./helpers
-import ./sequence
 
 // A % is the disc, a # the track's own number, an & a title of its own and a * its place in the
 // story.
@@ -52,26 +50,21 @@ fn Story.discs(self, telling: Telling) -> List<Disc> {
 // places one after another.
 fn Story.orders(self, discs: [Disc], seed: u16) -> List<List<Text>> {
   titles = ["The Storm", "Away", "Goats", "Home", "The Hut", "Snow", "Clara"]
-  var listed = List<(book.Location, Text)>(), rng = random.new(Int(seed))
+  var tracks = List<book.Location>()
   for disc, places in discs {
     for index, place in places {
-      number = if @layout == :late_discs { listed.size + 1 } else { index + 1 }
+      number = if @layout == :late_discs { tracks.size + 1 } else { index + 1 }
       path = @layout.pattern
         .replace("%", "{disc + 1}")
         .replace("#", "{number}")
-        .replace("&", titles[listed.size % titles.size])
+        .replace("&", titles[tracks.size % titles.size])
         .replace("*", place)
-      listed.push((helpers.location(path), place))
+      tracks.push(helpers.location(path))
     }
   }
 
-  rng.shuffle(edit listed)
-  orders: List<Order> = match sequence.infer(outline.of(listed.map(track => track.0))) {
-    :certain(order) => [order]
-    :ambiguous(candidates) => candidates.map(candidate => candidate.order)
-  }
-
-  orders.map(order => order.map(track => listed[track].1))
+  told = in_turn(discs)
+  helpers.orders_when_shuffled(tracks, seed).map(order => order.map(track => told[track]))
 }
 
 fn in_turn(discs: [Disc]) -> List<Text> { discs.flat_map(places => places) }

@@ -1,10 +1,6 @@
 import random
 import ./clues
-import ./helpers
-
-fn survey_of(tracks: [Location]) -> Survey {
-  of(Contents { tracks, top_names: tracks.map(track => copy track.name_at(0)) }, Player.all)
-}
+import ./helpers { orders_in, survey_of }
 
 fn playback_of(survey: Survey) -> Playback {
   :played(playback) = survey.outcome else panic("the book was sent for review")
@@ -233,9 +229,7 @@ test "a label that names its disc may go with it, or at its end of the book" (
 
   by_disc = tracks.map(track => track.1)
   by_label = tracks.sorted_by(track => track.0).map(track => track.1)
-  var listed = copy by_disc, rng = random.new(Int(seed))
-  rng.shuffle(edit listed)
-  expect orders_in(survey_of(listed)).map(order => in_order(listed, order))
+  expect helpers.orders_when_shuffled(by_disc, seed).map(order => in_order(by_disc, order))
     == if by_label == by_disc { [by_disc] } else { [by_label, by_disc] }
 }
 
@@ -318,13 +312,6 @@ fn survey_naming(tracks: FormatTracks, word_for: fn(FormatName) -> Text) -> Surv
   })
 
   survey_of(Set.of(paths).keys().map(path => helpers.location(path)))
-}
-
-fn orders_in(survey: Survey) -> List<Order> {
-  match survey.outcome {
-    :played(playback) => [playback.order]
-    :review(candidates) => candidates.map(candidate => candidate.order)
-  }
 }
 
 test "a format's name has no more say in orders and gaps than a plain word" (tracks: FormatTracks) {
