@@ -4,7 +4,7 @@ import system
 import ./book { Location, Order }
 import ./contents { Contents }
 import ./players { Player }
-import ./survey { Survey }
+import ./survey { Playback, Survey }
 
 pub fn location(path: Str) -> Location {
   var folders = path.split('/').map(name => copy name.bytes)
@@ -35,6 +35,11 @@ pub fn contents_of(tracks: [Location]) -> Contents {
 }
 
 pub fn survey_of(tracks: [Location]) -> Survey { survey.of(contents_of(tracks), Player.all) }
+
+pub fn playback_of(surveyed: Survey) -> Playback {
+  :played(playback) = surveyed.outcome else panic("the book was sent for review")
+  playback
+}
 
 // Returns the book's one order, or else each of the competing ones.
 pub fn orders_in(surveyed: Survey) -> List<Order> {
