@@ -2,7 +2,7 @@
 // dates.
 import ../book { Location }
 import ../helpers { orders_in, playback_of, survey_of }
-import ../survey { Survey, in_order }
+import ../survey { in_order }
 
 type Small = Int where 1 <= it <= 12
 
@@ -28,70 +28,36 @@ test "a track's own title has no say in the order" (titles: TrackTitles) {
   expect survey.missing.is_empty()
 }
 
-// Each format whose name has a digit, and a word with none that sorts as it does.
-table FormatName | text: Str | plain_word: Str {
-  m4a            | "m4a"     | "mfa"
-  m4b            | "M4B"     | "MFB"
-  mp2            | "Mp2"     | "Mpb"
-  mp3            | "mp3"     | "mpc"
-}
-
 // Where a word stands beside the rest of a name, which is a #. The word is a %.
-table Placing  | pattern: Str {
-  nowhere      | "#"
-  own_folder   | "%/#"
-  in_a_folder  | "Heidi (%)/#"
-  plural       | "%'s/#"
-  leading      | "%-#"
-  trailing     | "# %"
-  underscores  | "Heidi_%_#"
-  in_brackets  | "# [%]"
-  as_extension | "#.%"
+table Placing   | pattern: Str {
+  nowhere       | "#"
+  alone         | "%"
+  own_folder    | "%/#"
+  in_a_folder   | "Heidi (%)/#"
+  plural        | "%'s/#"
+  leading       | "% #"
+  hyphenated    | "%-#"
+  trailing      | "# %"
+  after_a_dash  | "# - %"
+  in_brackets   | "# [%]"
+  before_a_part | "# (%) Part 1"
+  as_a_chapter  | "Chapter % #"
+  as_a_total    | "# of %"
+  underscores   | "Heidi_%_#"
+  in_a_title    | "Heidi_%_Storm #"
+  as_extension  | "#.%"
 }
 
-data FormatTrack { stem: helpers.Pieces, placing: Placing, format: FormatName }
-type FormatTracks = List<FormatTrack> where it.size <= 6
-
-// Leaves out repeats, since no two files have the same path.
-fn survey_naming(tracks: FormatTracks, word_for: fn(FormatName) -> Text) -> Survey {
-  paths = tracks.map(track => {
-    stem = track.stem.map(piece => piece.text).join(" ")
-    track.placing.pattern.replace("#", stem).replace("%", word_for(track.format)) + ".mp3"
-  })
-
-  survey_of(Set.of(paths).keys().map(path => helpers.location(path)))
-}
-
-test "a format's name has no more say in orders and gaps than a plain word" (tracks: FormatTracks) {
-  with_formats = survey_naming(tracks, format => "{format.text}")
-  with_words = survey_naming(tracks, format => "{format.plain_word}")
-  expect orders_in(with_formats) == orders_in(with_words)
-  expect with_formats.missing == with_words.missing
-}
-
-// Where a word stands in a name, which is a #. The word is a %.
-table Spot     | pattern: Str {
-  nowhere      | "#"
-  alone        | "%"
-  own_folder   | "%/#"
-  leading      | "% #"
-  trailing     | "# %"
-  after_a_dash | "# - %"
-  in_brackets  | "# (%) Part 1"
-  as_a_chapter | "Chapter % #"
-  as_a_total   | "# of %"
-  underscores  | "Heidi_%_Storm #"
-}
-
-data Spotted { stem: helpers.Pieces, spot: Spot, word: u8 }
+data Worded { stem: helpers.Pieces, placing: Placing, word: u8 }
 
 // Expects the same orders and gaps whether the names have the first word of each pair or the
-// second.
-fn expect_the_same_say(tracks: [Spotted], pairs: [(Text, Text)]) {
+// second. Under review, what ties goes by its spelling. So those orders and gaps are only compared
+// if `sorts_alike` says that the second words sort just as the first do.
+fn expect_the_same_say(tracks: [Worded], pairs: [(Text, Text)], sorts_alike: Bool = false) {
   var firsts = List<Location>(), seconds = List<Location>()
   for track in tracks.first_items(6) {
     stem = track.stem.map(piece => piece.text).join(" ")
-    path = track.spot.pattern.replace("#", stem) + ".mp3"
+    path = track.placing.pattern.replace("#", stem) + ".mp3"
     pair = pairs[Int(track.word) % pairs.size]
     first = helpers.location(path.replace("%", pair.0))
     if firsts.has(first) { continue }
@@ -101,12 +67,19 @@ fn expect_the_same_say(tracks: [Spotted], pairs: [(Text, Text)]) {
 
   (a, b) = (survey_of(firsts), survey_of(seconds))
   expect (a.outcome is :review(_)) == (b.outcome is :review(_))
-
-  // Under review, what ties goes by its spelling, which differs.
-  if a.outcome is :played(_) {
+  if sorts_alike or a.outcome is :played(_) {
     expect orders_in(a) == orders_in(b)
     expect a.missing == b.missing
   }
+}
+
+// A different word for each index, even once a placing has added an s.
+fn plain_word(index: Size) -> Text { "Word" + "y".repeat(index) }
+
+test "a format's name has no more say in orders and gaps than a plain word" (tracks: List<Worded>) {
+  // Each format whose name has a digit, and a word with none that sorts as it does.
+  pairs: List<(Text, Text)> = [("m4a", "mfa"), ("M4B", "MFB"), ("Mp2", "Mpb"), ("mp3", "mpc")]
+  expect_the_same_say(tracks, pairs, sorts_alike: true)
 }
 
 type Year = Int where 1900 <= it <= 2099
@@ -119,18 +92,18 @@ fn joined(numbers: [Int], joiner: Str, width: Size) -> Text {
 }
 
 test "a date that ends in its year has no more say than a plain word" (
-  tracks: List<Spotted>,
+  tracks: List<Worded>,
   dates: Dates<(Day, Day, Year)>,
 ) {
   (joiner, width) = (each("-", ".", "_"), each(1, 2))
   expect_the_same_say(tracks, dates.map(((first, second, year)) => {
-    word = "Word" + "s".repeat(dates.find((first, second, year)) else panic("it's one of them"))
+    word = plain_word(dates.find((first, second, year)) else panic("it's one of them"))
     (joined([first, second, year], joiner, width), word)
   }))
 }
 
 test "a date that starts with its year has the say of its eight digits" (
-  tracks: List<Spotted>,
+  tracks: List<Worded>,
   dates: Dates<(Year, Month, Day)>,
 ) {
   (joiner, width) = (each("-", ".", "_"), each(1, 2))
@@ -165,12 +138,9 @@ test "stories named by dates play in the order of the calendar or go to review, 
 
 const fraction_signs = "¼½¾⅐⅑⅒⅓⅔⅕⅖⅗⅘⅙⅚⅛⅜⅝⅞⅟↉"
 
-test "a fraction sign has no more say than a plain word" (tracks: List<Spotted>) {
+test "a fraction sign has no more say than a plain word" (tracks: List<Worded>) {
   signs = fraction_signs.char_list()
-  expect_the_same_say(
-    tracks,
-    List.filled_by(signs.size, at => ("{signs[at]}", "Word" + "s".repeat(at))),
-  )
+  expect_the_same_say(tracks, List.filled_by(signs.size, at => ("{signs[at]}", plain_word(at))))
 }
 
 test "a chapter with a fraction ties with the whole one, and none is missing" (
