@@ -347,21 +347,7 @@ def test_playing_a_track_is_no_change():
     assert files_in("stick/Book") == {f"0{name}": sound for name, sound in files_in("Book").items()}
 
 
-test_listing_order_is_the_kernels()
-test_renames_satisfy_other_sorters()
-test_odd_entries_are_reported_and_left_alone()
-test_a_lost_report_is_an_error()
-test_a_large_book_and_a_large_library()
-test_a_large_book_with_its_discs_named_last()
-test_a_large_book_on_tapes_that_lack_sides()
-test_large_books_in_parts_and_by_date()
-test_a_copy_is_judged_by_the_kernels_listing()
-test_odd_names_are_given_an_order_and_copied()
-test_odd_names_are_kept_and_the_card_agrees()
-test_a_large_book_keeps_its_names_unless_its_last_is_out_of_place()
-test_a_card_inside_a_book_is_refused_through_a_link()
-test_a_failed_write_removes_its_book_and_the_others_go_on()
-test_a_large_copy_is_killed_and_then_made_by_two_runs_at_once()
-test_a_track_that_changes_before_its_turn_fails_its_book()
-test_a_copy_that_loses_a_file_or_some_of_one_is_never_named()
-test_playing_a_track_is_no_change()
+# This has to stay last. It runs each test above, in the order that they're written.
+for name, test in list(globals().items()):
+    if name.startswith("test_"):
+        test()
