@@ -86,14 +86,7 @@ pub fn plan(surveyed: Survey, is_loose: Bool, keep_names: Bool = false) -> Plan 
 
   // No player that sorts by name plays a later track of the copy before an earlier one.
   claim if succeeds {
-    every sort: NameSort {
-      every j in 0..result.track_names().size {
-        every i in 0..j {
-          not sort.is_before(result.track_names()[j], result.track_names()[i])
-            and sort.is_before(result.track_names()[i], result.track_names()[j])
-        }
-      }
-    }
+    every sort: NameSort { name_sorts.are_sorted(sort, result.track_names()) }
   }
 
   :played(playback) = surveyed.outcome else fail Refusal.needs_review

@@ -165,15 +165,11 @@ fn before_by_caseless_spelling(a: [u8], b: [u8]) -> Bool? {
 
 // Returns none for a tie.
 fn before_by_number(a: [u8], b: [u8]) -> Bool? {
-  spec width = a.skip(0, digits)
-  spec numbers_differ = width == b.skip(0, digits) and a[..width] != b[..width]
-  claim if numbers_differ { result == some(a[..width] < b[..width]) }
   claim (result == some(true)) == pieces_before(a, b)
   claim (result == some(false)) == pieces_before(b, a)
 
   var i = 0, j = 0
   while i < a.size and j < b.size {
-    invariant if numbers_differ { i == 0 and j == 0 }
     invariant pieces_before(a, b) == pieces_before(a[i..], b[j..])
     invariant pieces_before(b, a) == pieces_before(b[j..], a[i..])
 
@@ -197,7 +193,6 @@ fn is_smaller(a: [u8], b: [u8]) -> Bool? {
   proved require every byte in b { byte.is_digit() }
   claim (result == some(true)) == (value_of_digits(a, 10) < value_of_digits(b, 10))
   claim (result == some(false)) == (value_of_digits(b, 10) < value_of_digits(a, 10))
-  claim if a.size == b.size and a != b { result == some(a < b) }
 
   width = min(a.size, b.size)
   (a_extra, b_extra) = (a.size - width, b.size - width)

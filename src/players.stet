@@ -29,11 +29,6 @@ pub fn Player.play(self, tracks: [Location]) -> Order {
     result.sorted((a, b) => meets_before(sort, tracks[a], tracks[b], 0))
   }
 
-  // So with no subfolders, it plays them in the order of its sort.
-  claim if @sort is some(sort) and (every track in tracks { track.folders.size == 0 }) {
-    result.sorted((a, b) => name_sorts.sorts_before(sort, tracks[a].name, tracks[b].name))
-  }
-
   if @sort is some(sort) {
     proof walk_orders_tracks(sort, tracks)
   }

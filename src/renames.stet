@@ -16,13 +16,7 @@ pub fn propose(tracks: [Location], missing: [Gap], in_use: [Name]) -> List<Name>
   claim result.size == tracks.size
 
   // Every sort puts every two names in the intended order.
-  claim every sort: NameSort {
-    every j in 0..result.size {
-      every i in 0..j {
-        sort.is_before(result[i], result[j]) and not sort.is_before(result[j], result[i])
-      }
-    }
-  }
+  claim every sort: NameSort { name_sorts.are_sorted(sort, result) }
 
   // No rename overwrites a file.
   claim result.all_distinct(name => name)
