@@ -185,3 +185,113 @@ test "both reports give the same renames, and following them fixes the book" (
     expect run_command("-p spelling -p caseless-spelling -p number New").exit_code == 0
   })
 }
+
+test "each sort has its own first wrong jump, and one set of names fixes them all" with scenarios {
+  paths = [
+    "Fables/apple 1.mp3",
+    "Fables/Zebra 2.mp3",
+    "Fables/Zebra 3.mp3",
+    "Heidi/Foreword.mp3",
+    "Heidi/Prologue.mp3",
+    "Heidi/Chapter One.mp3",
+    "Heidi/Chapter II.mp3",
+    "Heidi/Chapter 3.mp3",
+    "Heidi/Chapter Five.mp3",
+    "Heidi/Afterword.mp3",
+    "Oz/Chapter 1.mp3",
+    "Oz/Chapter 2.mp3",
+    "Oz/Chapter 3.mp3",
+    "Oz/Chapter 4.mp3",
+    "Oz/Chapter 5.mp3",
+    "Oz/Chapter 6.mp3",
+    "Oz/Chapter 7.mp3",
+    "Oz/Chapter 8.mp3",
+    "Oz/Chapter 9.mp3",
+    "Oz/Chapter 10.mp3",
+  ]
+
+  with_files(paths.join(" | "), () => {
+    stdout = """
+      Fables: needs fixing
+        Player by spelling: starts with "Zebra 2.mp3" instead of "apple 1.mp3"
+          The proposed names fix this.
+        Player by spelling, any case: plays in order
+        Player by number: plays in order
+        Intended order, and proposed names for players that sort (all in the book's own folder):
+          1  apple 1.mp3  ->  01 - apple 1.mp3
+          2  Zebra 2.mp3  ->  02 - Zebra 2.mp3
+          3  Zebra 3.mp3  ->  03 - Zebra 3.mp3
+
+      Heidi: needs fixing
+        Missing: chapter 4, before "Chapter Five.mp3"
+        Player by spelling: starts with "Afterword.mp3" instead of "Foreword.mp3"
+          The proposed names fix this.
+        Player by spelling, any case: starts with "Afterword.mp3" instead of "Foreword.mp3"
+          The proposed names fix this.
+        Player by number: starts with "Afterword.mp3" instead of "Foreword.mp3"
+          The proposed names fix this.
+        Intended order, and proposed names for players that sort (all in the book's own folder):
+          1  Foreword.mp3      ->  01 - Foreword.mp3
+          2  Prologue.mp3      ->  02 - Prologue.mp3
+          3  Chapter One.mp3   ->  03 - Chapter One.mp3
+          4  Chapter II.mp3    ->  04 - Chapter II.mp3
+          5  Chapter 3.mp3     ->  05 - Chapter 3.mp3
+          6  Chapter Five.mp3  ->  07 - Chapter Five.mp3
+          7  Afterword.mp3     ->  08 - Afterword.mp3
+
+      Oz: needs fixing
+        Player by spelling: jumps from "Chapter 1.mp3" to "Chapter 10.mp3" instead of "Chapter 2.mp3"
+          The proposed names fix this.
+        Player by spelling, any case: jumps from "Chapter 1.mp3" to "Chapter 10.mp3" instead of "Chapter 2.mp3"
+          The proposed names fix this.
+        Player by number: plays in order
+        Intended order, and proposed names for players that sort (all in the book's own folder):
+           1  Chapter 1.mp3   ->  01 - Chapter 1.mp3
+           2  Chapter 2.mp3   ->  02 - Chapter 2.mp3
+           3  Chapter 3.mp3   ->  03 - Chapter 3.mp3
+           4  Chapter 4.mp3   ->  04 - Chapter 4.mp3
+           5  Chapter 5.mp3   ->  05 - Chapter 5.mp3
+           6  Chapter 6.mp3   ->  06 - Chapter 6.mp3
+           7  Chapter 7.mp3   ->  07 - Chapter 7.mp3
+           8  Chapter 8.mp3   ->  08 - Chapter 8.mp3
+           9  Chapter 9.mp3   ->  09 - Chapter 9.mp3
+          10  Chapter 10.mp3  ->  10 - Chapter 10.mp3
+
+
+      """
+    expect run_command("-p spelling -p caseless-spelling -p number Fables Heidi Oz")
+      == CommandResult { exit_code: 1, stdout }
+  })
+}
+
+test "a proposed name avoids one that's in use, and a right number is only padded" with scenarios {
+  paths = [
+    "Used/Intro.mp3",
+    "Used/01 - INTRO.mp3",
+    "Padded/1.mp3",
+    "Padded/2 Who?.MP3",
+    "Padded/03_Home.ogg",
+  ]
+
+  with_files(paths.join(" | "), () => {
+    stdout = """
+      Used: needs fixing
+        Player by spelling: starts with "01 - INTRO.mp3" instead of "Intro.mp3"
+          The proposed names fix this.
+        Intended order, and proposed names for players that sort (all in the book's own folder):
+          1  Intro.mp3       ->  01 - Intro (2).mp3
+          2  01 - INTRO.mp3  ->  02 - 01 - INTRO.mp3
+
+      Padded: needs fixing
+        Player by spelling: starts with "03_Home.ogg" instead of "1.mp3"
+          The proposed names fix this.
+        Intended order, and proposed names for players that sort (all in the book's own folder):
+          1  1.mp3        ->  01.mp3
+          2  2 Who?.MP3   ->  02 Who_.MP3
+          3  03_Home.ogg  ->  03_Home.ogg
+
+
+      """
+    expect run_command("-p spelling Used Padded") == CommandResult { exit_code: 1, stdout }
+  })
+}

@@ -241,3 +241,46 @@ test "a copy that's already there is judged by its own listing, and a taken name
     },
   )
 }
+
+test "a book with an empty track, an empty disc or no tracks isn't copied" with scenarios {
+  paths = [
+    "Bambi/1.mp3",
+    "Bambi/2.mp3",
+    "Heidi/Heidi 1/01.mp3",
+    "Heidi/Heidi 2/01.mp3",
+    "Heidi/Heidi 3/cover.jpg",
+    "Heidi/Artwork/front.jpg",
+    "Pooh/cover.jpg",
+    "card/notes.txt",
+  ]
+
+  with_files(paths.join(" | "), () => {
+    scenarios.write_file("Bambi/2.mp3", "")
+    stdout = """
+      Bambi: needs fixing
+        Empty track: "2.mp3" (it has no bytes)
+        Player by number: plays in order
+        Intended order:
+          1  1.mp3
+          2  2.mp3
+        Not copied: it may not be whole
+
+      Heidi: needs fixing
+        Empty folder: "Heidi 3" (it's named as part of the story, but has no tracks)
+        Player by number: plays in order
+        Intended order:
+          1  Heidi 1/01.mp3
+          2  Heidi 2/01.mp3
+        Not copied: it may not be whole
+
+      Pooh: needs fixing
+        It has no tracks.
+        Not copied: it may not be whole
+
+
+      """
+    stderr = "playorder: \"Lost\": no such file or folder\n"
+    expect run_command("-p number --copy-to card Bambi Lost Heidi Pooh")
+      == CommandResult { exit_code: 2, stdout, stderr }
+  })
+}

@@ -236,3 +236,63 @@ test "JSON only says if names were kept of a copy that's on the card" with scena
     }
   })
 }
+
+test "a book that can't keep its names gets the proposed ones, over what a killed run left"
+    with scenarios {
+  paths = [
+    "Monsters Inc./Chapter 1.mp3",
+    "Monsters Inc./Chapter 2.mp3",
+    "Monsters Inc./Chapter 3.mp3",
+    "Monsters Inc./Chapter 4.mp3",
+    "Monsters Inc./Chapter 5.mp3",
+    "Monsters Inc./Chapter 6.mp3",
+    "Monsters Inc./Chapter 7.mp3",
+    "Monsters Inc./Chapter 8.mp3",
+    "Monsters Inc./Chapter 9.mp3",
+    "Monsters Inc./Chapter 10.mp3",
+    "card/.playorder-unfinished/01.mp3",
+  ]
+
+  with_files(paths.join(" | "), () => {
+    stdout = """
+      Monsters Inc.: ready
+        Player by number: plays in order
+        Intended order:
+           1  Chapter 1.mp3
+           2  Chapter 2.mp3
+           3  Chapter 3.mp3
+           4  Chapter 4.mp3
+           5  Chapter 5.mp3
+           6  Chapter 6.mp3
+           7  Chapter 7.mp3
+           8  Chapter 8.mp3
+           9  Chapter 9.mp3
+          10  Chapter 10.mp3
+        Copied to "card/Monsters Inc_"
+        Names not kept
+
+
+      """
+    expect run_command(`-p number --keep-names --copy-to card "Monsters Inc."`)
+      == CommandResult { stdout }
+
+    on_card = """
+      card/Monsters Inc_: ready
+        Player by spelling: plays in order
+        Intended order:
+           1  01 - Chapter 1.mp3
+           2  02 - Chapter 2.mp3
+           3  03 - Chapter 3.mp3
+           4  04 - Chapter 4.mp3
+           5  05 - Chapter 5.mp3
+           6  06 - Chapter 6.mp3
+           7  07 - Chapter 7.mp3
+           8  08 - Chapter 8.mp3
+           9  09 - Chapter 9.mp3
+          10  10 - Chapter 10.mp3
+
+
+      """
+    expect run_command("-p spelling -l card") == CommandResult { stdout: on_card }
+  })
+}

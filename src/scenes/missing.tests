@@ -247,3 +247,129 @@ test "parts may span several numbers, and a number's parts may span two discs" w
     expect run_command("--player number --copy-to card Bambi Pooh") == CommandResult { stdout }
   })
 }
+
+test "totals, ranges, letters, hundreds and discs each show a gap" with scenarios {
+  paths = [
+    "Total/Heidi 1 of 4.mp3",
+    "Total/Heidi 2 of 4.mp3",
+    "Ranges/Chapters 1-3.mp3",
+    "Ranges/Chapters 5-6.mp3",
+    "Letters/Chapter 1.mp3",
+    "Letters/Chapter 2b.mp3",
+    "Letters/Chapter 3.mp3",
+    "Hundreds/101.mp3",
+    "Hundreds/102.mp3",
+    "Hundreds/202.mp3",
+    "Discs/CD1/1.mp3",
+    "Discs/CD1/2.mp3",
+    "Discs/CD3/1.mp3",
+    "Discs/CD3/2.mp3",
+  ]
+
+  with_files(paths.join(" | "), () => {
+    stdout = """
+      Total: needs fixing
+        Missing: numbers 3 to 4, after "Heidi 2 of 4.mp3"
+        Player by number: plays in order
+        Intended order:
+          1  Heidi 1 of 4.mp3
+          2  Heidi 2 of 4.mp3
+
+      Ranges: needs fixing
+        Missing: chapter 4, before "Chapters 5-6.mp3"
+        Player by number: plays in order
+        Intended order:
+          1  Chapters 1-3.mp3
+          2  Chapters 5-6.mp3
+
+      Letters: needs fixing
+        Missing: letter a, before "Chapter 2b.mp3"
+        Player by number: plays in order
+        Intended order:
+          1  Chapter 1.mp3
+          2  Chapter 2b.mp3
+          3  Chapter 3.mp3
+
+      Hundreds: needs fixing
+        Missing: number 201, before "202.mp3"
+        Player by number: plays in order
+        Intended order:
+          1  101.mp3
+          2  102.mp3
+          3  202.mp3
+
+      Discs: needs fixing
+        Missing: disc 2, before "CD3/1.mp3"
+        Player by number: plays in order
+        Intended order:
+          1  CD1/1.mp3
+          2  CD1/2.mp3
+          3  CD3/1.mp3
+          4  CD3/2.mp3
+
+
+      """
+    expect run_command("-p number Total Ranges Letters Hundreds Discs")
+      == CommandResult { exit_code: 1, stdout }
+  })
+}
+
+test "a title, a closing 99, a lone track, hundreds and a split number show none" with scenarios {
+  paths = [
+    "Steps/39 Steps - 01.mp3",
+    "Steps/39 Steps - 02.mp3",
+    "Parked/01 Storm.mp3",
+    "Parked/02 Home.mp3",
+    "Parked/99 Closing Credits.mp3",
+    "Lone/2.mp3",
+    "Hundreds/101.mp3",
+    "Hundreds/102.mp3",
+    "Hundreds/201.mp3",
+    "Split/CD1/1.mp3",
+    "Split/CD1/2 Part 1 of 3.mp3",
+    "Split/CD1/2 Part 2 of 3.mp3",
+    "Split/CD2/2 Part 3 of 3.mp3",
+    "Split/CD2/3.mp3",
+  ]
+
+  with_files(paths.join(" | "), () => {
+    stdout = """
+      Steps: ready
+        Player by number: plays in order
+        Intended order:
+          1  39 Steps - 01.mp3
+          2  39 Steps - 02.mp3
+
+      Parked: ready
+        Player by number: plays in order
+        Intended order:
+          1  01 Storm.mp3
+          2  02 Home.mp3
+          3  99 Closing Credits.mp3
+
+      Lone: ready
+        Player by number: plays in order
+        Intended order:
+          1  2.mp3
+
+      Hundreds: ready
+        Player by number: plays in order
+        Intended order:
+          1  101.mp3
+          2  102.mp3
+          3  201.mp3
+
+      Split: ready
+        Player by number: plays in order
+        Intended order:
+          1  CD1/1.mp3
+          2  CD1/2 Part 1 of 3.mp3
+          3  CD1/2 Part 2 of 3.mp3
+          4  CD2/2 Part 3 of 3.mp3
+          5  CD2/3.mp3
+
+
+      """
+    expect run_command("-p number Steps Parked Lone Hundreds Split") == CommandResult { stdout }
+  })
+}

@@ -446,3 +446,76 @@ test "a half chapter ties with its chapter" with scenarios {
       == CommandResult { exit_code: 3, stdout }
   })
 }
+
+test "a review says what each competing order supposes" with scenarios {
+  paths = [
+    "Two/Bambi 1.mp3",
+    "Two/Bambi 2.mp3",
+    "Two/Heidi 1.mp3",
+    "Two/Heidi 2.mp3",
+    "Chapters/01 Chapter 2.mp3",
+    "Chapters/02 Song.mp3",
+    "Chapters/03 Chapter 1.mp3",
+    "Parts/01 Part 2.mp3",
+    "Parts/02 Part 1.mp3",
+    "Ends/1 Epilogue.mp3",
+    "Ends/2 Storm.mp3",
+    "Ends/3 Home.mp3",
+  ]
+
+  with_files(paths.join(" | "), () => {
+    stdout = """
+      Two: needs review
+        The names allow more than one order. A * marks where one differs from the first.
+        Order 1, the likeliest reading of the names:
+          1  Bambi 1.mp3
+          2  Bambi 2.mp3
+          3  Heidi 1.mp3
+          4  Heidi 2.mp3
+        Order 2, if the separately numbered series go the other way round:
+          1  Heidi 1.mp3  *
+          2  Heidi 2.mp3  *
+          3  Bambi 1.mp3  *
+          4  Bambi 2.mp3  *
+        Order 3, if the separately numbered series are really one:
+          1  Bambi 1.mp3
+          2  Heidi 1.mp3  *
+          3  Bambi 2.mp3  *
+          4  Heidi 2.mp3
+
+      Chapters: needs review
+        The names allow more than one order. A * marks where one differs from the first.
+        Order 1, the likeliest reading of the names:
+          1  01 Chapter 2.mp3
+          2  02 Song.mp3
+          3  03 Chapter 1.mp3
+        Order 2, if the chapter numbers and labels are right, and the other numbers aren't:
+          1  03 Chapter 1.mp3  *
+          2  02 Song.mp3
+          3  01 Chapter 2.mp3  *
+
+      Parts: needs review
+        The names allow more than one order. A * marks where one differs from the first.
+        Order 1, the likeliest reading of the names:
+          1  01 Part 2.mp3
+          2  02 Part 1.mp3
+        Order 2, if the part numbers are right, and the other numbers aren't:
+          1  02 Part 1.mp3  *
+          2  01 Part 2.mp3  *
+
+      Ends: needs review
+        The names allow more than one order. A * marks where one differs from the first.
+        Order 1, the likeliest reading of the names:
+          1  1 Epilogue.mp3
+          2  2 Storm.mp3
+          3  3 Home.mp3
+        Order 2, if the prologue comes first and the epilogue last, whatever their numbers:
+          1  2 Storm.mp3  *
+          2  3 Home.mp3  *
+          3  1 Epilogue.mp3  *
+
+
+      """
+    expect run_command("Two Chapters Parts Ends") == CommandResult { exit_code: 3, stdout }
+  })
+}
