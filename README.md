@@ -1,37 +1,100 @@
 # playorder
 
-Will the chapters play in order? `playorder` works out an audiobook's intended order from its disc
-folders, chapter numbers, number words and labels, and then plays it through on paper as cheap
-players would. It reports each player's first wrong jump, missing chapters, strays such as a hidden
-track or an unfinished download, and names that would fix the sorting. A book whose order is in
-doubt is sent for review, with the competing orders. It can also copy each book to a player's card,
-in order. It runs on Linux, and writes nowhere else.
+Cheap audiobook players sort files in their own ways, so they often play a story out of order.
+`playorder` works out a book's intended order from the names of its files and folders, and shows
+where each kind of player would first go wrong. It reports missing chapters and stray files, and
+proposes names that fix the sorting. It can then copy the book to a player's card, in order. If the
+names allow more than one order, it shows you those orders and copies nothing. It runs on Linux.
 
-## Running it
-Build it with `stet release -o out/playorder`. Then, for a small example:
+## From a survey to a copy
+Build the program in this folder, and move to an empty one to try it.
 
-    mkdir Heidi
-    for name in Prologue "Chapter One" "Chapter Two" "Chapter Four" ._Prologue; do
-      echo sound > "Heidi/$name.mp3"
-    done
-    out/playorder --player number Heidi
+```sh
+stet release -o out/playorder
+PATH="$PWD/out:$PATH"
+cd "$(mktemp -d)"
+```
 
-That prints:
+Make a small book, and survey it for a player that sorts by number.
 
-    Heidi: needs fixing
-      Missing: chapter 3, before "Chapter Four.mp3"
-      Hidden track: "._Prologue.mp3" (some players will play it, so remove it)
-      Player by number: starts with "Chapter Four.mp3" instead of "Prologue.mp3"
-        The proposed names fix this.
-      Intended order, and proposed names for players that sort (all in the book's own folder):
-        1  Prologue.mp3      ->  01 - Prologue.mp3
-        2  Chapter One.mp3   ->  02 - Chapter One.mp3
-        3  Chapter Two.mp3   ->  03 - Chapter Two.mp3
-        4  Chapter Four.mp3  ->  05 - Chapter Four.mp3
+```sh
+mkdir -p Stories/Heidi
+for name in Prologue "Chapter One" "Chapter Two" "Chapter Four"; do
+  echo sound > "Stories/Heidi/$name.mp3"
+done
+playorder --player number Stories/Heidi
+```
 
+The survey finds that a chapter is missing, and that the player would start in the wrong place.
+
+```text
+Stories/Heidi: needs fixing
+  Missing: chapter 3, before "Chapter Four.mp3"
+  Player by number: starts with "Chapter Four.mp3" instead of "Prologue.mp3"
+    The proposed names fix this.
+  Intended order, and proposed names for players that sort (all in the book's own folder):
+    1  Prologue.mp3      ->  01 - Prologue.mp3
+    2  Chapter One.mp3   ->  02 - Chapter One.mp3
+    3  Chapter Two.mp3   ->  03 - Chapter Two.mp3
+    4  Chapter Four.mp3  ->  05 - Chapter Four.mp3
+```
+
+Add the missing chapter, and copy the book. Here a folder stands in for the card. For a real one,
+name the folder where it's mounted.
+
+```sh
+echo sound > "Stories/Heidi/Chapter Three.mp3"
+mkdir card
+playorder --player number --copy-to card Stories/Heidi
+ls -1 card/Heidi
+```
+
+Your own folder is left as it was, so it still needs fixing. The copy has the proposed names.
+
+```text
+Stories/Heidi: needs fixing
+  Player by number: starts with "Chapter Four.mp3" instead of "Prologue.mp3"
+    The proposed names fix this.
+  Intended order, and proposed names for players that sort (all in the book's own folder):
+    1  Prologue.mp3       ->  01 - Prologue.mp3
+    2  Chapter One.mp3    ->  02 - Chapter One.mp3
+    3  Chapter Two.mp3    ->  03 - Chapter Two.mp3
+    4  Chapter Three.mp3  ->  04 - Chapter Three.mp3
+    5  Chapter Four.mp3   ->  05 - Chapter Four.mp3
+  Copied to "card/Heidi"
+
+01 - Prologue.mp3
+02 - Chapter One.mp3
+03 - Chapter Two.mp3
+04 - Chapter Three.mp3
+05 - Chapter Four.mp3
+```
+
+The program goes by names alone, and some names mislead it. So read the intended order before you
+hand a card to a child, and see [Limits](#limits).
+
+## What's proved, in short
+The compiler proves these rules for every input:
+- A book gets a single order only if the numbers and labels that were read in its names settle it,
+  or if you give the order yourself. No order loses or doubles a track that was found.
+- The jump that's found for a player is its first wrong one.
+- The proposed names sort into the intended order on all three players that sort by name. Renaming
+  is never the remedy for a player that follows listing order.
+- A book isn't called ready, and no copy of it is planned, if a gap was found in it.
+- The program only changes a disk if you give `--copy-to`. It then writes only to new files, and
+  removes nothing but the folder `.playorder-unfinished`, with whatever is in it.
+
+Reading the names, and finding gaps and stray files, are only tested. So is the rule that a copy has
+the right bytes, and is whole or absent after a kill or a power cut. The
+[last section](#whats-proved-and-whats-tested-in-full) has the full list.
+
+## Surveying books
 Name as many books as you like. With `--library`, each folder that you name holds a folder for each
-book. `--json` prints a line of JSON for each book. All four players are tried, unless you choose
-some with `--player`:
+book. `--json` prints a line of JSON for each book. A book is `ready`, `needs fixing`, or `needs
+review` if its order is in doubt. Here a missing piece is called a gap, and a file that shouldn't be
+there or can't be played, such as a hidden track or an unfinished download, is a stray.
+
+All four players are tried, unless you choose some with `--player`:
 
 | Player | How it orders a folder |
 |-|-|
@@ -48,7 +111,11 @@ it's 3 if a book needs review, 1 if one needs fixing, and 0 if all are ready. Wi
 each book's code comes from the table below.
 
 ## Copying to a card
-    out/playorder --library --copy-to /media/card Stories
+This copies every book in a library. After the example above, it finds Heidi there already.
+
+```sh
+playorder --player number --library --copy-to card Stories
+```
 
 Each book is surveyed as usual, and copied to a new folder in the card. That's named as the book's
 own folder is, with `_` for what FAT refuses. The tracks are created directly in it, one by one in
@@ -95,7 +162,23 @@ A track that's added after the survey stays behind. And if a book is on a disk t
 files, as FAT may, it can fail though nothing changed. Then run the copy again.
 
 ### Keeping a book's own names
-    out/playorder --keep-names --copy-to /media/card Heidi
+This copies a book whose own names already play in order, and keeps them.
+
+```sh
+mkdir Stories/Bambi
+echo sound | tee "Stories/Bambi/Chapter 1.mp3" > "Stories/Bambi/Chapter 2.mp3"
+playorder --player number --keep-names --copy-to card Stories/Bambi
+```
+
+```text
+Stories/Bambi: ready
+  Player by number: plays in order
+  Intended order:
+    1  Chapter 1.mp3
+    2  Chapter 2.mp3
+  Copied to "card/Bambi"
+  Names kept
+```
 
 With `--keep-names`, which needs `--copy-to`, a copy has its tracks' own file names, with `_` for
 what FAT refuses. No number is added or padded, and no folder's name is put in. A book keeps all its
@@ -111,9 +194,11 @@ names or none. It gets its proposed names, with the same exit code, if:
 To settle a book's order yourself, put `playorder.txt` directly in its folder, with a track's path
 below that folder on each line:
 
-    Chapter 1-3.mp3
-    Interlude.mp3
-    Extras/Song.mp3
+```
+Chapter 1-3.mp3
+Interlude.mp3
+Extras/Song.mp3
+```
 
 Empty lines, CRLF endings and a leading byte order mark are allowed. If it names every track exactly
 once, that's the intended order: the book isn't sent for review, and its names show no gaps. The
@@ -193,7 +278,7 @@ its order.
 So does a side's folder with its tapes below it, as in `Side A/Tape 1`, `Side A/Tape 2`,
 `Side B/Tape 1`, and a label with its discs below it, as in `Intro/CD1`, `Intro/CD2`, `01 CD1`.
 
-## What's proved, and what's tested
+## What's proved and what's tested, in full
 The proofs have two limits, which apply to all that follows:
 - They start from the numbers, labels, gaps and strays that were found. Finding those is only tested,
   so a misread name can still give a wrong order, and a book that lacks a piece can be called ready.
