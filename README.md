@@ -103,9 +103,6 @@ All four players are tried, unless you choose some with `--player`:
 | `number` | Runs of digits by their value: 1, 2, 10, apple, Zebra |
 | `listing` | As the file system lists it |
 
-Listing order belongs to one copy of a book, so survey the player's own card to learn it. Renaming
-isn't a fix for it, and may change it.
-
 The exit code is 2 if something couldn't be read or written, or the command line is wrong. Otherwise
 it's 3 if a book needs review, 1 if one needs fixing, and 0 if all are ready. With `--copy-to`,
 each book's code comes from the table below.
@@ -133,8 +130,7 @@ report ends with the first of these lines that applies, whose exit code replaces
 
 If the listing player is tried, a book that's copied or already there gets one more line, from the
 card's real listing: `Copy by listing: plays in order`, or else its first wrong jump, with exit
-code 1. JSON has that jump as `copy_wrong_jump`. A disk such as ext4 doesn't list files in the order
-that they were created, so expect a jump there.
+code 1. JSON has that jump as `copy_wrong_jump`.
 
 A copy gets its name only once it's whole and flushed. If copying fails, as on a full card, what was
 written of that book is removed, it gets an error in place of its report, and the others go on. What
@@ -149,17 +145,6 @@ change freely, since the copy has it as it was surveyed.
 Each file of the copy is read back once it's flushed, and all are looked at again just before the
 copy gets its name. If one is gone or has other bytes, or a track has been added, the book fails in
 the same way, whichever players are tried.
-
-A file is known by its disk, its inode number, its size and its modification time. So these can't be
-noticed:
-- A change that keeps the size, and either puts the time back, as `cp -p` and some tag editors do,
-  or comes in the same tick of the disk's clock as the one before. On FAT a tick is 2 seconds.
-- A write through a memory mapping, or from another machine, that hasn't changed the time yet.
-- A new file of the same size and time that's given the removed one's inode number.
-- What's done to the copy in the moment between that last look and its naming, or afterward.
-
-A track that's added after the survey stays behind. And if a book is on a disk that renumbers its
-files, as FAT may, it can fail though nothing changed. Then run the copy again.
 
 ### Keeping a book's own names
 This copies a book whose own names already play in order, and keeps them.
@@ -191,8 +176,8 @@ names or none. It gets its proposed names, with the same exit code, if:
 `names_kept`. A copy under other names than this run would give it is taken.
 
 ## Giving the order
-To settle a book's order yourself, put `playorder.txt` directly in its folder, with a track's path
-below that folder on each line:
+To settle a book's order yourself, as when it needs review, put `playorder.txt` directly in its
+folder, with a track's path below that folder on each line:
 
 ```
 Chapter 1-3.mp3
@@ -204,20 +189,151 @@ Empty lines, CRLF endings and a leading byte order mark are allowed. If it names
 once, that's the intended order: the book isn't sent for review, and its names show no gaps. The
 report says so, and JSON has `"order_given": true`. Otherwise the book is treated as one that can't
 be read, and the error gives the first wrong line, or a track that's left out. So if you rename the
-tracks, change the file too. A copy on the card gets its own, with the names that it has.
+tracks, change the file too. A copy on the card gets a `playorder.txt`, with the copy's names, just
+if its book has one.
 
-## What it reads in a name
+## Limits
+The program reads names, and not a track's sound or its tags. In the tables below, each track's
+".mp3" is left off.
+
+### A book can be copied in the wrong order
+Names can't settle everything. Each book here gets one order with no warning, the one shown, and can
+be called ready or copied so. Read the intended order in the report. If it's wrong,
+[give the order](#giving-the-order) in a `playorder.txt`.
+
+In these, a disc that's named late is mixed with the other discs:
+
+| Form | The order that it gets |
+|-|-|
+| A word between the disc and its number | `Track 1 Disc No. 1`, `Track 1 Disc No. 2`, `Track 2 Disc No. 1` |
+| A disc that's only an initial | `Track 1 D1`, `Track 1 D2`, `Track 2 D1` |
+| A disc that's joined to a title | `01_heidicd1`, `01_heidicd2`, `02_heidicd1` |
+| A disc with no word at all | `Track01 (1)`, `Track01 (2)`, `Track02 (1)` |
+| Another clue tells the names apart first | `01 Chapter 1 CD1`, `01 Chapter 2 CD2`, `02 Song CD1` |
+| A number in a folder's name, with the disc below it | `Track 1/Disc 1`, `Track 1/Disc 2`, `Track 2/Disc 1` |
+| A side's folder, with its tapes below it | `Side A/Tape 1`, `Side A/Tape 2`, `Side B/Tape 1` |
+| A label's folder, with its discs below it | `Intro/CD1`, `Intro/CD2`, `01 CD1` |
+| A title that ends in Book, with no dash after it | `Jungle Book 01 CD1`, `Jungle Book 01 CD2`, `Jungle Book 02 CD1` |
+| A title that ends in Part | `The Best Part - 01 CD1`, `The Best Part - 01 CD2`, `The Best Part - 02 CD1` |
+| A title that ends in Side | `The Far Side - 01 Vol 1`, `The Far Side - 01 Vol 2`, `The Far Side - 02 Vol 1` |
+| A part before the disc | `Part 1 CD1`, `Part 1 CD2`, `Part 2 CD1` |
+| A disc before the book | `CD1 Book 1`, `CD1 Book 2`, `CD2 Book 1` |
+| A label after a book's number | `Book 1 Intro CD1`, `Book 1 Intro CD2`, `Book 1 - 01 CD1` |
+
+In these, another clue misleads:
+
+| Form | The order that it gets |
+|-|-|
+| A label before a track's number outranks it | `Foreword - 02`, `Introduction - 01`, `Chapter 1 - 03` |
+| A label keeps its end of the book, though it names a chapter or a part | `Chapter 1`, `Chapter 2`, `Outro Chapter 1`, `Outro Chapter 2` |
+| A late part is taken to divide its chapter | `Chapter 1 of Part 1`, `Chapter 1 of Part 2`, `Chapter 2 of Part 1` |
+| A late act is taken to divide its scene | `Scene 1 Act 1`, `Scene 1 Act 2`, `Scene 2 Act 1` |
+| Another book's chapter fills a hole | `Heidi Chapter 1`, `Bambi Chapter 2`, `Heidi Chapter 3` |
+| A title that's a year is taken for a date, as far as disc 12 | `1984-13-01`, `1984-01-01` |
+| A date with a short year, spaces or a month's name is separate numbers | `01.01.24`, `01.02.24`, `02.01.24` |
+
+Raised and lowered digits are digits too, so "Chapter 1¹⁄₂" is taken for chapter 11, and follows
+"Chapter 10".
+
+An order that you give can also be passed over without a word, and then the names decide. Check that
+the report says `Order given by "playorder.txt"`.
+- The file's name must be in lower case. Rename a "Playorder.txt" to "playorder.txt".
+- It must be directly in the folder that's surveyed as the book. If "Spyri" holds just the book
+  "Heidi", a survey of "Spyri" misses "Heidi/playorder.txt". Name "Spyri/Heidi", or use `--library`
+  on "Spyri".
+
+### A book can be copied with a piece lost
+A lost piece is only noticed if the other names show it. Each book here is called ready and is
+copied. Compare the number of tracks with the book's own list of contents.
+
+| Form | The tracks that are there | What's lost |
+|-|-|-|
+| The end of a book or a disc, with no total such as "2 of 3" | `Chapter 1`, `Chapter 2` | Chapter 3 |
+| A total in brackets, or after "out of" | `Chapter 1 (of 3)`, `Chapter 2 (of 3)` | Chapter 3 |
+| A range in a folder's name | `Chapters 1-3/Chapter 1`, `Chapters 1-3/Chapter 2` | Chapter 3 |
+| An only track with a plain number | `2` | Track 1 |
+| A disc's number that never changes | `2-01 Storm`, `2-02 Home` | Disc 1 |
+| A volume's number that never changes | `Volume 2 of 2/Chapter 1`, `Volume 2 of 2/Chapter 2` | Volume 1 |
+| Numbers from 1000 on, which are taken for dates | `1001`, `1002`, `1004` | 1003 |
+| Stories that are named by dates | `2024-03-04`, `2024-03-18` | The week between |
+| A disc that's numbered in hundreds, with one track left | `CD1/101`, `CD1/102`, `CD2/202` | 201 |
+| A number that could be carrying on | `CD1/1`, `CD2/2`, `CD2/3` | Disc 2's track 1 |
+| A chapter that could be split between books | `Book 1/Chapter 1`, `Book 1/Chapter 2`, `Book 2/Chapter 2` | Book 2's chapter 1 |
+| A letter that could be carrying on | `Chapter 1a`, `Chapter 1b`, `Chapter 2a`, `Chapter 3b` | Chapter 3a |
+| A part that could span two numbers | `01 Storm Part 1 of 2`, `02 Home Part 1 of 2`, `03 Home Part 2 of 2` | Storm's part 2 |
+| A number that's alone in its chapter | `Chapter 1.1`, `Chapter 1.2`, `Chapter 2`, `Chapter 3.2`, `Chapter 4`, `Chapter 5` | Chapter 3.1 |
+| A number that's alone in each folder | `Part 1/Heidi 1`, `Part 2/Heidi 3`, `Part 3/Heidi 4` | Heidi 2 |
+| A side without the word Side | `Tape 1A`, `Tape 1B`, `Tape 2A`, `Tape 3A`, `Tape 3B` | Tape 2B |
+| A tape without the word Tape | `01/Side A`, `01/Side B`, `02/Side B` | Tape 2's side A |
+
+A book with a `playorder.txt` shows no gaps at all, so count its tracks when you write that file.
+
+A piece can also be there, and be left behind or be damaged:
+- A title that starts with a dot is hidden. "...And They Lived Happily.mp3" is left out of the copy,
+  and the report tells you to remove it. In a library, it says so of each track of the book "...And
+  Now Miguel". Don't remove them. Rename the track or the folder so that it has no leading dot.
+- A last chapter in an unlisted format, such as "Chapter 3.wv", is passed over without a word. So is
+  one that's still in the cloud, such as ".Chapter 3.mp3.icloud". Convert or download it first.
+  NOTES.md lists the formats.
+- A track that's added after the survey, as by a download that ends during the copy, stays behind.
+  Remove the copy from the card, and copy the book again.
+- Damage inside a track, as in a "03.mp3" that stops halfway, isn't found. Listen to the book.
+
+### A file can be lost
+Anything in the card's folder `.playorder-unfinished` is deleted by each run that copies to that
+card, whoever put it there. Even `--copy-to card card/.playorder-unfinished/Heidi` deletes that book
+before reading it. Keep nothing of yours in a folder of that name.
+
+### A change during a copy can go unnoticed
+A file is known by its disk, its inode number, its size and its modification time. So these changes
+can't be noticed:
+- A change keeps the size, and either puts the time back, as `cp -p` and some tag editors do, or
+  comes in the same tick of the disk's clock as the one before. On FAT a tick is 2 seconds.
+- A write through a memory mapping, or from another machine, hasn't changed the time yet.
+- A new file of the same size and time is given the removed one's inode number.
+- The copy is changed in the moment between the last look at it and its naming, or afterward.
+
+Leave the book and the card alone during a run. To check a copy later, run the same command again.
+It only says `Already in` if every byte matches.
+
+### A whole book can be refused
+- A number in a title can show a false gap. "Chapter 1 of 101 Dalmatians" has a total, "02 The
+  Second Part" lacks part 1, and "01 Storm [xCd5_kkQwpa]" lacks discs 1 to 4. So can a form that
+  isn't read, such as "Chapter 1-3" or "Chapters 1, 2 and 3", or a label that names a part, such as
+  "Epilogue to Part 2" after "Part 3". Give the order, and the names show no gaps.
+- A folder with no tracks, such as "Artwork/CD1", can be taken for an empty disc. Rename it, or move
+  it out of the book.
+- On a disk that renumbers its files, as FAT may, a book can fail as changed though nothing did. Run
+  the copy again.
+
+### A copy's names can mislead
+- A kept name loses an invisible direction mark, such as U+200F, to a `_`, though the report says
+  `Names kept`. A proposed name can split an ordinal, so that "1st Chapter" becomes "01 st Chapter".
+  Both still play in order, so there's nothing to mend.
+- A later survey of a copy can doubt its order, or propose a wrong one. "Disc 1/01", "Disc 1/02",
+  "Disc 2/Introduction" keeps its names and plays in order, but a survey of that copy puts
+  "Introduction" first. Don't rename a copy's tracks. If the book has a `playorder.txt`, its copy
+  gets one too, and the survey agrees.
+
+### Players and cards vary
+- Listing order belongs to one copy of a book. Renaming isn't a fix for it, and may change it. A
+  disk such as ext4 doesn't list files in the order that they were created, so expect a jump there.
+  Survey the player's own card to learn its listing.
+- Nothing has been tried on a real player or a FAT card. Play the first copy on yours.
+
+## How names are read
+You only need this section to learn why a book got its order. These are the clues in a name:
 - Numbers: `7`, `7th`, `Seven`, `Seventh`, `VII`, `2-07`, `7b`, `7 of 12` and `Chapters 7-9`.
 - What they count: book, volume, part, disc, CD, tape, side, chapter and track.
 - Labels, in this order: opening credits, dedication, epigraph, foreword, preface, introduction,
-  prologue; and after the chapters, epilogue, afterword, appendix, about the author, closing credits.
+  prologue; and after the chapters, epilogue, afterword, appendix, about the author, closing
+  credits.
 
 The name of a track format, such as `mp3` or `M4A`, is an ordinary word wherever no letter or digit
 touches it. It gives no number and no letter, though "Camp3" still has its 3.
 
 A fraction sign, such as ½ or ¾, is an ordinary word too, and gives no digit. So "Chapter 1½" ties
-with "Chapter 1", and the book goes to review. That takes a single sign. Raised and lowered digits
-are digits, so "Chapter 1¹⁄₂" is taken for chapter 11.
+with "Chapter 1", and the book goes to review.
 
 A date is three runs of digits, joined twice by the same one of `-`, `.` and `_`, with no other
 digit touching it. Its year is from 1900 to 2099, and its other two have one or two digits.
@@ -225,11 +341,9 @@ digit touching it. Its year is from 1900 to 2099, and its other two have one or 
   an ordinary word, and gives no number. So "Bedtime 01.02.2024", "Bedtime 02.01.2024" goes to
   review.
 - If the year is first, followed by a month from 1 to 12 and a day from 1 to 31, it's one plain
-  number. "2024-03-04" is read as "20240304" is, so a book that's named by such dates has no gap,
-  and a lost story doesn't show.
+  number. "2024-03-04" is read as "20240304" is, so a book that's named by such dates has no gap.
 
-Anything else is read as separate numbers, as "01.02.24", "01 02 2024" and "1 Feb 2024" are. A book
-that's named so can be called ready in the wrong order, so give its order.
+Anything else is read as separate numbers, as "01.02.24", "01 02 2024" and "1 Feb 2024" are.
 
 Clues count from left to right, so a part number after a chapter, as in "Chapter 2 Part 1", is taken
 to divide that chapter. But a side is part of its tape. If a name's first side number stands before
@@ -253,35 +367,17 @@ Where two names in a folder share a chapter, track or plain number, and are firs
 later part, every number there whose parts give a total needs each part up to it. So "Episode 1 Part
 1 of 2" lacks part 2 beside both parts of episode 2. A number's parts may be split between discs. In
 any other folder a part may span numbers, as in "01 Part 1 of 2", "02 Part 1 of 2", "03 Part 2 of
-2", so a lost one may not show.
+2".
 
 A label keeps its end of the book though it names a part, so "Epilogue to Part 1" follows "Part 2".
 
-NOTES.md has the finer rules.
-
-### What names can't settle
-Names can't settle every late disc. Each of these gets one order, the one shown, with its discs
-mixed. It can be called ready or be given names, so check such a book yourself, and give
-its order.
-
-| Form | Example |
-|-|-|
-| Another clue tells the names apart first | `01 Chapter 1 CD1`, `01 Chapter 2 CD2`, `02 Song CD1` |
-| A number in a folder's name, with the disc below it | `Track 1/Disc 1`, `Track 1/Disc 2`, `Track 2/Disc 1` |
-| A title that ends in Book, with no dash after it | `Jungle Book 01 CD1`, `Jungle Book 01 CD2`, `Jungle Book 02 CD1` |
-| A title that ends in Part | `The Best Part - 01 CD1`, `The Best Part - 01 CD2`, `The Best Part - 02 CD1` |
-| A title that ends in Side | `The Far Side - 01 Vol 1`, `The Far Side - 01 Vol 2`, `The Far Side - 02 Vol 1` |
-| A part before the disc | `Part 1 CD1`, `Part 1 CD2`, `Part 2 CD1` |
-| A disc before the book | `CD1 Book 1`, `CD1 Book 2`, `CD2 Book 1` |
-| A label after a book's number | `Book 1 Intro CD1`, `Book 1 Intro CD2`, `Book 1 - 01 CD1` |
-
-So does a side's folder with its tapes below it, as in `Side A/Tape 1`, `Side A/Tape 2`,
-`Side B/Tape 1`, and a label with its discs below it, as in `Intro/CD1`, `Intro/CD2`, `01 CD1`.
+NOTES.md has the remaining rules.
 
 ## What's proved and what's tested, in full
-The proofs have two limits, which apply to all that follows:
-- They start from the numbers, labels, gaps and strays that were found. Finding those is only tested,
-  so a misread name can still give a wrong order, and a book that lacks a piece can be called ready.
+Two things bound all of the proofs:
+- They start from the numbers, labels, gaps and strays that were found. Finding those is only
+  tested, so a misread name can still give a wrong order, and a book that lacks a piece can be
+  called ready.
 - Each rule is proved of one step, such as choosing the order, planning a copy or writing it. That
   each step is handed the right book, order, plan and options is mostly only tested.
 
@@ -369,8 +465,7 @@ Only tested, mostly on generated books:
   folder that's mounted twice was tried.
 - How a path is joined and escaped, the rest of both reports, and the other exit codes.
 
-The sorts are compared with `sort` and the listing with the kernel's, but nothing has been tried on
-a real player or a FAT card.
+The sorts are compared with `sort`, and the listing with the kernel's.
 
 Checked at run time: the program may only read the folders that it's given, and the mount table. It
 may only write in the card.

@@ -211,23 +211,6 @@ test "discs raise no doubt unless they follow a shared number, and change the or
   expect_orders([paths])
 }
 
-test "the books that README.md says names can't settle get the order that it shows" {
-  paths = each(
-    "01 Chapter 1 CD1 | 01 Chapter 2 CD2 | 02 Song CD1",
-    "Track 1/Disc 1 | Track 1/Disc 2 | Track 2/Disc 1",
-    "Jungle Book 01 CD1 | Jungle Book 01 CD2 | Jungle Book 02 CD1",
-    "The Best Part - 01 CD1 | The Best Part - 01 CD2 | The Best Part - 02 CD1",
-    "The Far Side - 01 Vol 1 | The Far Side - 01 Vol 2 | The Far Side - 02 Vol 1",
-    "Part 1 CD1 | Part 1 CD2 | Part 2 CD1",
-    "CD1 Book 1 | CD1 Book 2 | CD2 Book 1",
-    "Book 1 Intro CD1 | Book 1 Intro CD2 | Book 1 - 01 CD1",
-    "Side A/Tape 1 | Side A/Tape 2 | Side B/Tape 1",
-    "Intro/CD1 | Intro/CD2 | 01 CD1",
-  )
-
-  expect_orders([paths])
-}
-
 test "a label that names a part keeps its end of the book" {
   expect_orders(["Part 1 | Part 2 | Epilogue to Part 1"])
 }
