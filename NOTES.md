@@ -9,36 +9,37 @@ None.
 2. I'm never told that renaming will fix a player that follows listing order.
 3. A book whose order is in doubt is never guessed at. I get the competing orders, and no names.
    That includes one whose names allow both disc by disc and track by track. An order that I give
-   in "playorder.txt" isn't in doubt. README.md gives this rule's limits.
+   in "playorder.txt" isn't in doubt.
 4. No track is lost or doubled in an order, and no proposed name would overwrite a file.
 5. A player is only said to play in order if it does, and the jump that I'm shown is its first
    wrong one. For a copy by listing, that goes by how the card really lists it.
 6. A book is never called ready if it couldn't be read in full, or has a possible track or a track
    that I can't open.
 7. Nothing is written except in the CARD of `--copy-to`, and no file of mine is changed or removed.
-   README.md gives this rule's limit, which is the card's ".playorder-unfinished".
 8. A format's name, a fraction sign and a date that ends in its year have just the say of any
    ordinary word, even where a word stops a clue from counting.
 9. A name gets the same place and gaps whether it gives its side or its tape first.
 10. A book's folder on the card is absent, or holds each track once, whole and as it was surveyed,
-    even if a run is killed or two run at once. README.md gives this rule's limits.
+    even if a run is killed or two run at once.
 11. A copy has the proposed names unless I give `--keep-names`. Only then does a report say if names
     were kept, and it only says that they were if every track of the copy has its own.
+
+README.md's "Limits" says where rules 3, 7, 10 and 11 stop.
 
 ## Other rules
 Tracks and strays:
 - A track is a regular file that ends in aac, aif, aiff, ape, flac, m4a, m4b, mp2, mp3, oga, ogg,
-  opus, wav or wma, in any case. Its sound and its tags aren't read.
+  opus, wav or wma, in any case.
 - A regular file that isn't hidden, and ends in aa, aax, aaxc, amr, m4p, mka, mp4, webm, part or
   crdownload, in any case, is a stray: a possible track. It's in no order and gets no name, so its
-  number may be reported as missing too. Other files are passed over.
+  number may be reported as missing too.
 - A track that isn't empty is opened. If that fails, for any reason, it's a stray: an unreadable
   track. It keeps its place in every order, as an empty one does, and by itself gives exit code 1.
 - A name is hidden if it starts with a dot, or is `__MACOSX`, `$RECYCLE.BIN`, `lost+found` or
   `System Volume Information`. So is all that's below it. FAT's hidden attribute isn't read.
-- A hidden track is reported as a stray to remove, and is left out of the play-through.
-- Links inside a book aren't followed. A book needs fixing if it has one that isn't hidden, a pipe or
-  a device named as a track, an empty track, a hidden folder that can't be read, or no tracks.
+- A hidden track is left out of the play-through.
+- Links inside a book aren't followed. A book needs fixing if it has one that isn't hidden, a pipe
+  or a device named as a track, an empty track, a hidden folder that can't be read, or no tracks.
 - It also does if a folder that's named as part of the story, such as "Disc 3", has no tracks. So
   remove the disc folders once their tracks have been renamed out of them. "Heidi 3" is such a name
   if "Heidi 1" beside it is a track or has one.
@@ -46,8 +47,7 @@ Tracks and strays:
 
 Order:
 - Words are read in English only, up to 999. A run of digits worth a billion or more isn't a number.
-- A date's year has four digits, and of two dates that overlap, the first counts. One that starts
-  with its year is a number like any other, so "Chapter 2024-03-04" lacks the chapters before it.
+- A date's year has four digits, and of two dates that overlap, the first counts.
 - A number word or a Roman numeral counts after a word such as "Chapter", or at the end of a phrase.
   So "Three - The Storm" is third, and "Three Little Pigs" has no number.
 - "Book" is a title's last word if a dash or a colon follows it, so "The Jungle Book - 01" has a
@@ -57,8 +57,8 @@ Order:
 - A letter after a word such as "Side" doesn't count if a plain word follows it, as in "By My Side a
   Friend". But a side's or a tape's does in a name that has both, such as "Side A of Tape 1".
 - Where a side and its tape change places, each takes its total and its letter along, as in "Side 1b
-  Tape 2 of 3". They only do so within one name, and not in "Side A/Tape 1.mp3".
-- Names go by the first clue in which they differ, and a folder's tracks stay together.
+  Tape 2 of 3".
+- A folder's tracks stay together.
 - A book goes to review if two names in a folder tie, if one lacks a number that the others have, or
   if they belong to different series, such as "Disc 1" and "Chapter 1", or "Bambi 1" and "Heidi 1".
 - It also does if its chapters, parts, prologue or epilogue contradict the numbers before them. That
@@ -79,10 +79,9 @@ Order:
   that several readings give is shown once, under the first of them.
 
 A given order:
-- The file's name and its lines have to match byte for byte. So "./1.mp3", a line of spaces and a
+- The file's lines have to match byte for byte. So "./1.mp3", a line of spaces and a
   hidden track's path name no track, and a path with a line break in it can't be given.
-- If "playorder.txt" is a link, a folder or a pipe, it can't be read. One in a subfolder is
-  passed over.
+- If "playorder.txt" is a link, a folder or a pipe, it can't be read.
 - One that's directly in a library's folder orders only the tracks that are outside the books. If
   there's nothing to survey outside them, it isn't read.
 
@@ -108,13 +107,10 @@ Missing chapters:
   number, such as "1 Heidi", if the tapes start again after it.
 - A plain number that never changes in its folder, disc or chapter is part of a title. But it counts
   if one name has it, and it leads that name or stands where most tracks have their numbers.
-- A book whose only track has just a plain number, as "2.mp3" has, shows no gap.
-- A missing last chapter only shows if a name has a total, such as "3 of 12".
-- Plain numbers that start above 100 are a disc and a track (101, 102, 201), and those that start at
-  1000 or above are dates. A closing label may be numbered 99 or 999. None of those leaves a gap.
-- A number in a title can be misread. "Chapter 1 of 101 Dalmatians" has a total, and "02 The Second
-  Part" lacks part 1. Only "Chapters" starts a range, so "Chapter 1-3" is chapter 1, and
-  "Side A + Side B" in one name is said to lack a side 1.
+- Plain numbers that start from 101 to 999 are a disc and a track (101, 102, 201), and a closing
+  label may be numbered 99 or 999. Neither leaves a gap.
+- Only "Chapters" starts a range, so "Chapter 1-3" is chapter 1, and "Side A + Side B" in one name
+  is said to lack a side 1.
 - A book under review is only said to lack what every competing order lacks.
 
 Proposed names:
@@ -129,17 +125,13 @@ Copying:
 - A book's own folder is the one that its path leads to, so "." or a link gives that folder's name.
 - FAT can't keep a dot or a space at the end of a name, so "Monsters Inc." is copied to
   "Monsters Inc_", on any kind of disk.
-- With `--keep-names`, names are judged as the copy would have them, with their `_`. They're kept
-  just if all three name sorts put them in the intended order, no two are the same in any case, and
-  each fits in 255 bytes. The listing player has no say.
-- A copy only gets a "playorder.txt" if its book has one. So "CD1/Ant.mp3" and "CD2/Bee.mp3" keep
-  their names and play in order, but a survey of that copy sends it for review.
+- With `--keep-names`, names are judged as the copy would have them, with their `_`.
 - If a copy's first name starts with a byte order mark, its "playorder.txt" has one more before it.
 - A hidden folder that couldn't be searched is a hidden stray, and doesn't stop a copy.
 - A copy is only already there if it's a folder of regular files, with no link and nothing extra. If
   what has its name can't be read to tell, the book is treated as one that can't be read.
-- A track that changes while it's copied fails its book. So does one that has changed when it's
-  compared with a copy that may be there already, and that copy stays.
+- A track that has changed when it's compared with a copy that may be there already fails its book,
+  and that copy stays.
 - An error about a file of the unfinished copy gives its path on the card. A file that someone adds
   there only fails the book if it has a track's extension.
 - If a finished copy can't be listed, it stays, but its book is treated as one that can't be read.

@@ -74,7 +74,7 @@ The program goes by names alone, and some names mislead it. So read the intended
 hand a card to a child, and see [Limits](#limits).
 
 ## What's proved, in short
-The compiler proves these rules for every input:
+The compiler proves these rules for every input, each of the step that it's about:
 - A book gets a single order only if the numbers and labels that were read in its names settle it,
   or if you give the order yourself. No order loses or doubles a track that was found.
 - The jump that's found for a player is its first wrong one.
@@ -85,8 +85,9 @@ The compiler proves these rules for every input:
   removes nothing but the folder `.playorder-unfinished`, with whatever is in it.
 
 Reading the names, and finding gaps and stray files, are only tested. So is the rule that a copy has
-the right bytes, and is whole or absent after a kill or a power cut. The
-[last section](#whats-proved-and-whats-tested-in-full) has the full list.
+the right bytes, and is whole or absent after a kill or a power cut. How the steps are joined is
+mostly only tested too. The [last section](#whats-proved-and-whats-tested-in-full) has the full
+list.
 
 ## Surveying books
 Name as many books as you like. With `--library`, each folder that you name holds a folder for each
@@ -168,7 +169,8 @@ Stories/Bambi: ready
 With `--keep-names`, which needs `--copy-to`, a copy has its tracks' own file names, with `_` for
 what FAT refuses. No number is added or padded, and no folder's name is put in. A book keeps all its
 names or none. It gets its proposed names, with the same exit code, if:
-- two would be the same in any case, as when two discs each have a "Track 1.mp3", or one is too long
+- two would be the same in any case, as when two discs each have a "Track 1.mp3", or one is over 255
+  bytes
 - any player that sorts by name would play them out of order, even one that `--player` leaves out.
   So "Chapter 01" to "Chapter 10" are kept, but "Chapter 1" to "Chapter 10" aren't.
 
