@@ -44,8 +44,8 @@ pub fn divided_numbers(order: [Size], tracks: [Outlined]) -> Divided {
   }
 
   var divided = Divided {}
-  for _, pieces in by_nth {
-    for own in by_number(pieces, order, tracks) {
+  for _, pieces in take by_nth {
+    for _, own in by_number(pieces, order, tracks) {
       total = own.filter_map(piece => piece.part.total).max() else continue
       if not own.any(piece => dividing.has(piece.prefix.folders)) { continue }
       for at, piece in own {
@@ -62,9 +62,13 @@ pub fn divided_numbers(order: [Size], tracks: [Outlined]) -> Divided {
   divided
 }
 
-// Returns each number's pieces, sorted by part. In an order that's under review, they needn't be
-// neighbors.
-fn by_number(pieces: [Piece], order: [Size], tracks: [Outlined]) -> List<List<Piece>> {
+// Returns each number's pieces, sorted by part, under the index of its first. In an order that's
+// under review, they needn't be neighbors.
+fn by_number(
+  take pieces: List<Piece>,
+  order: [Size],
+  tracks: [Outlined],
+) -> Map<Size, List<Piece>> {
   var starts = Map<Prefix, Size>()
   for at, piece in pieces {
     if starts.has(piece.prefix) { continue }
@@ -77,7 +81,10 @@ fn by_number(pieces: [Piece], order: [Size], tracks: [Outlined]) -> List<List<Pi
     }
   }
 
-  pieces.sorted_by(piece => piece.part.value).group_by(piece => starts[piece.prefix]).values()
+  pieces.sort_by(piece => piece.part.value)
+  var numbers = Map<Size, List<Piece>>()
+  for piece in take pieces { numbers.get_or_insert(starts[piece.prefix], []).push(piece) }
+  numbers
 }
 
 // A disc's own introduction or closing credits may come between the parts of a number.
